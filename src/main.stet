@@ -1,0 +1,29 @@
+// tagtree --listen HOST:PORT
+//
+// Serves an in-memory file tree over 9P2000.
+import cli
+import net
+import tasks
+import server/listener
+import ./talk
+import ./tree { Shared }
+
+data Options is cli.Cli {
+  listen: net.Address,  // where clients connect
+}
+
+// The exit code is 2 for a bad option, and 1 for any other failure.
+fn main() {
+  Options { listen: address } = cli.read<Options>("tagtree")
+  with Shared = tree.new() {
+    has_listened = listener.serve(
+      address.host,
+      address.port,
+      talk.options,
+      port => Console.line("listening on {address.line_with_port(port)}"),
+      connection => talk.handle_connection(edit connection),
+      (_, _) => {},  // 9P has no message for the end of a connection.
+    )
+    if not has_listened { tasks.quit(1) }
+  }
+}

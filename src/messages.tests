@@ -1,0 +1,29 @@
+// Builds messages for tests from the layouts in 9P's manual, with no help from wire.stet.
+
+pub fn le(size: Size, number: Int) -> List<u8> {
+  List.filled_by(size, i => u8.wrap(number >> (8 * i)))
+}
+
+pub fn counted(bytes: [u8]) -> List<u8> { concat([le(2, bytes.size), bytes]) }
+
+pub fn message(message_type: Int, tag: Int, fields: [u8] = []) -> List<u8> {
+  concat([le(4, 7 + fields.size), le(1, message_type), le(2, tag), fields])
+}
+
+pub fn qid(kind: Int, version: Int, path: Int) -> List<u8> {
+  le(1, kind) + le(4, version) + le(8, path)
+}
+
+pub fn t_version(size: Int, name: Str) -> List<u8> {
+  message(100, 0xFFFF, le(4, size) + counted(name))
+}
+
+pub fn r_version(size: Int, name: Str) -> List<u8> {
+  message(101, 0xFFFF, le(4, size) + counted(name))
+}
+
+pub fn t_attach(tag: Int, fid: Int, user: [u8]) -> List<u8> {
+  message(104, tag, le(4, fid) + le(4, -1) + counted(user) + counted(""))
+}
+
+pub fn r_error(tag: Int, text: Str) -> List<u8> { message(107, tag, counted(text)) }
