@@ -1,4 +1,4 @@
-// tagtree --listen HOST:PORT
+// tagtree --listen HOST:PORT [--max-files N]
 //
 // Serves an in-memory file tree over 9P2000.
 import cli
@@ -9,13 +9,14 @@ import ./talk
 import ./tree { Shared }
 
 data Options is cli.Cli {
-  listen: net.Address,  // where clients connect
+  listen: net.Address,        // where clients connect
+  max_files: Size = 100_000,  // how many files, directories and pipes the tree may hold
 }
 
 // The exit code is 2 for a bad option, and 1 for any other failure.
 fn main() {
-  Options { listen: address } = cli.read<Options>("tagtree")
-  with Shared = tree.new() {
+  Options { listen: address, max_files } = cli.read<Options>("tagtree")
+  with Shared = tree.new(tree.Quota { max_files }) {
     has_listened = listener.serve(
       address.host,
       address.port,

@@ -4,6 +4,7 @@ pub type Tag = u16  // The client's number for a request, which the reply repeat
 pub type Fid = u32  // The client's number for a handle.
 
 pub const no_fid: Fid = 0xFFFF_FFFF
+pub const max_walk_names = 16
 
 // What 9P sets aside in a message for all but a read's or write's data.
 pub const io_header_size = 24
@@ -16,19 +17,62 @@ pub type MessageSize = Int where min_message_size <= it <= max_message_size
 // The name of a file, a user or a group.
 pub type Name = Text where it.size <= 255
 
+pub const may_read: u32 = 4
+pub const may_write: u32 = 2
+pub const may_execute: u32 = 1
+
 // A file's mode has these bits above its nine permission bits.
 pub const directory_bit: u32 = 0x8000_0000
 
 // The server's identity for a file. `kind` is the top byte of its mode.
 pub data Qid { kind: u8, version: u32, path: u64 }
 
+// A directory entry.
+pub data Stat {
+  qid: Qid,
+  mode: u32,
+  modified_at: u32,
+  length: Size,
+  name: Name,
+  owner: Name,
+  group: Name,
+  modified_by: Name,
+}
+
+pub fn Stat.encoded_size(self) -> Size {
+  49 + @name.size + @owner.size + @group.size + @modified_by.size
+}
+
+// What a file is opened for, and the permissions that this takes.
+pub table Access | can_read: Bool | can_write: Bool | permissions: u32 {
+  read_only      | true           | false           | may_read
+  write_only     | false          | true            | may_write
+  read_write     | true           | true            | may_read + may_write
+  execute        | true           | false           | may_execute
+}
+
+pub data OpenMode { access: Access, truncates: Bool = false, removes_on_close: Bool = false }
+
 pub type Request =
   | version(message_size: u32, version: Text)
   | auth
   | attach(fid: Fid, auth_fid: Fid, user: Text, tree_name: Text)
+  | walk(fid: Fid, new_fid: Fid, names: List<Text>)
+  | open(fid: Fid, how: OpenMode)
+  | create(fid: Fid, name: Text, mode: u32, how: OpenMode)
+  | clunk(Fid)
+  | stat(Fid)
   | invalid(Refusal)  // A message that has a tag, but can't be understood.
 
-pub type Reply = version(message_size: u32, version: Name) | error(Refusal) | attach(Qid)
+pub type Reply =
+  | version(message_size: u32, version: Name)
+  | error(Refusal)
+  | attach(Qid)
+  | walk(List<Qid>)
+  | open(qid: Qid, io_size: u32)
+  | create(qid: Qid, io_size: u32)
+  | clunk
+  | stat(Stat)
 
 pub data Response { tag: Tag, reply: Reply }
 
@@ -44,4 +88,16 @@ pub table Refusal        | message: Str {
   bad_user               | "illegal user name"
   fid_in_use             | "fid already in use"
   too_many_fids          | "Too many open files"
+  unknown_fid            | "fid unknown or out of range"
+  already_open           | "file already open for I/O"
+  too_many_names         | "too many names in walk"
+  not_found              | "file does not exist"
+  exists                 | "file already exists"
+  not_a_directory        | "not a directory"
+  is_a_directory         | "Is a directory"
+  bad_name               | "illegal name"
+  bad_mode               | "illegal mode"
+  denied                 | "permission denied"
+  no_space               | "No space left on device"
+  entry_too_large        | "no room for a whole directory entry"
 }

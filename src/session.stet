@@ -1,11 +1,18 @@
 // What the server knows about one connection, and how it answers each request. Nothing here waits.
 import shared_state
-import ./protocol { Fid, MessageSize, Name, Refusal, Reply, Request, max_message_size, no_fid }
-import ./tree { NodeId, Shared, root }
+import server/config
+import ./node { NodeId }
+import ./protocol {
+  Access, Fid, MessageSize, Name, OpenMode, Refusal, Reply, Request, io_header_size,
+  max_message_size, max_walk_names, no_fid,
+}
+import ./tree { Shared, root }
 
 const max_handles = 65_536
+const stat_header_size = 9  // The bytes of an Rstat that come before its entry.
 
-data Handle { node: NodeId, user: Name }
+// `access` is none until the handle is opened.
+data Handle { node: NodeId, user: Name, access: Access? = none }
 
 pub type Session {
   pub readonly has_version: Bool = false,
@@ -25,6 +32,11 @@ fn Session.perform(edit self, request: Request) -> Reply fails Refusal {
     :version(message_size, version) => @negotiate(message_size, version)
     :auth => fail Refusal.no_auth
     :attach(fid, auth_fid, user, tree_name) => @attach(fid, auth_fid, user, tree_name)
+    :walk(fid, new_fid, names) => @walk(fid, new_fid, names)
+    :open(fid, how) => @open(fid, how)
+    :create(fid, name, mode, how) => @create(fid, name, mode, how)
+    :clunk(fid) => @clunk(fid)
+    :stat(fid) => @stat(fid)
     :invalid(refusal) => fail refusal
   }
 }
@@ -47,10 +59,66 @@ fn Session.attach(edit self, fid: Fid, auth_fid: Fid, user_name: Str, tree_name:
   user = Name.of(user_name) else fail Refusal.bad_user
   @check_unused(fid)
   @handles[fid] = Handle { node: root, user }
-  :attach(shared_state.read(Shared, tree => tree.qid(root)))
+  :attach(shared_state.read(Shared, tree => tree.stat(root).qid))
+}
+
+fn Session.walk(edit self, fid: Fid, new_fid: Fid, names: [Text]) -> Reply {
+  Handle { node, user, .. } = @unopened_handle(fid)
+  if new_fid != fid { @check_unused(new_fid) }
+  if names.size > max_walk_names { fail Refusal.too_many_names }
+
+  qids = shared_state.read(Shared, tree => tree.walk(node, names, user))
+  if qids.size == names.size {
+    @handles[new_fid] = Handle { node: qids.last()?.path else node, user }
+  }
+
+  :walk(qids)
+}
+
+fn Session.open(edit self, fid: Fid, how: OpenMode) -> Reply {
+  Handle { node, user, .. } = @unopened_handle(fid)
+  qid = shared_state.read(Shared, tree => tree.open(node, how, user))
+  @handles[fid] = Handle { node, user, access: how.access }
+  :open(qid, u32(@io_size()))
+}
+
+fn Session.create(edit self, fid: Fid, name: Text, mode: u32, how: OpenMode) -> Reply {
+  Handle { node, user, .. } = @unopened_handle(fid)
+  check_memory()
+  qid = shared_state.change(Shared, (tree, _) => tree.create(node, name, mode, how, user))
+  @handles[fid] = Handle { node: qid.path, user, access: how.access }
+  :create(qid, u32(@io_size()))
+}
+
+fn Session.clunk(edit self, fid: Fid) -> Reply {
+  if @handles.swap_remove(fid) is none { fail Refusal.unknown_fid }
+  :clunk
+}
+
+fn Session.stat(self, fid: Fid) -> Reply {
+  node = @handle(fid).node
+  stat = shared_state.read(Shared, tree => tree.stat(node))
+  if stat_header_size + stat.encoded_size() > @message_size { fail Refusal.entry_too_large }
+  :stat(stat)
+}
+
+// The most data that one read returns.
+fn Session.io_size(self) -> Size { @message_size - io_header_size }
+
+fn Session.handle(self, fid: Fid) -> read Handle { @handles.get(fid) else fail Refusal.unknown_fid }
+
+fn Session.unopened_handle(self, fid: Fid) -> Handle {
+  handle = @handle(fid)
+  if handle.access is not none { fail Refusal.already_open }
+  handle
 }
 
 fn Session.check_unused(self, fid: Fid) {
   if fid == no_fid or @handles.has(fid) { fail Refusal.fid_in_use }
   if @handles.size >= max_handles { fail Refusal.too_many_fids }
+}
+
+// The process may have less memory than the tree's quota allows for.
+fn check_memory() {
+  if not config.has_memory_for_growth(3 * max_message_size) { fail Refusal.no_space }
 }

@@ -1,28 +1,102 @@
 // The file tree that all connections share. A change runs on a draft, so one that fails partway
 // leaves the tree as it was.
 import shared_state { SharedState, Table, Visitor }
-import ./protocol { Qid, directory_bit }
+import ./node { Node, NodeId, file_name, now }
+import ./protocol { Name, OpenMode, Qid, Refusal, Stat, directory_bit, may_execute, may_write }
 
 pub shared port Shared = SharedState<Tree>
 
-// An id is never used twice, so it's also the path in a file's qid.
-pub type NodeId = u64
-
 pub const root: NodeId = 0
 
-data Node { mode: u32, version: u32 = 0 }
+pub data Quota { max_files: Size }
 
-pub type Tree { nodes: Table<NodeId, Node> = Table() }
+pub type Tree {
+  quota: Quota,
+  nodes: Table<NodeId, Node> = Table(),
+  names: Table<(NodeId, Text), NodeId> = Table(),  // Finds a node by its directory and its name.
+  next_id: NodeId = root + 1,
+}
 
-fn Tree.visit_tables(edit self, edit visitor: Visitor) { @nodes.visit(edit visitor) }
+fn Tree.visit_tables(edit self, edit visitor: Visitor) {
+  @nodes.visit(edit visitor)
+  @names.visit(edit visitor)
+}
 
-pub fn new() -> SharedState<Tree> {
-  var tree = Tree {}
-  tree.nodes.put(root, Node { mode: directory_bit | 0o777 })
+pub fn new(quota: Quota) -> SharedState<Tree> {
+  var tree = Tree { quota }
+  tree.nodes.put(root, Node {
+    id: root,
+    parent: root,
+    name: "/",
+    mode: directory_bit | 0o777,
+    owner: "none",
+    group: "none",
+    modified_at: now(),
+    modified_by: "none",
+    content: :directory([]),
+  })
+
   shared_state.new(tree, Tree.visit_tables)
 }
 
-pub fn Tree.qid(self, id: NodeId) -> Qid {
-  node = @nodes.at(id)
-  Qid { kind: u8(node.mode >> 24), version: node.version, path: id }
+fn Tree.node(self, id: NodeId) -> read Node { @nodes.get(id) else fail Refusal.not_found }
+
+pub fn Tree.stat(self, id: NodeId) -> Stat { @node(id).stat() }
+
+// Returns a qid for each name, as far as the walk gets. It fails only if the first name does.
+pub fn Tree.walk(self, start: NodeId, names: [Text], user: Str) -> List<Qid> {
+  var qids = List<Qid>(), at = start
+  for name in names {
+    qid = @step(at, name, user) catch refusal {
+      if qids.is_empty() { fail refusal }
+      break
+    }
+
+    qids.push(qid)
+    at = qid.path
+  }
+
+  qids
+}
+
+fn Tree.step(self, from: NodeId, name: Text, user: Str) -> Qid {
+  directory = @node(from)
+  directory.check_directory(user, may_execute)
+  id = if name == ".." {
+    directory.parent
+  } else {
+    @names.get((from, name)) else fail Refusal.not_found
+  }
+
+  @node(id).qid()
+}
+
+// Creates a file and opens it. Its own permissions don't limit how it's opened this time.
+pub fn Tree.create(
+  edit self,
+  parent_id: NodeId,
+  name: Text,
+  mode: u32,
+  how: OpenMode,
+  user: Name,
+) -> Qid {
+  parent = @node(parent_id)
+  parent.check_directory(user, may_write)
+  child = parent.new_child(@next_id, file_name(name), mode, user)
+  child.check_open_mode(how)
+  if @names.has((parent_id, name)) { fail Refusal.exists }
+  if @nodes.size() > @quota.max_files { fail Refusal.no_space }  // The root isn't counted.
+
+  @next_id += 1
+  @nodes.put(child.id, child)
+  @names.put((parent_id, name), child.id)
+  @nodes.at_to_edit(parent_id).add_child(child.id, user)
+  child.qid()
+}
+
+pub fn Tree.open(self, id: NodeId, how: OpenMode, user: Name) -> Qid {
+  node = @node(id)
+  node.check_open_mode(how)
+  node.check_permission(user, how.access.permissions)
+  node.qid()
 }

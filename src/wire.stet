@@ -1,7 +1,7 @@
 // 9P2000 as bytes. A message is size[4] type[1] tag[2] and then its fields, with numbers in
 // little-endian order. The size counts the whole message.
 import cursor { Cursor }
-import ./protocol { Qid, Refusal, Reply, Request, Response, Tag }
+import ./protocol { Access, OpenMode, Qid, Refusal, Reply, Request, Response, Stat, Tag }
 
 pub const header_size = 7
 
@@ -29,6 +29,11 @@ fn read_request(message_type: u8, edit fields: Cursor) -> Request {
       :auth
     }
     104 => :attach(fields.le32(), fields.le32(), read_text(edit fields), read_text(edit fields))
+    110 => :walk(fields.le32(), fields.le32(), read_names(edit fields))
+    112 => :open(fields.le32(), open_mode(fields.u8()))
+    114 => :create(fields.le32(), read_text(edit fields), fields.le32(), open_mode(fields.u8()))
+    120 => :clunk(fields.le32())
+    124 => :stat(fields.le32())
     else => fail Refusal.unknown_type
   }
 }
@@ -38,6 +43,21 @@ fn read_text(edit fields: Cursor) -> Text {
   text = fields.bytes(size).utf8() else fail Refusal.malformed
   if text.bytes.has(0) { fail Refusal.malformed }
   text
+}
+
+fn read_names(edit fields: Cursor) -> List<Text> {
+  var names = List<Text>()
+  for _ in 0..fields.le16() { names.push(read_text(edit fields)) }
+  names
+}
+
+// Other bits are ignored, since clients pass on flags of their own, such as close-on-exec.
+fn open_mode(bits: u8) -> OpenMode {
+  OpenMode {
+    access: Access.all[bits & 3],
+    truncates: (bits & 0x10) != 0,
+    removes_on_close: (bits & 0x40) != 0,
+  }
 }
 
 pub fn encode(response: Response) -> List<u8> {
@@ -56,6 +76,11 @@ table reply_type(reply: Reply) -> u8 {
   :version(_, _) => 101
   :attach(_)     => 105
   :error(_)      => 107
+  :walk(_)       => 111
+  :open(_, _)    => 113
+  :create(_, _)  => 115
+  :clunk         => 121
+  :stat(_)       => 125
 }
 
 fn put_reply(edit out: List<u8>, reply: Reply) {
@@ -66,6 +91,19 @@ fn put_reply(edit out: List<u8>, reply: Reply) {
     }
     :error(refusal) => put_text(edit out, refusal.message)
     :attach(qid) => put_qid(edit out, qid)
+    :walk(qids) => {
+      out.put_le16(u16(qids.size))
+      for qid in qids { put_qid(edit out, qid) }
+    }
+    :open(qid, io_size) | :create(qid, io_size) => {
+      put_qid(edit out, qid)
+      out.put_le32(io_size)
+    }
+    :stat(stat) => {
+      out.put_le16(u16(stat.encoded_size()))
+      put_stat(edit out, stat)
+    }
+    :clunk => {}
   }
 }
 
@@ -78,4 +116,19 @@ fn put_qid(edit out: List<u8>, qid: Qid) {
   out.push(qid.kind)
   out.put_le32(qid.version)
   out.put_le64(qid.path)
+}
+
+fn put_stat(edit out: List<u8>, stat: Stat) {
+  out.put_le16(u16(stat.encoded_size() - 2))  // This size doesn't count itself.
+  out.put_le16(0)  // The type and the device are for the client's kernel to fill in.
+  out.put_le32(0)
+  put_qid(edit out, stat.qid)
+  out.put_le32(stat.mode)
+  out.put_le32(stat.modified_at)  // Reads aren't recorded, so this is the access time too.
+  out.put_le32(stat.modified_at)
+  out.put_le64(u64(stat.length))
+  put_text(edit out, stat.name)
+  put_text(edit out, stat.owner)
+  put_text(edit out, stat.group)
+  put_text(edit out, stat.modified_by)
 }

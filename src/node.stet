@@ -1,0 +1,97 @@
+// One file or directory, and the rules that don't involve any other.
+import ./protocol { Name, OpenMode, Qid, Refusal, Stat, directory_bit, may_write }
+
+// An id is never used twice, so it's also the path in a file's qid.
+pub type NodeId = u64
+
+// A directory lists its children in order of id, which is the order that they were created in.
+pub type Content = directory(List<NodeId>) | file
+
+pub data Node {
+  id: NodeId,
+  parent: NodeId,
+  name: Name,
+  mode: u32,
+  owner: Name,
+  group: Name,
+  version: u32 = 0,
+  modified_at: u32,
+  modified_by: Name,
+  content: Content,
+}
+
+// 9P's times are 32-bit seconds, which wrap in 2106.
+pub fn now() -> u32 { u32.wrap(Clock.now().seconds()) }
+
+pub fn file_name(text: Str) -> Name {
+  if text is "" | "." | ".." or text.has('/') { fail Refusal.bad_name }
+  Name.of(text) else fail Refusal.bad_name
+}
+
+// Returns an empty node to put in this directory. As 9P requires, it gets no permission that the
+// directory lacks, except that a file may always be made executable.
+pub fn Node.new_child(self, id: NodeId, name: Name, mode: u32, user: Name) -> Node {
+  (content, inherited): (Content, u32) = match mode & ~0o777 {
+    0 => (:file, 0o666)
+    protocol.directory_bit => (:directory([]), 0o777)
+    else => fail Refusal.bad_mode
+  }
+
+  Node {
+    id,
+    parent: @id,
+    name,
+    mode: mode & (~inherited | @mode),
+    owner: user,
+    group: @group,
+    modified_at: now(),
+    modified_by: user,
+    content,
+  }
+}
+
+pub fn Node.add_child(edit self, id: NodeId, user: Name) {
+  :directory(children) = edit @content else panic("a parent is a directory")
+  children.push(id)
+  @mark_modified(user)
+}
+
+pub fn Node.qid(self) -> Qid { Qid { kind: u8(@mode >> 24), version: @version, path: @id } }
+
+pub fn Node.stat(self) -> Stat {
+  Stat {
+    qid: @qid(),
+    mode: @mode,
+    modified_at: @modified_at,
+    length: 0,
+    name: @name,
+    owner: @owner,
+    group: @group,
+    modified_by: @modified_by,
+  }
+}
+
+pub fn Node.mark_modified(edit self, user: Name) {
+  @version = @version +% 1
+  @modified_at = now()
+  @modified_by = user
+}
+
+// There's no list of users, so a group's one member is the user of the same name.
+pub fn Node.check_permission(self, user: Str, needed: u32) {
+  var granted = @mode
+  if user == @group { granted |= @mode >> 3 }
+  if user == @owner { granted |= @mode >> 6 }
+  if (granted & needed) != needed { fail Refusal.denied }
+}
+
+pub fn Node.check_directory(self, user: Str, needed: u32) {
+  if @content is not :directory(_) { fail Refusal.not_a_directory }
+  @check_permission(user, needed)
+}
+
+pub fn Node.check_open_mode(self, how: OpenMode) {
+  if @content is :directory(_) and (how.access.can_write or how.truncates or how.removes_on_close) {
+    fail Refusal.is_a_directory
+  }
+}

@@ -1,0 +1,110 @@
+// These tests give requests straight to sessions that share a small tree.
+import ./protocol { Stat, directory_bit }
+
+with Shared = tree.new(tree.Quota { max_files: 20 })
+
+const reading = OpenMode { access: :read_only }
+const updating = OpenMode { access: :read_write }
+
+fn Session.ask(edit self, request: Request) -> Reply { @answer(request) }
+
+// Returns a session whose fid 0 is the root.
+fn attached(user: Str = "ann", message_size: u32 = max_message_size) -> Session {
+  var session = Session()
+  expect session.ask(:version(message_size, "9P2000")) is :version(_, _)
+  expect session.ask(:attach(0, no_fid, user, "")) is :attach(_)
+  session
+}
+
+fn names_in(path: Str) -> List<Text> {
+  path.split('/').filter(name => name != "").map(name => "{name}")
+}
+
+fn Session.reach(edit self, fid: Fid, path: Str) {
+  names = names_in(path)
+  expect @ask(:walk(0, fid, names)) is :walk(qids) and qids.size == names.size
+}
+
+// Creates `path`, and leaves it open as `fid`.
+fn Session.make(edit self, fid: Fid, path: Str, mode: u32 = 0o666) {
+  (directory, name) = path.cut_last('/')
+  @reach(fid, directory)
+  how = if (mode & directory_bit) == 0 { updating } else { reading }
+  expect @ask(:create(fid, name else panic("a path begins with /"), mode, how)) is :create(_, _)
+}
+
+fn Session.entry(edit self, fid: Fid) -> Stat {
+  :stat(stat) = @ask(:stat(fid)) else panic("the stat was refused")
+  stat
+}
+
+test "a walk goes down and up, and stays at the root" {
+  var ann = attached()
+  ann.make(1, "/a", directory_bit | 0o777)
+  ann.make(2, "/a/b")
+  expect ann.ask(:walk(0, 3, names_in("../a/../a/b"))) is :walk(qids)
+    and qids.map(qid => qid.path) == [0, 1, 0, 1, 2]
+  expect ann.entry(3).name == "b"
+  expect ann.ask(:walk(0, 0, ["a"])) is :walk([_])
+  expect ann.entry(0).name == "a"
+}
+
+test "a walk that fails partway creates no handle, and moves none" {
+  var ann = attached()
+  ann.make(1, "/a", directory_bit | 0o777)
+  ann.make(2, "/a/b")
+  new_fid = each(Fid(0), Fid(3))
+  expect ann.ask(:walk(0, new_fid, ["x", "a"])) == :error(:not_found)
+  expect ann.ask(:walk(0, new_fid, ["a", "x", "b"])) is :walk([_])
+  expect ann.ask(:walk(0, new_fid, ["a", "b", ".."])) is :walk([_, _])
+  expect ann.ask(:stat(3)) == :error(:unknown_fid)
+  expect ann.entry(0).name == "/"
+}
+
+test "a walk needs an unopened fid, a free new fid and at most 16 names" {
+  var ann = attached()
+  ann.make(1, "/a")
+  expect ann.ask(:walk(9, 2, [])) == :error(:unknown_fid)
+  expect ann.ask(:walk(1, 2, [])) == :error(:already_open)
+  expect ann.ask(:walk(0, 1, [])) == :error(:fid_in_use)
+  expect ann.ask(:walk(0, 2, names_in("../".repeat(17)))) == :error(:too_many_names)
+  expect ann.ask(:clunk(1)) == :clunk
+  ann.reach(1, "../".repeat(16))
+}
+
+test "a create needs a new, legal name, a known mode and room in the tree" {
+  var ann = attached()
+  ann.make(1, "/a")
+  expect ann.ask(:create(0, "a", 0o666, reading)) == :error(:exists)
+  expect ann.ask(:create(0, each("", ".", "..", "a/b"), 0o666, reading)) == :error(:bad_name)
+  expect ann.ask(:create(0, "x".repeat(256), 0o666, reading)) == :error(:bad_name)
+  expect ann.ask(:create(0, "link", 0x0200_0000, reading)) == :error(:bad_mode)
+  expect ann.ask(:create(0, "d", directory_bit, updating)) == :error(:is_a_directory)
+  for number in 2..=20 { ann.make(Fid(number), "/{number}") }
+  expect ann.ask(:create(0, "21", 0o666, reading)) == :error(:no_space)
+}
+
+test "a directory limits its files' permissions, and they limit other users" {
+  var ann = attached(), bob = attached("bob")
+  ann.make(1, "/open", directory_bit | 0o755)
+  ann.make(2, "/open/a", 0o666)
+  ann.make(3, "/shut", directory_bit | 0o700)
+  ann.make(4, "/shut/a")
+  expect ann.entry(2).mode == 0o644
+
+  expect bob.ask(:walk(0, 1, ["shut", "a"])) is :walk([_])
+  bob.reach(1, "/open")
+  expect bob.ask(:create(1, "b", 0o666, reading)) == :error(:denied)
+  bob.reach(2, "/open/a")
+  expect bob.ask(:open(2, updating)) == :error(:denied)
+  expect bob.ask(:open(2, reading)) is :open(_, 65_536)
+  expect bob.ask(:open(2, reading)) == :error(:already_open)
+}
+
+test "a stat that doesn't fit in a message is refused" {
+  var ann = attached(message_size: 256)
+  ann.make(1, "/{"x".repeat(188)}")
+  ann.make(2, "/{"x".repeat(189)}")
+  expect ann.ask(:stat(1)) is :stat(_)
+  expect ann.ask(:stat(2)) == :error(:entry_too_large)
+}
