@@ -1,4 +1,4 @@
-// tagtree --listen HOST:PORT [--max-files N]
+// tagtree --listen HOST:PORT [--max-files N] [--max-bytes N]
 //
 // Serves an in-memory file tree over 9P2000.
 import cli
@@ -11,12 +11,13 @@ import ./tree { Shared }
 data Options is cli.Cli {
   listen: net.Address,        // where clients connect
   max_files: Size = 100_000,  // how many files, directories and pipes the tree may hold
+  max_bytes: Size = 1 << 30,  // the limit on their total length
 }
 
 // The exit code is 2 for a bad option, and 1 for any other failure.
 fn main() {
-  Options { listen: address, max_files } = cli.read<Options>("tagtree")
-  with Shared = tree.new(tree.Quota { max_files }) {
+  Options { listen: address, max_files, max_bytes } = cli.read<Options>("tagtree")
+  with Shared = tree.new(tree.Quota { max_files, max_bytes }) {
     has_listened = listener.serve(
       address.host,
       address.port,

@@ -1,11 +1,13 @@
 // One file or directory, and the rules that don't involve any other.
+import shared_state { Visitor }
+import ./file_data { FileData }
 import ./protocol { Name, OpenMode, Qid, Refusal, Stat, directory_bit, may_write }
 
 // An id is never used twice, so it's also the path in a file's qid.
 pub type NodeId = u64
 
 // A directory lists its children in order of id, which is the order that they were created in.
-pub type Content = directory(List<NodeId>) | file
+pub type Content = directory(List<NodeId>) | file(FileData)
 
 pub data Node {
   id: NodeId,
@@ -20,6 +22,10 @@ pub data Node {
   content: Content,
 }
 
+pub fn Node.visit_tables(edit self, edit visitor: Visitor) {
+  if edit @content is :file(file) { file.visit_tables(edit visitor) }
+}
+
 // 9P's times are 32-bit seconds, which wrap in 2106.
 pub fn now() -> u32 { u32.wrap(Clock.now().seconds()) }
 
@@ -32,7 +38,7 @@ pub fn file_name(text: Str) -> Name {
 // directory lacks, except that a file may always be made executable.
 pub fn Node.new_child(self, id: NodeId, name: Name, mode: u32, user: Name) -> Node {
   (content, inherited): (Content, u32) = match mode & ~0o777 {
-    0 => (:file, 0o666)
+    0 => (:file(FileData()), 0o666)
     protocol.directory_bit => (:directory([]), 0o777)
     else => fail Refusal.bad_mode
   }
@@ -58,12 +64,19 @@ pub fn Node.add_child(edit self, id: NodeId, user: Name) {
 
 pub fn Node.qid(self) -> Qid { Qid { kind: u8(@mode >> 24), version: @version, path: @id } }
 
+pub fn Node.length(self) -> Size {
+  match @content {
+    :directory(_) => 0
+    :file(file) => file.size
+  }
+}
+
 pub fn Node.stat(self) -> Stat {
   Stat {
     qid: @qid(),
     mode: @mode,
     modified_at: @modified_at,
-    length: 0,
+    length: @length(),
     name: @name,
     owner: @owner,
     group: @group,

@@ -60,6 +60,8 @@ pub type Request =
   | walk(fid: Fid, new_fid: Fid, names: List<Text>)
   | open(fid: Fid, how: OpenMode)
   | create(fid: Fid, name: Text, mode: u32, how: OpenMode)
+  | read(fid: Fid, offset: u64, count: u32)
+  | write(fid: Fid, offset: u64, bytes: List<u8>)
   | clunk(Fid)
   | stat(Fid)
   | invalid(Refusal)  // A message that has a tag, but can't be understood.
@@ -71,6 +73,8 @@ pub type Reply =
   | walk(List<Qid>)
   | open(qid: Qid, io_size: u32)
   | create(qid: Qid, io_size: u32)
+  | read(List<u8>)
+  | write(count: u32)
   | clunk
   | stat(Stat)
 
@@ -90,6 +94,7 @@ pub table Refusal        | message: Str {
   too_many_fids          | "Too many open files"
   unknown_fid            | "fid unknown or out of range"
   already_open           | "file already open for I/O"
+  wrong_access           | "bad use of fid"
   too_many_names         | "too many names in walk"
   not_found              | "file does not exist"
   exists                 | "file already exists"

@@ -35,6 +35,8 @@ fn Session.perform(edit self, request: Request) -> Reply fails Refusal {
     :walk(fid, new_fid, names) => @walk(fid, new_fid, names)
     :open(fid, how) => @open(fid, how)
     :create(fid, name, mode, how) => @create(fid, name, mode, how)
+    :read(fid, offset, count) => @read(fid, offset, min(Int(count), @io_size()))
+    :write(fid, offset, bytes) => @write(fid, offset, bytes)
     :clunk(fid) => @clunk(fid)
     :stat(fid) => @stat(fid)
     :invalid(refusal) => fail refusal
@@ -77,7 +79,7 @@ fn Session.walk(edit self, fid: Fid, new_fid: Fid, names: [Text]) -> Reply {
 
 fn Session.open(edit self, fid: Fid, how: OpenMode) -> Reply {
   Handle { node, user, .. } = @unopened_handle(fid)
-  qid = shared_state.read(Shared, tree => tree.open(node, how, user))
+  qid = shared_state.change(Shared, (tree, _) => tree.open(node, how, user))
   @handles[fid] = Handle { node, user, access: how.access }
   :open(qid, u32(@io_size()))
 }
@@ -88,6 +90,20 @@ fn Session.create(edit self, fid: Fid, name: Text, mode: u32, how: OpenMode) -> 
   qid = shared_state.change(Shared, (tree, _) => tree.create(node, name, mode, how, user))
   @handles[fid] = Handle { node: qid.path, user, access: how.access }
   :create(qid, u32(@io_size()))
+}
+
+fn Session.read(self, fid: Fid, offset: u64, count: Size) -> Reply {
+  Handle { node, access, .. } = @handle(fid)
+  if access?.can_read != true { fail Refusal.wrong_access }
+  :read(shared_state.read(Shared, tree => tree.read_file(node, offset, count)))
+}
+
+fn Session.write(self, fid: Fid, offset: u64, bytes: [u8]) -> Reply {
+  Handle { node, user, access } = @handle(fid)
+  if access?.can_write != true { fail Refusal.wrong_access }
+  check_memory()
+  shared_state.change(Shared, (tree, _) => tree.write_file(node, offset, bytes, user))
+  :write(u32(bytes.size))
 }
 
 fn Session.clunk(edit self, fid: Fid) -> Reply {

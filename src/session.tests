@@ -1,7 +1,9 @@
 // These tests give requests straight to sessions that share a small tree.
 import ./protocol { Stat, directory_bit }
 
-with Shared = tree.new(tree.Quota { max_files: 20 })
+const max_bytes = 1 << 20
+
+with Shared = tree.new(tree.Quota { max_files: 20, max_bytes })
 
 const reading = OpenMode { access: :read_only }
 const updating = OpenMode { access: :read_write }
@@ -36,6 +38,15 @@ fn Session.make(edit self, fid: Fid, path: Str, mode: u32 = 0o666) {
 fn Session.entry(edit self, fid: Fid) -> Stat {
   :stat(stat) = @ask(:stat(fid)) else panic("the stat was refused")
   stat
+}
+
+fn Session.put(edit self, fid: Fid, bytes: [u8], offset: u64 = 0) {
+  expect @ask(:write(fid, offset, bytes)) == :write(u32(bytes.size))
+}
+
+fn Session.get(edit self, fid: Fid, offset: u64 = 0, count: u32 = 100) -> List<u8> {
+  :read(bytes) = @ask(:read(fid, offset, count)) else panic("the read was refused")
+  bytes
 }
 
 test "a walk goes down and up, and stays at the root" {
@@ -107,4 +118,51 @@ test "a stat that doesn't fit in a message is refused" {
   ann.make(2, "/{"x".repeat(189)}")
   expect ann.ask(:stat(1)) is :stat(_)
   expect ann.ask(:stat(2)) == :error(:entry_too_large)
+}
+
+test "one client reads what another wrote, until the file is truncated" {
+  var ann = attached(), bob = attached("bob")
+  ann.make(1, "/a")
+  ann.put(1, "hello")
+  ann.put(1, "!", offset: 7)
+  bob.reach(1, "/a")
+  expect bob.ask(:open(1, reading)) is :open(qid, _) and qid.version == 2
+  expect bob.get(1) == "hello\0\0!"
+  expect bob.get(1, offset: 1, count: 3) == "ell"
+  expect bob.get(1, offset: u64.max_value()) == ""
+
+  bob.reach(2, "/a")
+  expect bob.ask(:open(2, OpenMode { ..updating, truncates: true })) is :open(_, _)
+  expect ann.get(1) == ""
+  expect ann.entry(1).modified_by == "bob"
+}
+
+test "a fid reads and writes only as it was opened" {
+  var ann = attached()
+  ann.make(1, "/a")
+  ann.reach(2, "/a")
+  ann.reach(3, "/a")
+  expect ann.ask(:read(2, 0, 1)) == :error(:wrong_access)
+  expect ann.ask(:open(2, OpenMode { access: :write_only })) is :open(_, _)
+  expect ann.ask(:read(2, 0, 1)) == :error(:wrong_access)
+  expect ann.ask(:open(3, reading)) is :open(_, _)
+  expect ann.ask(:write(3, 0, [1])) == :error(:wrong_access)
+}
+
+test "a read is cut to fit in a message" {
+  var ann = attached(message_size: 256)
+  ann.make(1, "/a")
+  ann.put(1, "x", offset: 999)
+  expect ann.get(1, count: u32.max_value()).size == 232
+}
+
+test "a write past the quota changes nothing" {
+  var ann = attached()
+  ann.make(1, "/a")
+  ann.make(2, "/b")
+  ann.put(1, "x", offset: max_bytes - 3)
+  ann.put(2, "ab")
+  expect ann.ask(:write(2, each(u64(1), u64.max_value()), [1, 2])) == :error(:no_space)
+  expect ann.get(2) == "ab"
+  ann.put(2, "cd")
 }

@@ -8,17 +8,18 @@ pub shared port Shared = SharedState<Tree>
 
 pub const root: NodeId = 0
 
-pub data Quota { max_files: Size }
+pub data Quota { max_files: Size, max_bytes: Size }
 
 pub type Tree {
   quota: Quota,
   nodes: Table<NodeId, Node> = Table(),
   names: Table<(NodeId, Text), NodeId> = Table(),  // Finds a node by its directory and its name.
   next_id: NodeId = root + 1,
+  used_bytes: Size = 0,  // The total of the nodes' lengths.
 }
 
 fn Tree.visit_tables(edit self, edit visitor: Visitor) {
-  @nodes.visit(edit visitor)
+  @nodes.visit_with_rows(edit visitor, Node.visit_tables)
   @names.visit(edit visitor)
 }
 
@@ -94,9 +95,44 @@ pub fn Tree.create(
   child.qid()
 }
 
-pub fn Tree.open(self, id: NodeId, how: OpenMode, user: Name) -> Qid {
+pub fn Tree.open(edit self, id: NodeId, how: OpenMode, user: Name) -> Qid {
   node = @node(id)
   node.check_open_mode(how)
   node.check_permission(user, how.access.permissions)
-  node.qid()
+  if how.truncates {
+    node.check_permission(user, may_write)
+    @resize(id, 0, user)
+  }
+
+  @node(id).qid()
+}
+
+pub fn Tree.read_file(self, id: NodeId, offset: u64, count: Size) -> List<u8> {
+  :file(file) = @nodes.at(id).content else fail Refusal.is_a_directory
+  file.read(offset, count)
+}
+
+pub fn Tree.write_file(edit self, id: NodeId, offset: u64, bytes: [u8], user: Name) {
+  if bytes.is_empty() { return }
+  if offset > @quota.max_bytes - bytes.size { fail Refusal.no_space }
+  edit node = @nodes.at_to_edit(id)
+  length_before = node.length()
+  :file(file) = edit node.content else panic("only a plain file is written at an offset")
+  file.write(Size(offset), bytes)
+  node.mark_modified(user)
+  @charge(node.length() - length_before)
+}
+
+fn Tree.resize(edit self, id: NodeId, length: Size, user: Name) {
+  @charge(length - @nodes.at(id).length())
+  edit node = @nodes.at_to_edit(id)
+  :file(file) = edit node.content else panic("only a plain file is resized")
+  file.resize(length)
+  node.mark_modified(user)
+}
+
+// Counts a change in a node's length against the quota.
+fn Tree.charge(edit self, growth: Int) {
+  if growth > @quota.max_bytes - @used_bytes { fail Refusal.no_space }
+  @used_bytes += growth
 }

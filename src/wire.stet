@@ -32,6 +32,8 @@ fn read_request(message_type: u8, edit fields: Cursor) -> Request {
     110 => :walk(fields.le32(), fields.le32(), read_names(edit fields))
     112 => :open(fields.le32(), open_mode(fields.u8()))
     114 => :create(fields.le32(), read_text(edit fields), fields.le32(), open_mode(fields.u8()))
+    116 => :read(fields.le32(), fields.le64(), fields.le32())
+    118 => :write(fields.le32(), fields.le64(), read_data(edit fields))
     120 => :clunk(fields.le32())
     124 => :stat(fields.le32())
     else => fail Refusal.unknown_type
@@ -43,6 +45,11 @@ fn read_text(edit fields: Cursor) -> Text {
   text = fields.bytes(size).utf8() else fail Refusal.malformed
   if text.bytes.has(0) { fail Refusal.malformed }
   text
+}
+
+fn read_data(edit fields: Cursor) -> List<u8> {
+  size = fields.le32()
+  fields.bytes(size)
 }
 
 fn read_names(edit fields: Cursor) -> List<Text> {
@@ -79,6 +86,8 @@ table reply_type(reply: Reply) -> u8 {
   :walk(_)       => 111
   :open(_, _)    => 113
   :create(_, _)  => 115
+  :read(_)       => 117
+  :write(_)      => 119
   :clunk         => 121
   :stat(_)       => 125
 }
@@ -99,6 +108,11 @@ fn put_reply(edit out: List<u8>, reply: Reply) {
       put_qid(edit out, qid)
       out.put_le32(io_size)
     }
+    :read(bytes) => {
+      out.put_le32(u32(bytes.size))
+      out.extend(bytes)
+    }
+    :write(count) => out.put_le32(count)
     :stat(stat) => {
       out.put_le16(u16(stat.encoded_size()))
       put_stat(edit out, stat)
