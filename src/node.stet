@@ -6,6 +6,8 @@ import ./protocol { Name, OpenMode, Qid, Refusal, Stat, directory_bit, may_write
 // An id is never used twice, so it's also the path in a file's qid.
 pub type NodeId = u64
 
+pub type Kind = directory | file
+
 // A directory lists its children in order of id, which is the order that they were created in.
 pub type Content = directory(List<NodeId>) | file(FileData)
 
@@ -63,6 +65,13 @@ pub fn Node.add_child(edit self, id: NodeId, user: Name) {
 }
 
 pub fn Node.qid(self) -> Qid { Qid { kind: u8(@mode >> 24), version: @version, path: @id } }
+
+pub fn Node.kind(self) -> Kind {
+  match @content {
+    :directory(_) => :directory
+    :file(_) => :file
+  }
+}
 
 pub fn Node.length(self) -> Size {
   match @content {

@@ -74,6 +74,7 @@ pub type Reply =
   | open(qid: Qid, io_size: u32)
   | create(qid: Qid, io_size: u32)
   | read(List<u8>)
+  | entries(List<Stat>)  // The Rread for a directory, which can't hold part of an entry.
   | write(count: u32)
   | clunk
   | stat(Stat)
@@ -104,5 +105,6 @@ pub table Refusal        | message: Str {
   bad_mode               | "illegal mode"
   denied                 | "permission denied"
   no_space               | "No space left on device"
+  bad_offset             | "bad offset in directory read"
   entry_too_large        | "no room for a whole directory entry"
 }

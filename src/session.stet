@@ -1,7 +1,8 @@
 // What the server knows about one connection, and how it answers each request. Nothing here waits.
 import shared_state
 import server/config
-import ./node { NodeId }
+import ./listing { Listing }
+import ./node { Kind, NodeId }
 import ./protocol {
   Access, Fid, MessageSize, Name, OpenMode, Refusal, Reply, Request, io_header_size,
   max_message_size, max_walk_names, no_fid,
@@ -12,7 +13,7 @@ const max_handles = 65_536
 const stat_header_size = 9  // The bytes of an Rstat that come before its entry.
 
 // `access` is none until the handle is opened.
-data Handle { node: NodeId, user: Name, access: Access? = none }
+data Handle { node: NodeId, user: Name, access: Access? = none, listing: Listing = Listing() }
 
 pub type Session {
   pub readonly has_version: Bool = false,
@@ -92,14 +93,26 @@ fn Session.create(edit self, fid: Fid, name: Text, mode: u32, how: OpenMode) -> 
   :create(qid, u32(@io_size()))
 }
 
-fn Session.read(self, fid: Fid, offset: u64, count: Size) -> Reply {
+fn Session.read(edit self, fid: Fid, offset: u64, count: Size) -> Reply {
   Handle { node, access, .. } = @handle(fid)
   if access?.can_read != true { fail Refusal.wrong_access }
-  :read(shared_state.read(Shared, tree => tree.read_file(node, offset, count)))
+  match kind_of(node) {
+    :directory => @read_directory(fid, offset, count)
+    :file => :read(shared_state.read(Shared, tree => tree.read_file(node, offset, count)))
+  }
+}
+
+fn Session.read_directory(edit self, fid: Fid, offset: u64, count: Size) -> Reply {
+  edit handle = @handles.get(fid) else fail Refusal.unknown_fid
+  var listing = handle.listing.seek(offset)
+  page = shared_state.read(Shared, tree => tree.read_directory(handle.node, listing.last_id, count))
+  listing.advance(page, count)
+  handle.listing = listing
+  :entries(page.entries)
 }
 
 fn Session.write(self, fid: Fid, offset: u64, bytes: [u8]) -> Reply {
-  Handle { node, user, access } = @handle(fid)
+  Handle { node, user, access, .. } = @handle(fid)
   if access?.can_write != true { fail Refusal.wrong_access }
   check_memory()
   shared_state.change(Shared, (tree, _) => tree.write_file(node, offset, bytes, user))
@@ -133,6 +146,8 @@ fn Session.check_unused(self, fid: Fid) {
   if fid == no_fid or @handles.has(fid) { fail Refusal.fid_in_use }
   if @handles.size >= max_handles { fail Refusal.too_many_fids }
 }
+
+fn kind_of(node: NodeId) -> Kind { shared_state.read(Shared, tree => tree.kind(node)) }
 
 // The process may have less memory than the tree's quota allows for.
 fn check_memory() {

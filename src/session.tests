@@ -35,6 +35,16 @@ fn Session.make(edit self, fid: Fid, path: Str, mode: u32 = 0o666) {
   expect @ask(:create(fid, name else panic("a path begins with /"), mode, how)) is :create(_, _)
 }
 
+fn Session.open_path(edit self, fid: Fid, path: Str, how: OpenMode = updating) {
+  @reach(fid, path)
+  expect @ask(:open(fid, how)) is :open(_, _)
+}
+
+fn Session.list(edit self, fid: Fid, offset: u64 = 0, count: u32 = 8192) -> Text {
+  :entries(entries) = @ask(:read(fid, offset, count)) else panic("the read was refused")
+  entries.map(entry => "{entry.name}").join(" ")
+}
+
 fn Session.entry(edit self, fid: Fid) -> Stat {
   :stat(stat) = @ask(:stat(fid)) else panic("the stat was refused")
   stat
@@ -165,4 +175,33 @@ test "a write past the quota changes nothing" {
   expect ann.ask(:write(2, each(u64(1), u64.max_value()), [1, 2])) == :error(:no_space)
   expect ann.get(2) == "ab"
   ann.put(2, "cd")
+}
+
+const entry_size = 60  // For a file of ann's that has a one-letter name.
+
+// Makes five files, as fids 1 to 5, and opens the root as fid 9.
+fn listing_five_files() -> Session {
+  var ann = attached()
+  for index, name in names_in("a/b/c/d/e") { ann.make(Fid(index + 1), "/{name}") }
+  ann.open_path(9, "/", reading)
+  ann
+}
+
+test "a directory read returns the whole entries that fit, and the next goes on from there" {
+  var ann = listing_five_files()
+  expect ann.list(9, 0, 3 * entry_size - 1) == "a b"
+  expect ann.list(9, 2 * entry_size, entry_size) == "c"
+  expect ann.ask(:read(9, entry_size, 999)) == :error(:bad_offset)
+  expect ann.list(9, 3 * entry_size) == "d e"
+  expect ann.list(9, 5 * entry_size) == ""
+  expect ann.list(9, 0) == "a b c d e"
+}
+
+test "a read that's too small for an entry is refused, unless it only tops up the last read" {
+  var ann = listing_five_files()
+  expect ann.ask(:read(9, 0, entry_size - 1)) == :error(:entry_too_large)
+  expect ann.list(9, 0, entry_size + 10) == "a"
+  expect ann.list(9, entry_size, 10) == ""
+  expect ann.ask(:read(9, entry_size, 11)) == :error(:entry_too_large)
+  expect ann.list(9, entry_size) == "b c d e"
 }

@@ -1,7 +1,8 @@
 // The file tree that all connections share. A change runs on a draft, so one that fails partway
 // leaves the tree as it was.
 import shared_state { SharedState, Table, Visitor }
-import ./node { Node, NodeId, file_name, now }
+import ./listing { Page, fill_page }
+import ./node { Kind, Node, NodeId, file_name, now }
 import ./protocol { Name, OpenMode, Qid, Refusal, Stat, directory_bit, may_execute, may_write }
 
 pub shared port Shared = SharedState<Tree>
@@ -43,6 +44,8 @@ pub fn new(quota: Quota) -> SharedState<Tree> {
 fn Tree.node(self, id: NodeId) -> read Node { @nodes.get(id) else fail Refusal.not_found }
 
 pub fn Tree.stat(self, id: NodeId) -> Stat { @node(id).stat() }
+
+pub fn Tree.kind(self, id: NodeId) -> Kind { @nodes.at(id).kind() }
 
 // Returns a qid for each name, as far as the walk gets. It fails only if the first name does.
 pub fn Tree.walk(self, start: NodeId, names: [Text], user: Str) -> List<Qid> {
@@ -107,8 +110,15 @@ pub fn Tree.open(edit self, id: NodeId, how: OpenMode, user: Name) -> Qid {
   @node(id).qid()
 }
 
+// Returns the entries that come after `last_id`, as far as they fit in `count` bytes.
+pub fn Tree.read_directory(self, id: NodeId, last_id: NodeId, count: Size) -> Page {
+  :directory(children) = @nodes.at(id).content else panic("only a directory is listed")
+  start = children.partition_point(child => child <= last_id)
+  fill_page(children[start..], count, child => @nodes.at(child).stat())
+}
+
 pub fn Tree.read_file(self, id: NodeId, offset: u64, count: Size) -> List<u8> {
-  :file(file) = @nodes.at(id).content else fail Refusal.is_a_directory
+  :file(file) = @nodes.at(id).content else panic("only a plain file is read at an offset")
   file.read(offset, count)
 }
 

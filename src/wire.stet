@@ -87,6 +87,7 @@ table reply_type(reply: Reply) -> u8 {
   :open(_, _)    => 113
   :create(_, _)  => 115
   :read(_)       => 117
+  :entries(_)    => 117
   :write(_)      => 119
   :clunk         => 121
   :stat(_)       => 125
@@ -111,6 +112,10 @@ fn put_reply(edit out: List<u8>, reply: Reply) {
     :read(bytes) => {
       out.put_le32(u32(bytes.size))
       out.extend(bytes)
+    }
+    :entries(entries) => {
+      out.put_le32(u32(entries.sum(entry => entry.encoded_size())))
+      for entry in entries { put_stat(edit out, entry) }
     }
     :write(count) => out.put_le32(count)
     :stat(stat) => {
