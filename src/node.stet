@@ -22,6 +22,7 @@ pub data Node {
   modified_at: u32,
   modified_by: Name,
   content: Content,
+  is_removed: Bool = false,  // A removed node is kept until nobody has it open.
 }
 
 pub fn Node.visit_tables(edit self, edit visitor: Visitor) {
@@ -61,6 +62,12 @@ pub fn Node.new_child(self, id: NodeId, name: Name, mode: u32, user: Name) -> No
 pub fn Node.add_child(edit self, id: NodeId, user: Name) {
   :directory(children) = edit @content else panic("a parent is a directory")
   children.push(id)
+  @mark_modified(user)
+}
+
+pub fn Node.remove_child(edit self, id: NodeId, user: Name) {
+  :directory(children) = edit @content else panic("a parent is a directory")
+  children.remove(children.partition_point(child => child < id))
   @mark_modified(user)
 }
 

@@ -63,6 +63,7 @@ pub type Request =
   | read(fid: Fid, offset: u64, count: u32)
   | write(fid: Fid, offset: u64, bytes: List<u8>)
   | clunk(Fid)
+  | remove(Fid)
   | stat(Fid)
   | invalid(Refusal)  // A message that has a tag, but can't be understood.
 
@@ -77,6 +78,7 @@ pub type Reply =
   | entries(List<Stat>)  // The Rread for a directory, which can't hold part of an entry.
   | write(count: u32)
   | clunk
+  | remove
   | stat(Stat)
 
 pub data Response { tag: Tag, reply: Reply }
@@ -101,6 +103,8 @@ pub table Refusal        | message: Str {
   exists                 | "file already exists"
   not_a_directory        | "not a directory"
   is_a_directory         | "Is a directory"
+  not_empty              | "directory is not empty"
+  removed                | "file has been removed"
   bad_name               | "illegal name"
   bad_mode               | "illegal mode"
   denied                 | "permission denied"

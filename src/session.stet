@@ -3,6 +3,7 @@ import shared_state
 import server/config
 import ./listing { Listing }
 import ./node { Kind, NodeId }
+import ./opens { ClientId, Opener }
 import ./protocol {
   Access, Fid, MessageSize, Name, OpenMode, Refusal, Reply, Request, io_header_size,
   max_message_size, max_walk_names, no_fid,
@@ -15,13 +16,23 @@ const stat_header_size = 9  // The bytes of an Rstat that come before its entry.
 // `access` is none until the handle is opened.
 data Handle { node: NodeId, user: Name, access: Access? = none, listing: Listing = Listing() }
 
+// However a connection ends, even in a panic, its Client is dropped, and that closes its files.
+unique type Client { id: ClientId } cleanup close_all(id)
+
+fn close_all(client: ClientId) {
+  shared_state.change(Shared, (tree, _) => tree.close_all(client))
+}
+
 pub type Session {
+  client: Client,
   pub readonly has_version: Bool = false,
   pub readonly message_size: MessageSize = max_message_size,
   handles: Map<Fid, Handle> = Map(),
 }
 
-pub fn Session.new() -> Session { Session {} }
+pub fn Session.new() -> Session {
+  Session { client: Client { id: shared_state.change(Shared, (tree, _) => tree.new_client()) } }
+}
 
 pub fn Session.answer(edit self, request: Request) -> Reply {
   @perform(request) catch refusal { :error(refusal) }
@@ -39,6 +50,7 @@ fn Session.perform(edit self, request: Request) -> Reply fails Refusal {
     :read(fid, offset, count) => @read(fid, offset, min(Int(count), @io_size()))
     :write(fid, offset, bytes) => @write(fid, offset, bytes)
     :clunk(fid) => @clunk(fid)
+    :remove(fid) => @remove(fid)
     :stat(fid) => @stat(fid)
     :invalid(refusal) => fail refusal
   }
@@ -48,6 +60,7 @@ fn Session.perform(edit self, request: Request) -> Reply fails Refusal {
 fn Session.negotiate(edit self, offered_size: u32, version: Str) -> Reply {
   @has_version = false
   @handles.clear()
+  close_all(@client.id)
   @message_size = MessageSize.of(min(Int(offered_size), max_message_size))
     else fail Refusal.message_size_too_small
 
@@ -80,7 +93,8 @@ fn Session.walk(edit self, fid: Fid, new_fid: Fid, names: [Text]) -> Reply {
 
 fn Session.open(edit self, fid: Fid, how: OpenMode) -> Reply {
   Handle { node, user, .. } = @unopened_handle(fid)
-  qid = shared_state.change(Shared, (tree, _) => tree.open(node, how, user))
+  opener = @opener(fid)
+  qid = shared_state.change(Shared, (tree, _) => tree.open(node, how, opener, user))
   @handles[fid] = Handle { node, user, access: how.access }
   :open(qid, u32(@io_size()))
 }
@@ -88,7 +102,8 @@ fn Session.open(edit self, fid: Fid, how: OpenMode) -> Reply {
 fn Session.create(edit self, fid: Fid, name: Text, mode: u32, how: OpenMode) -> Reply {
   Handle { node, user, .. } = @unopened_handle(fid)
   check_memory()
-  qid = shared_state.change(Shared, (tree, _) => tree.create(node, name, mode, how, user))
+  opener = @opener(fid)
+  qid = shared_state.change(Shared, (tree, _) => tree.create(node, name, mode, how, opener, user))
   @handles[fid] = Handle { node: qid.path, user, access: how.access }
   :create(qid, u32(@io_size()))
 }
@@ -121,7 +136,25 @@ fn Session.write(self, fid: Fid, offset: u64, bytes: [u8]) -> Reply {
 
 fn Session.clunk(edit self, fid: Fid) -> Reply {
   if @handles.swap_remove(fid) is none { fail Refusal.unknown_fid }
+  @close(fid)
   :clunk
+}
+
+// The handle is released even if its file can't be removed.
+fn Session.remove(edit self, fid: Fid) -> Reply {
+  handle = @handles.swap_remove(fid) else fail Refusal.unknown_fid
+  shared_state.change(Shared, (tree, _) => tree.remove(handle.node, handle.user)) catch refusal {
+    @close(fid)
+    fail refusal
+  }
+
+  @close(fid)
+  :remove
+}
+
+fn Session.close(self, fid: Fid) {
+  opener = @opener(fid)
+  shared_state.change(Shared, (tree, _) => tree.close(opener))
 }
 
 fn Session.stat(self, fid: Fid) -> Reply {
@@ -133,6 +166,8 @@ fn Session.stat(self, fid: Fid) -> Reply {
 
 // The most data that one read returns.
 fn Session.io_size(self) -> Size { @message_size - io_header_size }
+
+fn Session.opener(self, fid: Fid) -> Opener { Opener { client: @client.id, fid } }
 
 fn Session.handle(self, fid: Fid) -> read Handle { @handles.get(fid) else fail Refusal.unknown_fid }
 

@@ -205,3 +205,58 @@ test "a read that's too small for an entry is refused, unless it only tops up th
   expect ann.ask(:read(9, entry_size, 11)) == :error(:entry_too_large)
   expect ann.list(9, entry_size) == "b c d e"
 }
+
+test "a remove releases its fid, even if it's refused" {
+  var ann = attached(), bob = attached("bob")
+  ann.make(1, "/d", directory_bit | 0o755)
+  ann.make(2, "/d/a")
+  bob.reach(1, "/d/a")
+  expect bob.ask(:remove(1)) == :error(:denied)
+  expect bob.ask(:remove(0)) == :error(:denied)
+  expect ann.ask(:remove(1)) == :error(:not_empty)
+  expect ann.ask(:clunk(1)) == :error(:unknown_fid)
+  expect ann.ask(:remove(2)) == :remove
+
+  ann.reach(1, "/d")
+  ann.reach(2, "/d")
+  ann.open_path(3, "/d", reading)
+  expect ann.ask(:remove(1)) == :remove
+  expect ann.ask(:create(2, "a", 0o666, reading)) == :error(:removed)
+  expect ann.ask(:walk(2, 4, [".."])) == :error(:removed)
+}
+
+test "a removed file keeps its bytes, and its share of the quota, until it's closed" {
+  var ann = attached(), bob = attached("bob")
+  ann.make(1, "/a")
+  ann.put(1, "x", offset: max_bytes - 1)
+  bob.open_path(1, "/a")
+  bob.reach(2, "/a")
+  expect ann.ask(:remove(1)) == :remove
+
+  ann.make(1, "/a")
+  expect bob.ask(:open(2, reading)) == :error(:removed)
+  expect bob.get(1, offset: max_bytes - 1) == "x"
+  expect ann.ask(:write(1, 0, [1])) == :error(:no_space)
+  expect bob.ask(:remove(1)) == :error(:removed)
+  ann.put(1, "y")
+  bob.reach(1, "/a")
+}
+
+test "a listing neither skips nor repeats an entry when others come and go" {
+  var ann = listing_five_files()
+  expect ann.list(9, 0, 2 * entry_size) == "a b"
+  for fid in [1, 2, 4] { expect ann.ask(:remove(Fid(fid))) == :remove }
+  ann.make(6, "/f")
+  expect ann.list(9, 2 * entry_size) == "c e f"
+}
+
+test "a file that's opened to be removed on close goes with a clunk, a remove or a new version" {
+  var ann = attached(), bob = attached("bob")
+  expect ann.ask(:create(0, "a", 0o666, OpenMode { ..updating, removes_on_close: true }))
+    is :create(_, _)
+  bob.open_path(1, "/", reading)
+  expect bob.list(1) == "a"
+  request: Request = each(:clunk(0), :remove(0), :version(8192, "9P2000"))
+  expect ann.ask(request) is not :error(_)
+  expect bob.list(1) == ""
+}

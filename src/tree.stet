@@ -3,6 +3,7 @@
 import shared_state { SharedState, Table, Visitor }
 import ./listing { Page, fill_page }
 import ./node { Kind, Node, NodeId, file_name, now }
+import ./opens { ClientId, OpenFile, Opener, Opens }
 import ./protocol { Name, OpenMode, Qid, Refusal, Stat, directory_bit, may_execute, may_write }
 
 pub shared port Shared = SharedState<Tree>
@@ -15,13 +16,16 @@ pub type Tree {
   quota: Quota,
   nodes: Table<NodeId, Node> = Table(),
   names: Table<(NodeId, Text), NodeId> = Table(),  // Finds a node by its directory and its name.
+  opens: Opens = Opens(),
   next_id: NodeId = root + 1,
+  next_client: ClientId = 0,
   used_bytes: Size = 0,  // The total of the nodes' lengths.
 }
 
 fn Tree.visit_tables(edit self, edit visitor: Visitor) {
   @nodes.visit_with_rows(edit visitor, Node.visit_tables)
   @names.visit(edit visitor)
+  @opens.visit_tables(edit visitor)
 }
 
 pub fn new(quota: Quota) -> SharedState<Tree> {
@@ -41,7 +45,17 @@ pub fn new(quota: Quota) -> SharedState<Tree> {
   shared_state.new(tree, Tree.visit_tables)
 }
 
-fn Tree.node(self, id: NodeId) -> read Node { @nodes.get(id) else fail Refusal.not_found }
+pub fn Tree.new_client(edit self) -> ClientId { replace(edit @next_client, @next_client + 1) }
+
+// A handle that isn't open may outlast its node.
+fn Tree.node(self, id: NodeId) -> read Node { @nodes.get(id) else fail Refusal.removed }
+
+// Finds a node that's still in its directory.
+fn Tree.linked_node(self, id: NodeId) -> read Node {
+  node = @node(id)
+  if node.is_removed { fail Refusal.removed }
+  node
+}
 
 pub fn Tree.stat(self, id: NodeId) -> Stat { @node(id).stat() }
 
@@ -64,7 +78,7 @@ pub fn Tree.walk(self, start: NodeId, names: [Text], user: Str) -> List<Qid> {
 }
 
 fn Tree.step(self, from: NodeId, name: Text, user: Str) -> Qid {
-  directory = @node(from)
+  directory = @linked_node(from)
   directory.check_directory(user, may_execute)
   id = if name == ".." {
     directory.parent
@@ -82,9 +96,10 @@ pub fn Tree.create(
   name: Text,
   mode: u32,
   how: OpenMode,
+  opener: Opener,
   user: Name,
 ) -> Qid {
-  parent = @node(parent_id)
+  parent = @linked_node(parent_id)
   parent.check_directory(user, may_write)
   child = parent.new_child(@next_id, file_name(name), mode, user)
   child.check_open_mode(how)
@@ -95,19 +110,63 @@ pub fn Tree.create(
   @nodes.put(child.id, child)
   @names.put((parent_id, name), child.id)
   @nodes.at_to_edit(parent_id).add_child(child.id, user)
+  @opens.add(opener, OpenFile { node: child.id, user, removes_on_close: how.removes_on_close })
   child.qid()
 }
 
-pub fn Tree.open(edit self, id: NodeId, how: OpenMode, user: Name) -> Qid {
-  node = @node(id)
+pub fn Tree.open(edit self, id: NodeId, how: OpenMode, opener: Opener, user: Name) -> Qid {
+  node = @linked_node(id)
   node.check_open_mode(how)
   node.check_permission(user, how.access.permissions)
+  if how.removes_on_close { @check_may_unlink(node, user) }
   if how.truncates {
     node.check_permission(user, may_write)
     @resize(id, 0, user)
   }
 
+  @opens.add(opener, OpenFile { node: id, user, removes_on_close: how.removes_on_close })
   @node(id).qid()
+}
+
+// Does nothing if the handle isn't open.
+pub fn Tree.close(edit self, opener: Opener) {
+  file = @opens.remove(opener) else return
+  if @nodes.at(file.node).is_removed {
+    @free_if_closed(file.node)
+  } else if file.removes_on_close {
+    @unlink(file.node, file.user)
+  }
+}
+
+pub fn Tree.close_all(edit self, client: ClientId) {
+  for fid in @opens.fids_of(client) { @close(Opener { client, fid }) }
+}
+
+pub fn Tree.remove(edit self, id: NodeId, user: Name) {
+  node = @linked_node(id)
+  @check_may_unlink(node, user)
+  if node.content is :directory([_, ..]) { fail Refusal.not_empty }
+  @unlink(id, user)
+}
+
+fn Tree.check_may_unlink(self, node: Node, user: Str) {
+  if node.id == root { fail Refusal.denied }
+  @nodes.at(node.parent).check_permission(user, may_write)
+}
+
+fn Tree.unlink(edit self, id: NodeId, user: Name) {
+  edit node = @nodes.at_to_edit(id)
+  node.is_removed = true
+  parent = node.parent
+  @names.remove((parent, node.name))
+  @nodes.at_to_edit(parent).remove_child(id, user)
+  @free_if_closed(id)
+}
+
+fn Tree.free_if_closed(edit self, id: NodeId) {
+  if @opens.has(id) { return }
+  @used_bytes -= @nodes.at(id).length()
+  @nodes.remove(id)
 }
 
 // Returns the entries that come after `last_id`, as far as they fit in `count` bytes.

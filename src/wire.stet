@@ -35,6 +35,7 @@ fn read_request(message_type: u8, edit fields: Cursor) -> Request {
     116 => :read(fields.le32(), fields.le64(), fields.le32())
     118 => :write(fields.le32(), fields.le64(), read_data(edit fields))
     120 => :clunk(fields.le32())
+    122 => :remove(fields.le32())
     124 => :stat(fields.le32())
     else => fail Refusal.unknown_type
   }
@@ -90,6 +91,7 @@ table reply_type(reply: Reply) -> u8 {
   :entries(_)    => 117
   :write(_)      => 119
   :clunk         => 121
+  :remove        => 123
   :stat(_)       => 125
 }
 
@@ -122,7 +124,7 @@ fn put_reply(edit out: List<u8>, reply: Reply) {
       out.put_le16(u16(stat.encoded_size()))
       put_stat(edit out, stat)
     }
-    :clunk => {}
+    :clunk | :remove => {}
   }
 }
 
