@@ -1,6 +1,10 @@
 // These tests run the real main on a simulated network and clock, and look at the bytes it sends.
-import server/scenarios { checkpoint, send_sigterm, write_bytes }
-import ./messages { counted, le, message, qid, r_error, r_version, t_attach, t_version }
+import tasks
+import server/scenarios { checkpoint, close, send_sigterm, wait, write_bytes }
+import ./messages {
+  counted, le, message, qid, r_error, r_read, r_version, r_write, t_attach, t_create, t_open,
+  t_read, t_version, t_walk, t_write,
+}
 
 with scenarios
 
@@ -15,6 +19,21 @@ fn send(client: Str, bytes: [u8]) -> List<u8> { write_bytes(client, bytes, 1s).b
 fn attach(client: Str) {
   expect send(client, t_version(8192, "9P2000")) == r_version(8192, "9P2000")
   expect send(client, t_attach(1, 0, "ann")).get(4) == 105
+}
+
+// Connects each client, with the same pipe open as fid 1.
+fn share_pipe(clients: [Str]) {
+  for index, client in clients {
+    attach(client)
+    if index == 0 {
+      expect send(client, t_walk(1, 0, 1, [])) == message(111, 1, le(2, 0))
+      expect send(client, t_create(1, 1, "pipe", 0x0020_01B6, 2))
+        == message(115, 1, qid(0, 0, 1) + le(4, 8168))
+    } else {
+      expect send(client, t_walk(1, 0, 1, ["pipe"])) == message(111, 1, le(2, 1) + qid(0, 0, 1))
+      expect send(client, t_open(1, 1, 2)) == message(113, 1, qid(0, 0, 1) + le(4, 8168))
+    }
+  }
 }
 
 test "a client agrees on a version, and attaches without signing in" {
@@ -67,12 +86,77 @@ test "a client that doesn't begin with 9P is disconnected" {
   with_server(() => { expect write_bytes("a", message(12, 1), 1s).is_closed() })
 }
 
-test "a shutdown doesn't wait for an idle client" {
+test "a shutdown doesn't wait for an idle client, or for a waiting read" {
   with_server(() => {
-    attach("a")
+    share_pipe(["a", "b"])
+    expect send("b", t_read(1, 1, 9)).is_empty()
     since = checkpoint()
     send_sigterm()
     expect since.exit_codes() == [0]
     expect checkpoint().at - since.at < 1000
+  })
+}
+
+test "a read waits as long as it takes, even behind half of another message" {
+  with_server(() => {
+    share_pipe(["a", "b"])
+    expect send("a", t_read(7, 1, 2) + t_walk(8, 0, 2, [])) == message(111, 8, le(2, 0))
+    wait(2h)
+    next = t_read(9, 1, 2)
+    expect send("a", next[..10]).is_empty()
+    expect send("b", t_write(1, 1, "abc")) == r_write(1, 3)
+    expect send("a", []) == r_read(7, "ab")
+    expect send("a", next[10..]) == r_read(9, "c")
+  })
+}
+
+test "a dropped connection's read takes nothing, and its scratch file is removed" {
+  with_server(() => {
+    share_pipe(["a", "b"])
+    expect send("a", t_create(1, 0, "scratch", 0o666, 0x42)).get(4) == 115
+    expect send("a", t_read(7, 1, 9)).is_empty()
+    close("a")
+    wait(1s)
+    expect send("b", t_write(1, 1, "abc")) == r_write(1, 3)
+    expect send("b", t_read(1, 1, 9)) == r_read(1, "abc")
+    expect send("b", t_walk(1, 0, 2, ["scratch"])) == r_error(1, "file does not exist")
+  })
+}
+
+test "reusing the tag of a waiting call closes the connection" {
+  with_server(() => {
+    share_pipe(["a"])
+    reply = write_bytes("a", t_read(7, 1, 9) + t_write(7, 1, "x"), 1s)
+    expect reply.bytes().is_empty() and reply.is_closed()
+  })
+}
+
+test "a client that never agrees on a version is disconnected" {
+  with_server(() => {
+    expect send("a", t_version(8192, "9P1")) == r_version(8192, "unknown")
+    expect write_bytes("a", [], 2m).is_closed()
+  })
+}
+
+test "of clients that create one name at once, just one succeeds" {
+  with_server(() => {
+    clients = ["a", "b", "c"]
+    for client in clients { attach(client) }
+    replies = simulate(
+      only: [],
+      () => tasks.map(clients, client => send(client, t_create(1, 0, "x", 0o666, 2))),
+    )
+    expect replies.count(reply => reply.get(4) == 115) == 1
+    expect replies.count(reply => reply == r_error(1, "file already exists")) == 2
+  })
+}
+
+test "clients that read and write a pipe at once get each byte once" {
+  with_server(() => {
+    clients = ["a", "b", "c", "d"]
+    share_pipe(["a", "b", "c", "d"])
+    requests = [t_read(1, 1, 1), t_read(1, 1, 1), t_write(1, 1, "x"), t_write(1, 1, "y")]
+    replies = simulate(only: [], () => tasks.map_index(4, i => send(clients[i], requests[i])))
+    expect replies[..2].sorted() == [r_read(1, "x"), r_read(1, "y")]
   })
 }

@@ -27,3 +27,33 @@ pub fn t_attach(tag: Int, fid: Int, user: [u8]) -> List<u8> {
 }
 
 pub fn r_error(tag: Int, text: Str) -> List<u8> { message(107, tag, counted(text)) }
+
+pub fn t_walk(tag: Int, fid: Int, new_fid: Int, names: [Str]) -> List<u8> {
+  message(
+    110,
+    tag,
+    le(4, fid) + le(4, new_fid) + le(2, names.size) + names.flat_map(name => counted(name)),
+  )
+}
+
+pub fn t_open(tag: Int, fid: Int, how: Int) -> List<u8> {
+  message(112, tag, le(4, fid) + le(1, how))
+}
+
+pub fn t_create(tag: Int, fid: Int, name: Str, mode: Int, how: Int) -> List<u8> {
+  message(114, tag, le(4, fid) + counted(name) + le(4, mode) + le(1, how))
+}
+
+pub fn t_read(tag: Int, fid: Int, count: Int) -> List<u8> {
+  message(116, tag, le(4, fid) + le(8, 0) + le(4, count))
+}
+
+pub fn r_read(tag: Int, bytes: [u8]) -> List<u8> {
+  message(117, tag, concat([le(4, bytes.size), bytes]))
+}
+
+pub fn t_write(tag: Int, fid: Int, bytes: [u8]) -> List<u8> {
+  message(118, tag, concat([le(4, fid), le(8, 0), le(4, bytes.size), bytes]))
+}
+
+pub fn r_write(tag: Int, count: Int) -> List<u8> { message(119, tag, le(4, count)) }

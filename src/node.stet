@@ -1,15 +1,16 @@
 // One file or directory, and the rules that don't involve any other.
 import shared_state { Visitor }
 import ./file_data { FileData }
+import ./pipe { Pipe }
 import ./protocol { Name, OpenMode, Qid, Refusal, Stat, directory_bit, may_write }
 
 // An id is never used twice, so it's also the path in a file's qid.
 pub type NodeId = u64
 
-pub type Kind = directory | file
+pub type Kind = directory | file | pipe
 
 // A directory lists its children in order of id, which is the order that they were created in.
-pub type Content = directory(List<NodeId>) | file(FileData)
+pub type Content = directory(List<NodeId>) | file(FileData) | pipe(Pipe)
 
 pub data Node {
   id: NodeId,
@@ -43,6 +44,7 @@ pub fn Node.new_child(self, id: NodeId, name: Name, mode: u32, user: Name) -> No
   (content, inherited): (Content, u32) = match mode & ~0o777 {
     0 => (:file(FileData()), 0o666)
     protocol.directory_bit => (:directory([]), 0o777)
+    protocol.pipe_bit => (:pipe(Pipe()), 0o666)
     else => fail Refusal.bad_mode
   }
 
@@ -77,6 +79,7 @@ pub fn Node.kind(self) -> Kind {
   match @content {
     :directory(_) => :directory
     :file(_) => :file
+    :pipe(_) => :pipe
   }
 }
 
@@ -84,6 +87,7 @@ pub fn Node.length(self) -> Size {
   match @content {
     :directory(_) => 0
     :file(file) => file.size
+    :pipe(pipe) => pipe.unread.size
   }
 }
 

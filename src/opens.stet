@@ -46,3 +46,5 @@ pub fn Opens.remove(edit self, opener: Opener) -> OpenFile? {
 pub fn Opens.has(self, node: NodeId) -> Bool { @by_node.has(node) }
 
 pub fn Opens.fids_of(self, client: ClientId) -> List<Fid> { @by_client.get(client)?.keys() else [] }
+
+pub fn Opens.clients_of(self, node: NodeId) -> List<ClientId> { @by_node.get(node)?.keys() else [] }

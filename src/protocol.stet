@@ -23,6 +23,7 @@ pub const may_execute: u32 = 1
 
 // A file's mode has these bits above its nine permission bits.
 pub const directory_bit: u32 = 0x8000_0000
+pub const pipe_bit: u32 = 0x0020_0000  // This one is borrowed from 9P2000.u.
 
 // The server's identity for a file. `kind` is the top byte of its mode.
 pub data Qid { kind: u8, version: u32, path: u64 }
@@ -95,7 +96,9 @@ pub table Refusal        | message: Str {
   bad_user               | "illegal user name"
   fid_in_use             | "fid already in use"
   too_many_fids          | "Too many open files"
+  too_many_waiting       | "too many waiting requests"
   unknown_fid            | "fid unknown or out of range"
+  clunked                | "fid was clunked"
   already_open           | "file already open for I/O"
   wrong_access           | "bad use of fid"
   too_many_names         | "too many names in walk"

@@ -1,14 +1,16 @@
 // What the server knows about one connection, and how it answers each request. Nothing here waits.
 import shared_state
+import tasks
 import server/config
 import ./listing { Listing }
 import ./node { Kind, NodeId }
 import ./opens { ClientId, Opener }
 import ./protocol {
-  Access, Fid, MessageSize, Name, OpenMode, Refusal, Reply, Request, io_header_size,
+  Access, Fid, MessageSize, Name, OpenMode, Refusal, Reply, Request, Response, Tag, io_header_size,
   max_message_size, max_walk_names, no_fid,
 }
-import ./tree { Shared, root }
+import ./tree { Shared, pipe_changed_for, root }
+import ./waiting { Call, Waiting }
 
 const max_handles = 65_536
 const stat_header_size = 9  // The bytes of an Rstat that come before its entry.
@@ -20,7 +22,7 @@ data Handle { node: NodeId, user: Name, access: Access? = none, listing: Listing
 unique type Client { id: ClientId } cleanup close_all(id)
 
 fn close_all(client: ClientId) {
-  shared_state.change(Shared, (tree, _) => tree.close_all(client))
+  shared_state.change(Shared, (tree, tx) => tree.close_all(edit tx, client))
 }
 
 pub type Session {
@@ -28,17 +30,51 @@ pub type Session {
   pub readonly has_version: Bool = false,
   pub readonly message_size: MessageSize = max_message_size,
   handles: Map<Fid, Handle> = Map(),
+  pub readonly waiting: Waiting = Waiting(),
 }
 
 pub fn Session.new() -> Session {
   Session { client: Client { id: shared_state.change(Shared, (tree, _) => tree.new_client()) } }
 }
 
-pub fn Session.answer(edit self, request: Request) -> Reply {
-  @perform(request) catch refusal { :error(refusal) }
+// Returns what to send now. If the request has to wait, its reply comes from `resume`.
+pub fn Session.answer(edit self, tag: Tag, request: Request) -> List<Response> {
+  require not @waiting.has(tag)
+
+  var responses = List<Response>()
+  if request is :clunk(fid) | :remove(fid) {
+    responses =
+      @waiting.remove_calls_on(fid).map(ended => Response { tag: ended, reply: :error(:clunked) })
+  }
+
+  outcome: Reply? = @perform(tag, request) catch refusal { :error(refusal) }
+  if outcome is some(reply) { responses.push(Response { tag, reply }) }
+  responses
 }
 
-fn Session.perform(edit self, request: Request) -> Reply fails Refusal {
+// Completes the oldest waiting call whose pipe is ready for it, if there is one.
+pub fn Session.resume(edit self) -> Response? {
+  call = @waiting.calls[try @find_ready_call()]
+  response = Response { tag: call.tag, reply: complete(call) }
+  @waiting.remove(response.tag)
+  response
+}
+
+pub fn Session.can_resume(self) -> Bool { @find_ready_call() is not none }
+
+// This is woken whenever `can_resume` may have become true.
+pub fn Session.wakeup(self) -> tasks.Notify { pipe_changed_for(@client.id) }
+
+fn Session.find_ready_call(self) -> Int? {
+  calls = @waiting.calls[..]
+  shared_state.read(
+    Shared,
+    tree => calls.find_where(call => tree.is_pipe_ready(call.pipe, call.direction())),
+  )
+}
+
+// Returns none if the request has to wait.
+fn Session.perform(edit self, tag: Tag, request: Request) -> Reply? fails Refusal {
   if not @has_version and request is not :version(_, _) { fail Refusal.no_version }
   match request {
     :version(message_size, version) => @negotiate(message_size, version)
@@ -47,8 +83,8 @@ fn Session.perform(edit self, request: Request) -> Reply fails Refusal {
     :walk(fid, new_fid, names) => @walk(fid, new_fid, names)
     :open(fid, how) => @open(fid, how)
     :create(fid, name, mode, how) => @create(fid, name, mode, how)
-    :read(fid, offset, count) => @read(fid, offset, min(Int(count), @io_size()))
-    :write(fid, offset, bytes) => @write(fid, offset, bytes)
+    :read(fid, offset, count) => @read(tag, fid, offset, min(Int(count), @io_size()))
+    :write(fid, offset, bytes) => @write(tag, fid, offset, bytes)
     :clunk(fid) => @clunk(fid)
     :remove(fid) => @remove(fid)
     :stat(fid) => @stat(fid)
@@ -60,6 +96,7 @@ fn Session.perform(edit self, request: Request) -> Reply fails Refusal {
 fn Session.negotiate(edit self, offered_size: u32, version: Str) -> Reply {
   @has_version = false
   @handles.clear()
+  @waiting = Waiting()
   close_all(@client.id)
   @message_size = MessageSize.of(min(Int(offered_size), max_message_size))
     else fail Refusal.message_size_too_small
@@ -108,12 +145,14 @@ fn Session.create(edit self, fid: Fid, name: Text, mode: u32, how: OpenMode) -> 
   :create(qid, u32(@io_size()))
 }
 
-fn Session.read(edit self, fid: Fid, offset: u64, count: Size) -> Reply {
+fn Session.read(edit self, tag: Tag, fid: Fid, offset: u64, count: Size) -> Reply? {
   Handle { node, access, .. } = @handle(fid)
   if access?.can_read != true { fail Refusal.wrong_access }
   match kind_of(node) {
     :directory => @read_directory(fid, offset, count)
     :file => :read(shared_state.read(Shared, tree => tree.read_file(node, offset, count)))
+    :pipe if count == 0 => :read([])
+    :pipe => @begin(Call { tag, fid, pipe: node, transfer: :read(count) })
   }
 }
 
@@ -126,12 +165,46 @@ fn Session.read_directory(edit self, fid: Fid, offset: u64, count: Size) -> Repl
   :entries(page.entries)
 }
 
-fn Session.write(self, fid: Fid, offset: u64, bytes: [u8]) -> Reply {
+fn Session.write(edit self, tag: Tag, fid: Fid, offset: u64, bytes: [u8]) -> Reply? {
   Handle { node, user, access, .. } = @handle(fid)
   if access?.can_write != true { fail Refusal.wrong_access }
+  if bytes.is_empty() { return :write(0) }
+  if kind_of(node) is :pipe {
+    return @begin(Call { tag, fid, pipe: node, transfer: :write(bytes, user) })
+  }
+
   check_memory()
   shared_state.change(Shared, (tree, _) => tree.write_file(node, offset, bytes, user))
   :write(u32(bytes.size))
+}
+
+// Completes a pipe call if it can go ahead now, and otherwise leaves it waiting.
+fn Session.begin(edit self, take call: Call) -> Reply? {
+  is_ready = shared_state.read(Shared, tree => tree.is_pipe_ready(call.pipe, call.direction()))
+  if is_ready and not @waiting.has_call_ahead_of(call) { return complete(call) }
+  @waiting.add(call)
+  none
+}
+
+// The pipe has to be ready. It's still ready after the caller's test, since the server runs on one
+// core and nothing in this module waits.
+fn complete(call: Call) -> Reply {
+  match call.transfer {
+    :read(count) => :read(read_pipe(call.pipe, count))
+    :write(bytes, user) => {
+      write_pipe(call.pipe, bytes, user) catch refusal { return :error(refusal) }
+      :write(u32(bytes.size))
+    }
+  }
+}
+
+fn read_pipe(pipe: NodeId, count: Size) -> List<u8> {
+  shared_state.change(Shared, (tree, tx) => tree.read_pipe(edit tx, pipe, count))
+}
+
+fn write_pipe(pipe: NodeId, bytes: [u8], user: Name) {
+  check_memory()
+  shared_state.change(Shared, (tree, tx) => tree.write_pipe(edit tx, pipe, bytes, user))
 }
 
 fn Session.clunk(edit self, fid: Fid) -> Reply {
@@ -142,8 +215,8 @@ fn Session.clunk(edit self, fid: Fid) -> Reply {
 
 // The handle is released even if its file can't be removed.
 fn Session.remove(edit self, fid: Fid) -> Reply {
-  handle = @handles.swap_remove(fid) else fail Refusal.unknown_fid
-  shared_state.change(Shared, (tree, _) => tree.remove(handle.node, handle.user)) catch refusal {
+  Handle { node, user, .. } = @handles.swap_remove(fid) else fail Refusal.unknown_fid
+  shared_state.change(Shared, (tree, tx) => tree.remove(edit tx, node, user)) catch refusal {
     @close(fid)
     fail refusal
   }
@@ -154,7 +227,7 @@ fn Session.remove(edit self, fid: Fid) -> Reply {
 
 fn Session.close(self, fid: Fid) {
   opener = @opener(fid)
-  shared_state.change(Shared, (tree, _) => tree.close(opener))
+  shared_state.change(Shared, (tree, tx) => tree.close(edit tx, opener))
 }
 
 fn Session.stat(self, fid: Fid) -> Reply {

@@ -1,5 +1,5 @@
 // These tests give requests straight to sessions that share a small tree.
-import ./protocol { Stat, directory_bit }
+import ./protocol { Stat, directory_bit, pipe_bit }
 
 const max_bytes = 1 << 20
 
@@ -8,7 +8,13 @@ with Shared = tree.new(tree.Quota { max_files: 20, max_bytes })
 const reading = OpenMode { access: :read_only }
 const updating = OpenMode { access: :read_write }
 
-fn Session.ask(edit self, request: Request) -> Reply { @answer(request) }
+fn Session.ask(edit self, request: Request) -> Reply {
+  [Response { tag: 0, reply }] = @answer(0, request) else panic("there wasn't just one reply")
+  reply
+}
+
+// Sends a request that has to wait.
+fn Session.start(edit self, tag: Tag, request: Request) { expect @answer(tag, request) == [] }
 
 // Returns a session whose fid 0 is the root.
 fn attached(user: Str = "ann", message_size: u32 = max_message_size) -> Session {
@@ -259,4 +265,82 @@ test "a file that's opened to be removed on close goes with a clunk, a remove or
   request: Request = each(:clunk(0), :remove(0), :version(8192, "9P2000"))
   expect ann.ask(request) is not :error(_)
   expect bob.list(1) == ""
+}
+
+// Returns two sessions that have the same pipe open as fid 1.
+fn sharing_a_pipe() -> (Session, Session) {
+  var ann = attached(), bob = attached("bob")
+  ann.make(1, "/pipe", pipe_bit | 0o666)
+  bob.open_path(1, "/pipe")
+  (ann, bob)
+}
+
+fn read_reply(tag: Tag, bytes: [u8]) -> Response { Response { tag, reply: :read(bytes) } }
+
+test "pipe reads wait while other requests carry on, and are answered in order" {
+  var (ann, bob) = sharing_a_pipe()
+  ann.start(1, :read(1, 0, 2))
+  expect ann.get(1, count: 0) == ""
+  expect ann.resume() is none
+
+  bob.put(1, "abcde")
+  ann.start(2, :read(1, 0, 2))
+  expect ann.resume() == read_reply(1, "ab")
+  expect ann.resume() == read_reply(2, "cd")
+  expect ann.resume() is none
+  expect ann.entry(1).length == 1
+  expect bob.get(1, offset: 99) == "e"
+}
+
+test "a write to a full pipe waits for room" {
+  var (ann, bob) = sharing_a_pipe()
+  ann.put(1, "x".repeat(65_536))
+  ann.start(1, :write(1, 0, ['y', 'z']))
+  expect not ann.can_resume()
+  expect bob.get(1, count: 1) == "x"
+  expect ann.resume() == Response { tag: 1, reply: :write(2) }
+  expect bob.get(1, count: 65_534).size == 65_534
+  expect bob.get(1) == "xyz"
+}
+
+test "a pipe's bytes count against the quota until they're read" {
+  var (ann, bob) = sharing_a_pipe()
+  ann.make(2, "/large")
+  ann.put(2, "x", offset: max_bytes - 2)
+  ann.put(1, "a")
+  expect ann.ask(:write(1, 0, ['b'])) == :error(:no_space)
+  expect bob.get(1) == "a"
+  ann.put(1, "c")
+}
+
+test "a removed pipe gives up what it holds, and then ends" {
+  var (ann, bob) = sharing_a_pipe()
+  ann.start(1, :read(1, 0, 9))
+  ann.start(2, :read(1, 0, 9))
+  bob.put(1, "last")
+  expect bob.ask(:remove(1)) == :remove
+  expect ann.resume() == read_reply(1, "last")
+  expect ann.resume() == read_reply(2, "")
+  expect ann.ask(:write(1, 0, [1])) == :error(:removed)
+}
+
+test "a clunk first refuses the calls that wait on its fid" {
+  var (ann, bob) = sharing_a_pipe()
+  ann.open_path(2, "/pipe")
+  ann.start(1, :read(1, 0, 9))
+  ann.start(2, :read(2, 0, 9))
+  bob.put(1, "kept")
+  expect ann.answer(3, :clunk(1))
+    == [Response { tag: 1, reply: :error(:clunked) }, Response { tag: 3, reply: :clunk }]
+  expect ann.resume() == read_reply(2, "kept")
+}
+
+test "a new version abandons the waiting calls, and truncating a pipe drops nothing" {
+  var (ann, bob) = sharing_a_pipe()
+  ann.start(1, :read(1, 0, 9))
+  bob.put(1, "kept")
+  expect ann.ask(:version(8192, "9P2000")) is :version(_, _)
+  expect ann.resume() is none
+  bob.open_path(2, "/pipe", OpenMode { ..updating, truncates: true })
+  expect bob.get(2) == "kept"
 }

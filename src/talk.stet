@@ -1,7 +1,7 @@
 // Handles one connection: it splits the input into messages, and sends the session's replies.
+// One task does all of that, so replies leave in the order that the session gives them.
 import tasks
 import server/listener
-import ./protocol { Response }
 import ./session { Session }
 import ./wire
 
@@ -16,14 +16,36 @@ pub fn handle_connection(edit connection: listener.Connection) fails listener.En
   var session = Session()
   loop {
     connection.mark_idle()
-    size = connection.peek(4).le32(0) else panic("peek returns four bytes")
 
+    // A mounted tree may be quiet for days. TCP keepalive drops a client that's dead.
+    timeout = if session.has_version { forever } else { options.idle_timeout }
+    match connection.wait_for_more_input_or(session.wakeup(), timeout, () => session.can_resume()) {
+      :input => answer_requests(edit connection, edit session) catch BrokenProtocol(_) { return }
+      :condition_met => {}
+      :timed_out => fail :idle
+    }
+
+    while session.resume() is some(response) { connection.send(wire.encode(response)) }
+  }
+}
+
+// The client sent something that can't be answered, even with an error.
+data BrokenProtocol {}
+
+// Answers each whole message that has arrived, and leaves the rest of the input buffered.
+fn answer_requests(edit connection: listener.Connection, edit session: Session) {
+  while connection.buffered().le32(0) is some(size) {
     // After a bad size, there's no telling where the next message begins.
-    if not wire.header_size <= size <= session.message_size { return }
-    (tag, request) = wire.decode(connection.read_exact(size))
+    if not wire.header_size <= size <= session.message_size { fail BrokenProtocol {} }
+    if connection.buffered_size() < size { return }
+    (tag, request) = wire.decode(connection.buffered()[..size])
+    connection.skip(size)
 
     // A client that begins with nonsense may be speaking some other protocol.
-    if request is :invalid(_) and not session.has_version { return }
-    connection.send(wire.encode(Response { tag, reply: session.answer(request) }))
+    if request is :invalid(_) and not session.has_version { fail BrokenProtocol {} }
+
+    // Any reply with this tag would be taken for the reply to the call that's waiting.
+    if session.waiting.has(tag) { fail BrokenProtocol {} }
+    for response in session.answer(tag, request) { connection.send(wire.encode(response)) }
   }
 }

@@ -1,14 +1,21 @@
 // The file tree that all connections share. A change runs on a draft, so one that fails partway
 // leaves the tree as it was.
-import shared_state { SharedState, Table, Visitor }
+import shared_state { SharedState, Table, Tx, Visitor }
+import tasks
 import ./listing { Page, fill_page }
 import ./node { Kind, Node, NodeId, file_name, now }
 import ./opens { ClientId, OpenFile, Opener, Opens }
+import ./pipe { Direction }
 import ./protocol { Name, OpenMode, Qid, Refusal, Stat, directory_bit, may_execute, may_write }
 
 pub shared port Shared = SharedState<Tree>
 
 pub const root: NodeId = 0
+
+const pipe_changed = tasks.Notify.new()
+
+// This wakes a client whenever a pipe that it has open is read, written or removed.
+pub fn pipe_changed_for(client: ClientId) -> tasks.Notify { pipe_changed.derive(client) }
 
 pub data Quota { max_files: Size, max_bytes: Size }
 
@@ -121,7 +128,7 @@ pub fn Tree.open(edit self, id: NodeId, how: OpenMode, opener: Opener, user: Nam
   if how.removes_on_close { @check_may_unlink(node, user) }
   if how.truncates {
     node.check_permission(user, may_write)
-    @resize(id, 0, user)
+    if node.kind() is :file { @resize(id, 0, user) }
   }
 
   @opens.add(opener, OpenFile { node: id, user, removes_on_close: how.removes_on_close })
@@ -129,24 +136,24 @@ pub fn Tree.open(edit self, id: NodeId, how: OpenMode, opener: Opener, user: Nam
 }
 
 // Does nothing if the handle isn't open.
-pub fn Tree.close(edit self, opener: Opener) {
+pub fn Tree.close(edit self, edit tx: Tx, opener: Opener) {
   file = @opens.remove(opener) else return
   if @nodes.at(file.node).is_removed {
     @free_if_closed(file.node)
   } else if file.removes_on_close {
-    @unlink(file.node, file.user)
+    @unlink(edit tx, file.node, file.user)
   }
 }
 
-pub fn Tree.close_all(edit self, client: ClientId) {
-  for fid in @opens.fids_of(client) { @close(Opener { client, fid }) }
+pub fn Tree.close_all(edit self, edit tx: Tx, client: ClientId) {
+  for fid in @opens.fids_of(client) { @close(edit tx, Opener { client, fid }) }
 }
 
-pub fn Tree.remove(edit self, id: NodeId, user: Name) {
+pub fn Tree.remove(edit self, edit tx: Tx, id: NodeId, user: Name) {
   node = @linked_node(id)
   @check_may_unlink(node, user)
   if node.content is :directory([_, ..]) { fail Refusal.not_empty }
-  @unlink(id, user)
+  @unlink(edit tx, id, user)
 }
 
 fn Tree.check_may_unlink(self, node: Node, user: Str) {
@@ -154,12 +161,13 @@ fn Tree.check_may_unlink(self, node: Node, user: Str) {
   @nodes.at(node.parent).check_permission(user, may_write)
 }
 
-fn Tree.unlink(edit self, id: NodeId, user: Name) {
+fn Tree.unlink(edit self, edit tx: Tx, id: NodeId, user: Name) {
   edit node = @nodes.at_to_edit(id)
   node.is_removed = true
   parent = node.parent
   @names.remove((parent, node.name))
   @nodes.at_to_edit(parent).remove_child(id, user)
+  if @kind(id) is :pipe { @wake_clients(edit tx, id) }
   @free_if_closed(id)
 }
 
@@ -182,7 +190,6 @@ pub fn Tree.read_file(self, id: NodeId, offset: u64, count: Size) -> List<u8> {
 }
 
 pub fn Tree.write_file(edit self, id: NodeId, offset: u64, bytes: [u8], user: Name) {
-  if bytes.is_empty() { return }
   if offset > @quota.max_bytes - bytes.size { fail Refusal.no_space }
   edit node = @nodes.at_to_edit(id)
   length_before = node.length()
@@ -190,6 +197,35 @@ pub fn Tree.write_file(edit self, id: NodeId, offset: u64, bytes: [u8], user: Na
   file.write(Size(offset), bytes)
   node.mark_modified(user)
   @charge(node.length() - length_before)
+}
+
+// A call on a removed pipe never waits.
+pub fn Tree.is_pipe_ready(self, id: NodeId, direction: Direction) -> Bool {
+  node = @nodes.at(id)
+  :pipe(pipe) = node.content else panic("only a call on a pipe waits")
+  node.is_removed or pipe.is_ready(direction)
+}
+
+pub fn Tree.read_pipe(edit self, edit tx: Tx, id: NodeId, count: Size) -> List<u8> {
+  @wake_clients(edit tx, id)
+  :pipe(pipe) = edit @nodes.at_to_edit(id).content else panic("the node is a pipe")
+  bytes = pipe.read(count)
+  @used_bytes -= bytes.size
+  bytes
+}
+
+pub fn Tree.write_pipe(edit self, edit tx: Tx, id: NodeId, bytes: [u8], user: Name) {
+  if @nodes.at(id).is_removed { fail Refusal.removed }
+  @charge(bytes.size)
+  @wake_clients(edit tx, id)
+  edit node = @nodes.at_to_edit(id)
+  :pipe(pipe) = edit node.content else panic("the node is a pipe")
+  pipe.write(bytes)
+  node.mark_modified(user)
+}
+
+fn Tree.wake_clients(self, edit tx: Tx, id: NodeId) {
+  for client in @opens.clients_of(id) { tx.wake_all(pipe_changed_for(client)) }
 }
 
 fn Tree.resize(edit self, id: NodeId, length: Size, user: Name) {

@@ -1,0 +1,56 @@
+// One connection's pipe calls that haven't been answered yet.
+//
+// The pipe knows nothing of these calls, and sets no bytes aside for them. A call touches its pipe
+// only at the moment that it's answered, so forgetting it is all that it takes to abandon it.
+import ./node { NodeId }
+import ./pipe { Direction }
+import ./protocol { Fid, Name, Refusal, Tag }
+
+const max_calls = 4096
+const max_unwritten_bytes = 16 << 20
+
+pub type Transfer = read(count: Size) | write(bytes: List<u8>, user: Name)
+
+pub data Call { tag: Tag, fid: Fid, pipe: NodeId, transfer: Transfer }
+
+pub fn Call.direction(self) -> Direction {
+  if @transfer is :read(_) { :reading } else { :writing }
+}
+
+fn Call.unwritten_bytes(self) -> Size {
+  if @transfer is :write(bytes, _) { bytes.size } else { 0 }
+}
+
+// The oldest call is first.
+pub type Waiting { pub readonly calls: List<Call> = [] }
+
+pub fn Waiting.new() -> Waiting { Waiting {} }
+
+pub fn Waiting.has(self, tag: Tag) -> Bool { @calls.any(call => call.tag == tag) }
+
+// Returns whether a new call has to queue behind an earlier one.
+pub fn Waiting.has_call_ahead_of(self, new_call: Call) -> Bool {
+  @calls.any(call => call.pipe == new_call.pipe and call.direction() == new_call.direction())
+}
+
+pub fn Waiting.add(edit self, take new_call: Call) {
+  unwritten_bytes = @calls.sum(call => call.unwritten_bytes()) + new_call.unwritten_bytes()
+  if @calls.size >= max_calls or unwritten_bytes > max_unwritten_bytes {
+    fail Refusal.too_many_waiting
+  }
+
+  @calls.push(new_call)
+}
+
+pub fn Waiting.remove(edit self, tag: Tag) { @calls.retain(call => call.tag != tag) }
+
+// Removes the calls that were made through `fid`, and returns their tags.
+pub fn Waiting.remove_calls_on(edit self, fid: Fid) -> List<Tag> {
+  var tags = List<Tag>()
+  for call in @calls {
+    if call.fid == fid { tags.push(call.tag) }
+  }
+
+  @calls.retain(call => call.fid != fid)
+  tags
+}
