@@ -2,8 +2,8 @@
 import tasks
 import server/scenarios { checkpoint, close, send_sigterm, wait, write_bytes }
 import ./messages {
-  counted, le, message, qid, r_error, r_read, r_version, r_write, t_attach, t_create, t_open,
-  t_read, t_version, t_walk, t_write,
+  counted, le, message, qid, r_error, r_flush, r_read, r_version, r_write, t_attach, t_create,
+  t_flush, t_open, t_read, t_version, t_walk, t_write,
 }
 
 with scenarios
@@ -158,5 +158,32 @@ test "clients that read and write a pipe at once get each byte once" {
     requests = [t_read(1, 1, 1), t_read(1, 1, 1), t_write(1, 1, "x"), t_write(1, 1, "y")]
     replies = simulate(only: [], () => tasks.map_index(4, i => send(clients[i], requests[i])))
     expect replies[..2].sorted() == [r_read(1, "x"), r_read(1, "y")]
+  })
+}
+
+test "a flushed read gets no reply and takes nothing, and its tag can be used again" {
+  with_server(() => {
+    share_pipe(["a", "b"])
+    expect send("a", t_read(7, 1, 9)).is_empty()
+    flushes = t_flush(8, 7) + t_flush(9, 7) + t_flush(10, 8) + t_flush(11, 11)
+    expect send("a", flushes) == r_flush(8) + r_flush(9) + r_flush(10) + r_flush(11)
+    expect send("b", t_write(1, 1, "abc")) == r_write(1, 3)
+    expect send("a", []).is_empty()
+    expect send("a", t_read(7, 1, 9)) == r_read(7, "abc")
+  })
+}
+
+test "when a flush races a write, the data comes before the flush's reply or stays in the pipe" {
+  with_server(() => {
+    clients = ["a", "b"]
+    share_pipe(["a", "b"])
+    expect send("a", t_read(7, 1, 9)).is_empty()
+    requests = [t_flush(8, 7), t_write(1, 1, "abc")]
+    replies = simulate(only: [], () => tasks.map_index(2, i => send(clients[i], requests[i])))
+
+    was_abandoned = replies[0] == r_flush(8)
+    if not was_abandoned { expect replies[0] == r_read(7, "abc") + r_flush(8) }
+    expect send("b", t_write(1, 1, "!")) == r_write(1, 1)
+    expect send("a", t_read(9, 1, 9)) == r_read(9, if was_abandoned { "abc!" } else { "!" })
   })
 }

@@ -28,6 +28,10 @@ pub fn t_attach(tag: Int, fid: Int, user: [u8]) -> List<u8> {
 
 pub fn r_error(tag: Int, text: Str) -> List<u8> { message(107, tag, counted(text)) }
 
+pub fn t_flush(tag: Int, old_tag: Int) -> List<u8> { message(108, tag, le(2, old_tag)) }
+
+pub fn r_flush(tag: Int) -> List<u8> { message(109, tag) }
+
 pub fn t_walk(tag: Int, fid: Int, new_fid: Int, names: [Str]) -> List<u8> {
   message(
     110,

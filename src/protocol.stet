@@ -58,6 +58,7 @@ pub type Request =
   | version(message_size: u32, version: Text)
   | auth
   | attach(fid: Fid, auth_fid: Fid, user: Text, tree_name: Text)
+  | flush(old_tag: Tag)
   | walk(fid: Fid, new_fid: Fid, names: List<Text>)
   | open(fid: Fid, how: OpenMode)
   | create(fid: Fid, name: Text, mode: u32, how: OpenMode)
@@ -72,6 +73,7 @@ pub type Reply =
   | version(message_size: u32, version: Name)
   | error(Refusal)
   | attach(Qid)
+  | flush
   | walk(List<Qid>)
   | open(qid: Qid, io_size: u32)
   | create(qid: Qid, io_size: u32)

@@ -75,11 +75,12 @@ fn Session.find_ready_call(self) -> Int? {
 
 // Returns none if the request has to wait.
 fn Session.perform(edit self, tag: Tag, request: Request) -> Reply? fails Refusal {
-  if not @has_version and request is not :version(_, _) { fail Refusal.no_version }
+  if not @has_version and request is not :version(_, _) | :flush(_) { fail Refusal.no_version }
   match request {
     :version(message_size, version) => @negotiate(message_size, version)
     :auth => fail Refusal.no_auth
     :attach(fid, auth_fid, user, tree_name) => @attach(fid, auth_fid, user, tree_name)
+    :flush(old_tag) => @flush(old_tag)
     :walk(fid, new_fid, names) => @walk(fid, new_fid, names)
     :open(fid, how) => @open(fid, how)
     :create(fid, name, mode, how) => @create(fid, name, mode, how)
@@ -113,6 +114,12 @@ fn Session.attach(edit self, fid: Fid, auth_fid: Fid, user_name: Str, tree_name:
   @check_unused(fid)
   @handles[fid] = Handle { node: root, user }
   :attach(shared_state.read(Shared, tree => tree.stat(root).qid))
+}
+
+// A flush is never refused. If its call isn't waiting, then that call's reply has gone ahead.
+fn Session.flush(edit self, old_tag: Tag) -> Reply {
+  @waiting.remove(old_tag)
+  :flush
 }
 
 fn Session.walk(edit self, fid: Fid, new_fid: Fid, names: [Text]) -> Reply {

@@ -344,3 +344,69 @@ test "a new version abandons the waiting calls, and truncating a pipe drops noth
   bob.open_path(2, "/pipe", OpenMode { ..updating, truncates: true })
   expect bob.get(2) == "kept"
 }
+
+test "a flushed write adds nothing to the pipe" {
+  var (ann, bob) = sharing_a_pipe()
+  ann.put(1, "x".repeat(65_536))
+  ann.start(1, :write(1, 0, ['y']))
+  ann.start(2, :write(1, 0, ['z']))
+  expect bob.get(1, count: 65_536).size == 65_536
+  expect ann.ask(:flush(1)) == :flush
+  expect ann.resume() == Response { tag: 2, reply: :write(1) }
+  expect bob.get(1) == "z"
+}
+
+test "a client with too many waiting calls can still flush one" {
+  var (ann, _) = sharing_a_pipe()
+  for tag in 1..=4096 { ann.start(Tag(tag), :read(1, 0, 1)) }
+  expect ann.ask(:read(1, 0, 1)) == :error(:too_many_waiting)
+  expect ann.ask(:flush(9)) == :flush
+  ann.start(9, :read(1, 0, 1))
+}
+
+type Few = u8 where 1 <= it <= 3
+type PipeStep = read(tag: Few, count: Few) | write(count: Few) | flush(tag: Few) | resume
+
+test "two clients' reads, writes and flushes agree with a plain queue" (
+  steps: [(Bool, PipeStep); 30],
+) {
+  (ann, bob) = sharing_a_pipe()
+  var sessions = [ann, bob], written = List<u8>(), read_so_far = 0
+  var lines = List.filled(2, List<(Tag, Int)>())  // Each client's reads, as a tag and a count.
+  for (is_bob, step) in steps {
+    client = if is_bob { 1 } else { 0 }
+    edit session = sessions[client]
+    edit line = lines[client]
+    unread = written[read_so_far..]
+    match step {
+      :read(tag, count) => {
+        if line.any(waiter => waiter.0 == tag) { continue }
+        responses = session.answer(tag, :read(1, 0, count))
+        if unread.is_empty() or not line.is_empty() {
+          expect responses == []
+          line.push((tag, count))
+        } else {
+          expect responses == [read_reply(tag, unread.first_items(count))]
+          read_so_far += unread.first_items(count).size
+        }
+      }
+      :write(count) => {
+        bytes = List.filled_by(count, i => u8(written.size + i))
+        session.put(1, bytes)
+        written.extend(bytes)
+      }
+      :flush(tag) => {
+        expect session.ask(:flush(tag)) == :flush
+        line.retain(waiter => waiter.0 != tag)
+      }
+      :resume if unread.is_empty() or line.is_empty() => expect session.resume() is none
+      :resume => {
+        (tag, count) = line.remove(0)
+        expect session.resume() == read_reply(tag, unread.first_items(count))
+        read_so_far += unread.first_items(count).size
+      }
+    }
+
+    expect session.entry(1).length == written.size - read_so_far
+  }
+}

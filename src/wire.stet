@@ -29,6 +29,7 @@ fn read_request(message_type: u8, edit fields: Cursor) -> Request {
       :auth
     }
     104 => :attach(fields.le32(), fields.le32(), read_text(edit fields), read_text(edit fields))
+    108 => :flush(fields.le16())
     110 => :walk(fields.le32(), fields.le32(), read_names(edit fields))
     112 => :open(fields.le32(), open_mode(fields.u8()))
     114 => :create(fields.le32(), read_text(edit fields), fields.le32(), open_mode(fields.u8()))
@@ -84,6 +85,7 @@ table reply_type(reply: Reply) -> u8 {
   :version(_, _) => 101
   :attach(_)     => 105
   :error(_)      => 107
+  :flush         => 109
   :walk(_)       => 111
   :open(_, _)    => 113
   :create(_, _)  => 115
@@ -124,7 +126,7 @@ fn put_reply(edit out: List<u8>, reply: Reply) {
       out.put_le16(u16(stat.encoded_size()))
       put_stat(edit out, stat)
     }
-    :clunk | :remove => {}
+    :flush | :clunk | :remove => {}
   }
 }
 
