@@ -2,10 +2,16 @@
 import shared_state { Visitor }
 import ./file_data { FileData }
 import ./pipe { Pipe }
-import ./protocol { Name, OpenMode, Qid, Refusal, Stat, directory_bit, may_write }
+import ./protocol {
+  Name, OpenMode, Qid, Refusal, Stat, append_only_bit, directory_bit, exclusive_bit, may_write,
+  temporary_bit,
+}
 
 // An id is never used twice, so it's also the path in a file's qid.
 pub type NodeId = u64
+
+// The rest of a mode says what kind of node it is.
+const changeable_bits: u32 = append_only_bit | exclusive_bit | temporary_bit | 0o777
 
 pub type Kind = directory | file | pipe
 
@@ -41,7 +47,7 @@ pub fn file_name(text: Str) -> Name {
 // Returns an empty node to put in this directory. As 9P requires, it gets no permission that the
 // directory lacks, except that a file may always be made executable.
 pub fn Node.new_child(self, id: NodeId, name: Name, mode: u32, user: Name) -> Node {
-  (content, inherited): (Content, u32) = match mode & ~0o777 {
+  (content, inherited): (Content, u32) = match mode & ~changeable_bits {
     0 => (:file(FileData()), 0o666)
     protocol.directory_bit => (:directory([]), 0o777)
     protocol.pipe_bit => (:pipe(Pipe()), 0o666)
@@ -82,6 +88,10 @@ pub fn Node.kind(self) -> Kind {
     :pipe(_) => :pipe
   }
 }
+
+pub fn Node.is_append_only(self) -> Bool { (@mode & append_only_bit) != 0 }
+
+pub fn Node.is_exclusive(self) -> Bool { (@mode & exclusive_bit) != 0 }
 
 pub fn Node.length(self) -> Size {
   match @content {

@@ -23,7 +23,10 @@ pub const may_execute: u32 = 1
 
 // A file's mode has these bits above its nine permission bits.
 pub const directory_bit: u32 = 0x8000_0000
-pub const pipe_bit: u32 = 0x0020_0000  // This one is borrowed from 9P2000.u.
+pub const append_only_bit: u32 = 0x4000_0000
+pub const exclusive_bit: u32 = 0x2000_0000
+pub const temporary_bit: u32 = 0x0400_0000  // This is only a hint to backup programs.
+pub const pipe_bit: u32 = 0x0020_0000       // This one is borrowed from 9P2000.u.
 
 // The server's identity for a file. `kind` is the top byte of its mode.
 pub data Qid { kind: u8, version: u32, path: u64 }
@@ -113,6 +116,7 @@ pub table Refusal        | message: Str {
   bad_name               | "illegal name"
   bad_mode               | "illegal mode"
   denied                 | "permission denied"
+  in_use                 | "exclusive use file already open"
   no_space               | "No space left on device"
   bad_offset             | "bad offset in directory read"
   entry_too_large        | "no room for a whole directory entry"

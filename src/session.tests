@@ -1,5 +1,5 @@
 // These tests give requests straight to sessions that share a small tree.
-import ./protocol { Stat, directory_bit, pipe_bit }
+import ./protocol { Stat, append_only_bit, directory_bit, exclusive_bit, pipe_bit }
 
 const max_bytes = 1 << 20
 
@@ -409,4 +409,22 @@ test "two clients' reads, writes and flushes agree with a plain queue" (
 
     expect session.entry(1).length == written.size - read_so_far
   }
+}
+
+test "an append-only file ignores offsets and truncation" {
+  var ann = attached()
+  ann.make(1, "/log", append_only_bit | 0o666)
+  ann.put(1, "one", offset: u64.max_value())
+  ann.open_path(2, "/log", OpenMode { ..updating, truncates: true })
+  ann.put(2, "two")
+  expect ann.get(1) == "onetwo"
+}
+
+test "an exclusive file is open through one fid at a time" {
+  var ann = attached(), bob = attached("bob")
+  ann.make(1, "/lock", exclusive_bit | 0o666)
+  bob.reach(1, "/lock")
+  expect bob.ask(:open(1, reading)) == :error(:in_use)
+  expect ann.ask(:clunk(1)) == :clunk
+  expect bob.ask(:open(1, reading)) is :open(qid, _) and qid.kind == 0x20
 }

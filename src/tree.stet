@@ -125,10 +125,11 @@ pub fn Tree.open(edit self, id: NodeId, how: OpenMode, opener: Opener, user: Nam
   node = @linked_node(id)
   node.check_open_mode(how)
   node.check_permission(user, how.access.permissions)
+  if node.is_exclusive() and @opens.has(id) { fail Refusal.in_use }
   if how.removes_on_close { @check_may_unlink(node, user) }
   if how.truncates {
     node.check_permission(user, may_write)
-    if node.kind() is :file { @resize(id, 0, user) }
+    if node.kind() is :file and not node.is_append_only() { @resize(id, 0, user) }
   }
 
   @opens.add(opener, OpenFile { node: id, user, removes_on_close: how.removes_on_close })
@@ -190,11 +191,12 @@ pub fn Tree.read_file(self, id: NodeId, offset: u64, count: Size) -> List<u8> {
 }
 
 pub fn Tree.write_file(edit self, id: NodeId, offset: u64, bytes: [u8], user: Name) {
-  if offset > @quota.max_bytes - bytes.size { fail Refusal.no_space }
   edit node = @nodes.at_to_edit(id)
   length_before = node.length()
+  start = if node.is_append_only() { u64(length_before) } else { offset }
+  if start > @quota.max_bytes - bytes.size { fail Refusal.no_space }
   :file(file) = edit node.content else panic("only a plain file is written at an offset")
-  file.write(Size(offset), bytes)
+  file.write(Size(start), bytes)
   node.mark_modified(user)
   @charge(node.length() - length_before)
 }
