@@ -3,12 +3,17 @@ import shared_state { Visitor }
 import ./file_data { FileData }
 import ./pipe { Pipe }
 import ./protocol {
-  Name, OpenMode, Qid, Refusal, Stat, append_only_bit, directory_bit, exclusive_bit, may_write,
-  temporary_bit,
+  Name, OpenMode, Qid, Refusal, Stat, StatChange, append_only_bit, directory_bit, exclusive_bit,
+  may_write, temporary_bit,
 }
 
 // An id is never used twice, so it's also the path in a file's qid.
 pub type NodeId = u64
+
+pub const root: NodeId = 0
+
+// The root's owner and group. Files inherit that group, so the name grants nothing as a group.
+pub const nobody = "none"
 
 // The rest of a mode says what kind of node it is.
 const changeable_bits: u32 = append_only_bit | exclusive_bit | temporary_bit | 0o777
@@ -120,10 +125,37 @@ pub fn Node.mark_modified(edit self, user: Name) {
   @modified_by = user
 }
 
+// Makes the parts of a change that are up to the owner. A field that repeats what `seen` has isn't
+// a change, since some clients send back a whole entry.
+pub fn Node.set_attributes(edit self, change: StatChange, seen: Stat, user: Str) {
+  if change.owner is some(owner) and owner != seen.owner { fail Refusal.denied }
+  is_owner = user == seen.owner and @id != root
+  may_change = is_owner or is_in_group(user, seen.group)
+  if change.mode is some(mode) and mode != seen.mode {
+    if not may_change { fail Refusal.denied }
+
+    // A plain 9P2000 client doesn't know the pipe bit, so it may leave that out.
+    @mode = mode | (seen.mode & protocol.pipe_bit)
+    if ((@mode ^ seen.mode) & ~changeable_bits) != 0 { fail Refusal.bad_mode }
+  }
+
+  if change.modified_at is some(modified_at) and modified_at != seen.modified_at {
+    if not may_change { fail Refusal.denied }
+    @modified_at = modified_at
+  }
+
+  if change.group is some(group) and group != seen.group {
+    if not is_owner { fail Refusal.denied }
+    @group = Name.of(group) else fail Refusal.bad_user
+  }
+}
+
 // There's no list of users, so a group's one member is the user of the same name.
+fn is_in_group(user: Str, group: Str) -> Bool { user == group and group != nobody }
+
 pub fn Node.check_permission(self, user: Str, needed: u32) {
   var granted = @mode
-  if user == @group { granted |= @mode >> 3 }
+  if is_in_group(user, @group) { granted |= @mode >> 3 }
   if user == @owner { granted |= @mode >> 6 }
   if (granted & needed) != needed { fail Refusal.denied }
 }

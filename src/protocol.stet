@@ -47,6 +47,16 @@ pub fn Stat.encoded_size(self) -> Size {
   49 + @name.size + @owner.size + @group.size + @modified_by.size
 }
 
+// What a Twstat asks for. A field that's none is left alone.
+pub data StatChange {
+  mode: u32? = none,
+  modified_at: u32? = none,
+  length: u64? = none,
+  name: Text? = none,
+  owner: Text? = none,
+  group: Text? = none,
+}
+
 // What a file is opened for, and the permissions that this takes.
 pub table Access | can_read: Bool | can_write: Bool | permissions: u32 {
   read_only      | true           | false           | may_read
@@ -70,6 +80,7 @@ pub type Request =
   | clunk(Fid)
   | remove(Fid)
   | stat(Fid)
+  | write_stat(fid: Fid, change: StatChange)
   | invalid(Refusal)  // A message that has a tag, but can't be understood.
 
 pub type Reply =
@@ -86,6 +97,7 @@ pub type Reply =
   | clunk
   | remove
   | stat(Stat)
+  | write_stat
 
 pub data Response { tag: Tag, reply: Reply }
 

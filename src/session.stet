@@ -3,13 +3,13 @@ import shared_state
 import tasks
 import server/config
 import ./listing { Listing }
-import ./node { Kind, NodeId }
+import ./node { Kind, NodeId, root }
 import ./opens { ClientId, Opener }
 import ./protocol {
-  Access, Fid, MessageSize, Name, OpenMode, Refusal, Reply, Request, Response, Tag, io_header_size,
-  max_message_size, max_walk_names, no_fid,
+  Access, Fid, MessageSize, Name, OpenMode, Refusal, Reply, Request, Response, StatChange, Tag,
+  io_header_size, max_message_size, max_walk_names, no_fid,
 }
-import ./tree { Shared, pipe_changed_for, root }
+import ./tree { Shared, pipe_changed_for }
 import ./waiting { Call, Waiting }
 
 const max_handles = 65_536
@@ -89,6 +89,7 @@ fn Session.perform(edit self, tag: Tag, request: Request) -> Reply? fails Refusa
     :clunk(fid) => @clunk(fid)
     :remove(fid) => @remove(fid)
     :stat(fid) => @stat(fid)
+    :write_stat(fid, change) => @write_stat(fid, change)
     :invalid(refusal) => fail refusal
   }
 }
@@ -242,6 +243,12 @@ fn Session.stat(self, fid: Fid) -> Reply {
   stat = shared_state.read(Shared, tree => tree.stat(node))
   if stat_header_size + stat.encoded_size() > @message_size { fail Refusal.entry_too_large }
   :stat(stat)
+}
+
+fn Session.write_stat(self, fid: Fid, change: StatChange) -> Reply {
+  Handle { node, user, .. } = @handle(fid)
+  shared_state.change(Shared, (tree, _) => tree.write_stat(node, change, user))
+  :write_stat
 }
 
 // The most data that one read returns.

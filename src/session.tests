@@ -428,3 +428,59 @@ test "an exclusive file is open through one fid at a time" {
   expect ann.ask(:clunk(1)) == :clunk
   expect bob.ask(:open(1, reading)) is :open(qid, _) and qid.kind == 0x20
 }
+
+test "a wstat makes all of its changes or none" {
+  var ann = attached()
+  ann.make(1, "/a")
+  ann.make(2, "/taken")
+  ann.put(1, "hello")
+  change = StatChange { name: "b", length: 2, mode: 0o600, modified_at: 7, group: "bob" }
+  before = ann.entry(1)
+  (bad_change, refusal) = each(
+    (StatChange { ..change, name: "taken" }, Refusal.exists),
+    (StatChange { ..change, name: ".." }, Refusal.bad_name),
+    (StatChange { ..change, length: 1 << 63 }, Refusal.no_space),
+    (StatChange { ..change, length: max_bytes + 1 }, Refusal.no_space),
+    (StatChange { ..change, mode: directory_bit }, Refusal.bad_mode),
+    (StatChange { ..change, mode: pipe_bit }, Refusal.bad_mode),
+    (StatChange { ..change, owner: "bob" }, Refusal.denied),
+  )
+  expect ann.ask(:write_stat(1, bad_change)) == :error(refusal)
+  expect ann.entry(1) == before and ann.get(1) == "hello"
+  expect ann.ask(:walk(0, 3, ["b"])) == :error(:not_found)
+
+  expect ann.ask(:write_stat(1, change)) == :write_stat
+  expect ann.ask(:walk(0, 3, ["a"])) == :error(:not_found)
+  ann.open_path(3, "/b")
+  expect ann.get(3) == "he"
+  expect ann.entry(3) is Stat { name: "b", mode: 0o600, modified_at: 7, group: "bob", .. }
+}
+
+test "a wstat by another user may repeat an entry, but not change it" {
+  var ann = attached(), bob = attached("bob")
+  ann.make(1, "/d", directory_bit | 0o755)
+  ann.make(2, "/d/a")
+  bob.reach(1, "/d/a")
+  same = StatChange { name: "a", length: 0, mode: 0o644, owner: "ann", group: "none" }
+  expect bob.ask(:write_stat(1, same)) == :write_stat
+  change = each(
+    StatChange { name: "b" },
+    StatChange { length: 1 },
+    StatChange { mode: 0o666 },
+    StatChange { modified_at: 7 },
+    StatChange { group: "bob" },
+  )
+  expect bob.ask(:write_stat(1, change)) == :error(:denied)
+}
+
+test "nobody can rename the root or shut others out of it" {
+  var client = attached(each("ann", "none"))
+  change = each(StatChange { name: "b" }, StatChange { mode: directory_bit })
+  expect client.ask(:write_stat(0, change)) == :error(:denied)
+}
+
+test "a pipe stays a pipe when its permissions change" {
+  var (ann, _) = sharing_a_pipe()
+  expect ann.ask(:write_stat(1, StatChange { mode: 0o600 })) == :write_stat
+  expect ann.entry(1).mode == (pipe_bit | 0o600)
+}

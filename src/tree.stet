@@ -3,14 +3,14 @@
 import shared_state { SharedState, Table, Tx, Visitor }
 import tasks
 import ./listing { Page, fill_page }
-import ./node { Kind, Node, NodeId, file_name, now }
+import ./node { Kind, Node, NodeId, file_name, nobody, now, root }
 import ./opens { ClientId, OpenFile, Opener, Opens }
 import ./pipe { Direction }
-import ./protocol { Name, OpenMode, Qid, Refusal, Stat, directory_bit, may_execute, may_write }
+import ./protocol {
+  Name, OpenMode, Qid, Refusal, Stat, StatChange, directory_bit, may_execute, may_write,
+}
 
 pub shared port Shared = SharedState<Tree>
-
-pub const root: NodeId = 0
 
 const pipe_changed = tasks.Notify.new()
 
@@ -42,10 +42,10 @@ pub fn new(quota: Quota) -> SharedState<Tree> {
     parent: root,
     name: "/",
     mode: directory_bit | 0o777,
-    owner: "none",
-    group: "none",
+    owner: nobody,
+    group: nobody,
     modified_at: now(),
-    modified_by: "none",
+    modified_by: nobody,
     content: :directory([]),
   })
 
@@ -176,6 +176,31 @@ fn Tree.free_if_closed(edit self, id: NodeId) {
   if @opens.has(id) { return }
   @used_bytes -= @nodes.at(id).length()
   @nodes.remove(id)
+}
+
+// If any part is refused, the draft is dropped, and so none of them happens.
+pub fn Tree.write_stat(edit self, id: NodeId, change: StatChange, user: Name) {
+  seen = @stat(id)
+  if change.name is some(name) and name != seen.name { @rename(id, file_name(name), user) }
+  if change.length is some(length) and length != seen.length {
+    node = @node(id)
+    node.check_permission(user, may_write)
+    if node.kind() is not :file or node.is_append_only() { fail Refusal.denied }
+    @resize(id, Size.of(length) else fail Refusal.no_space, user)
+  }
+
+  @nodes.at_to_edit(id).set_attributes(change, seen, user)
+}
+
+fn Tree.rename(edit self, id: NodeId, name: Name, user: Name) {
+  node = @linked_node(id)
+  parent = node.parent
+  @check_may_unlink(node, user)
+  if @names.has((parent, name)) { fail Refusal.exists }
+  @names.remove((parent, node.name))
+  @names.put((parent, name), id)
+  @nodes.at_to_edit(id).name = name
+  @nodes.at_to_edit(parent).mark_modified(user)
 }
 
 // Returns the entries that come after `last_id`, as far as they fit in `count` bytes.

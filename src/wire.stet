@@ -1,7 +1,9 @@
 // 9P2000 as bytes. A message is size[4] type[1] tag[2] and then its fields, with numbers in
 // little-endian order. The size counts the whole message.
 import cursor { Cursor }
-import ./protocol { Access, OpenMode, Qid, Refusal, Reply, Request, Response, Stat, Tag }
+import ./protocol {
+  Access, OpenMode, Qid, Refusal, Reply, Request, Response, Stat, StatChange, Tag,
+}
 
 pub const header_size = 7
 
@@ -38,6 +40,7 @@ fn read_request(message_type: u8, edit fields: Cursor) -> Request {
     120 => :clunk(fields.le32())
     122 => :remove(fields.le32())
     124 => :stat(fields.le32())
+    126 => :write_stat(fields.le32(), read_stat_change(edit fields))
     else => fail Refusal.unknown_type
   }
 }
@@ -58,6 +61,34 @@ fn read_names(edit fields: Cursor) -> List<Text> {
   var names = List<Text>()
   for _ in 0..fields.le16() { names.push(read_text(edit fields)) }
   names
+}
+
+// A number that's all ones, or an empty text, means that the field is to be left alone.
+fn read_stat_change(edit fields: Cursor) -> StatChange {
+  for _ in 0..2 {  // The entry has a size in front of it, and then its own.
+    size = fields.le16()
+    if size != fields.remaining() { fail Refusal.malformed }
+  }
+
+  _ = fields.bytes(2 + 4 + 13)  // the type, the device and the qid
+  mode = fields.le32()
+  _ = fields.le32()  // the access time
+  modified_at = fields.le32()
+  length = fields.le64()
+  (name, owner, group) = (read_text(edit fields), read_text(edit fields), read_text(edit fields))
+  _ = read_text(edit fields)  // who last modified it
+  StatChange {
+    mode: unless_blank(mode, u32.max_value()),
+    modified_at: unless_blank(modified_at, u32.max_value()),
+    length: unless_blank(length, u64.max_value()),
+    name: unless_blank(name, ""),
+    owner: unless_blank(owner, ""),
+    group: unless_blank(group, ""),
+  }
+}
+
+fn unless_blank<T: Equal>(take value: T, blank: T) -> T? {
+  if value == blank { none } else { value }
 }
 
 // Other bits are ignored, since clients pass on flags of their own, such as close-on-exec.
@@ -95,6 +126,7 @@ table reply_type(reply: Reply) -> u8 {
   :clunk         => 121
   :remove        => 123
   :stat(_)       => 125
+  :write_stat    => 127
 }
 
 fn put_reply(edit out: List<u8>, reply: Reply) {
@@ -126,7 +158,7 @@ fn put_reply(edit out: List<u8>, reply: Reply) {
       out.put_le16(u16(stat.encoded_size()))
       put_stat(edit out, stat)
     }
-    :flush | :clunk | :remove => {}
+    :flush | :clunk | :remove | :write_stat => {}
   }
 }
 
