@@ -1,0 +1,175 @@
+#!/usr/bin/env python3
+"""Runs the built server over real sockets, at each of its limits."""
+import os
+import pathlib
+import subprocess
+import sys
+import time
+from concurrent.futures import ThreadPoolExecutor
+
+sys.dont_write_bytecode = True
+sys.path.insert(0, str(pathlib.Path(__file__).resolve().parent.parent / "client"))
+from ninep import IO_SIZE, PIPE, READ_ONLY, REMOVE_ON_CLOSE, Client, Refused, entries
+
+PORT = int(os.environ["PORT"])
+NO_SPACE = "No space left on device"
+
+
+def finish(client, *tags):
+    return [client.wait(tag) for tag in tags]
+
+
+def refusal(client, tag):
+    try:
+        client.wait(tag)
+    except Refused as error:
+        return str(error)
+
+
+def in_batches(client, numbers, requests):
+    for start in range(0, len(numbers), 500):
+        finish(client, *[tag for n in numbers[start : start + 500] for tag in requests(n)])
+
+
+def creating(name, mode=0o666):
+    client = Client(PORT)
+    finish(client, client.walk(0, 1), client.create(1, name, mode))
+    return client
+
+
+def opening(name):
+    client = Client(PORT)
+    finish(client, client.walk(0, 1, name), client.open(1))
+    return client
+
+
+def names_in_root():
+    client, names, offset = Client(PORT), [], 0
+    client.wait(client.open(0, READ_ONLY))
+    while data := client.wait(client.read(0, offset)):
+        names += [name for name, _, _ in entries(data)]
+        offset += len(data)
+    return names
+
+
+def stat_and_wstat():
+    client = creating("old")
+    finish(client, client.write(1, b"hello"), client.wstat(1, "né", 0o600, 2), client.wstat(1))
+    assert entries(client.wait(client.stat(1))[2:]) == [("né", 0o600, 2)]
+    client.wait(client.remove(1))
+
+
+def largest_file():
+    client = creating("large")
+    offsets = range(0, 1 << 30, IO_SIZE)
+
+    def block(offset):
+        return offset.to_bytes(8, "little") * (IO_SIZE // 8)
+
+    in_batches(client, offsets, lambda offset: [client.write(1, block(offset), offset)])
+    assert refusal(client, client.write(1, b"x", 1 << 30)) == NO_SPACE
+    for offset in offsets:
+        assert client.wait(client.read(1, offset)) == block(offset)
+    client.wait(client.remove(1))
+
+
+def most_files_in_one_directory():
+    clients = [Client(PORT), Client(PORT)]
+    for client, numbers in zip(clients, [range(1, 50_001), range(50_001, 100_001)]):
+        in_batches(
+            client,
+            numbers,
+            lambda n: [client.walk(0, n), client.create(n, f"{n:0255}", how=REMOVE_ON_CLOSE)],
+        )
+    assert refusal(client, client.create(0, "one more")) == NO_SPACE
+    assert names_in_root() == [f"{n:0255}" for n in range(1, 100_001)]
+    clients[0].close()
+    in_batches(client, numbers, lambda n: [client.remove(n)])
+
+
+def most_handles():
+    client = Client(PORT, "u" * 255)
+    in_batches(client, range(1, 65_536), lambda n: [client.walk(0, n), client.open(n, READ_ONLY)])
+    assert refusal(client, client.walk(0, 65_536)) == "Too many open files"
+
+
+def most_waiting_reads():
+    reader, writer = creating("pipe", PIPE | 0o666), opening("pipe")
+    tags = [reader.read(1, count=1) for _ in range(4096)]
+    assert refusal(reader, reader.read(1)) == "too many waiting requests"
+    for tag in tags[::2]:
+        reader.wait(reader.flush(tag))
+    data = bytes(n % 251 for n in range(4096))
+    writer.wait(writer.write(1, data))
+    assert b"".join(finish(reader, *tags[1::2], reader.read(1))) == data
+    reader.wait(reader.remove(1))
+    assert reader.replies == {}, "a flushed read was answered"
+
+
+def most_waiting_writes():
+    writer, reader = creating("pipe", PIPE | 0o666), opening("pipe")
+    blocks = [n.to_bytes(2, "little") * (IO_SIZE // 2) for n in range(257)]
+    tags = [writer.write(1, block) for block in blocks]
+    assert refusal(writer, writer.write(1, b"x")) == "too many waiting requests"
+    assert finish(reader, *[reader.read(1) for _ in blocks]) == blocks
+    finish(writer, *tags, writer.remove(1))
+
+
+def many_clients_on_one_pipe():
+    writer = creating("pipe", PIPE | 0o666)
+    readers = [opening("pipe") for _ in range(200)]
+    tags = [reader.read(1, count=1) for reader in readers]
+    for n in range(200):
+        writer.wait(writer.write(1, bytes([n])))
+    assert sorted(reader.wait(tag)[0] for reader, tag in zip(readers, tags)) == list(range(200))
+    writer.wait(writer.remove(1))
+
+
+def flushes_race_with_writes():
+    def read_to_end(reader):
+        numbers = []
+        while True:
+            tag = reader.read(1, count=4)
+            reader.wait(reader.flush(tag))
+            if tag in reader.replies:
+                data = reader.wait(tag)
+                if not data:
+                    return numbers
+                numbers.append(int.from_bytes(data, "little"))
+            assert reader.replies == {}, "a reply followed its flush's"
+
+    writer = creating("pipe", PIPE | 0o666)
+    with ThreadPoolExecutor(3) as pool:
+        results = pool.map(read_to_end, [opening("pipe") for _ in range(3)])
+        try:
+            for n in range(5000):
+                writer.wait(writer.write(1, n.to_bytes(4, "little")))
+        finally:
+            writer.wait(writer.remove(1))
+        shares = list(results)
+    assert all(share == sorted(share) for share in shares)
+    assert sorted(sum(shares, [])) == list(range(5000))
+
+
+command = [os.environ["PROGRAM"], "--listen", f"127.0.0.1:{PORT}"]
+server = subprocess.Popen(command, stdout=subprocess.PIPE)
+try:
+    assert server.stdout.readline().startswith(b"listening on")
+    for check in [
+        stat_and_wstat,
+        largest_file,
+        most_files_in_one_directory,
+        most_handles,
+        most_waiting_reads,
+        most_waiting_writes,
+        many_clients_on_one_pipe,
+        flushes_race_with_writes,
+    ]:
+        started = time.monotonic()
+        check()
+        assert names_in_root() == []
+        print(f"{check.__name__}: {time.monotonic() - started:.2f} s", flush=True)
+    server.terminate()
+    assert server.wait(10) == 0
+finally:
+    server.kill()
