@@ -1,5 +1,6 @@
 // One file or directory, and the rules that don't involve any other.
 import shared_state { Visitor }
+import ./children { Children }
 import ./file_data { FileData }
 import ./pipe { Pipe }
 import ./protocol {
@@ -20,8 +21,7 @@ const changeable_bits: u32 = append_only_bit | exclusive_bit | temporary_bit | 0
 
 pub type Kind = directory | file | pipe
 
-// A directory lists its children in order of id, which is the order that they were created in.
-pub type Content = directory(List<NodeId>) | file(FileData) | pipe(Pipe)
+pub type Content = directory(Children) | file(FileData) | pipe(Pipe)
 
 pub data Node {
   id: NodeId,
@@ -54,7 +54,7 @@ pub fn file_name(text: Str) -> Name {
 pub fn Node.new_child(self, id: NodeId, name: Name, mode: u32, user: Name) -> Node {
   (content, inherited): (Content, u32) = match mode & ~changeable_bits {
     0 => (:file(FileData()), 0o666)
-    protocol.directory_bit => (:directory([]), 0o777)
+    protocol.directory_bit => (:directory(Children()), 0o777)
     protocol.pipe_bit => (:pipe(Pipe()), 0o666)
     else => fail Refusal.bad_mode
   }
@@ -74,13 +74,13 @@ pub fn Node.new_child(self, id: NodeId, name: Name, mode: u32, user: Name) -> No
 
 pub fn Node.add_child(edit self, id: NodeId, user: Name) {
   :directory(children) = edit @content else panic("a parent is a directory")
-  children.push(id)
+  children.add(id)
   @mark_modified(user)
 }
 
 pub fn Node.remove_child(edit self, id: NodeId, user: Name) {
   :directory(children) = edit @content else panic("a parent is a directory")
-  children.remove(children.partition_point(child => child < id))
+  children.remove(id)
   @mark_modified(user)
 }
 

@@ -43,8 +43,10 @@ pub data Stat {
   modified_by: Name,
 }
 
+pub const empty_stat_size = 49  // The size of an entry whose four names are empty.
+
 pub fn Stat.encoded_size(self) -> Size {
-  49 + @name.size + @owner.size + @group.size + @modified_by.size
+  empty_stat_size + @name.size + @owner.size + @group.size + @modified_by.size
 }
 
 // What a Twstat asks for. A field that's none is left alone.

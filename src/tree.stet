@@ -2,12 +2,14 @@
 // leaves the tree as it was.
 import shared_state { SharedState, Table, Tx, Visitor }
 import tasks
+import ./children { Children }
 import ./listing { Page, fill_page }
 import ./node { Kind, Node, NodeId, file_name, nobody, now, root }
 import ./opens { ClientId, OpenFile, Opener, Opens }
 import ./pipe { Direction }
 import ./protocol {
-  Name, OpenMode, Qid, Refusal, Stat, StatChange, directory_bit, may_execute, may_write,
+  Name, OpenMode, Qid, Refusal, Stat, StatChange, directory_bit, empty_stat_size, may_execute,
+  may_write,
 }
 
 pub shared port Shared = SharedState<Tree>
@@ -46,7 +48,7 @@ pub fn new(quota: Quota) -> SharedState<Tree> {
     group: nobody,
     modified_at: now(),
     modified_by: nobody,
-    content: :directory([]),
+    content: :directory(Children()),
   })
 
   shared_state.new(tree, Tree.visit_tables)
@@ -153,7 +155,7 @@ pub fn Tree.close_all(edit self, edit tx: Tx, client: ClientId) {
 pub fn Tree.remove(edit self, edit tx: Tx, id: NodeId, user: Name) {
   node = @linked_node(id)
   @check_may_unlink(node, user)
-  if node.content is :directory([_, ..]) { fail Refusal.not_empty }
+  if node.content is :directory(children) and not children.is_empty() { fail Refusal.not_empty }
   @unlink(edit tx, id, user)
 }
 
@@ -206,8 +208,8 @@ fn Tree.rename(edit self, id: NodeId, name: Name, user: Name) {
 // Returns the entries that come after `last_id`, as far as they fit in `count` bytes.
 pub fn Tree.read_directory(self, id: NodeId, last_id: NodeId, count: Size) -> Page {
   :directory(children) = @nodes.at(id).content else panic("only a directory is listed")
-  start = children.partition_point(child => child <= last_id)
-  fill_page(children[start..], count, child => @nodes.at(child).stat())
+  ids = children.after(last_id, count / empty_stat_size + 1)  // That many are too many to fit.
+  fill_page(ids, count, child => @nodes.at(child).stat())
 }
 
 pub fn Tree.read_file(self, id: NodeId, offset: u64, count: Size) -> List<u8> {
