@@ -5,8 +5,14 @@ import cli
 import net
 import tasks
 import server/listener
+import ./pipe
+import ./session
 import ./talk
 import ./tree { Shared }
+
+// The session's claims about what's taken from a pipe cover every way to take something.
+claim never uses pipe.Pipe.read except [session.read_pipe]
+claim never uses session.read_pipe except [session.Session.answer, session.Session.resume]
 
 data Options is cli.Cli {
   listen: net.Address,        // where clients connect

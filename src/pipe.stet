@@ -17,9 +17,17 @@ pub fn Pipe.is_ready(self, direction: Direction) -> Bool {
   }
 }
 
-pub fn Pipe.write(edit self, bytes: [u8]) { @unread.extend(bytes) }
+pub fn Pipe.write(edit self, bytes: [u8]) {
+  claim @unread == old @unread + bytes
+
+  @unread.extend(bytes)
+}
 
 pub fn Pipe.read(edit self, count: Size) -> List<u8> {
+  // A read takes the oldest bytes, and loses none.
+  claim result + @unread == old @unread
+  claim result.size == min(count, old @unread.size)
+
   rest = @unread.split_off(min(count, @unread.size))
   replace(edit @unread, rest)
 }

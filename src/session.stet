@@ -39,7 +39,24 @@ pub fn Session.new() -> Session {
 
 // Returns what to send now. If the request has to wait, its reply comes from `resume`.
 pub fn Session.answer(edit self, tag: Tag, request: Request) -> List<Response> {
-  require not @waiting.has(tag)
+  proved require not @waiting.has(tag)
+
+  // A flush is answered at once and by nothing else, and its call no longer waits.
+  claim if request is :flush(old_tag) {
+    result == [Response { tag, reply: :flush }] and not @waiting.has(old_tag)
+  }
+
+  // A reply goes only to this request or to one that was waiting, and that ends the wait.
+  claim every response in result {
+    (response.tag == tag or (old @waiting).has(response.tag)) and not @waiting.has(response.tag)
+  }
+
+  // No other request begins to wait, so one that has been flushed never comes back.
+  claim every call in @waiting.calls { call.tag == tag or (old @waiting).has(call.tag) }
+
+  // Whatever is taken from a pipe is in this request's reply. So one that waits has taken nothing.
+  claim after read_pipe(_, _) returned bytes { result == [Response { tag, reply: :read(bytes) }] }
+  claim read_pipe.calls.size <= 1
 
   var responses = List<Response>()
   if request is :clunk(fid) | :remove(fid) {
@@ -54,6 +71,17 @@ pub fn Session.answer(edit self, tag: Tag, request: Request) -> List<Response> {
 
 // Completes the oldest waiting call whose pipe is ready for it, if there is one.
 pub fn Session.resume(edit self) -> Response? {
+  // Only a call that's waiting is answered, and that ends its wait.
+  claim if result is some(response) {
+    (old @waiting).has(response.tag) and not @waiting.has(response.tag)
+  }
+
+  claim every kept in @waiting.calls { (old @waiting).has(kept.tag) }
+
+  // Whatever is taken from a pipe is in the reply.
+  claim after read_pipe(_, _) returned bytes { result?.reply == :read(bytes) }
+  claim read_pipe.calls.size <= 1
+
   call = @waiting.calls[try @find_ready_call()]
   response = Response { tag: call.tag, reply: complete(call) }
   @waiting.remove(response.tag)
@@ -75,6 +103,8 @@ fn Session.find_ready_call(self) -> Int? {
 
 // Returns none if the request has to wait.
 fn Session.perform(edit self, tag: Tag, request: Request) -> Reply? fails Refusal {
+  proved require not @waiting.has(tag)
+
   if not @has_version and request is not :version(_, _) | :flush(_) { fail Refusal.no_version }
   match request {
     :version(message_size, version) => @negotiate(message_size, version)
@@ -118,7 +148,10 @@ fn Session.attach(edit self, fid: Fid, auth_fid: Fid, user_name: Str, tree_name:
 }
 
 // A flush is never refused. If its call isn't waiting, then that call's reply has gone ahead.
-fn Session.flush(edit self, old_tag: Tag) -> Reply {
+fn Session.flush(edit self, old_tag: Tag) -> Reply uses nothing {
+  // It abandons no other call.
+  claim @waiting.calls == (old @waiting.calls).filter(call => call.tag != old_tag)
+
   @waiting.remove(old_tag)
   :flush
 }
@@ -154,6 +187,8 @@ fn Session.create(edit self, fid: Fid, name: Text, mode: u32, how: OpenMode) -> 
 }
 
 fn Session.read(edit self, tag: Tag, fid: Fid, offset: u64, count: Size) -> Reply? {
+  proved require not @waiting.has(tag)
+
   Handle { node, access, .. } = @handle(fid)
   if access?.can_read != true { fail Refusal.wrong_access }
   match kind_of(node) {
@@ -174,6 +209,8 @@ fn Session.read_directory(edit self, fid: Fid, offset: u64, count: Size) -> Repl
 }
 
 fn Session.write(edit self, tag: Tag, fid: Fid, offset: u64, bytes: [u8]) -> Reply? {
+  proved require not @waiting.has(tag)
+
   Handle { node, user, access, .. } = @handle(fid)
   if access?.can_write != true { fail Refusal.wrong_access }
   if bytes.is_empty() { return :write(0) }
@@ -188,6 +225,8 @@ fn Session.write(edit self, tag: Tag, fid: Fid, offset: u64, bytes: [u8]) -> Rep
 
 // Completes a pipe call if it can go ahead now, and otherwise leaves it waiting.
 fn Session.begin(edit self, take call: Call) -> Reply? {
+  proved require not @waiting.has(call.tag)
+
   is_ready = shared_state.read(Shared, tree => tree.is_pipe_ready(call.pipe, call.direction()))
   if is_ready and not @waiting.has_call_ahead_of(call) { return complete(call) }
   @waiting.add(call)

@@ -23,6 +23,8 @@ fn Call.unwritten_bytes(self) -> Size {
 
 // The oldest call is first.
 pub type Waiting { pub readonly calls: List<Call> = [] }
+  // No two calls have the same tag.
+  claim every call in @calls { @calls.count(other => other.tag == call.tag) == 1 }
 
 pub fn Waiting.new() -> Waiting { Waiting {} }
 
@@ -34,6 +36,8 @@ pub fn Waiting.has_call_ahead_of(self, new_call: Call) -> Bool {
 }
 
 pub fn Waiting.add(edit self, take new_call: Call) {
+  proved require not @has(new_call.tag)
+
   unwritten_bytes = @calls.sum(call => call.unwritten_bytes()) + new_call.unwritten_bytes()
   if @calls.size >= max_calls or unwritten_bytes > max_unwritten_bytes {
     fail Refusal.too_many_waiting
@@ -46,11 +50,9 @@ pub fn Waiting.remove(edit self, tag: Tag) { @calls.retain(call => call.tag != t
 
 // Removes the calls that were made through `fid`, and returns their tags.
 pub fn Waiting.remove_calls_on(edit self, fid: Fid) -> List<Tag> {
-  var tags = List<Tag>()
-  for call in @calls {
-    if call.fid == fid { tags.push(call.tag) }
-  }
+  claim every tag in result { (old self).has(tag) and not @has(tag) }
 
+  tags = @calls.filter(call => call.fid == fid).map(call => call.tag)
   @calls.retain(call => call.fid != fid)
   tags
 }
