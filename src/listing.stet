@@ -34,15 +34,22 @@ pub fn Listing.advance(edit self, page: Page, count: Size) {
 
 pub data Page { entries: List<Stat>, has_more: Bool }
 
-// Returns the entries of as many of the first `ids` as fit in `count` bytes.
-pub fn fill_page(ids: [NodeId], count: Size, entry_of: fn(NodeId) -> Stat) -> Page {
-  var entries = List<Stat>(), room = count
-  for id in ids {
-    entry = entry_of(id)
-    if entry.encoded_size() > room { return Page { entries, has_more: true } }
-    room -= entry.encoded_size()
-    entries.push(entry)
+// Returns as many of the first candidates as fit in `count` bytes.
+pub fn fill_page(candidates: [Stat], count: Size) -> Page {
+  claim result.entries == candidates.first_items(result.entries.size)
+  claim result.entries.sum(entry => entry.encoded_size()) <= count
+  claim result.has_more == (result.entries.size < candidates.size)
+  claim if result.has_more {
+    candidates[..result.entries.size + 1].sum(entry => entry.encoded_size()) > count
   }
 
-  Page { entries, has_more: false }
+  var room = count
+  for at, candidate in candidates {
+    invariant room == count - candidates[..at].sum(entry => entry.encoded_size())
+
+    if candidate.encoded_size() > room { return Page { entries: candidates[..at], has_more: true } }
+    room -= candidate.encoded_size()
+  }
+
+  Page { entries: candidates, has_more: false }
 }

@@ -54,6 +54,12 @@ pub fn Session.answer(edit self, tag: Tag, request: Request) -> List<Response> {
   // No other request begins to wait, so one that has been flushed never comes back.
   claim every call in @waiting.calls { call.tag == tag or (old @waiting).has(call.tag) }
 
+  // Unless a walk's reply has a qid for every name, the handles are as they were.
+  claim if request is :walk(_, _, names) {
+    result.any(response => is_whole_walk(response.reply, names))
+      or identical(@handles, old @handles)
+  }
+
   // Whatever is taken from a pipe is in this request's reply. So one that waits has taken nothing.
   claim after read_pipe(_, _) returned bytes { result == [Response { tag, reply: :read(bytes) }] }
   claim read_pipe.calls.size <= 1
@@ -156,7 +162,16 @@ fn Session.flush(edit self, old_tag: Tag) -> Reply uses nothing {
   :flush
 }
 
+spec fn is_whole_walk(reply: Reply, names: [Text]) -> Bool {
+  reply is :walk(qids) and qids.size == names.size
+}
+
 fn Session.walk(edit self, fid: Fid, new_fid: Fid, names: [Text]) -> Reply {
+  // A whole walk leaves the new handle at the last file that it reports.
+  claim if succeeds and is_whole_walk(result, names) and result is :walk([.., last]) {
+    @handles.get(new_fid)?.node == last.path
+  }
+
   Handle { node, user, .. } = @unopened_handle(fid)
   if new_fid != fid { @check_unused(new_fid) }
   if names.size > max_walk_names { fail Refusal.too_many_names }
@@ -200,6 +215,10 @@ fn Session.read(edit self, tag: Tag, fid: Fid, offset: u64, count: Size) -> Repl
 }
 
 fn Session.read_directory(edit self, fid: Fid, offset: u64, count: Size) -> Reply {
+  claim if succeeds {
+    result is :entries(entries) and entries.sum(entry => entry.encoded_size()) <= count
+  }
+
   edit handle = @handles.get(fid) else fail Refusal.unknown_fid
   var listing = handle.listing.seek(offset)
   page = shared_state.read(Shared, tree => tree.read_directory(handle.node, listing.last_id, count))

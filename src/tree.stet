@@ -72,6 +72,10 @@ pub fn Tree.kind(self, id: NodeId) -> Kind { @nodes.at(id).kind() }
 
 // Returns a qid for each name, as far as the walk gets. It fails only if the first name does.
 pub fn Tree.walk(self, start: NodeId, names: [Text], user: Str) -> List<Qid> {
+  // A walk in which any step fails is never reported as whole.
+  claim if succeeds { result.size <= names.size }
+  claim if succeeds and result.size == names.size { Tree.step never failed }
+
   var qids = List<Qid>(), at = start
   for name in names {
     qid = @step(at, name, user) catch refusal {
@@ -209,7 +213,7 @@ fn Tree.rename(edit self, id: NodeId, name: Name, user: Name) {
 pub fn Tree.read_directory(self, id: NodeId, last_id: NodeId, count: Size) -> Page {
   :directory(children) = @nodes.at(id).content else panic("only a directory is listed")
   ids = children.after(last_id, count / empty_stat_size + 1)  // That many are too many to fit.
-  fill_page(ids, count, child => @nodes.at(child).stat())
+  fill_page(ids.map(child => @nodes.at(child).stat()), count)
 }
 
 pub fn Tree.read_file(self, id: NodeId, offset: u64, count: Size) -> List<u8> {

@@ -145,14 +145,8 @@ fn put_reply(edit out: List<u8>, reply: Reply) {
       put_qid(edit out, qid)
       out.put_le32(io_size)
     }
-    :read(bytes) => {
-      out.put_le32(u32(bytes.size))
-      out.extend(bytes)
-    }
-    :entries(entries) => {
-      out.put_le32(u32(entries.sum(entry => entry.encoded_size())))
-      for entry in entries { put_stat(edit out, entry) }
-    }
+    :read(bytes) => put_data(edit out, bytes)
+    :entries(entries) => put_data(edit out, encode_entries(entries))
     :write(count) => out.put_le32(count)
     :stat(stat) => {
       out.put_le16(u16(stat.encoded_size()))
@@ -160,6 +154,11 @@ fn put_reply(edit out: List<u8>, reply: Reply) {
     }
     :flush | :clunk | :remove | :write_stat => {}
   }
+}
+
+fn put_data(edit out: List<u8>, bytes: [u8]) {
+  out.put_le32(u32(bytes.size))
+  out.extend(bytes)
 }
 
 fn put_text(edit out: List<u8>, text: Str) {
@@ -173,7 +172,24 @@ fn put_qid(edit out: List<u8>, qid: Qid) {
   out.put_le64(qid.path)
 }
 
+fn encode_entries(entries: [Stat]) -> List<u8> {
+  claim result.size == entries.sum(entry => entry.encoded_size())
+
+  var bytes = List<u8>()
+  for at, stat in entries {
+    invariant bytes.size == entries[..at].sum(entry => entry.encoded_size())
+
+    put_stat(edit bytes, stat)
+  }
+
+  bytes
+}
+
 fn put_stat(edit out: List<u8>, stat: Stat) {
+  // An entry takes just the room that a directory read allows for it, and begins by saying so.
+  claim out.size == old out.size + stat.encoded_size()
+  claim out.le16(old out.size) == u16(stat.encoded_size() - 2)
+
   out.put_le16(u16(stat.encoded_size() - 2))  // This size doesn't count itself.
   out.put_le16(0)  // The type and the device are for the client's kernel to fill in.
   out.put_le32(0)
