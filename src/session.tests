@@ -1,5 +1,6 @@
 // These tests give requests straight to sessions that share a small tree.
 import ./protocol { Stat, append_only_bit, directory_bit, exclusive_bit, pipe_bit }
+import ./wire
 
 const max_bytes = 1 << 20
 
@@ -483,4 +484,82 @@ test "a pipe stays a pipe when its permissions change" {
   var (ann, _) = sharing_a_pipe()
   expect ann.ask(:write_stat(1, StatChange { mode: 0o600 })) == :write_stat
   expect ann.entry(1).mode == (pipe_bit | 0o600)
+}
+
+type ShortName = a | b | up
+
+fn ShortName.text(self) -> Text {
+  if self is :up { ".." } else { @name }
+}
+
+table NewFile | mode: u32 {
+  file        | 0o666
+  log         | append_only_bit + 0o666
+  lock        | exclusive_bit + 0o644
+  pipe        | pipe_bit + 0o666
+  directory   | directory_bit + 0o777
+}
+
+type Action =
+  | open(path: [ShortName; 2], depth: Few, how: OpenMode)
+  | create(path: [ShortName; 2], is_nested: Bool, kind: NewFile, how: OpenMode)
+  | read(offset: u64, count: u32)
+  | write(offset: u64, size: Few)
+  | change(name: ShortName?, length: u64?)
+  | clunk
+  | remove
+
+fn Action.requests(self, fid: Fid) -> List<Request> {
+  match self {
+    :open(path, depth, how) => [
+      :walk(0, fid, path[..depth - 1].map(name => name.text())),
+      :open(fid, how),
+    ]
+    :create(path, is_nested, kind, how) => [
+      :walk(0, fid, if is_nested { [path[1].text()] } else { [] }),
+      :create(fid, path[0].text(), kind.mode, how),
+    ]
+    :read(offset, count) => [:read(fid, offset, count)]
+    :write(offset, size) => [:write(fid, offset, List.filled(size, size))]
+    :change(name, length) => [:write_stat(fid, StatChange { name: name?.text(), length })]
+    :clunk => [:clunk(fid)]
+    :remove => [:remove(fid)]
+  }
+}
+
+// Returns the entry of each node that the test below can have made, even a removed one that's open.
+fn all_entries() -> List<Stat> {
+  var entries = List<Stat>()
+  for id in 0..=41 {
+    entry = shared_state.read(Shared, tree => tree.stat(NodeId(id))) catch :removed { continue }
+    entries.push(entry)
+  }
+
+  entries
+}
+
+test "whatever is asked, replies fit, refusals change nothing and no quota leaks" (
+  steps: [(Bool, Few, Action); 40],
+) {
+  var sessions = [attached("ann", 256), attached("bob", 256)], filler = attached()
+  filler.make(1, "/filler")
+  for tag, (is_bob, fid, action) in steps {
+    edit session = sessions[if is_bob { 1 } else { 0 }]
+    for request in action.requests(fid) {
+      before = all_entries()
+      responses = session.answer(Tag(tag), request)
+      expect responses.all(response => wire.encode(response).size <= 256)
+
+      // A refused remove still closes its fid, which may be the last on a removed file.
+      if responses.last()?.reply is some(:error(_)) and action is not :remove {
+        expect all_entries() == before
+      }
+
+      while session.resume() is some(response) { expect wire.encode(response).size <= 256 }
+    }
+  }
+
+  room = u64(max_bytes - all_entries().sum(entry => entry.length))
+  expect filler.ask(:write_stat(1, StatChange { length: room + 1 })) == :error(:no_space)
+  expect filler.ask(:write_stat(1, StatChange { length: room })) == :write_stat
 }
