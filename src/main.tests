@@ -187,3 +187,15 @@ test "when a flush races a write, the data comes before the flush's reply or sta
     expect send("a", t_read(9, 1, 9)) == r_read(9, if was_abandoned { "abc!" } else { "!" })
   })
 }
+
+test "a client that stops reading its replies doesn't keep a pipe's data from others" {
+  with_server(() => {
+    share_pipe(["stalled", "b"])
+    for tag in 1..=30 { expect send("stalled", t_read(tag, 1, 8000)).is_empty() }
+
+    // The stalled client takes these until its connection is full, and the rest stay in the pipe.
+    block = "x".repeat(8000)
+    for _ in 0..14 { expect send("b", t_write(1, 1, block)) == r_write(1, 8000) }
+    expect send("b", t_read(1, 1, 3)) == r_read(1, "xxx")
+  })
+}

@@ -2,6 +2,7 @@
 // One task does all of that, so replies leave in the order that the session gives them.
 import tasks
 import server/listener
+import ./protocol { Response }
 import ./session { Session }
 import ./wire
 
@@ -25,7 +26,7 @@ pub fn handle_connection(edit connection: listener.Connection) fails listener.En
       :timed_out => fail :idle
     }
 
-    while session.resume() is some(response) { connection.send(wire.encode(response)) }
+    while session.resume() is some(response) { send(edit connection, response) }
   }
 }
 
@@ -46,6 +47,13 @@ fn answer_requests(edit connection: listener.Connection, edit session: Session) 
 
     // Any reply with this tag would be taken for the reply to the call that's waiting.
     if session.waiting.has(tag) { fail BrokenProtocol {} }
-    for response in session.answer(tag, request) { connection.send(wire.encode(response)) }
+    for response in session.answer(tag, request) { send(edit connection, response) }
   }
+}
+
+fn send(edit connection: listener.Connection, response: Response) {
+  connection.send(wire.encode(response))
+
+  // One client's long batch of requests mustn't hold up the others.
+  if not tasks.yield_now() { fail listener.EndReason.aborted }
 }
