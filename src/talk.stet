@@ -14,19 +14,27 @@ pub const options: listener.Options = listener.Options {
 }
 
 pub fn handle_connection(edit connection: listener.Connection) fails listener.EndReason {
-  var session = Session()
+  var session = Session(), has_left = false
   loop {
     connection.mark_idle()
 
     // A mounted tree may be quiet for days. TCP keepalive drops a client that's dead.
     timeout = if session.has_version { forever } else { options.idle_timeout }
-    match connection.wait_for_more_input_or(session.wakeup(), timeout, () => session.can_resume()) {
-      :input => answer_requests(edit connection, edit session) catch BrokenProtocol(_) { return }
-      :condition_met => {}
-      :timed_out => fail :idle
+    event = connection.wait_for_more_input_or(
+      session.wakeup(),
+      timeout,
+      () => not has_left and session.can_resume(),
+    )
+    if event is :timed_out { fail :idle }
+
+    // A close may be queued behind the client's last requests, and it abandons the waiting calls.
+    if session.can_resume()
+        and connection.wait_for(session.wakeup(), 0s, () => false) is :peer_closed {
+      has_left = true
     }
 
-    while session.resume() is some(response) { send(edit connection, response) }
+    answer_requests(edit connection, edit session) catch BrokenProtocol(_) { return }
+    while not has_left and session.resume() is some(response) { send(edit connection, response) }
   }
 }
 

@@ -2,6 +2,7 @@
 """Runs the built server over real sockets, at each of its limits."""
 import os
 import pathlib
+import signal
 import subprocess
 import sys
 import time
@@ -125,6 +126,25 @@ def many_clients_on_one_pipe():
     writer.wait(writer.remove(1))
 
 
+def close_behind_a_last_request():
+    writer, reader = creating("pipe", PIPE | 0o666), opening("pipe")
+    reader.read(1)
+    reader.wait(reader.stat(1))
+
+    # The server is paused, so that it finds the write, the last request and the close together.
+    server.send_signal(signal.SIGSTOP)
+    os.waitpid(server.pid, os.WUNTRACED)
+    writer.stat(1)
+    reader.stat(1)
+    reader.close()
+    tag = writer.write(1, b"kept")
+    server.send_signal(signal.SIGCONT)
+    writer.wait(tag)
+    writer.wait(writer.write(1, b"!"))
+    assert writer.wait(writer.read(1)) == b"kept!"
+    writer.wait(writer.remove(1))
+
+
 def flushes_race_with_writes():
     def read_to_end(reader):
         numbers = []
@@ -163,6 +183,7 @@ try:
         most_waiting_reads,
         most_waiting_writes,
         many_clients_on_one_pipe,
+        close_behind_a_last_request,
         flushes_race_with_writes,
     ]:
         started = time.monotonic()
