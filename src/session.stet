@@ -60,6 +60,13 @@ pub fn Session.answer(edit self, tag: Tag, request: Request) -> List<Response> {
       or identical(@handles, old @handles)
   }
 
+  // A directory's entries fit in the count that the client gave.
+  claim every response in result {
+    if request is :read(_, _, count) and response.reply is :entries(entries) {
+      entries.sum(entry => entry.encoded_size()) <= count
+    }
+  }
+
   // Whatever is taken from a pipe is in this request's reply. So one that waits has taken nothing.
   claim after read_pipe(_, _) returned bytes { result == [Response { tag, reply: :read(bytes) }] }
   claim read_pipe.calls.size <= 1
