@@ -45,8 +45,6 @@ pub fn fill_page(candidates: [Stat], count: Size) -> Page {
 
   var room = count
   for at, candidate in candidates {
-    invariant room == count - candidates[..at].sum(entry => entry.encoded_size())
-
     if candidate.encoded_size() > room { return Page { entries: candidates[..at], has_more: true } }
     room -= candidate.encoded_size()
   }

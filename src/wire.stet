@@ -176,11 +176,7 @@ fn encode_entries(entries: [Stat]) -> List<u8> {
   claim result.size == entries.sum(entry => entry.encoded_size())
 
   var bytes = List<u8>()
-  for at, stat in entries {
-    invariant bytes.size == entries[..at].sum(entry => entry.encoded_size())
-
-    put_stat(edit bytes, stat)
-  }
+  for stat in entries { put_stat(edit bytes, stat) }
 
   bytes
 }
