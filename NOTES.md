@@ -15,10 +15,10 @@
 7. I read back from a file what was last written there, and a refused request changes no file.
 
 ## Other rules
-- A client that offers 9P2000.u or 9P2000.L is offered plain 9P2000. A message size under 256 is refused.
+- A client that offers 9P2000.u or 9P2000.L is offered plain 9P2000. A message size under 256 is refused, and the session stays as it was.
 - Tauth is refused, and the attach name has to be empty or `/`.
 - A reply may come before its flush's reply. The call then happened, and the client has to honor it.
-- A Tversion, or closing the connection or just its sending side, abandons the waiting calls. Pipe data in a reply that's already on its way is lost with the connection.
+- A Tversion that isn't refused, or closing the connection or just its sending side, abandons the waiting calls. Pipe data in a reply that's already on its way is lost with the connection.
 - Clunking or removing a fid first answers the calls that wait on it, with an error.
 - A pipe read or write of no bytes is answered at once. Opening a pipe with OTRUNC drops nothing.
 - A malformed or unknown message gets an error, or closes the connection if no version has been agreed. A size that's out of range closes it too, and so does reusing the tag of a waiting call.
@@ -26,6 +26,7 @@
 - A directory read that's too small for the next entry gets an error, since an empty reply would mean the end. But one that asks only for the room that the last read left unused gets an empty reply.
 - A directory lists its files in the order that they were created.
 - A removed file can still be used through fids that have it open, and counts against the quotas until they're clunked.
+- A Tremove through a fid that removes its file on close needs no further permission.
 - Holes in a file count against the quota. All clients share the quotas, and writes are also refused when the process is short of memory.
 - The root has mode 0777, which can't be changed, and its owner and group are `none`. The group `none` has no members, and any other has just the user of the same name.
 - A wstat can't change the owner, or the length of a pipe, a directory or an append-only file. The owner may choose any group. It ignores the type, device, qid, access time and last modifier.

@@ -29,6 +29,10 @@ pub fn Opens.add(edit self, opener: Opener, file: OpenFile) {
   @by_node.get_or_insert(file.node, Table()).get_or_insert(opener.client, 0) += 1
 }
 
+pub fn Opens.get(self, opener: Opener) -> read OpenFile? {
+  @by_client.get(opener.client)?.get(opener.fid)
+}
+
 // Returns none if the handle wasn't open.
 pub fn Opens.remove(edit self, opener: Opener) -> OpenFile? {
   edit files = @by_client.get_to_edit(opener.client) else return none

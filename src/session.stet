@@ -137,14 +137,13 @@ fn Session.perform(edit self, tag: Tag, request: Request) -> Reply? fails Refusa
   }
 }
 
-// Starts the session afresh, even if no version is then agreed.
+// Unless it's refused, this starts the session afresh, even if no version is then agreed.
 fn Session.negotiate(edit self, offered_size: u32, version: Str) -> Reply {
-  @has_version = false
+  @message_size = MessageSize.of(min(Int(offered_size), max_message_size))
+    else fail Refusal.message_size_too_small
   @handles.clear()
   @waiting = Waiting()
   close_all(@client.id)
-  @message_size = MessageSize.of(min(Int(offered_size), max_message_size))
-    else fail Refusal.message_size_too_small
 
   // A client that offers a dialect, such as 9P2000.L, is offered the plain protocol in return.
   @has_version = version.cut('.').0 == "9P2000"
@@ -282,25 +281,29 @@ fn write_pipe(pipe: NodeId, bytes: [u8], user: Name) {
 
 fn Session.clunk(edit self, fid: Fid) -> Reply {
   if @handles.swap_remove(fid) is none { fail Refusal.unknown_fid }
-  @close(fid)
+  opener = @opener(fid)
+  shared_state.change(Shared, (tree, tx) => tree.close(edit tx, opener))
   :clunk
 }
 
 // The handle is released even if its file can't be removed.
 fn Session.remove(edit self, fid: Fid) -> Reply {
   Handle { node, user, .. } = @handles.swap_remove(fid) else fail Refusal.unknown_fid
-  shared_state.change(Shared, (tree, tx) => tree.remove(edit tx, node, user)) catch refusal {
-    @close(fid)
+  opener = @opener(fid)
+  shared_state.change(
+    Shared,
+    (tree, tx) => tree.remove(edit tx, node, opener, user),
+  ) catch refusal {
+    release(opener)
     fail refusal
   }
 
-  @close(fid)
+  release(opener)
   :remove
 }
 
-fn Session.close(self, fid: Fid) {
-  opener = @opener(fid)
-  shared_state.change(Shared, (tree, tx) => tree.close(edit tx, opener))
+fn release(opener: Opener) {
+  shared_state.change(Shared, (tree, _) => tree.release(opener))
 }
 
 fn Session.stat(self, fid: Fid) -> Reply {

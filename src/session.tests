@@ -268,6 +268,21 @@ test "a file that's opened to be removed on close goes with a clunk, a remove or
   expect bob.list(1) == ""
 }
 
+test "a remove that would delete its file anyway, by closing it, isn't refused" {
+  var ann = attached(), bob = attached("bob")
+  ann.make(1, "/d", directory_bit | 0o777)
+  bob.reach(1, "/d")
+  expect bob.ask(:create(1, "a", 0o666, OpenMode { ..updating, removes_on_close: true }))
+    is :create(_, _)
+  bob.open_path(2, "/d/a")
+  expect ann.ask(:write_stat(1, StatChange { mode: directory_bit | 0o755 })) == :write_stat
+
+  expect bob.ask(:remove(2)) == :error(:denied)
+  expect ann.list(1) == "a"
+  expect bob.ask(:remove(1)) == :remove
+  expect ann.list(1) == ""
+}
+
 // Returns two sessions that have the same pipe open as fid 1.
 fn sharing_a_pipe() -> (Session, Session) {
   var ann = attached(), bob = attached("bob")
@@ -344,6 +359,17 @@ test "a new version abandons the waiting calls, and truncating a pipe drops noth
   expect ann.resume() is none
   bob.open_path(2, "/pipe", OpenMode { ..updating, truncates: true })
   expect bob.get(2) == "kept"
+}
+
+test "a version that's refused removes no file, and abandons no call" {
+  var (ann, bob) = sharing_a_pipe()
+  expect ann.ask(:create(0, "a", 0o666, OpenMode { ..updating, removes_on_close: true }))
+    is :create(_, _)
+  ann.start(1, :read(1, 0, 9))
+  expect ann.ask(:version(255, "9P2000")) == :error(:message_size_too_small)
+  bob.reach(2, "/a")
+  bob.put(1, "kept")
+  expect ann.resume() == read_reply(1, "kept")
 }
 
 test "a flushed write adds nothing to the pipe" {

@@ -144,21 +144,29 @@ pub fn Tree.open(edit self, id: NodeId, how: OpenMode, opener: Opener, user: Nam
 
 // Does nothing if the handle isn't open.
 pub fn Tree.close(edit self, edit tx: Tx, opener: Opener) {
-  file = @opens.remove(opener) else return
-  if @nodes.at(file.node).is_removed {
-    @free_if_closed(file.node)
-  } else if file.removes_on_close {
+  file = @opens.get(opener) else return
+  if file.removes_on_close and not @nodes.at(file.node).is_removed {
     @unlink(edit tx, file.node, file.user)
   }
+
+  @release(opener)
+}
+
+// Closes a handle without removing its file, however it was opened.
+pub fn Tree.release(edit self, opener: Opener) {
+  file = @opens.remove(opener) else return
+  if @nodes.at(file.node).is_removed { @free_if_closed(file.node) }
 }
 
 pub fn Tree.close_all(edit self, edit tx: Tx, client: ClientId) {
   for fid in @opens.fids_of(client) { @close(edit tx, Opener { client, fid }) }
 }
 
-pub fn Tree.remove(edit self, edit tx: Tx, id: NodeId, user: Name) {
+pub fn Tree.remove(edit self, edit tx: Tx, id: NodeId, opener: Opener, user: Name) {
   node = @linked_node(id)
-  @check_may_unlink(node, user)
+
+  // A handle that removes its file on close was given the right to do so when it was opened.
+  if @opens.get(opener)?.removes_on_close != true { @check_may_unlink(node, user) }
   if node.content is :directory(children) and not children.is_empty() { fail Refusal.not_empty }
   @unlink(edit tx, id, user)
 }
