@@ -54,6 +54,25 @@ pub fn Session.answer(edit self, tag: Tag, request: Request) -> List<Response> {
   // No other request begins to wait, so one that has been flushed never comes back.
   claim every call in @waiting.calls { call.tag == tag or (old @waiting).has(call.tag) }
 
+  // No call is forgotten. It waits on unchanged, or is answered, flushed or ended by a new version.
+  claim every call in old @waiting.calls {
+    @waiting.calls.has(call)
+      or result.any(response => response.tag == call.tag)
+      or request == :flush(call.tag)
+      or (request is :version(_, _) and result is [Response { reply: :version(_, _), .. }])
+  }
+
+  // The calls that aren't ended keep their order, and a new one goes behind them.
+  spec kept = (old @waiting.calls).filter(call => not ends_wait(request, call))
+  claim @waiting.calls == kept
+    or (@waiting.calls.last() is some(call)
+      and @waiting.calls == kept + [call]
+      and call.tag == tag
+      and asks_for(request, call))
+
+  // This request is answered once, or else it waits.
+  claim result.count(response => response.tag == tag) == if @waiting.has(tag) { 0 } else { 1 }
+
   // Unless a walk's reply has a qid for every name, the handles are as they were.
   claim if request is :walk(_, _, names) {
     result.any(response => is_whole_walk(response.reply, names))
@@ -82,6 +101,24 @@ pub fn Session.answer(edit self, tag: Tag, request: Request) -> List<Response> {
   responses
 }
 
+spec fn ends_wait(request: Request, call: Call) -> Bool {
+  match request {
+    :flush(old_tag) => old_tag == call.tag
+    :clunk(fid) | :remove(fid) => fid == call.fid
+    :version(message_size, _) => message_size >= protocol.min_message_size
+    else => false
+  }
+}
+
+// Only a read or a write can wait. A read may be cut short to fit in a message, but not to nothing.
+spec fn asks_for(request: Request, call: Call) -> Bool {
+  match (request, call.transfer) {
+    (:read(fid, _, count), :read(limit)) => fid == call.fid and 0 < limit <= count
+    (:write(fid, _, bytes), :write(held, _)) => fid == call.fid and held == bytes
+    else => false
+  }
+}
+
 // Completes the oldest waiting call whose pipe is ready for it, if there is one.
 pub fn Session.resume(edit self) -> Response? {
   // Only a call that's waiting is answered, and that ends its wait.
@@ -89,7 +126,8 @@ pub fn Session.resume(edit self) -> Response? {
     (old @waiting).has(response.tag) and not @waiting.has(response.tag)
   }
 
-  claim every kept in @waiting.calls { (old @waiting).has(kept.tag) }
+  // Every other call waits on, unchanged and in its place.
+  claim @waiting.calls == (old @waiting.calls).filter(kept => result?.tag != kept.tag)
 
   // Whatever is taken from a pipe is in the reply.
   claim after read_pipe(_, _) returned bytes { result?.reply == :read(bytes) }
