@@ -11,7 +11,8 @@ import ./talk
 import ./tree { Shared }
 
 // The session's claims about what's taken from a pipe cover every way to take something.
-claim never uses pipe.Pipe.read except [session.read_pipe]
+claim never uses pipe.Pipe.read except [tree.Tree.read_pipe]
+claim never uses tree.Tree.read_pipe except [session.read_pipe]
 claim never uses session.read_pipe except [session.Session.answer, session.Session.resume]
 
 data Options is cli.Cli {

@@ -9,8 +9,8 @@ import ./protocol {
   Access, Fid, MessageSize, Name, OpenMode, Refusal, Reply, Request, Response, StatChange, Tag,
   io_header_size, max_message_size, max_walk_names, no_fid,
 }
-import ./tree { Shared, pipe_changed_for }
-import ./waiting { Call, Waiting }
+import ./tree { Shared, Tree, pipe_changed_for }
+import ./waiting { Call, ReadCount, Waiting }
 
 const max_handles = 65_536
 const stat_header_size = 9  // The bytes of an Rstat that come before its entry.
@@ -68,7 +68,8 @@ pub fn Session.answer(edit self, tag: Tag, request: Request) -> List<Response> {
     or (@waiting.calls.last() is some(call)
       and @waiting.calls == kept + [call]
       and call.tag == tag
-      and asks_for(request, call))
+      and asks_for(request, call)
+      and @handles.get(call.fid)?.node == call.pipe)
 
   // This request is answered once, or else it waits.
   claim result.count(response => response.tag == tag) == if @waiting.has(tag) { 0 } else { 1 }
@@ -87,8 +88,23 @@ pub fn Session.answer(edit self, tag: Tag, request: Request) -> List<Response> {
   }
 
   // Whatever is taken from a pipe is in this request's reply. So one that waits has taken nothing.
-  claim after read_pipe(_, _) returned bytes { result == [Response { tag, reply: :read(bytes) }] }
+  claim after read_pipe(_, _) returned some(bytes) {
+    result == [Response { tag, reply: :read(bytes) }]
+  }
+
   claim read_pipe.calls.size <= 1
+  claim before read_pipe(pipe, limit) {
+    request is :read(fid, _, count) and (old @handles).get(fid)?.node == pipe and limit <= count
+  }
+
+  // No read's reply is made up. It's what a pipe or a plain file gave, unless it asked for nothing.
+  claim every response in result {
+    if response.reply is :read(bytes) {
+      read_pipe returned some(bytes)
+        or Tree.read_file returned bytes
+        or (request is :read(_, _, 0) and bytes.is_empty())
+    }
+  }
 
   var responses = List<Response>()
   if request is :clunk(fid) | :remove(fid) {
@@ -129,12 +145,26 @@ pub fn Session.resume(edit self) -> Response? {
   // Every other call waits on, unchanged and in its place.
   claim @waiting.calls == (old @waiting.calls).filter(kept => result?.tag != kept.tag)
 
-  // Whatever is taken from a pipe is in the reply.
-  claim after read_pipe(_, _) returned bytes { result?.reply == :read(bytes) }
+  // Whatever is taken from a pipe is in the reply to a call that asked that pipe for it.
+  claim after read_pipe(pipe, count) returned some(bytes) {
+    any asked in old @waiting.calls {
+      asked.pipe == pipe
+        and asked.transfer == :read(count)
+        and result == Response { tag: asked.tag, reply: :read(bytes) }
+    }
+  }
+
   claim read_pipe.calls.size <= 1
 
+  // A waiting read is only answered with what its pipe gave.
+  claim every asked in old @waiting.calls {
+    if result is some(response) and response.tag == asked.tag and asked.transfer is :read(_) {
+      response.reply is :read(bytes) and read_pipe returned some(bytes)
+    }
+  }
+
   call = @waiting.calls[try @find_ready_call()]
-  response = Response { tag: call.tag, reply: complete(call) }
+  response = Response { tag: call.tag, reply: try complete(call) }
   @waiting.remove(response.tag)
   response
 }
@@ -291,16 +321,18 @@ fn Session.begin(edit self, take call: Call) -> Reply? {
   proved require not @waiting.has(call.tag)
 
   is_ready = shared_state.read(Shared, tree => tree.is_pipe_ready(call.pipe, call.direction()))
-  if is_ready and not @waiting.has_call_ahead_of(call) { return complete(call) }
+  if is_ready and not @waiting.has_call_ahead_of(call) and complete(call) is some(reply) {
+    return reply
+  }
+
   @waiting.add(call)
   none
 }
 
-// The pipe has to be ready. It's still ready after the caller's test, since the server runs on one
-// core and nothing in this module waits.
-fn complete(call: Call) -> Reply {
+// Returns none if the call has to go on waiting.
+fn complete(call: Call) -> Reply? {
   match call.transfer {
-    :read(count) => :read(read_pipe(call.pipe, count))
+    :read(count) => :read(try read_pipe(call.pipe, count))
     :write(bytes, user) => {
       write_pipe(call.pipe, bytes, user) catch refusal { return :error(refusal) }
       :write(u32(bytes.size))
@@ -308,8 +340,22 @@ fn complete(call: Call) -> Reply {
   }
 }
 
-fn read_pipe(pipe: NodeId, count: Size) -> List<u8> {
-  shared_state.change(Shared, (tree, tx) => tree.read_pipe(edit tx, pipe, count))
+fn read_pipe(pipe: NodeId, count: ReadCount) -> List<u8>? {
+  // A change may be run again on a new draft, and then only its last run is committed.
+  claim shared_state.change.calls.size == 1
+  claim last Tree.read_pipe returned taken and taken == result
+
+  // A read is only empty if its pipe has been removed, and has nothing left.
+  claim if result is some([]) {
+    any Tree.read_pipe(tree) returned some([]) { tree.has_ended(pipe) }
+  }
+
+  shared_state.change(Shared, (tree, tx) => {
+    claim tree.is_after_read(old tree, pipe, count, result)
+    claim Tree.read_pipe.calls.size == 1
+
+    tree.read_pipe(edit tx, pipe, count)
+  })
 }
 
 fn write_pipe(pipe: NodeId, bytes: [u8], user: Name) {

@@ -240,6 +240,34 @@ pub fn Tree.write_file(edit self, id: NodeId, offset: u64, bytes: [u8], user: Na
   @charge(node.length() - length_before)
 }
 
+spec fn Tree.is_live(self, id: NodeId) -> Bool { @nodes.get(id)?.is_removed == false }
+
+// What a pipe holds, or none if there's no such pipe.
+spec fn Tree.unread(self, id: NodeId) -> [u8]? {
+  if @nodes.get(id)?.content is some(:pipe(pipe)) { pipe.unread } else { none }
+}
+
+spec fn Tree.differs_only_at(self, earlier: Tree, id: NodeId) -> Bool {
+  @is_live(id) == earlier.is_live(id) and every other: NodeId {
+    other == id or identical(@nodes.get(other), earlier.nodes.get(other))
+  }
+}
+
+// A read returns the oldest bytes, and the pipe keeps the rest. It waits just when a live pipe is
+// empty, and so it's only empty at the pipe's end.
+pub spec fn Tree.is_after_read(self, earlier: Tree, id: NodeId, count: Size, taken: [u8]?) -> Bool {
+  earlier.unread(id) is some(held)
+    and @unread(id) is some(left)
+    and (taken else []) + left == held
+    and (taken is none) == (held.is_empty() and earlier.is_live(id))
+    and (taken is not some(bytes) or bytes.size == min(count, held.size))
+    and @differs_only_at(earlier, id)
+}
+
+pub spec fn Tree.has_ended(self, id: NodeId) -> Bool {
+  not @is_live(id) and @unread(id) is some([])
+}
+
 // A call on a removed pipe never waits.
 pub fn Tree.is_pipe_ready(self, id: NodeId, direction: Direction) -> Bool {
   node = @nodes.at(id)
@@ -247,7 +275,11 @@ pub fn Tree.is_pipe_ready(self, id: NodeId, direction: Direction) -> Bool {
   node.is_removed or pipe.is_ready(direction)
 }
 
-pub fn Tree.read_pipe(edit self, edit tx: Tx, id: NodeId, count: Size) -> List<u8> {
+// Returns none if the read has to wait.
+pub fn Tree.read_pipe(edit self, edit tx: Tx, id: NodeId, count: Size) -> List<u8>? {
+  claim @is_after_read(old self, id, count, result)
+
+  if not @is_pipe_ready(id, :reading) { return none }
   @wake_clients(edit tx, id)
   :pipe(pipe) = edit @nodes.at_to_edit(id).content else panic("the node is a pipe")
   bytes = pipe.read(count)

@@ -9,7 +9,8 @@ import ./protocol { Fid, Name, Refusal, Tag }
 const max_calls = 4096
 const max_unwritten_bytes = 16 << 20
 
-pub type Transfer = read(count: Size) | write(bytes: List<u8>, user: Name)
+pub type ReadCount = Size where it > 0  // A read of no bytes never waits.
+pub type Transfer = read(count: ReadCount) | write(bytes: List<u8>, user: Name)
 
 pub data Call { tag: Tag, fid: Fid, pipe: NodeId, transfer: Transfer }
 
