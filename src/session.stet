@@ -106,6 +106,25 @@ pub fn Session.answer(edit self, tag: Tag, request: Request) -> List<Response> {
     }
   }
 
+  // A write adds its bytes to its pipe just when it's answered as written. So one that waits or is
+  // refused has added nothing.
+  claim after write_pipe(pipe, bytes, _) returned _ {
+    request is :write(fid, _, given)
+      and (old @handles).get(fid)?.node == pipe
+      and bytes == given
+      and result is [Response { reply: :write(count), .. }]
+      and count == bytes.size
+  }
+
+  claim write_pipe.calls.size <= 1
+  claim every response in result {
+    if response.reply is :write(count) {
+      write_pipe returned _
+        or Tree.write_file returned _
+        or (request is :write(_, _, []) and count == 0)
+    }
+  }
+
   var responses = List<Response>()
   if request is :clunk(fid) | :remove(fid) {
     responses =
@@ -162,6 +181,21 @@ pub fn Session.resume(edit self) -> Response? {
       response.reply is :read(bytes) and read_pipe returned some(bytes)
     }
   }
+
+  // A waiting write adds its bytes to its pipe just when it's answered as written.
+  claim after write_pipe(pipe, bytes, _) returned _ {
+    result is some(Response { tag, reply: :write(count) })
+      and count == bytes.size
+      and any asked in old @waiting.calls {
+        asked.tag == tag
+          and asked.pipe == pipe
+          and asked.transfer is :write(held, _)
+          and held == bytes
+      }
+  }
+
+  claim write_pipe.calls.size <= 1
+  claim if result?.reply is some(:write(_)) { write_pipe returned _ }
 
   call = @waiting.calls[try @find_ready_call()]
   response = Response { tag: call.tag, reply: try complete(call) }
@@ -359,8 +393,17 @@ fn read_pipe(pipe: NodeId, count: ReadCount) -> List<u8>? {
 }
 
 fn write_pipe(pipe: NodeId, bytes: [u8], user: Name) {
+  // A write commits one change, or else it fails and commits none.
+  claim shared_state.change.calls.size <= 1
+  claim succeeds == (shared_state.change returned _)
+  claim if succeeds { Tree.write_pipe returned _ }
+
   check_memory()
-  shared_state.change(Shared, (tree, tx) => tree.write_pipe(edit tx, pipe, bytes, user))
+  shared_state.change(Shared, (tree, tx) => {
+    claim if succeeds { tree.is_after_write(old tree, pipe, bytes) }
+
+    tree.write_pipe(edit tx, pipe, bytes, user)
+  })
 }
 
 fn Session.clunk(edit self, fid: Fid) -> Reply {

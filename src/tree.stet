@@ -264,6 +264,14 @@ pub spec fn Tree.is_after_read(self, earlier: Tree, id: NodeId, count: Size, tak
     and @differs_only_at(earlier, id)
 }
 
+// A write puts all of its bytes behind those that the pipe held.
+pub spec fn Tree.is_after_write(self, earlier: Tree, id: NodeId, bytes: [u8]) -> Bool {
+  earlier.unread(id) is some(held)
+    and @unread(id) is some(now_held)
+    and now_held == held + bytes
+    and @differs_only_at(earlier, id)
+}
+
 pub spec fn Tree.has_ended(self, id: NodeId) -> Bool {
   not @is_live(id) and @unread(id) is some([])
 }
@@ -288,6 +296,9 @@ pub fn Tree.read_pipe(edit self, edit tx: Tx, id: NodeId, count: Size) -> List<u
 }
 
 pub fn Tree.write_pipe(edit self, edit tx: Tx, id: NodeId, bytes: [u8], user: Name) {
+  claim if succeeds { @is_after_write(old self, id, bytes) }
+  claim fails == (not (old self).is_live(id) or bytes.size > old @quota.max_bytes - old @used_bytes)
+
   if @nodes.at(id).is_removed { fail Refusal.removed }
   @charge(bytes.size)
   @wake_clients(edit tx, id)
