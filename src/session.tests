@@ -438,6 +438,110 @@ test "two clients' reads, writes and flushes agree with a plain queue" (
   }
 }
 
+// Sizes that fill a pipe exactly, fall just short of that, or pass it.
+table Amount | size: Size {
+  one        | 1
+  half       | 32_768
+  almost_all | 65_535
+  all_of_it  | 65_536
+}
+
+type Traffic = read(on_second: Bool, Amount) | write(on_second: Bool, Amount) | flush(Few) | resume
+
+data ModelCall { tag: Tag, pipe: Size, is_write: Bool, bytes: List<u8> }
+
+// What README.md says of two pipes. A read's `bytes` only give its count.
+data Model { held: [List<u8>; 2] = [[], []], is_first_removed: Bool = false }
+
+fn Model.has_ended(self, pipe: Size) -> Bool { pipe == 0 and @is_first_removed }
+
+fn Model.is_ready(self, call: ModelCall) -> Bool {
+  size = @held[call.pipe].size
+  @has_ended(call.pipe) or if call.is_write { size < 65_536 } else { size > 0 }
+}
+
+fn Model.respond(edit self, call: ModelCall) -> Response {
+  if not call.is_write {
+    taken = copy @held[call.pipe].first_items(call.bytes.size)
+    @held[call.pipe].remove_range(0, taken.size)
+    return read_reply(call.tag, taken)
+  }
+
+  if @has_ended(call.pipe) { return Response { tag: call.tag, reply: :error(:removed) } }
+  @held[call.pipe].extend(call.bytes)
+  Response { tag: call.tag, reply: :write(u32(call.bytes.size)) }
+}
+
+const pattern = List.filled_by(65_536 + 40, i => u8(i % 251))
+
+test "two pipes that fill up, and one that's removed, agree with plain queues" (
+  steps: [(Bool, Traffic); 40],
+  removed_at: u8,
+) {
+  var (ann, bob) = sharing_a_pipe()
+  ann.make(2, "/second", pipe_bit | 0o666)
+  bob.open_path(2, "/second")
+  bob.reach(3, "/pipe")
+
+  var sessions = [ann, bob], model = Model {}, lines = List.filled(2, List<ModelCall>())
+  for number, (is_bob, step) in steps {
+    if number == 40 - removed_at % 20 {
+      expect sessions[1].ask(:remove(3)) == :remove
+      model.is_first_removed = true
+    }
+
+    edit session = sessions[Int(is_bob)]
+    edit line = lines[Int(is_bob)]
+    match step {
+      :read(on_second, amount) | :write(on_second, amount) => {
+        call = ModelCall {
+          tag: Tag(number + 1),
+          pipe: Int(on_second),
+          is_write: step is :write(_, _),
+          bytes: pattern[number..number + amount.size],
+        }
+
+        fid = Fid(call.pipe + 1)
+        responses = session.answer(
+          call.tag,
+          if call.is_write { :write(fid, 0, call.bytes) } else { :read(fid, 0, u32(amount.size)) },
+        )
+        is_behind = line.any(other => other.pipe == call.pipe and other.is_write == call.is_write)
+        if is_behind or not model.is_ready(call) {
+          expect responses == []
+          line.push(call)
+        } else {
+          expect responses == [model.respond(call)]
+        }
+      }
+      :flush(place) => if place <= line.size {
+        expect session.ask(:flush(line.remove(place - 1).tag)) == :flush
+      }
+      :resume => {
+        at = line.find_where(call => model.is_ready(call))
+        expect session.can_resume() == (at is not none)
+        expect session.resume() == if at is some(i) { model.respond(line.remove(i)) } else { none }
+      }
+    }
+
+    for pipe, held in model.held { expect session.entry(Fid(pipe + 1)).length == held.size }
+  }
+}
+
+test "a waiting write that's refused when its turn comes adds nothing" {
+  var (ann, bob) = sharing_a_pipe()
+  ann.put(1, "x".repeat(65_536))
+  ann.start(1, :write(1, 0, ['y', 'y']))
+  ann.start(2, :write(1, 0, ['z']))
+  bob.make(2, "/large")
+  bob.put(2, "x", offset: max_bytes - 65_537)
+  expect bob.get(1, count: 1) == "x"
+  expect ann.resume() == Response { tag: 1, reply: :error(:no_space) }
+  expect ann.resume() == Response { tag: 2, reply: :write(1) }
+  expect bob.get(1, count: 65_535).size == 65_535
+  expect bob.get(1) == "z"
+}
+
 test "an append-only file ignores offsets and truncation" {
   var ann = attached()
   ann.make(1, "/log", append_only_bit | 0o666)
