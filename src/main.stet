@@ -13,10 +13,11 @@ import ./tree { Shared }
 // The session's claims about pipes cover every way to take from one, or add to one.
 claim never uses pipe.Pipe.read except [tree.Tree.read_pipe]
 claim never uses tree.Tree.read_pipe except [session.read_pipe]
-claim never uses session.read_pipe except [session.Session.answer, session.Session.resume]
+claim never uses session.read_pipe except [session.complete]
 claim never uses pipe.Pipe.write except [tree.Tree.write_pipe]
 claim never uses tree.Tree.write_pipe except [session.write_pipe]
-claim never uses session.write_pipe except [session.Session.answer, session.Session.resume]
+claim never uses session.write_pipe except [session.complete]
+claim never uses session.complete except [session.Session.answer, session.Session.resume]
 
 data Options is cli.Cli {
   listen: net.Address,        // where clients connect

@@ -74,6 +74,18 @@ pub fn Session.answer(edit self, tag: Tag, request: Request) -> List<Response> {
   // This request is answered once, or else it waits.
   claim result.count(response => response.tag == tag) == if @waiting.has(tag) { 0 } else { 1 }
 
+  // It only waits for its own pipe, or behind a call of the same kind on that pipe.
+  claim if @waiting.calls.last() is some(call) and call.tag == tag {
+    Tree.is_pipe_ready(id: call.pipe, direction: call.direction()) returned false
+      or read_pipe returned none
+      or (old @waiting.calls).any(earlier => earlier.shares_line_with(call))
+  }
+
+  // Nor does it overtake such a call.
+  claim before complete(call) {
+    every earlier in old @waiting.calls { not earlier.shares_line_with(call) }
+  }
+
   // Unless a walk's reply has a qid for every name, the handles are as they were.
   claim if request is :walk(_, _, names) {
     result.any(response => is_whole_walk(response.reply, names))
@@ -164,6 +176,19 @@ pub fn Session.resume(edit self) -> Response? {
   // Every other call waits on, unchanged and in its place.
   claim @waiting.calls == (old @waiting.calls).filter(kept => result?.tag != kept.tag)
 
+  // No call overtakes an earlier one of the same kind on its pipe.
+  claim every at, asked in old @waiting.calls {
+    if result?.tag == asked.tag {
+      every earlier in (old @waiting.calls)[..at] { not earlier.shares_line_with(asked) }
+    }
+  }
+
+  // If any call's pipe is ready for it, one is answered.
+  claim if result is none {
+    read_pipe returned none
+      or any Tree.find_ready_call(_, calls) returned none { calls == @waiting.calls }
+  }
+
   // Whatever is taken from a pipe is in the reply to a call that asked that pipe for it.
   claim after read_pipe(pipe, count) returned some(bytes) {
     any asked in old @waiting.calls {
@@ -203,17 +228,20 @@ pub fn Session.resume(edit self) -> Response? {
   response
 }
 
-pub fn Session.can_resume(self) -> Bool { @find_ready_call() is not none }
+pub fn Session.can_resume(self) -> Bool {
+  claim any Tree.find_ready_call(_, calls) returned found {
+    calls == @waiting.calls and result == (found is not none)
+  }
+
+  @find_ready_call() is not none
+}
 
 // This is woken whenever `can_resume` may have become true.
 pub fn Session.wakeup(self) -> tasks.Notify { pipe_changed_for(@client.id) }
 
 fn Session.find_ready_call(self) -> Int? {
   calls = @waiting.calls[..]
-  shared_state.read(
-    Shared,
-    tree => calls.find_where(call => tree.is_pipe_ready(call.pipe, call.direction())),
-  )
+  shared_state.read(Shared, tree => tree.find_ready_call(calls))
 }
 
 // Returns none if the request has to wait.

@@ -11,6 +11,7 @@ import ./protocol {
   Name, OpenMode, Qid, Refusal, Stat, StatChange, directory_bit, empty_stat_size, may_execute,
   may_write,
 }
+import ./waiting { Call }
 
 pub shared port Shared = SharedState<Tree>
 
@@ -278,9 +279,27 @@ pub spec fn Tree.has_ended(self, id: NodeId) -> Bool {
 
 // A call on a removed pipe never waits.
 pub fn Tree.is_pipe_ready(self, id: NodeId, direction: Direction) -> Bool {
+  claim @unread(id) is some(held)
+    and result
+      == (not @is_live(id)
+        or if direction is :reading { held.size > 0 } else { held.size < 65_536 })
+
   node = @nodes.at(id)
   :pipe(pipe) = node.content else panic("only a call on a pipe waits")
   node.is_removed or pipe.is_ready(direction)
+}
+
+pub fn Tree.find_ready_call(self, calls: [Call]) -> Int? {
+  // It passes over just the calls that have to wait, so they hold up no other.
+  claim if result is some(at) {
+    0 <= at < calls.size and @is_pipe_ready(calls[at].pipe, calls[at].direction())
+  }
+
+  claim every call in calls[..result else calls.size] {
+    not @is_pipe_ready(call.pipe, call.direction())
+  }
+
+  calls.find_where(call => @is_pipe_ready(call.pipe, call.direction()))
 }
 
 // Returns none if the read has to wait.

@@ -15,7 +15,14 @@ pub type Transfer = read(count: ReadCount) | write(bytes: List<u8>, user: Name)
 pub data Call { tag: Tag, fid: Fid, pipe: NodeId, transfer: Transfer }
 
 pub fn Call.direction(self) -> Direction {
+  claim (result is :reading) == (@transfer is :read(_))
+
   if @transfer is :read(_) { :reading } else { :writing }
+}
+
+// The reads of a pipe are served in order, and so are its writes.
+pub spec fn Call.shares_line_with(self, other: Call) -> Bool {
+  @pipe == other.pipe and (@transfer is :read(_)) == (other.transfer is :read(_))
 }
 
 fn Call.unwritten_bytes(self) -> Size {
