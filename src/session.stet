@@ -113,7 +113,7 @@ pub fn Session.answer(edit self, tag: Tag, request: Request) -> List<Response> {
   claim every response in result {
     if response.reply is :read(bytes) {
       read_pipe returned some(bytes)
-        or Tree.read_file returned bytes
+        or read_file returned bytes
         or (request is :read(_, _, 0) and bytes.is_empty())
     }
   }
@@ -131,11 +131,29 @@ pub fn Session.answer(edit self, tag: Tag, request: Request) -> List<Response> {
   claim write_pipe.calls.size <= 1
   claim every response in result {
     if response.reply is :write(count) {
-      write_pipe returned _
-        or Tree.write_file returned _
-        or (request is :write(_, _, []) and count == 0)
+      write_pipe returned _ or write_file returned _ or (request is :write(_, _, []) and count == 0)
     }
   }
+
+  // A plain file is read and written just as the request says.
+  claim after read_file(file, at, limit) returned bytes {
+    request is :read(fid, offset, count)
+      and (old @handles).get(fid)?.node == file
+      and at == offset
+      and limit == min(Int(count), @message_size - 24)
+      and result == [Response { tag, reply: :read(bytes) }]
+  }
+
+  claim after write_file(file, at, bytes, _) returned _ {
+    request is :write(fid, offset, given)
+      and (old @handles).get(fid)?.node == file
+      and at == offset
+      and bytes == given
+      and result is [Response { reply: :write(count), .. }]
+      and count == bytes.size
+  }
+
+  claim write_file.calls.size <= 1
 
   var responses = List<Response>()
   if request is :clunk(fid) | :remove(fid) {
@@ -344,7 +362,7 @@ fn Session.read(edit self, tag: Tag, fid: Fid, offset: u64, count: Size) -> Repl
   if access?.can_read != true { fail Refusal.wrong_access }
   match kind_of(node) {
     :directory => @read_directory(fid, offset, count)
-    :file => :read(shared_state.read(Shared, tree => tree.read_file(node, offset, count)))
+    :file => :read(read_file(node, offset, count))
     :pipe if count == 0 => :read([])
     :pipe => @begin(Call { tag, fid, pipe: node, transfer: :read(count) })
   }
@@ -373,9 +391,27 @@ fn Session.write(edit self, tag: Tag, fid: Fid, offset: u64, bytes: [u8]) -> Rep
     return @begin(Call { tag, fid, pipe: node, transfer: :write(bytes, user) })
   }
 
-  check_memory()
-  shared_state.change(Shared, (tree, _) => tree.write_file(node, offset, bytes, user))
+  write_file(node, offset, bytes, user)
   :write(u32(bytes.size))
+}
+
+fn read_file(file: NodeId, offset: u64, count: Size) -> List<u8> {
+  claim any Tree.read_file(tree) returned _ { tree.reads_as(file, offset, count, result) }
+
+  shared_state.read(Shared, tree => tree.read_file(file, offset, count))
+}
+
+fn write_file(file: NodeId, offset: u64, bytes: [u8], user: Name) {
+  claim shared_state.change.calls.size <= 1
+  claim succeeds == (shared_state.change returned _)
+  claim if succeeds { Tree.write_file returned _ }
+
+  check_memory()
+  shared_state.change(Shared, (tree, _) => {
+    claim if succeeds { tree.is_after_file_write(old tree, file, offset, bytes) }
+
+    tree.write_file(file, offset, bytes, user)
+  })
 }
 
 // Completes a pipe call if it can go ahead now, and otherwise leaves it waiting.
@@ -413,7 +449,7 @@ fn read_pipe(pipe: NodeId, count: ReadCount) -> List<u8>? {
   }
 
   shared_state.change(Shared, (tree, tx) => {
-    claim tree.is_after_read(old tree, pipe, count, result)
+    claim tree.is_after_pipe_read(old tree, pipe, count, result)
     claim Tree.read_pipe.calls.size == 1
 
     tree.read_pipe(edit tx, pipe, count)
@@ -428,7 +464,7 @@ fn write_pipe(pipe: NodeId, bytes: [u8], user: Name) {
 
   check_memory()
   shared_state.change(Shared, (tree, tx) => {
-    claim if succeeds { tree.is_after_write(old tree, pipe, bytes) }
+    claim if succeeds { tree.is_after_pipe_write(old tree, pipe, bytes) }
 
     tree.write_pipe(edit tx, pipe, bytes, user)
   })

@@ -3,6 +3,7 @@
 import shared_state { SharedState, Table, Tx, Visitor }
 import tasks
 import ./children { Children }
+import ./file_data { FileData }
 import ./listing { Page, fill_page }
 import ./node { Kind, Node, NodeId, file_name, nobody, now, root }
 import ./opens { ClientId, OpenFile, Opener, Opens }
@@ -225,12 +226,53 @@ pub fn Tree.read_directory(self, id: NodeId, last_id: NodeId, count: Size) -> Pa
   fill_page(ids.map(child => @nodes.at(child).stat()), count)
 }
 
+// A plain file's bytes, or none if there's no such file.
+spec fn Tree.file(self, id: NodeId) -> FileData? {
+  if @nodes.get(id)?.content is some(:file(file)) { file } else { none }
+}
+
+pub spec fn Tree.reads_as(self, id: NodeId, offset: u64, count: Size, bytes: [u8]) -> Bool {
+  @file(id) is some(file) and file.reads_as(offset, count, bytes)
+}
+
+// A write goes at its offset, or at the end of an append-only file.
+spec fn Tree.write_start(self, id: NodeId, offset: u64) -> Int {
+  if @nodes.get(id)?.is_append_only() == true and @file(id) is some(file) {
+    file.size
+  } else {
+    offset
+  }
+}
+
+pub spec fn Tree.is_after_file_write(
+  self,
+  earlier: Tree,
+  id: NodeId,
+  offset: u64,
+  bytes: [u8],
+) -> Bool {
+  earlier.file(id) is some(was)
+    and @file(id) is some(file)
+    and file.is_after_write(was, earlier.write_start(id, offset), bytes)
+    and @differs_only_at(earlier, id)
+}
+
 pub fn Tree.read_file(self, id: NodeId, offset: u64, count: Size) -> List<u8> {
+  claim @reads_as(id, offset, count, result)
+
   :file(file) = @nodes.at(id).content else panic("only a plain file is read at an offset")
   file.read(offset, count)
 }
 
 pub fn Tree.write_file(edit self, id: NodeId, offset: u64, bytes: [u8], user: Name) {
+  claim if succeeds { @is_after_file_write(old self, id, offset, bytes) }
+
+  // It's only refused for lack of room.
+  spec end = (old self).write_start(id, offset) + bytes.size
+  claim if fails and (old self).file(id) is some(was) {
+    max(end, old @used_bytes + max(end - was.size, 0)) > old @quota.max_bytes
+  }
+
   edit node = @nodes.at_to_edit(id)
   length_before = node.length()
   start = if node.is_append_only() { u64(length_before) } else { offset }
@@ -256,7 +298,13 @@ spec fn Tree.differs_only_at(self, earlier: Tree, id: NodeId) -> Bool {
 
 // A read returns the oldest bytes, and the pipe keeps the rest. It waits just when a live pipe is
 // empty, and so it's only empty at the pipe's end.
-pub spec fn Tree.is_after_read(self, earlier: Tree, id: NodeId, count: Size, taken: [u8]?) -> Bool {
+pub spec fn Tree.is_after_pipe_read(
+  self,
+  earlier: Tree,
+  id: NodeId,
+  count: Size,
+  taken: [u8]?,
+) -> Bool {
   earlier.unread(id) is some(held)
     and @unread(id) is some(left)
     and (taken else []) + left == held
@@ -266,7 +314,7 @@ pub spec fn Tree.is_after_read(self, earlier: Tree, id: NodeId, count: Size, tak
 }
 
 // A write puts all of its bytes behind those that the pipe held.
-pub spec fn Tree.is_after_write(self, earlier: Tree, id: NodeId, bytes: [u8]) -> Bool {
+pub spec fn Tree.is_after_pipe_write(self, earlier: Tree, id: NodeId, bytes: [u8]) -> Bool {
   earlier.unread(id) is some(held)
     and @unread(id) is some(now_held)
     and now_held == held + bytes
@@ -304,7 +352,7 @@ pub fn Tree.find_ready_call(self, calls: [Call]) -> Int? {
 
 // Returns none if the read has to wait.
 pub fn Tree.read_pipe(edit self, edit tx: Tx, id: NodeId, count: Size) -> List<u8>? {
-  claim @is_after_read(old self, id, count, result)
+  claim @is_after_pipe_read(old self, id, count, result)
 
   if not @is_pipe_ready(id, :reading) { return none }
   @wake_clients(edit tx, id)
@@ -315,7 +363,7 @@ pub fn Tree.read_pipe(edit self, edit tx: Tx, id: NodeId, count: Size) -> List<u
 }
 
 pub fn Tree.write_pipe(edit self, edit tx: Tx, id: NodeId, bytes: [u8], user: Name) {
-  claim if succeeds { @is_after_write(old self, id, bytes) }
+  claim if succeeds { @is_after_pipe_write(old self, id, bytes) }
   claim fails == (not (old self).is_live(id) or bytes.size > old @quota.max_bytes - old @used_bytes)
 
   if @nodes.at(id).is_removed { fail Refusal.removed }
