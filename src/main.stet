@@ -20,10 +20,12 @@ claim never uses tree.Tree.write_pipe except [session.write_pipe]
 claim never uses session.write_pipe except [session.complete]
 claim never uses session.complete except [session.Session.answer, session.Session.resume]
 
-// And so do its claims about writing to a plain file.
+// And so do its claims about changing a plain file.
 claim never uses file_data.FileData.write except [tree.Tree.write_file]
 claim never uses tree.Tree.write_file except [session.write_file]
 claim never uses session.write_file except [session.Session.answer]
+claim never uses tree.Tree.open except [session.Session.answer]
+claim never uses tree.Tree.write_stat except [session.Session.answer]
 
 data Options is cli.Cli {
   listen: net.Address,        // where clients connect

@@ -155,6 +155,20 @@ pub fn Session.answer(edit self, tag: Tag, request: Request) -> List<Response> {
 
   claim write_file.calls.size <= 1
 
+  // A file is only truncated or resized as the request says.
+  claim before Tree.open(_, id, how, _, _) {
+    request is :open(fid, asked) and (old @handles).get(fid)?.node == id and how == asked
+  }
+
+  claim before Tree.write_stat(_, id, change, _) {
+    request is :write_stat(fid, asked) and (old @handles).get(fid)?.node == id and change == asked
+  }
+
+  // A refused request changes no file.
+  claim if result.any(response => response.tag == tag and response.reply is :error(_)) {
+    has_changed_no_file()
+  }
+
   var responses = List<Response>()
   if request is :clunk(fid) | :remove(fid) {
     responses =
@@ -164,6 +178,14 @@ pub fn Session.answer(edit self, tag: Tag, request: Request) -> List<Response> {
   outcome: Reply? = @perform(tag, request) catch refusal { :error(refusal) }
   if outcome is some(reply) { responses.push(Response { tag, reply }) }
   responses
+}
+
+// No change was committed, unless it only found a pipe empty, or released a refused Tremove's fid.
+spec fn has_changed_no_file() -> Bool {
+  changes = shared_state.change.calls.size
+  not shared_state.change returned _
+    or (changes == 1 and read_pipe returned none)
+    or (changes == 2 and shared_state.change failed _ and release called)
 }
 
 spec fn ends_wait(request: Request, call: Call) -> Bool {
@@ -239,6 +261,9 @@ pub fn Session.resume(edit self) -> Response? {
 
   claim write_pipe.calls.size <= 1
   claim if result?.reply is some(:write(_)) { write_pipe returned _ }
+
+  // A call that's refused changes no file.
+  claim if result?.reply is some(:error(_)) { has_changed_no_file() }
 
   call = @waiting.calls[try @find_ready_call()]
   response = Response { tag: call.tag, reply: try complete(call) }
@@ -494,7 +519,13 @@ fn Session.remove(edit self, fid: Fid) -> Reply {
 }
 
 fn release(opener: Opener) {
-  shared_state.change(Shared, (tree, _) => tree.release(opener))
+  claim shared_state.change.calls.size == 1
+
+  shared_state.change(Shared, (tree, _) => {
+    claim tree.is_after_release(old tree)
+
+    tree.release(opener)
+  })
 }
 
 fn Session.stat(self, fid: Fid) -> Reply {

@@ -32,6 +32,38 @@ pub type Tree {
   next_client: ClientId = 0,
   used_bytes: Size = 0,  // The total of the nodes' lengths.
 }
+  // A new node never takes the place of another.
+  claim every id: NodeId { id < @next_id or not @nodes.has(id) }
+  // Only a pipe's reads and writes change what it holds.
+  claim every pub method except [read_pipe, write_pipe] { @has_same_pipes(old self) }
+  // A file's bytes are only changed by a write, an open or a wstat, each of which says how.
+  claim every pub method except [write_file, open, write_stat] {
+    @has_same_files(old self, but: none)
+  }
+  // Only a create adds a node, and only a remove or a close takes one away.
+  claim every pub method except [create] { @has_no_new_nodes(old self) }
+  claim every pub method except [remove, close, close_all, release] {
+    (old self).has_no_new_nodes(self)
+  }
+
+spec fn Tree.has_no_new_nodes(self, earlier: Tree) -> Bool {
+  every id: NodeId { earlier.nodes.has(id) or not @nodes.has(id) }
+}
+
+// These two are about the nodes that are in both trees.
+spec fn Tree.has_same_pipes(self, earlier: Tree) -> Bool {
+  every id: NodeId {
+    not (earlier.nodes.has(id) and @nodes.has(id)) or @unread(id) == earlier.unread(id)
+  }
+}
+
+spec fn Tree.has_same_files(self, earlier: Tree, but: NodeId?) -> Bool {
+  every id: NodeId {
+    id == but
+      or not (earlier.nodes.has(id) and @nodes.has(id))
+      or identical(@file(id), earlier.file(id))
+  }
+}
 
 fn Tree.visit_tables(edit self, edit visitor: Visitor) {
   @nodes.visit_with_rows(edit visitor, Node.visit_tables)
@@ -114,6 +146,11 @@ pub fn Tree.create(
   opener: Opener,
   user: Name,
 ) -> Qid {
+  // A new file or pipe is empty.
+  claim if succeeds {
+    not (old @nodes).has(result.path) and @nodes.get(result.path)?.length() == 0
+  }
+
   parent = @linked_node(parent_id)
   parent.check_directory(user, may_write)
   child = parent.new_child(@next_id, file_name(name), mode, user)
@@ -130,6 +167,12 @@ pub fn Tree.create(
 }
 
 pub fn Tree.open(edit self, id: NodeId, how: OpenMode, opener: Opener, user: Name) -> Qid {
+  // It empties a file just when it's asked to, and the file isn't append-only.
+  spec empties = how.truncates and (old @nodes).get(id)?.is_append_only() == false
+  claim if succeeds {
+    @is_after_resize(old self, id, if empties { 0 } else { none })
+  }
+
   node = @linked_node(id)
   node.check_open_mode(how)
   node.check_permission(user, how.access.permissions)
@@ -154,14 +197,30 @@ pub fn Tree.close(edit self, edit tx: Tx, opener: Opener) {
   @release(opener)
 }
 
+// A release changes no node. At most it frees one that was removed, and that nobody has open now.
+pub spec fn Tree.is_after_release(self, earlier: Tree) -> Bool {
+  every id: NodeId {
+    identical(@nodes.get(id), earlier.nodes.get(id))
+      or (not earlier.is_live(id) and not @nodes.has(id) and not @opens.has(id))
+  }
+}
+
 // Closes a handle without removing its file, however it was opened.
 pub fn Tree.release(edit self, opener: Opener) {
+  claim @is_after_release(old self)
+
   file = @opens.remove(opener) else return
   if @nodes.at(file.node).is_removed { @free_if_closed(file.node) }
 }
 
 pub fn Tree.close_all(edit self, edit tx: Tx, client: ClientId) {
-  for fid in @opens.fids_of(client) { @close(edit tx, Opener { client, fid }) }
+  for fid in @opens.fids_of(client) {
+    invariant @has_no_new_nodes(old self)
+      and @has_same_pipes(old self)
+      and @has_same_files(old self, but: none)
+
+    @close(edit tx, Opener { client, fid })
+  }
 }
 
 pub fn Tree.remove(edit self, edit tx: Tx, id: NodeId, opener: Opener, user: Name) {
@@ -196,6 +255,8 @@ fn Tree.free_if_closed(edit self, id: NodeId) {
 
 // If any part is refused, the draft is dropped, and so none of them happens.
 pub fn Tree.write_stat(edit self, id: NodeId, change: StatChange, user: Name) {
+  claim if succeeds { @is_after_resize(old self, id, change.length) }
+
   seen = @stat(id)
   if change.name is some(name) and name != seen.name { @rename(id, file_name(name), user) }
   if change.length is some(length) and length != seen.length {
@@ -255,6 +316,17 @@ pub spec fn Tree.is_after_file_write(
     and @file(id) is some(file)
     and file.is_after_write(was, earlier.write_start(id, offset), bytes)
     and @differs_only_at(earlier, id)
+}
+
+// No file's bytes have changed, except that this one has been cut or padded to `length`, if given.
+spec fn Tree.is_after_resize(self, earlier: Tree, id: NodeId, length: u64?) -> Bool {
+  if length is some(size) and earlier.file(id) is some(was) {
+    @file(id) is some(file)
+      and file.is_after_resize(was, size)
+      and @has_same_files(earlier, but: id)
+  } else {
+    @has_same_files(earlier, but: none)
+  }
 }
 
 pub fn Tree.read_file(self, id: NodeId, offset: u64, count: Size) -> List<u8> {
