@@ -27,6 +27,11 @@ claim never uses session.write_file except [session.Session.answer]
 claim never uses tree.Tree.open except [session.Session.answer]
 claim never uses tree.Tree.write_stat except [session.Session.answer]
 
+// Every reply that the session makes is sent, and nothing else is.
+claim never uses session.Session.answer except [talk.answer_request]
+claim never uses session.Session.resume except [talk.resume_call]
+claim never uses listener.Connection.send except [talk.answer_request, talk.resume_call]
+
 data Options is cli.Cli {
   listen: net.Address,        // where clients connect
   max_files: Size = 100_000,  // how many files, directories and pipes the tree may hold

@@ -2,7 +2,7 @@
 // One task does all of that, so replies leave in the order that the session gives them.
 import tasks
 import server/listener
-import ./protocol { Response }
+import ./protocol { Request, Response, Tag }
 import ./session { Session }
 import ./wire
 
@@ -34,7 +34,7 @@ pub fn handle_connection(edit connection: listener.Connection) fails listener.En
     }
 
     answer_requests(edit connection, edit session) catch BrokenProtocol(_) { return }
-    while not has_left and session.resume() is some(response) { send(edit connection, response) }
+    while not has_left and resume_call(edit connection, edit session) {}
   }
 }
 
@@ -55,11 +55,49 @@ fn answer_requests(edit connection: listener.Connection, edit session: Session) 
 
     // Any reply with this tag would be taken for the reply to the call that's waiting.
     if session.waiting.has(tag) { fail BrokenProtocol {} }
-    for response in session.answer(tag, request) { send(edit connection, response) }
+    answer_request(edit connection, edit session, tag, request)
   }
 }
 
+fn answer_request(
+  edit connection: listener.Connection,
+  edit session: Session,
+  tag: Tag,
+  request: Request,
+) {
+  proved require not session.waiting.has(tag)
+
+  // Each of the session's replies is sent once and in order, unless the connection ends.
+  claim Session.answer.calls.size == 1
+  claim before send(_, response) {
+    last Session.answer returned responses and responses.get(send.calls.size) == response
+  }
+
+  claim if succeeds {
+    last Session.answer returned responses and send.calls.size == responses.size
+  }
+
+  for response in session.answer(tag, request) { send(edit connection, response) }
+}
+
+// Returns false if no waiting call could be answered.
+fn resume_call(edit connection: listener.Connection, edit session: Session) -> Bool {
+  // A reply is sent as soon as it's made, so no flush can come between.
+  claim Session.resume.calls.size == 1
+  claim before send(_, response) { Session.resume returned some(response) }
+  claim if succeeds {
+    result == (not Session.resume returned none) and send.calls.size == Int(result)
+  }
+
+  response = session.resume() else return false
+  send(edit connection, response)
+  true
+}
+
 fn send(edit connection: listener.Connection, response: Response) {
+  claim before listener.Connection.send(_, bytes) { bytes == wire.encode(response) }
+  claim listener.Connection.send.calls.size == 1
+
   connection.send(wire.encode(response))
 
   // One client's long batch of requests mustn't hold up the others.
