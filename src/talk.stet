@@ -43,6 +43,12 @@ data BrokenProtocol {}
 
 // Answers each whole message that has arrived, and leaves the rest of the input buffered.
 fn answer_requests(edit connection: listener.Connection, edit session: Session) {
+  claim before answer_request(_, _, tag, request) {
+    last wire.decode returned decoded and decoded == (tag, request)
+  }
+
+  claim if succeeds { answer_request.calls.size == wire.decode.calls.size }
+
   while connection.buffered().le32(0) is some(size) {
     // After a bad size, there's no telling where the next message begins.
     if not wire.header_size <= size <= session.message_size { fail BrokenProtocol {} }

@@ -10,6 +10,27 @@ pub const header_size = 7
 // Reads one whole message.
 pub fn decode(message: [u8]) -> (Tag, Request) {
   require message.size >= header_size
+  claim message.le16(5) == result.0
+
+  // A flush, a read and a write have the fields that 9P puts in their messages.
+  claim if result.1 is :flush(old_tag) { message[4] == 108 and message.le16(7) == old_tag }
+  claim if result.1 is :read(fid, offset, count) {
+    message[4] == 116
+      and message.le32(7) == fid
+      and message.le64(11) == offset
+      and message.le32(19) == count
+  }
+
+  claim if result.1 is :write(fid, offset, bytes) {
+    message[4] == 118
+      and message.le32(7) == fid
+      and message.le64(11) == offset
+      and message.size >= 23
+      and message[23..] == bytes
+  }
+
+  // A flush that's well formed is never turned away.
+  claim if message[4] == 108 and message.size == 9 { result.1 is :flush(_) }
 
   tag = message.le16(5) else panic("the header has a tag")
   var fields = cursor.new(message[header_size..])
@@ -101,6 +122,25 @@ fn open_mode(bits: u8) -> OpenMode {
 }
 
 pub fn encode(response: Response) -> List<u8> {
+  claim result.le32(0) is some(size) and size == result.size and result.le16(5) == response.tag
+
+  // These replies have the fields that 9P puts in their messages.
+  claim if response.reply is :flush { result.size == 7 and result[4] == 109 }
+  claim if response.reply is :read(bytes) {
+    result.le32(7) is some(count)
+      and count == bytes.size
+      and result[4] == 117
+      and result[11..] == bytes
+  }
+
+  claim if response.reply is :write(count) {
+    result.size == 11 and result[4] == 119 and result.le32(7) == count
+  }
+
+  claim if response.reply is :entries(entries) {
+    result.size == 11 + entries.sum(entry => entry.encoded_size())
+  }
+
   var fields = List<u8>()
   put_reply(edit fields, response.reply)
 
