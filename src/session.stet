@@ -164,6 +164,17 @@ pub fn Session.answer(edit self, tag: Tag, request: Request) -> List<Response> {
     request is :write_stat(fid, asked) and (old @handles).get(fid)?.node == id and change == asked
   }
 
+  // A read or a write through a fid that's open for it is only refused for one of these reasons.
+  claim if old @has_version and result is [Response { reply: :error(_), .. }] {
+    match request {
+      :read(fid, _, _) if (old @handles).get(fid)?.access?.can_read == true =>
+        Waiting.add failed _ or Session.read_directory failed _
+      :write(fid, _, _) if (old @handles).get(fid)?.access?.can_write == true =>
+        Waiting.add failed _ or write_pipe failed _ or write_file failed _
+      else => true
+    }
+  }
+
   // A refused request changes no file.
   claim if result.any(response => response.tag == tag and response.reply is :error(_)) {
     has_changed_no_file()

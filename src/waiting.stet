@@ -46,6 +46,11 @@ pub fn Waiting.has_call_ahead_of(self, new_call: Call) -> Bool {
 pub fn Waiting.add(edit self, take new_call: Call) {
   proved require not @has(new_call.tag)
 
+  // A call is only turned away at the limits that README.md gives.
+  claim fails
+    == (old @calls.size >= 4096
+      or (old @calls + [new_call]).sum(call => call.unwritten_bytes()) > 16 << 20)
+
   unwritten_bytes = @calls.sum(call => call.unwritten_bytes()) + new_call.unwritten_bytes()
   if @calls.size >= max_calls or unwritten_bytes > max_unwritten_bytes {
     fail Refusal.too_many_waiting
