@@ -129,6 +129,25 @@ test "a directory limits its files' permissions, and they limit other users" {
   expect bob.ask(:open(2, reading)) == :error(:already_open)
 }
 
+test "a file's group gives its permissions to the user of that name, but `none` gives none" {
+  var ann = attached()
+  ann.make(1, "/a", 0o640)
+  (group, user) = each(("bob", "bob"), ("bob", "cy"), ("none", "none"))
+  expect ann.ask(:write_stat(1, StatChange { group })) == :write_stat
+  var other = attached(user)
+  other.reach(1, "/a")
+  expect other.ask(:open(1, updating)) == :error(:denied)
+  expect (other.ask(:open(1, reading)) is :open(_, _)) == (user == "bob")
+}
+
+test "an attach needs no auth fid, the one tree's name and a user name that fits" {
+  var ann = attached()
+  expect ann.ask(:attach(1, 7, "ann", "")) == :error(:no_auth)
+  expect ann.ask(:attach(1, no_fid, "ann", "other")) == :error(:unknown_tree)
+  expect ann.ask(:attach(1, no_fid, "x".repeat(256), "")) == :error(:bad_user)
+  expect ann.ask(:attach(1, no_fid, "x".repeat(255), "/")) is :attach(_)
+}
+
 test "a stat that doesn't fit in a message is refused" {
   var ann = attached(message_size: 256)
   ann.make(1, "/{"x".repeat(188)}")
@@ -313,6 +332,7 @@ test "a write to a full pipe waits for room" {
   ann.put(1, "x".repeat(65_536))
   ann.start(1, :write(1, 0, ['y', 'z']))
   expect not ann.can_resume()
+  ann.put(1, "")
   expect bob.get(1, count: 1) == "x"
   expect ann.resume() == Response { tag: 1, reply: :write(2) }
   expect bob.get(1, count: 65_534).size == 65_534
@@ -551,6 +571,59 @@ test "an append-only file ignores offsets and truncation" {
   expect ann.get(1) == "onetwo"
 }
 
+type Short = u8 where it <= 12
+type FileStep = write(offset: Short, size: Short) | truncate | resize(Short) | reopen
+
+test "two clients' files agree with plain lists, when they run out of room" (
+  steps: [(Bool, Few, FileStep); 30],
+) {
+  room = 24
+  var sessions = [attached(), attached("bob")], model = List.filled(3, List<u8>())
+  sessions[0].make(9, "/filler")
+  sessions[0].put(9, "x", offset: u64(max_bytes - room - 1))
+  for fid in 1..=3 {
+    sessions[0].make(Fid(fid), "/{fid}", if fid == 3 { append_only_bit | 0o666 } else { 0o666 })
+    sessions[1].open_path(Fid(fid), "/{fid}")
+  }
+
+  for number, (is_bob, fid, step) in steps {
+    edit session = sessions[Int(is_bob)]
+    is_log = fid == 3
+    others = model.sum(file => file.size) - model[fid - 1].size
+    var wanted = copy model[fid - 1]
+    match step {
+      :write(offset, size) => {
+        bytes = List.filled_by(size, i => u8(1 + number + 16 * i))
+        start = if is_log { wanted.size } else { Int(offset) }
+        for index, byte in bytes {
+          wanted.grow_to(start + index + 1, 0)
+          wanted[start + index] = byte
+        }
+
+        expect session.ask(:write(fid, offset, bytes))
+          == if others + wanted.size <= room { :write(size) } else { :error(:no_space) }
+      }
+      :resize(length) if is_log and length != wanted.size => {
+        expect session.ask(:write_stat(fid, StatChange { length })) == :error(:denied)
+      }
+      :resize(length) => {
+        wanted.truncate(length)
+        wanted.grow_to(length, 0)
+        expect session.ask(:write_stat(fid, StatChange { length }))
+          == if others + wanted.size <= room { :write_stat } else { :error(:no_space) }
+      }
+      :truncate | :reopen => {
+        expect session.ask(:clunk(fid)) == :clunk
+        session.open_path(fid, "/{fid}", OpenMode { ..updating, truncates: step is :truncate })
+        if step is :truncate and not is_log { wanted.clear() }
+      }
+    }
+
+    if others + wanted.size <= room { model[fid - 1] = wanted }
+    for index, file in model { expect sessions[Int(not is_bob)].get(Fid(index + 1)) == file }
+  }
+}
+
 test "an exclusive file is open through one fid at a time" {
   var ann = attached(), bob = attached("bob")
   ann.make(1, "/lock", exclusive_bit | 0o666)
@@ -680,8 +753,9 @@ test "whatever is asked, replies fit, refusals change nothing and no quota leaks
       responses = session.answer(Tag(tag), request)
       expect responses.all(response => wire.encode(response).size <= 256)
 
-      // A refused remove still closes its fid, which may be the last on a removed file.
-      if responses.last()?.reply is some(:error(_)) and action is not :remove {
+      // A remove still closes its fid if the file was already removed, and that may free the file.
+      if responses.last()?.reply is some(:error(refusal))
+          and not (action is :remove and refusal is :removed) {
         expect all_entries() == before
       }
 
