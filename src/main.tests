@@ -199,3 +199,63 @@ test "a client that stops reading its replies doesn't keep a pipe's data from ot
     expect send("b", t_read(1, 1, 3)) == r_read(1, "xxx")
   })
 }
+
+test "a write that waits is woken by another client's read, and a flushed one adds nothing" {
+  with_server(() => {
+    share_pipe(["a", "b"])
+    block = "x".repeat(4096)
+    for _ in 0..16 { expect send("a", t_write(1, 1, block)) == r_write(1, 4096) }
+    expect send("a", t_write(7, 1, "lost") + t_write(8, 1, "kept") + t_flush(9, 7)) == r_flush(9)
+
+    expect send("b", t_read(1, 1, 4096)) == r_read(1, block)
+    expect send("a", []) == r_write(8, 4)
+    for _ in 0..15 { expect send("b", t_read(1, 1, 4096)) == r_read(1, block) }
+    expect send("b", t_read(1, 1, 4096)) == r_read(1, "kept")
+  })
+}
+
+test "when a flush races a read, a waiting write is either answered or left out of the pipe" {
+  with_server(() => {
+    clients = ["a", "b"]
+    share_pipe(["a", "b"])
+    block = "x".repeat(4096)
+    for _ in 0..16 { expect send("a", t_write(1, 1, block)) == r_write(1, 4096) }
+    expect send("a", t_write(7, 1, "abc")).is_empty()
+    requests = [t_flush(8, 7), t_read(1, 1, 4096)]
+    replies = simulate(only: [], () => tasks.map_index(2, i => send(clients[i], requests[i])))
+
+    was_abandoned = replies[0] == r_flush(8)
+    if not was_abandoned { expect replies[0] == r_write(7, 3) + r_flush(8) }
+    for _ in 0..15 { expect send("b", t_read(1, 1, 4096)) == r_read(1, block) }
+    expect send("b", t_write(1, 1, "!")) == r_write(1, 1)
+    expect send("b", t_read(1, 1, 9)) == r_read(1, if was_abandoned { "!" } else { "abc!" })
+  })
+}
+
+test "a waiting read is woken when its pipe is removed, even by a dropped connection" {
+  is_dropped = each(false, true)
+  with_server(() => {
+    share_pipe(["a", "b"])
+    expect send("a", t_read(7, 1, 9)).is_empty()
+    if is_dropped {
+      expect send("b", t_walk(1, 0, 2, ["pipe"])).get(4) == 111
+      expect send("b", t_open(1, 2, 0x40)).get(4) == 113
+      close("b")
+    } else {
+      expect send("b", message(122, 1, le(4, 1))) == message(123, 1)
+    }
+
+    expect send("a", []) == r_read(7, "")
+  })
+}
+
+test "a client that closes one of its two fids on a pipe is still woken" {
+  with_server(() => {
+    share_pipe(["a", "b"])
+    expect send("a", t_walk(1, 0, 2, ["pipe"])).get(4) == 111
+    expect send("a", t_open(1, 2, 0)).get(4) == 113
+    expect send("a", t_read(7, 1, 9) + message(120, 8, le(4, 2))) == message(121, 8)
+    expect send("b", t_write(1, 1, "abc")) == r_write(1, 3)
+    expect send("a", []) == r_read(7, "abc")
+  })
+}
