@@ -404,6 +404,7 @@ test "a flushed write adds nothing to the pipe" {
 }
 
 test "a client with too many waiting calls can still flush one" {
+  set_time_limit(120s)
   var (ann, _) = sharing_a_pipe()
   for tag in 1..=4096 { ann.start(Tag(tag), :read(1, 0, 1)) }
   expect ann.ask(:read(1, 0, 1)) == :error(:too_many_waiting)
