@@ -56,9 +56,6 @@ pub fn FileData.read(self, offset: u64, count: Size) -> List<u8> {
   start = Size(offset)
   wanted = min(count, @size - start)
   while bytes.size < wanted {
-    invariant bytes.size <= wanted
-    invariant every index, byte in bytes { byte == @byte(start + index) }
-
     at = start + bytes.size
     from = at % block_size
     part_size = min(block_size - from, wanted - bytes.size)
@@ -79,7 +76,8 @@ pub fn FileData.write(edit self, offset: Size, bytes: [u8]) {
   var at = offset, rest = bytes
   while not rest.is_empty() {
     invariant offset <= at <= offset + bytes.size and rest == bytes[at - offset..]
-    invariant @size == if at == offset { old @size } else { max(old @size, at) }
+
+    // The bytes before `at` have been written, and no others have changed.
     invariant every place: Size {
       stored_byte(@blocks, place)
         == (bytes[..at - offset].get(place - offset) else stored_byte(old @blocks, place))

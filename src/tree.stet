@@ -214,13 +214,7 @@ pub fn Tree.release(edit self, opener: Opener) {
 }
 
 pub fn Tree.close_all(edit self, edit tx: Tx, client: ClientId) {
-  for fid in @opens.fids_of(client) {
-    invariant @has_no_new_nodes(old self)
-      and @has_same_pipes(old self)
-      and @has_same_files(old self, but: none)
-
-    @close(edit tx, Opener { client, fid })
-  }
+  for fid in @opens.fids_of(client) { @close(edit tx, Opener { client, fid }) }
 }
 
 pub fn Tree.remove(edit self, edit tx: Tx, id: NodeId, opener: Opener, user: Name) {
