@@ -232,6 +232,10 @@ fn Tree.check_may_unlink(self, node: Node, user: Str) {
 }
 
 fn Tree.unlink(edit self, edit tx: Tx, id: NodeId, user: Name) {
+  claim @has_no_new_nodes(old self)
+    and @has_same_pipes(old self)
+    and @has_same_files(old self, but: none)
+
   edit node = @nodes.at_to_edit(id)
   node.is_removed = true
   parent = node.parent
@@ -264,6 +268,11 @@ pub fn Tree.write_stat(edit self, id: NodeId, change: StatChange, user: Name) {
 }
 
 fn Tree.rename(edit self, id: NodeId, name: Name, user: Name) {
+  claim @has_no_new_nodes(old self)
+    and @has_same_pipes(old self)
+    and @has_same_files(old self, but: none)
+  claim (old self).has_no_new_nodes(self)
+
   node = @linked_node(id)
   parent = node.parent
   @check_may_unlink(node, user)
@@ -446,6 +455,11 @@ fn Tree.wake_clients(self, edit tx: Tx, id: NodeId) {
 }
 
 fn Tree.resize(edit self, id: NodeId, length: Size, user: Name) {
+  claim @has_no_new_nodes(old self)
+    and (old self).has_no_new_nodes(self)
+    and @has_same_pipes(old self)
+  claim if succeeds { @is_after_resize(old self, id, u64(length)) }
+
   @charge(length - @nodes.at(id).length())
   edit node = @nodes.at_to_edit(id)
   :file(file) = edit node.content else panic("only a plain file is resized")
