@@ -51,6 +51,9 @@ pub fn Session.answer(edit self, tag: Tag, request: Request) -> List<Response> {
     (response.tag == tag or (old @waiting).has(response.tag)) and not @waiting.has(response.tag)
   }
 
+  // No tag gets two replies.
+  claim has_distinct_tags(result)
+
   // No other request begins to wait, so one that has been flushed never comes back.
   claim every call in @waiting.calls { call.tag == tag or (old @waiting).has(call.tag) }
 
@@ -168,7 +171,7 @@ pub fn Session.answer(edit self, tag: Tag, request: Request) -> List<Response> {
   claim if old @has_version and result is [Response { reply: :error(_), .. }] {
     match request {
       :read(fid, _, _) if (old @handles).get(fid)?.access?.can_read == true =>
-        Waiting.add failed _ or Session.read_directory failed _
+        Waiting.add failed _ or (Tree.kind returned :directory and Session.read_directory failed _)
       :write(fid, _, _) if (old @handles).get(fid)?.access?.can_write == true =>
         Waiting.add failed _ or write_pipe failed _ or write_file failed _
       else => true
@@ -186,6 +189,8 @@ pub fn Session.answer(edit self, tag: Tag, request: Request) -> List<Response> {
       @waiting.remove_calls_on(fid).map(ended => Response { tag: ended, reply: :error(:clunked) })
   }
 
+  prove has_distinct_tags(responses)
+  prove every response in responses { response.tag != tag }
   outcome: Reply? = @perform(tag, request) catch refusal { :error(refusal) }
   if outcome is some(reply) { responses.push(Response { tag, reply }) }
   responses
@@ -197,6 +202,12 @@ spec fn has_changed_no_file() -> Bool {
   not shared_state.change returned _
     or (changes == 1 and read_pipe returned none)
     or (changes == 2 and shared_state.change failed _ and release called)
+}
+
+spec fn has_distinct_tags(responses: [Response]) -> Bool {
+  every later, response in responses {
+    every earlier in 0..later { responses[earlier].tag != response.tag }
+  }
 }
 
 spec fn ends_wait(request: Request, call: Call) -> Bool {
@@ -273,8 +284,8 @@ pub fn Session.resume(edit self) -> Response? {
   claim write_pipe.calls.size <= 1
   claim if result?.reply is some(:write(_)) { write_pipe returned _ }
 
-  // A call that's refused changes no file.
-  claim if result?.reply is some(:error(_)) { has_changed_no_file() }
+  // A call is only refused if its write was, and then it changes no file.
+  claim if result?.reply is some(:error(_)) { write_pipe failed _ and has_changed_no_file() }
 
   call = @waiting.calls[try @find_ready_call()]
   response = Response { tag: call.tag, reply: try complete(call) }
@@ -440,7 +451,11 @@ fn read_file(file: NodeId, offset: u64, count: Size) -> List<u8> {
 fn write_file(file: NodeId, offset: u64, bytes: [u8], user: Name) {
   claim shared_state.change.calls.size <= 1
   claim succeeds == (shared_state.change returned _)
-  claim if succeeds { Tree.write_file returned _ }
+  claim if succeeds {
+    Tree.write_file returned _
+  } else {
+    check_memory failed _ or Tree.write_file failed _
+  }
 
   check_memory()
   shared_state.change(Shared, (tree, _) => {
@@ -496,7 +511,11 @@ fn write_pipe(pipe: NodeId, bytes: [u8], user: Name) {
   // A write commits one change, or else it fails and commits none.
   claim shared_state.change.calls.size <= 1
   claim succeeds == (shared_state.change returned _)
-  claim if succeeds { Tree.write_pipe returned _ }
+  claim if succeeds {
+    Tree.write_pipe returned _
+  } else {
+    check_memory failed _ or Tree.write_pipe failed _
+  }
 
   check_memory()
   shared_state.change(Shared, (tree, tx) => {

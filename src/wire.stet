@@ -29,7 +29,12 @@ pub fn decode(message: [u8]) -> (Tag, Request) {
       and message[23..] == bytes
   }
 
-  // A flush that's well formed is never turned away.
+  // And one that's well formed is never turned away.
+  claim if message[4] == 116 and message.size == 23 { result.1 is :read(_, _, _) }
+  claim if message[4] == 118 and message.le32(19) is some(count) and message.size == 23 + count {
+    result.1 is :write(_, _, _)
+  }
+
   claim if message[4] == 108 and message.size == 9 { result.1 is :flush(_) }
 
   tag = message.le16(5) else panic("the header has a tag")
