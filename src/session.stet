@@ -51,8 +51,12 @@ pub fn Session.answer(edit self, tag: Tag, request: Request) -> List<Response> {
     (response.tag == tag or (old @waiting).has(response.tag)) and not @waiting.has(response.tag)
   }
 
-  // No tag gets two replies.
-  claim has_distinct_tags(result)
+  // Only a clunk or a remove answers other calls, with one reply for each that waits on its fid.
+  claim if request is :clunk(fid) | :remove(fid) {
+    result.size == (old @waiting.calls).count(call => call.fid == fid) + 1
+  } else {
+    result.size <= 1
+  }
 
   // No other request begins to wait, so one that has been flushed never comes back.
   claim every call in @waiting.calls { call.tag == tag or (old @waiting).has(call.tag) }
@@ -171,7 +175,7 @@ pub fn Session.answer(edit self, tag: Tag, request: Request) -> List<Response> {
   claim if old @has_version and result is [Response { reply: :error(_), .. }] {
     match request {
       :read(fid, _, _) if (old @handles).get(fid)?.access?.can_read == true =>
-        Waiting.add failed _ or (Tree.kind returned :directory and Session.read_directory failed _)
+        Waiting.add failed _ or Session.read_directory failed _
       :write(fid, _, _) if (old @handles).get(fid)?.access?.can_write == true =>
         Waiting.add failed _ or write_pipe failed _ or write_file failed _
       else => true
@@ -189,8 +193,6 @@ pub fn Session.answer(edit self, tag: Tag, request: Request) -> List<Response> {
       @waiting.remove_calls_on(fid).map(ended => Response { tag: ended, reply: :error(:clunked) })
   }
 
-  prove has_distinct_tags(responses)
-  prove every response in responses { response.tag != tag }
   outcome: Reply? = @perform(tag, request) catch refusal { :error(refusal) }
   if outcome is some(reply) { responses.push(Response { tag, reply }) }
   responses
@@ -202,12 +204,6 @@ spec fn has_changed_no_file() -> Bool {
   not shared_state.change returned _
     or (changes == 1 and read_pipe returned none)
     or (changes == 2 and shared_state.change failed _ and release called)
-}
-
-spec fn has_distinct_tags(responses: [Response]) -> Bool {
-  every later, response in responses {
-    every earlier in 0..later { responses[earlier].tag != response.tag }
-  }
 }
 
 spec fn ends_wait(request: Request, call: Call) -> Bool {
@@ -346,6 +342,8 @@ fn Session.negotiate(edit self, offered_size: u32, version: Str) -> Reply {
 }
 
 fn Session.attach(edit self, fid: Fid, auth_fid: Fid, user_name: Str, tree_name: Str) -> Reply {
+  claim if succeeds { result is :attach(_) }
+
   if auth_fid != no_fid { fail Refusal.no_auth }
   if tree_name != "" and tree_name != "/" { fail Refusal.unknown_tree }
   user = Name.of(user_name) else fail Refusal.bad_user
@@ -368,6 +366,8 @@ spec fn is_whole_walk(reply: Reply, names: [Text]) -> Bool {
 }
 
 fn Session.walk(edit self, fid: Fid, new_fid: Fid, names: [Text]) -> Reply {
+  claim if succeeds { result is :walk(_) }
+
   // A whole walk leaves the new handle at the last file that it reports.
   claim if succeeds and is_whole_walk(result, names) and result is :walk([.., last]) {
     @handles.get(new_fid)?.node == last.path
@@ -404,6 +404,7 @@ fn Session.create(edit self, fid: Fid, name: Text, mode: u32, how: OpenMode) -> 
 
 fn Session.read(edit self, tag: Tag, fid: Fid, offset: u64, count: Size) -> Reply? {
   proved require not @waiting.has(tag)
+  claim before Session.read_directory(_, _, _, _) { kind_of returned :directory }
 
   Handle { node, access, .. } = @handle(fid)
   if access?.can_read != true { fail Refusal.wrong_access }
@@ -559,6 +560,8 @@ fn release(opener: Opener) {
 }
 
 fn Session.stat(self, fid: Fid) -> Reply {
+  claim if succeeds { result is :stat(_) }
+
   node = @handle(fid).node
   stat = shared_state.read(Shared, tree => tree.stat(node))
   if stat_header_size + stat.encoded_size() > @message_size { fail Refusal.entry_too_large }

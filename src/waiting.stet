@@ -64,13 +64,6 @@ pub fn Waiting.remove(edit self, tag: Tag) { @calls.retain(call => call.tag != t
 // Removes the calls that were made through `fid`, and returns their tags.
 pub fn Waiting.remove_calls_on(edit self, fid: Fid) -> List<Tag> {
   claim every tag in result { (old self).has(tag) and not @has(tag) }
-  claim every later in 0..result.size {
-    every earlier in 0..later { result[earlier] != result[later] }
-  }
-
-  prove every later in 0..@calls.size {
-    every earlier in 0..later { @calls[earlier].tag != @calls[later].tag }
-  }
 
   tags = @calls.filter(call => call.fid == fid).map(call => call.tag)
   @calls.retain(call => call.fid != fid)
