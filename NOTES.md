@@ -13,6 +13,8 @@
 5. A walk that fails partway gives me no new handle, and moves none that I have.
 6. A directory read gives me only whole entries, and no more bytes than I asked for.
 7. I read back from a file what was last written there, and a refused request changes no file.
+8. A call of mine that waits is never forgotten: it's answered, unless I flush it, start a new version or disconnect.
+9. If I ask a pipe for one byte or more, an empty read means that it has ended.
 
 ## Other rules
 - A client that offers 9P2000.u or 9P2000.L is offered plain 9P2000. A message size under 256 is refused, and the session stays as it was.
