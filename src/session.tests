@@ -129,6 +129,15 @@ test "a directory limits its files' permissions, and they limit other users" {
   expect bob.ask(:open(2, reading)) == :error(:already_open)
 }
 
+test "a user who may only search a directory can't list it by opening it to execute" {
+  var ann = attached(), bob = attached("bob")
+  ann.make(1, "/d", directory_bit | 0o711)
+  ann.make(2, "/d/secret")
+  bob.reach(1, "/d")
+  _ = bob.ask(:open(1, OpenMode { access: :execute }))
+  expect bob.ask(:read(1, 0, 999)) == :error(:wrong_access)
+}
+
 test "a file's group gives its permissions to the user of that name, but `none` gives none" {
   var ann = attached()
   ann.make(1, "/a", 0o640)
