@@ -138,6 +138,50 @@ test "a user who may only search a directory can't list it by opening it to exec
   expect bob.ask(:read(1, 0, 999)) == :error(:wrong_access)
 }
 
+// These come from 9P's manual, where a user has the rights of every class that they're in.
+test "an open succeeds just when the permissions allow all that it can do" {
+  kind = each(0, directory_bit, pipe_bit)
+  rights = u32(each(0..8))
+  (user, mode) = each(
+    ("ann", rights << 6),
+    ("ann", rights),
+    ("bob", (rights << 3) | 0o700),
+    ("bob", rights | 0o700),
+    ("cy", rights | 0o770),
+  )
+  may_unlink = each(false, true)
+
+  var ann = attached(), client = attached(user)
+  ann.make(1, "/d", directory_bit | 0o777)
+  ann.make(2, "/d/x", kind)
+  expect ann.ask(:write_stat(2, StatChange { mode: kind | mode, group: "bob" })) == :write_stat
+  parent_mode = directory_bit | if may_unlink { 0o777 } else { 0o555 }
+  expect ann.ask(:write_stat(1, StatChange { mode: parent_mode })) == :write_stat
+
+  (may_read, may_write, may_execute) = ((rights & 4) != 0, (rights & 2) != 0, (rights & 1) != 0)
+  for number in 0..16 {
+    how = OpenMode {
+      access: Access.all[number % 4],
+      truncates: (number & 4) != 0,
+      removes_on_close: (number & 8) != 0,
+    }
+
+    has_access = match how.access {
+      :read_only => may_read
+      :write_only => may_write
+      :read_write => may_read and may_write
+      :execute => may_execute
+    }
+
+    is_allowed = has_access
+      and (may_write or not how.truncates)
+      and (may_unlink or not how.removes_on_close)
+      and (kind != directory_bit or how == reading)
+    client.reach(Fid(number + 1), "/d/x")
+    expect (client.ask(:open(Fid(number + 1), how)) is :open(_, _)) == is_allowed
+  }
+}
+
 test "a file's group gives its permissions to the user of that name, but `none` gives none" {
   var ann = attached()
   ann.make(1, "/a", 0o640)
