@@ -26,6 +26,7 @@
 - A malformed or unknown message gets an error, or closes the connection if no version has been agreed. A size that's out of range closes it too, and so does reusing the tag of a waiting call.
 - A client that has agreed on a version may be silent forever. Before that, in the middle of a message, or while it reads none of its replies, it gets 60 seconds.
 - A directory read that's too small for the next entry gets an error, since an empty reply would mean the end. But one that asks only for the room that the last read left unused gets an empty reply.
+- A directory can only be opened or created with OREAD, so not with OEXEC.
 - A directory lists its files in the order that they were created.
 - A removed file can still be used through fids that have it open, and counts against the quotas until they're clunked.
 - A Tremove through a fid that removes its file on close needs no further permission.

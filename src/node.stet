@@ -165,8 +165,9 @@ pub fn Node.check_directory(self, user: Str, needed: u32) {
   @check_permission(user, needed)
 }
 
+// A directory can only be opened to read. Its execute permission is for searching, not listing.
 pub fn Node.check_open_mode(self, how: OpenMode) {
-  if @content is :directory(_) and (how.access.can_write or how.truncates or how.removes_on_close) {
+  if @content is :directory(_) and how != OpenMode { access: :read_only } {
     fail Refusal.is_a_directory
   }
 }
