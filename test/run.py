@@ -1,5 +1,6 @@
 #!/usr/bin/env python3
 """Runs the built server over real sockets, at each of its limits."""
+import contextlib
 import os
 import pathlib
 import signal
@@ -51,6 +52,22 @@ def names_in_root():
         names += [name for name, _, _ in entries(data)]
         offset += len(data)
     return names
+
+
+def wait_for_root(names):
+    deadline = time.monotonic() + 30
+    while (found := names_in_root()) != names:
+        assert time.monotonic() < deadline, f"the root still has {len(found)} files"
+        time.sleep(0.05)
+
+
+@contextlib.contextmanager
+def paused_server():
+    """Lets the server find a client's requests and its close together."""
+    server.send_signal(signal.SIGSTOP)
+    os.waitpid(server.pid, os.WUNTRACED)
+    yield
+    server.send_signal(signal.SIGCONT)
 
 
 def stat_and_wstat():
@@ -131,18 +148,28 @@ def close_behind_a_last_request():
     reader.read(1)
     reader.wait(reader.stat(1))
 
-    # The server is paused, so that it finds the write, the last request and the close together.
-    server.send_signal(signal.SIGSTOP)
-    os.waitpid(server.pid, os.WUNTRACED)
-    writer.stat(1)
-    reader.stat(1)
-    reader.close()
-    tag = writer.write(1, b"kept")
-    server.send_signal(signal.SIGCONT)
+    with paused_server():
+        writer.stat(1)
+        reader.stat(1)
+        reader.close()
+        tag = writer.write(1, b"kept")
     writer.wait(tag)
     writer.wait(writer.write(1, b"!"))
     assert writer.wait(writer.read(1)) == b"kept!"
     writer.wait(writer.remove(1))
+
+
+def close_behind_the_request_that_readies_a_read():
+    stays, leaves = creating("pipe", PIPE | 0o666), opening("pipe")
+    leaves.wait(leaves.create(0, "present", how=REMOVE_ON_CLOSE))
+    with paused_server():
+        leaves.read(1)
+        leaves.write(1, b"kept")
+        leaves.close()
+    wait_for_root(["pipe"])
+    stays.wait(stays.write(1, b"!"))
+    assert stays.wait(stays.read(1)) == b"kept!"
+    stays.wait(stays.remove(1))
 
 
 def flushes_race_with_writes():
@@ -184,6 +211,7 @@ try:
         most_waiting_writes,
         many_clients_on_one_pipe,
         close_behind_a_last_request,
+        close_behind_the_request_that_readies_a_read,
         flushes_race_with_writes,
     ]:
         started = time.monotonic()
