@@ -14,6 +14,15 @@ pub const options: listener.Options = listener.Options {
 }
 
 pub fn handle_connection(edit connection: listener.Connection) fails listener.EndReason {
+  // A close abandons the waiting calls, so each is only resumed after a fresh look for one.
+  claim before resume_call(_, _) {
+    not listener.Connection.wait_for returned :peer_closed
+      and after listener.Connection.wait_for_more_input_or(_) returned _ {
+        listener.Connection.wait_for called
+      }
+      and after send(_, _) returned _ { listener.Connection.wait_for called }
+  }
+
   var session = Session(), has_left = false
   loop {
     connection.mark_idle()
