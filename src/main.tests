@@ -200,6 +200,19 @@ test "a client that stops reading its replies doesn't keep a pipe's data from ot
   })
 }
 
+test "a request that arrives while waiting calls are being answered is answered too" {
+  with_server(() => {
+    share_pipe(["slow", "b"])
+    for tag in 1..=12 { expect send("slow", t_read(tag, 1, 8000)).is_empty() }
+
+    // The slow client's connection fills up before its last reads are answered.
+    block = "x".repeat(8000)
+    for _ in 1..=12 { expect send("b", t_write(1, 1, block)) == r_write(1, 8000) }
+    replies = List.filled_by(12, i => r_read(i + 1, block)).join([])
+    expect send("slow", t_flush(20, 99)) == replies + r_flush(20)
+  })
+}
+
 test "a write that waits is woken by another client's read, and a flushed one adds nothing" {
   with_server(() => {
     share_pipe(["a", "b"])

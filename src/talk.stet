@@ -25,6 +25,8 @@ pub fn handle_connection(edit connection: listener.Connection) fails listener.En
 
   var session = Session(), has_left = false
   loop {
+    invariant has_left == (listener.Connection.wait_for returned :peer_closed)
+
     connection.mark_idle()
 
     // A mounted tree may be quiet for days. TCP keepalive drops a client that's dead.
@@ -36,14 +38,14 @@ pub fn handle_connection(edit connection: listener.Connection) fails listener.En
     )
     if event is :timed_out { fail :idle }
 
-    // A close may be queued behind the client's last requests, and it abandons the waiting calls.
-    if session.can_resume()
-        and connection.wait_for(session.wakeup(), 0s, () => false) is :peer_closed {
-      has_left = true
-    }
-
     answer_requests(edit connection, edit session) catch BrokenProtocol(_) { return }
-    while not has_left and resume_call(edit connection, edit session) {}
+    while not has_left and session.can_resume() {
+      invariant has_left == (listener.Connection.wait_for returned :peer_closed)
+
+      // The close may be queued behind requests that haven't been read yet.
+      has_left = connection.wait_for(session.wakeup(), 0s, () => false) is :peer_closed
+      if not has_left { resume_call(edit connection, edit session) }
+    }
   }
 }
 
@@ -95,18 +97,16 @@ fn answer_request(
   for response in session.answer(tag, request) { send(edit connection, response) }
 }
 
-// Returns false if no waiting call could be answered.
-fn resume_call(edit connection: listener.Connection, edit session: Session) -> Bool {
+// Answers one waiting call, unless another client has got to its pipe first.
+fn resume_call(edit connection: listener.Connection, edit session: Session) {
   // A reply is sent as soon as it's made, so no flush can come between.
   claim Session.resume.calls.size == 1
   claim before send(_, response) { Session.resume returned some(response) }
   claim if succeeds {
-    result == (not Session.resume returned none) and send.calls.size == Int(result)
+    send.calls.size == if Session.resume returned none { 0 } else { 1 }
   }
 
-  response = session.resume() else return false
-  send(edit connection, response)
-  true
+  if session.resume() is some(response) { send(edit connection, response) }
 }
 
 fn send(edit connection: listener.Connection, response: Response) {
