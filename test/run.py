@@ -11,7 +11,7 @@ from concurrent.futures import ThreadPoolExecutor
 
 sys.dont_write_bytecode = True
 sys.path.insert(0, str(pathlib.Path(__file__).resolve().parent.parent / "client"))
-from ninep import IO_SIZE, PIPE, READ_ONLY, REMOVE_ON_CLOSE, Client, Refused, entries
+from ninep import IO_SIZE, PIPE, READ_ONLY, READ_WRITE, REMOVE_ON_CLOSE, Client, Refused, entries
 
 PORT = int(os.environ["PORT"])
 NO_SPACE = "No space left on device"
@@ -103,6 +103,18 @@ def most_files_in_one_directory():
     assert names_in_root() == [f"{n:0255}" for n in range(1, 100_001)]
     clients[0].close()
     in_batches(client, numbers, lambda n: [client.remove(n)])
+
+
+def close_with_many_full_pipes():
+    owner, other, numbers = Client(PORT), Client(PORT), range(1, 4001)
+    for n in numbers:
+        pipe = owner.walk(0, n), owner.create(n, f"{n}", PIPE | 0o666, READ_WRITE | REMOVE_ON_CLOSE)
+        finish(owner, *pipe, owner.write(n, bytes(IO_SIZE)))
+    in_batches(other, numbers, lambda n: [other.walk(0, n, f"{n}"), other.open(n)])
+    owner.close()
+    wait_for_root([])
+    for n in numbers:
+        assert finish(other, other.read(n), other.read(n)) == [bytes(IO_SIZE), b""]
 
 
 def most_handles():
@@ -206,6 +218,7 @@ try:
         stat_and_wstat,
         largest_file,
         most_files_in_one_directory,
+        close_with_many_full_pipes,
         most_handles,
         most_waiting_reads,
         most_waiting_writes,
