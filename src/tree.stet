@@ -45,6 +45,17 @@ pub type Tree {
   claim every pub method except [remove, close, close_all, release] {
     (old self).has_no_new_nodes(self)
   }
+  // A draft holds a copy of each node that's edited, and has to fit in its connection's memory.
+  claim every pub method { @differs_in_two_nodes_at_most(old self) }
+
+spec fn Tree.differs_in_two_nodes_at_most(self, earlier: Tree) -> Bool {
+  every a: NodeId, b: NodeId, c: NodeId {
+    not (a < b < c)
+      or identical(@nodes.get(a), earlier.nodes.get(a))
+      or identical(@nodes.get(b), earlier.nodes.get(b))
+      or identical(@nodes.get(c), earlier.nodes.get(c))
+  }
+}
 
 spec fn Tree.has_no_new_nodes(self, earlier: Tree) -> Bool {
   every id: NodeId { earlier.nodes.has(id) or not @nodes.has(id) }
@@ -235,6 +246,11 @@ fn Tree.unlink(edit self, edit tx: Tx, id: NodeId, user: Name) {
   claim @has_no_new_nodes(old self)
     and @has_same_pipes(old self)
     and @has_same_files(old self, but: none)
+  claim every other: NodeId {
+    other == id
+      or other == (old @nodes).get(id)?.parent
+      or identical(@nodes.get(other), (old @nodes).get(other))
+  }
 
   edit node = @nodes.at_to_edit(id)
   node.is_removed = true
