@@ -21,8 +21,11 @@ data Handle { node: NodeId, user: Name, access: Access? = none, listing: Listing
 // However a connection ends, even in a panic, its Client is dropped, and that closes its files.
 unique type Client { id: ClientId } cleanup close_all(id)
 
+// Each fid has a change of its own, since one draft for them all might not fit in memory.
 fn close_all(client: ClientId) {
-  shared_state.change(Shared, (tree, tx) => tree.close_all(edit tx, client))
+  for fid in shared_state.read(Shared, tree => tree.open_fids(client)) {
+    shared_state.change(Shared, (tree, tx) => tree.close(edit tx, Opener { client, fid }))
+  }
 }
 
 pub type Session {

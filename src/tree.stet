@@ -9,7 +9,7 @@ import ./node { Kind, Node, NodeId, file_name, nobody, now, root }
 import ./opens { ClientId, OpenFile, Opener, Opens }
 import ./pipe { Direction }
 import ./protocol {
-  Name, OpenMode, Qid, Refusal, Stat, StatChange, directory_bit, empty_stat_size, may_execute,
+  Fid, Name, OpenMode, Qid, Refusal, Stat, StatChange, directory_bit, empty_stat_size, may_execute,
   may_write,
 }
 import ./waiting { Call }
@@ -42,9 +42,7 @@ pub type Tree {
   }
   // Only a create adds a node, and only a remove or a close takes one away.
   claim every pub method except [create] { @has_no_new_nodes(old self) }
-  claim every pub method except [remove, close, close_all, release] {
-    (old self).has_no_new_nodes(self)
-  }
+  claim every pub method except [remove, close, release] { (old self).has_no_new_nodes(self) }
   // A draft holds a copy of each node that's edited, and has to fit in its connection's memory.
   claim every pub method { @differs_in_two_nodes_at_most(old self) }
 
@@ -224,9 +222,7 @@ pub fn Tree.release(edit self, opener: Opener) {
   if @nodes.at(file.node).is_removed { @free_if_closed(file.node) }
 }
 
-pub fn Tree.close_all(edit self, edit tx: Tx, client: ClientId) {
-  for fid in @opens.fids_of(client) { @close(edit tx, Opener { client, fid }) }
-}
+pub fn Tree.open_fids(self, client: ClientId) -> List<Fid> { @opens.fids_of(client) }
 
 pub fn Tree.remove(edit self, edit tx: Tx, id: NodeId, opener: Opener, user: Name) {
   node = @linked_node(id)
