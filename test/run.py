@@ -2,63 +2,15 @@
 """Runs the built server over real sockets, at each of its limits."""
 import contextlib
 import os
-import pathlib
 import signal
-import subprocess
 import sys
 import time
 from concurrent.futures import ThreadPoolExecutor
 
 sys.dont_write_bytecode = True
-sys.path.insert(0, str(pathlib.Path(__file__).resolve().parent.parent / "client"))
-from ninep import IO_SIZE, PIPE, READ_ONLY, READ_WRITE, REMOVE_ON_CLOSE, Client, Refused, entries
-
-PORT = int(os.environ["PORT"])
-NO_SPACE = "No space left on device"
-
-
-def finish(client, *tags):
-    return [client.wait(tag) for tag in tags]
-
-
-def refusal(client, tag):
-    try:
-        client.wait(tag)
-    except Refused as error:
-        return str(error)
-
-
-def in_batches(client, numbers, requests):
-    for start in range(0, len(numbers), 500):
-        finish(client, *[tag for n in numbers[start : start + 500] for tag in requests(n)])
-
-
-def creating(name, mode=0o666):
-    client = Client(PORT)
-    finish(client, client.walk(0, 1), client.create(1, name, mode))
-    return client
-
-
-def opening(name):
-    client = Client(PORT)
-    finish(client, client.walk(0, 1, name), client.open(1))
-    return client
-
-
-def names_in_root():
-    client, names, offset = Client(PORT), [], 0
-    client.wait(client.open(0, READ_ONLY))
-    while data := client.wait(client.read(0, offset)):
-        names += [name for name, _, _ in entries(data)]
-        offset += len(data)
-    return names
-
-
-def wait_for_root(names):
-    deadline = time.monotonic() + 30
-    while (found := names_in_root()) != names:
-        assert time.monotonic() < deadline, f"the root still has {len(found)} files"
-        time.sleep(0.05)
+from harness import NO_SPACE, PORT, creating, finish, in_batches, names_in_root, opening, refusal
+from harness import running_server, wait_for_root
+from ninep import IO_SIZE, PIPE, READ_ONLY, READ_WRITE, REMOVE_ON_CLOSE, Client, entries
 
 
 @contextlib.contextmanager
@@ -210,10 +162,7 @@ def flushes_race_with_writes():
     assert sorted(sum(shares, [])) == list(range(5000))
 
 
-command = [os.environ["PROGRAM"], "--listen", f"127.0.0.1:{PORT}"]
-server = subprocess.Popen(command, stdout=subprocess.PIPE)
-try:
-    assert server.stdout.readline().startswith(b"listening on")
+with running_server() as server:
     for check in [
         stat_and_wstat,
         largest_file,
@@ -231,7 +180,3 @@ try:
         check()
         assert names_in_root() == []
         print(f"{check.__name__}: {time.monotonic() - started:.2f} s", flush=True)
-    server.terminate()
-    assert server.wait(10) == 0
-finally:
-    server.kill()
