@@ -9,7 +9,7 @@ import sys
 sys.dont_write_bytecode = True
 sys.path.insert(0, str(pathlib.Path(__file__).resolve().parent.parent / "test"))
 from harness import creating, finish, in_batches, running_server
-from ninep import READ_WRITE
+from ninep import READ_WRITE, REMOVE_ON_CLOSE
 
 QUOTA, BLOCK_SIZE, TRUNCATE = 24 << 30, 8 << 10, 0x10
 
@@ -18,7 +18,20 @@ def open_to_truncate(client):
     finish(client, client.walk(0, 2, "large"), client.open(2, READ_WRITE | TRUNCATE))
 
 
-for free in [open_to_truncate]:
+def shorten(client):
+    client.wait(client.wstat(1, length=1))
+
+
+def remove(client):
+    client.wait(client.remove(1))
+
+
+def remove_on_close(client):
+    finish(client, client.walk(0, 2, "large"), client.open(2, READ_WRITE | REMOVE_ON_CLOSE))
+    finish(client, client.clunk(1), client.clunk(2))
+
+
+for free in [remove, remove_on_close, shorten, open_to_truncate]:
     with running_server("--max-bytes", str(QUOTA)):
         # One byte in each block takes as many blocks as a full file, and far less memory.
         client = creating("large")
