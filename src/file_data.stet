@@ -116,6 +116,9 @@ pub fn FileData.resize(edit self, size: Size) {
   @size = size
 }
 
+// A draft records each block that's cut off. slow/large_quota.py checks that this is enough.
+pub fn memory_to_truncate(size: Size) -> Size { size.ceil_div(block_size) * 128 }
+
 fn cut_off(edit blocks: Blocks, size: Size) {
   claim every at: Size {
     stored_byte(blocks, at) == if at < size { stored_byte(old blocks, at) } else { 0 }

@@ -45,7 +45,7 @@ fn main() {
     has_listened = listener.serve(
       address.host,
       address.port,
-      talk.options,
+      talk.options(max_file_size: max_bytes),
       port => Console.line("listening on {address.line_with_port(port)}"),
       connection => talk.handle_connection(edit connection),
       (_, _) => {},  // 9P has no message for the end of a connection.

@@ -2,15 +2,24 @@
 // One task does all of that, so replies leave in the order that the session gives them.
 import tasks
 import server/listener
+import ./file_data
 import ./protocol { Request, Response, Tag }
 import ./session { Session }
 import ./wire
 
-pub const options: listener.Options = listener.Options {
-  files_per_connection: 0,
-  memory_per_connection: 256 << 10,
-  shutdown_timeout: 4s,
-  limits: tasks.Limits { cpu: :per_slice(10s), memory: 128 << 20 },
+const idle_timeout = 60s
+
+pub fn options(max_file_size: Size) -> listener.Options {
+  listener.Options {
+    files_per_connection: 0,
+    memory_per_connection: 256 << 10,
+    idle_timeout,
+    shutdown_timeout: 4s,
+    limits: tasks.Limits {
+      cpu: :per_slice(10s),
+      memory: (128 << 20) + file_data.memory_to_truncate(max_file_size),
+    },
+  }
 }
 
 pub fn handle_connection(edit connection: listener.Connection) fails listener.EndReason {
@@ -30,7 +39,7 @@ pub fn handle_connection(edit connection: listener.Connection) fails listener.En
     connection.mark_idle()
 
     // A mounted tree may be quiet for days. TCP keepalive drops a client that's dead.
-    timeout = if session.has_version { forever } else { options.idle_timeout }
+    timeout = if session.has_version { forever } else { idle_timeout }
     event = connection.wait_for_more_input_or(
       session.wakeup(),
       timeout,
