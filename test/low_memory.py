@@ -1,0 +1,37 @@
+#!/usr/bin/env python3
+"""Runs the built server with less memory than its quota allows for."""
+import sys
+
+sys.dont_write_bytecode = True
+from harness import NO_SPACE, PORT, creating, refusal, running_server
+from ninep import IO_SIZE, READ_ONLY, Client
+
+LONG_NAME = "x" * 255
+
+
+def repeat_until_refused(client, numbers, request):
+    for n in numbers:
+        if reason := refusal(client, request(n)):
+            assert reason == NO_SPACE, reason
+            return
+    raise AssertionError("the server never ran short of memory")
+
+
+def opens():
+    client = Client(PORT, LONG_NAME)
+
+    def open_root(n):
+        client.wait(client.walk(0, n))
+        return client.open(n, READ_ONLY)
+
+    return client, open_root
+
+
+for growth in [opens]:
+    with running_server(STET_MEMORY="200M"):
+        client, request = growth()
+        filler = creating("filler")
+        offsets = range(0, 1 << 30, IO_SIZE)
+        repeat_until_refused(filler, offsets, lambda at: filler.write(1, bytes(IO_SIZE), at))
+        repeat_until_refused(client, range(1, 65_536), request)
+        print(f"{growth.__name__}: passed", flush=True)
