@@ -312,6 +312,11 @@ fn Session.find_ready_call(self) -> Int? {
 fn Session.perform(edit self, tag: Tag, request: Request) -> Reply? fails Refusal {
   proved require not @waiting.has(tag)
 
+  // A change that grows the tree when memory is short would end the connection.
+  claim before shared_state.change(_, _) {
+    stores_nothing_new(request) or last config.has_memory_for_growth returned true
+  }
+
   if not @has_version and request is not :version(_, _) | :flush(_) { fail Refusal.no_version }
   match request {
     :version(message_size, version) => @negotiate(message_size, version)
@@ -329,6 +334,12 @@ fn Session.perform(edit self, tag: Tag, request: Request) -> Reply? fails Refusa
     :write_stat(fid, change) => @write_stat(fid, change)
     :invalid(refusal) => fail refusal
   }
+}
+
+// These are how a client gives memory back, so they have to go ahead regardless.
+spec fn stores_nothing_new(request: Request) -> Bool {
+  request is :version(_, _) | :read(_, _, _) | :clunk(_) | :remove(_)
+    or request is :write_stat(_, StatChange { name: none, group: none, .. })
 }
 
 // Unless it's refused, this starts the session afresh, even if no version is then agreed.

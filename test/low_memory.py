@@ -3,7 +3,7 @@
 import sys
 
 sys.dont_write_bytecode = True
-from harness import NO_SPACE, PORT, creating, refusal, running_server
+from harness import NO_SPACE, PORT, creating, in_batches, refusal, running_server
 from ninep import IO_SIZE, READ_ONLY, Client
 
 LONG_NAME = "x" * 255
@@ -27,7 +27,13 @@ def opens():
     return client, open_root
 
 
-for growth in [opens]:
+def renames():
+    client = Client(PORT)
+    in_batches(client, range(1, 65_536), lambda n: [client.walk(0, n), client.create(n, f"{n}")])
+    return client, lambda n: client.wstat(n, f"{n:0255}")
+
+
+for growth in [renames, opens]:
     with running_server(STET_MEMORY="200M"):
         client, request = growth()
         filler = creating("filler")
