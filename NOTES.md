@@ -30,7 +30,8 @@
 - A directory lists its files in the order that they were created.
 - A removed file can still be used through fids that have it open, and counts against the quotas until they're clunked.
 - A Tremove through a fid that removes its file on close needs no further permission.
-- Holes in a file count against the quota. All clients share the quotas, and writes are also refused when the process is short of memory.
+- Holes in a file count against the quota. All clients share the quotas.
+- When the process is short of memory, creates and writes are refused. If it gets shorter still, so are opens, and wstats that give a name or a group.
 - The root has mode 0777, which can't be changed, and its owner and group are `none`. The group `none` has no members, and any other has just the user of the same name.
 - A wstat can't change the owner, or the length of a pipe, a directory or an append-only file. The owner may choose any group. It ignores the type, device, qid, access time and last modifier.
 - A file's access time is its modification time.

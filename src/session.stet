@@ -15,6 +15,9 @@ import ./waiting { Call, ReadCount, Waiting }
 const max_handles = 65_536
 const stat_header_size = 9  // The bytes of an Rstat that come before its entry.
 
+// Creates and writes are refused this much sooner, so that a full tree can still be read.
+const memory_kept_for_opens = 2 << 20
+
 // `access` is none until the handle is opened.
 data Handle { node: NodeId, user: Name, access: Access? = none, listing: Listing = Listing() }
 
@@ -401,6 +404,7 @@ fn Session.walk(edit self, fid: Fid, new_fid: Fid, names: [Text]) -> Reply {
 
 fn Session.open(edit self, fid: Fid, how: OpenMode) -> Reply {
   Handle { node, user, .. } = @unopened_handle(fid)
+  check_memory(reserve: 0)
   opener = @opener(fid)
   qid = shared_state.change(Shared, (tree, _) => tree.open(node, how, opener, user))
   @handles[fid] = Handle { node, user, access: how.access }
@@ -409,7 +413,7 @@ fn Session.open(edit self, fid: Fid, how: OpenMode) -> Reply {
 
 fn Session.create(edit self, fid: Fid, name: Text, mode: u32, how: OpenMode) -> Reply {
   Handle { node, user, .. } = @unopened_handle(fid)
-  check_memory()
+  check_memory(reserve: memory_kept_for_opens)
   opener = @opener(fid)
   qid = shared_state.change(Shared, (tree, _) => tree.create(node, name, mode, how, opener, user))
   @handles[fid] = Handle { node: qid.path, user, access: how.access }
@@ -472,7 +476,7 @@ fn write_file(file: NodeId, offset: u64, bytes: [u8], user: Name) {
     check_memory failed _ or Tree.write_file failed _
   }
 
-  check_memory()
+  check_memory(reserve: memory_kept_for_opens)
   shared_state.change(Shared, (tree, _) => {
     claim if succeeds { tree.is_after_file_write(old tree, file, offset, bytes) }
 
@@ -532,7 +536,7 @@ fn write_pipe(pipe: NodeId, bytes: [u8], user: Name) {
     check_memory failed _ or Tree.write_pipe failed _
   }
 
-  check_memory()
+  check_memory(reserve: memory_kept_for_opens)
   shared_state.change(Shared, (tree, tx) => {
     claim if succeeds { tree.is_after_pipe_write(old tree, pipe, bytes) }
 
@@ -584,6 +588,7 @@ fn Session.stat(self, fid: Fid) -> Reply {
 
 fn Session.write_stat(self, fid: Fid, change: StatChange) -> Reply {
   Handle { node, user, .. } = @handle(fid)
+  if change.name is not none or change.group is not none { check_memory(reserve: 0) }
   shared_state.change(Shared, (tree, _) => tree.write_stat(node, change, user))
   :write_stat
 }
@@ -609,6 +614,6 @@ fn Session.check_unused(self, fid: Fid) {
 fn kind_of(node: NodeId) -> Kind { shared_state.read(Shared, tree => tree.kind(node)) }
 
 // The process may have less memory than the tree's quota allows for.
-fn check_memory() {
-  if not config.has_memory_for_growth(3 * max_message_size) { fail Refusal.no_space }
+fn check_memory(reserve: Size) {
+  if not config.has_memory_for_growth(reserve) { fail Refusal.no_space }
 }

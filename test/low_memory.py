@@ -3,7 +3,7 @@
 import sys
 
 sys.dont_write_bytecode = True
-from harness import NO_SPACE, PORT, creating, in_batches, refusal, running_server
+from harness import NO_SPACE, PORT, creating, finish, in_batches, opening, refusal, running_server
 from ninep import IO_SIZE, READ_ONLY, Client
 
 LONG_NAME = "x" * 255
@@ -39,5 +39,13 @@ for growth in [renames, opens]:
         filler = creating("filler")
         offsets = range(0, 1 << 30, IO_SIZE)
         repeat_until_refused(filler, offsets, lambda at: filler.write(1, bytes(IO_SIZE), at))
+
+        # A full tree can still be opened and read.
+        reader = opening("filler")
+        assert reader.wait(reader.read(1)) == bytes(IO_SIZE)
+
         repeat_until_refused(client, range(1, 65_536), request)
+
+        # And room can still be made.
+        finish(filler, filler.wstat(1, length=0), filler.write(1, b"x"))
         print(f"{growth.__name__}: passed", flush=True)
