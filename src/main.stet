@@ -18,7 +18,8 @@ claim never uses session.read_pipe except [session.complete]
 claim never uses pipe.Pipe.write except [tree.Tree.write_pipe]
 claim never uses tree.Tree.write_pipe except [session.write_pipe]
 claim never uses session.write_pipe except [session.complete]
-claim never uses session.complete except [session.Session.answer, session.Session.resume]
+claim never uses session.complete except [session.Session.begin, session.Session.resume]
+claim never uses session.Session.begin except [session.Session.answer]
 
 // And so do its claims about changing a plain file.
 claim never uses file_data.FileData.write except [tree.Tree.write_file]

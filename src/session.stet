@@ -247,6 +247,11 @@ pub fn Session.resume(edit self) -> Response? {
     }
   }
 
+  // The call that's tried is one whose pipe is ready, so a write never goes into a full pipe.
+  claim before complete(call) {
+    any Tree.find_ready_call(tree, _) returned _ { tree.is_pipe_ready(call.pipe, call.direction()) }
+  }
+
   // If any call's pipe is ready for it, one is answered.
   claim if result is none {
     read_pipe returned none
@@ -487,6 +492,9 @@ fn write_file(file: NodeId, offset: u64, bytes: [u8], user: Name) {
 // Completes a pipe call if it can go ahead now, and otherwise leaves it waiting.
 fn Session.begin(edit self, take call: Call) -> Reply? {
   proved require not @waiting.has(call.tag)
+  claim before complete(tried) {
+    last Tree.is_pipe_ready(id: tried.pipe, direction: tried.direction()) returned true
+  }
 
   is_ready = shared_state.read(Shared, tree => tree.is_pipe_ready(call.pipe, call.direction()))
   if is_ready and not @waiting.has_call_ahead_of(call) and complete(call) is some(reply) {
