@@ -81,7 +81,7 @@ pub fn Session.answer(edit self, tag: Tag, request: Request) -> List<Response> {
     or (@waiting.calls.last() is some(call)
       and @waiting.calls == kept + [call]
       and call.tag == tag
-      and asks_for(request, call)
+      and asks_for(request, call, @message_size)
       and @handles.get(call.fid)?.node == call.pipe)
 
   // This request is answered once, or else it waits.
@@ -105,10 +105,10 @@ pub fn Session.answer(edit self, tag: Tag, request: Request) -> List<Response> {
       or identical(@handles, old @handles)
   }
 
-  // A directory's entries fit in the count that the client gave.
+  // A directory's entries fit in the count that the client gave, and in a message.
   claim every response in result {
     if request is :read(_, _, count) and response.reply is :entries(entries) {
-      entries.sum(entry => entry.encoded_size()) <= count
+      entries.sum(entry => entry.encoded_size()) <= read_limit(count, @message_size)
     }
   }
 
@@ -119,7 +119,9 @@ pub fn Session.answer(edit self, tag: Tag, request: Request) -> List<Response> {
 
   claim read_pipe.calls.size <= 1
   claim before read_pipe(pipe, limit) {
-    request is :read(fid, _, count) and (old @handles).get(fid)?.node == pipe and limit <= count
+    request is :read(fid, _, count)
+      and (old @handles).get(fid)?.node == pipe
+      and limit == read_limit(count, old @message_size)
   }
 
   // No read's reply is made up. It's what a pipe or a plain file gave, unless it asked for nothing.
@@ -153,7 +155,7 @@ pub fn Session.answer(edit self, tag: Tag, request: Request) -> List<Response> {
     request is :read(fid, offset, count)
       and (old @handles).get(fid)?.node == file
       and at == offset
-      and limit == min(Int(count), @message_size - 24)
+      and limit == read_limit(count, @message_size)
       and result == [Response { tag, reply: :read(bytes) }]
   }
 
@@ -221,10 +223,14 @@ spec fn ends_wait(request: Request, call: Call) -> Bool {
   }
 }
 
-// Only a read or a write can wait. A read may be cut short to fit in a message, but not to nothing.
-spec fn asks_for(request: Request, call: Call) -> Bool {
+// A read's count is cut short to fit in a message, and for no other reason.
+spec fn read_limit(count: u32, message_size: Int) -> Int { min(Int(count), message_size - 24) }
+
+// Only a read or a write can wait.
+spec fn asks_for(request: Request, call: Call, message_size: Int) -> Bool {
   match (request, call.transfer) {
-    (:read(fid, _, count), :read(limit)) => fid == call.fid and 0 < limit <= count
+    (:read(fid, _, count), :read(limit)) =>
+      fid == call.fid and limit == read_limit(count, message_size)
     (:write(fid, _, bytes), :write(held, _)) => fid == call.fid and held == bytes
     else => false
   }

@@ -243,6 +243,12 @@ test "a read is cut to fit in a message" {
   ann.make(1, "/a")
   ann.put(1, "x", offset: 999)
   expect ann.get(1, count: u32.max_value()).size == 232
+
+  ann.make(2, "/p", pipe_bit | 0o666)
+  ann.start(1, :read(2, 0, 999))
+  for _ in 0..3 { ann.put(2, "x".repeat(200)) }
+  expect ann.resume() == read_reply(1, "x".repeat(232))
+  expect ann.get(2, count: 999).size == 232
 }
 
 test "a write past the quota changes nothing" {
