@@ -394,7 +394,13 @@ spec fn is_whole_walk(reply: Reply, names: [Text]) -> Bool {
 }
 
 fn Session.walk(edit self, fid: Fid, new_fid: Fid, names: [Text]) -> Reply {
-  claim if succeeds { result is :walk(_) }
+  // The reply is what the tree found, from this fid and along these names.
+  claim if succeeds {
+    result is :walk(qids)
+      and any Tree.walk(_, start, path, _) returned found {
+        (old @handles).get(fid)?.node == start and path == names and found == qids
+      }
+  }
 
   // A whole walk leaves the new handle at the last file that it reports.
   claim if succeeds and is_whole_walk(result, names) and result is :walk([.., last]) {

@@ -115,9 +115,10 @@ pub fn Tree.kind(self, id: NodeId) -> Kind { @nodes.at(id).kind() }
 
 // Returns a qid for each name, as far as the walk gets. It fails only if the first name does.
 pub fn Tree.walk(self, start: NodeId, names: [Text], user: Str) -> List<Qid> {
-  // A walk in which any step fails is never reported as whole.
+  // A walk is reported as whole just when no step fails, and each qid is from a step of its own.
   claim if succeeds { result.size <= names.size }
-  claim if succeeds and result.size == names.size { Tree.step never failed }
+  claim (succeeds and result.size == names.size) == (Tree.step never failed)
+  claim if succeeds { Tree.step.calls.size == min(result.size + 1, names.size) }
 
   var qids = List<Qid>(), at = start
   for name in names {
