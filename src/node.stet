@@ -94,7 +94,12 @@ pub fn Node.kind(self) -> Kind {
   }
 }
 
-pub fn Node.is_append_only(self) -> Bool { (@mode & append_only_bit) != 0 }
+pub fn Node.is_append_only(self) -> Bool {
+  // The claims about writes rely on this, so it's tied to DMAPPEND's value in 9P's manual.
+  claim result == ((@mode & 0x4000_0000) != 0)
+
+  (@mode & append_only_bit) != 0
+}
 
 pub fn Node.is_exclusive(self) -> Bool { (@mode & exclusive_bit) != 0 }
 

@@ -635,5 +635,7 @@ fn kind_of(node: NodeId) -> Kind { shared_state.read(Shared, tree => tree.kind(n
 
 // The process may have less memory than the tree's quota allows for.
 fn check_memory(reserve: Size) {
+  claim fails == (config.has_memory_for_growth returned false)
+
   if not config.has_memory_for_growth(reserve) { fail Refusal.no_space }
 }
