@@ -60,6 +60,20 @@ test "a message that arrives in pieces is answered once it's whole" {
   })
 }
 
+test "the replies are the same wherever the requests are cut" (cuts: [u8; 3]) {
+  with_server(() => {
+    share_pipe(["a"])
+    bytes = t_write(1, 1, "abc") + t_read(2, 1, 2) + t_flush(3, 2) + t_read(4, 1, 9)
+    var replies = List<u8>(), sent = 0
+    for end in cuts.map(cut => Int(cut) % bytes.size).sorted() + [bytes.size] {
+      replies.extend(send("a", bytes[sent..end]))
+      sent = end
+    }
+
+    expect replies == r_write(1, 3) + r_read(2, "ab") + r_flush(3) + r_read(4, "c")
+  })
+}
+
 test "a message that can't be understood gets an error, and the session carries on" {
   with_server(() => {
     attach("a")

@@ -749,6 +749,88 @@ test "a pipe stays a pipe when its permissions change" {
   expect ann.entry(1).mode == (pipe_bit | 0o600)
 }
 
+type Use =
+  | create(name: Few, removes_on_close: Bool)
+  | open(name: Few, removes_on_close: Bool)
+  | rename(name: Few)
+  | clunk
+  | remove
+  | new_version
+  | reconnect
+
+data ModelOpen { is_bob: Bool, fid: Few, file: NodeId, removes_on_close: Bool }
+
+// `listed` has the root's files and their names, oldest first.
+data Lifetimes { listed: List<(NodeId, Few)> = [], opens: List<ModelOpen> = [] }
+
+fn Lifetimes.find(self, name: Few) -> NodeId? { @listed.first_where(entry => entry.1 == name)?.0 }
+
+fn Lifetimes.unlink(edit self, file: NodeId) { @listed.retain(entry => entry.0 != file) }
+
+fn Lifetimes.close(edit self, open: ModelOpen) {
+  @opens.retain(other => other != open)
+  if open.removes_on_close { @unlink(open.file) }
+}
+
+test "a file is listed until it's removed, and kept until it's also closed" (
+  steps: [(Bool, Few, Use); 40],
+) {
+  var sessions = [attached(), attached("bob")], model = Lifetimes {}, watcher = attached()
+  watcher.open_path(1, "/", reading)
+  for (is_bob, fid, step) in steps {
+    edit session = sessions[Int(is_bob)]
+    own_opens = model.opens.filter(open => open.is_bob == is_bob)
+    match (step, own_opens.first_where(open => open.fid == fid)) {
+      (:create(name, removes_on_close), none) if model.find(name) is none => {
+        session.reach(fid, "/")
+        how = OpenMode { ..updating, removes_on_close }
+        reply = session.ask(:create(fid, "{name}", 0o666, how))
+        :create(qid, _) = reply else panic("the create was refused")
+        model.listed.push((qid.path, name))
+        model.opens.push(ModelOpen { is_bob, fid, file: qid.path, removes_on_close })
+      }
+      (:open(name, removes_on_close), none) if model.find(name) is some(file) => {
+        session.open_path(fid, "/{name}", OpenMode { ..updating, removes_on_close })
+        model.opens.push(ModelOpen { is_bob, fid, file, removes_on_close })
+      }
+      (:rename(name), some(open)) if model.find(name) is none => {
+        reply = session.ask(:write_stat(fid, StatChange { name: "{name}" }))
+        if model.listed.find_where(entry => entry.0 == open.file) is some(at) {
+          expect reply == :write_stat
+          model.listed[at].1 = name
+        }
+      }
+      (:clunk, some(open)) => {
+        expect session.ask(:clunk(fid)) == :clunk
+        model.close(open)
+      }
+      (:remove, some(open)) => {
+        is_listed = model.listed.any(entry => entry.0 == open.file)
+        expect session.ask(:remove(fid)) == if is_listed { :remove } else { :error(:removed) }
+        model.unlink(open.file)
+        model.close(open)
+      }
+      (:new_version, _) => {
+        expect session.ask(:version(8192, "9P2000")) is :version(_, _)
+        expect session.ask(:attach(0, no_fid, "cy", "")) is :attach(_)
+        for open in own_opens { model.close(open) }
+      }
+      (:reconnect, _) => {
+        session = attached()
+        for open in own_opens { model.close(open) }
+      }
+      else => continue
+    }
+
+    expect watcher.list(1) == model.listed.map(entry => "{entry.1}").join(" ")
+    kept = [root] + model.listed.map(entry => entry.0) + model.opens.map(open => open.file)
+    expect Set.of(all_entries().map(entry => entry.qid.path)) == Set.of(kept)
+    for open in model.opens {
+      expect sessions[Int(open.is_bob)].entry(open.fid).qid.path == open.file
+    }
+  }
+}
+
 type ShortName = a | b | up
 
 fn ShortName.text(self) -> Text {
@@ -790,7 +872,8 @@ fn Action.requests(self, fid: Fid) -> List<Request> {
   }
 }
 
-// Returns the entry of each node that the test below can have made, even a removed one that's open.
+// Returns the entry of each node that a test of 40 steps can have made, even a removed one that's
+// open.
 fn all_entries() -> List<Stat> {
   var entries = List<Stat>()
   for id in 0..=41 {
