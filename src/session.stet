@@ -547,6 +547,9 @@ fn read_pipe(pipe: NodeId, count: ReadCount) -> List<u8>? {
 }
 
 fn write_pipe(pipe: NodeId, bytes: [u8], user: Name) {
+  // A write that has waited checks for memory when its turn comes.
+  claim before shared_state.change(_, _) { check_memory returned _ }
+
   // A write commits one change, or else it fails and commits none.
   claim shared_state.change.calls.size <= 1
   claim succeeds == (shared_state.change returned _)
