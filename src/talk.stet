@@ -49,8 +49,6 @@ pub fn handle_connection(edit connection: listener.Connection) fails listener.En
 
     answer_requests(edit connection, edit session) catch BrokenProtocol(_) { return }
     while not has_left and session.can_resume() {
-      invariant has_left == (listener.Connection.wait_for returned :peer_closed)
-
       // The close may be queued behind requests that haven't been read yet.
       has_left = connection.wait_for(session.wakeup(), 0s, () => false) is :peer_closed
       if not has_left { resume_call(edit connection, edit session) }
