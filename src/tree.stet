@@ -55,6 +55,15 @@ spec fn Tree.differs_in_two_nodes_at_most(self, earlier: Tree) -> Bool {
   }
 }
 
+// Only this node and its directory have changed.
+spec fn Tree.differs_only_at_and_parent(self, earlier: Tree, id: NodeId) -> Bool {
+  every other: NodeId {
+    other == id
+      or other == earlier.nodes.get(id)?.parent
+      or identical(@nodes.get(other), earlier.nodes.get(other))
+  }
+}
+
 spec fn Tree.has_no_new_nodes(self, earlier: Tree) -> Bool {
   every id: NodeId { earlier.nodes.has(id) or not @nodes.has(id) }
 }
@@ -243,11 +252,7 @@ fn Tree.unlink(edit self, edit tx: Tx, id: NodeId, user: Name) {
   claim @has_no_new_nodes(old self)
     and @has_same_pipes(old self)
     and @has_same_files(old self, but: none)
-  claim every other: NodeId {
-    other == id
-      or other == (old @nodes).get(id)?.parent
-      or identical(@nodes.get(other), (old @nodes).get(other))
-  }
+  claim @differs_only_at_and_parent(old self, id)
 
   edit node = @nodes.at_to_edit(id)
   node.is_removed = true
@@ -267,6 +272,7 @@ fn Tree.free_if_closed(edit self, id: NodeId) {
 // If any part is refused, the draft is dropped, and so none of them happens.
 pub fn Tree.write_stat(edit self, id: NodeId, change: StatChange, user: Name) {
   claim if succeeds { @is_after_resize(old self, id, change.length) }
+  claim @differs_only_at_and_parent(old self, id)
 
   seen = @stat(id)
   if change.name is some(name) and name != seen.name { @rename(id, file_name(name), user) }
@@ -285,6 +291,7 @@ fn Tree.rename(edit self, id: NodeId, name: Name, user: Name) {
     and @has_same_pipes(old self)
     and @has_same_files(old self, but: none)
   claim (old self).has_no_new_nodes(self)
+  claim @differs_only_at_and_parent(old self, id)
 
   node = @linked_node(id)
   parent = node.parent
@@ -472,6 +479,7 @@ fn Tree.resize(edit self, id: NodeId, length: Size, user: Name) {
     and (old self).has_no_new_nodes(self)
     and @has_same_pipes(old self)
   claim if succeeds { @is_after_resize(old self, id, u64(length)) }
+  claim @differs_only_at(old self, id)
 
   @charge(length - @nodes.at(id).length())
   edit node = @nodes.at_to_edit(id)
