@@ -1,25 +1,31 @@
 # Notes
 
 ## Open questions
-- **How does a client make a pipe?** SPEC.md doesn't say, and plain 9P2000 has no way. Here it sets the bit 0x00200000 (`DMNAMEDPIPE` in 9P2000.u) in Tcreate's permissions.
-- **When does a pipe end?** SPEC.md only says that a read waits for data. Here a pipe outlasts its writers, and ends when it's removed.
-- **Who may connect?** SPEC.md has no sign-in, so anyone who can reach the port may attach, under any user name. Permissions only prevent accidents. One client can also use up the quotas, or the process's memory with the fids and waiting calls of many connections.
-- **Does a close abandon a pipe read that needn't wait?** A server can't tell a client that has gone from one that has only finished sending. Here such a read is answered, so its bytes are lost if the client has gone. The alternative is to leave it unanswered for both.
-- **How much may a client send before it reads any replies?** Here it's what TCP's buffers hold. A client that sent 100 pairs of 64 KiB writes and reads would stall, and be dropped after 60 seconds. The alternative is to buffer some megabytes for each connection.
-- **How strict should wstat be?** 9P's manual refuses a change to the fields that are ignored here, and a group that the owner isn't in. And here a fid that isn't open can still truncate a removed file, while any other fid has it open. The alternative is to refuse all three.
+- **How slowly may a client take its replies and keep its turn?** The server only sees what TCP tells it. Here a connection has stopped when a reply is held up and the client's system has accepted nothing for 0.8 seconds. A system reports its progress in steps, so a client that takes a large backlog very slowly looks as if it has stopped. One that's just fast enough keeps its turn, and the others wait until its next reply fits.
 
 ## Rules that must always hold
 1. Once my flush is answered, I never get a reply to the request that I flushed.
 2. A pipe read that I abandon takes nothing out of the pipe.
 3. What I write to a pipe is read once, in the order that I wrote it.
-4. A call that waits holds up none of my other requests, and nobody else's.
+4. A call that waits holds up none of my other requests, and nobody else's, apart from later calls of the same kind on its pipe.
 5. A walk that fails partway gives me no new handle, and moves none that I have.
 6. A directory read gives me only whole entries, and no more bytes than I asked for.
 7. I read back from a file what was last written there, and a refused request changes no file.
 8. A call of mine that waits is never forgotten: it's answered, unless I flush it, start a new version or disconnect.
 9. If I ask a pipe for one byte or more, an empty read means that it has ended.
+10. Each message that I write is read whole and once, in order, and is never split or joined to another.
+11. Unless it's removed, a pipe never ends while I have it open for writing, and no reader sees the end before everything that was written has been read.
+12. While I take my replies, no later call of the same kind on a pipe is served before mine, and a call that someone abandoned never holds mine up.
 
 ## Other rules
+- A client makes a pipe by setting 0x00200000 in Tcreate's permissions. It may add 0x00100000 for whole messages, and 0x00080000 for a pipe that ends with its writers. Those two are refused without the first. A wstat can't add any of the three, and a mode that leaves one out keeps it.
+- A pipe ends when it's removed. One with 0x00080000 also ends, for good, when the last fid that was created or opened with OWRITE or ORDWR goes. Any other outlasts its writers.
+- A message of more than 65,536 bytes is refused at once with "message too long", even if the pipe is full. A read that's too small for the oldest message gets the same error when its turn comes, and takes nothing.
+- A pipe's reads are served in the order that the server received them, across all connections, and so are its writes. A request counts as received when the server comes to it, after those ahead of it on its connection.
+- A connection that has stopped taking its replies delays the others by a second at most. Its calls are then passed over. They get their old places back once the reply that was held up has been sent.
+- There's no sign-in, so anyone who can reach the port may attach, under any user name. Permissions only prevent accidents. One client can use up the quotas, or the process's memory with the fids and waiting calls of many connections.
+- A pipe read that needn't wait is answered even if a close follows it, so its bytes are lost if the client has gone.
+- A client that reads no replies gets no more buffering than TCP's. One that sends 100 pairs of 64 KiB writes and reads before it reads any reply stalls, and is dropped after 60 seconds.
 - A client that offers 9P2000.u or 9P2000.L is offered plain 9P2000. A message size under 256 is refused, and the session stays as it was.
 - Tauth is refused, and the attach name has to be empty or `/`.
 - A reply may come before its flush's reply. The call then happened, and the client has to honor it.
@@ -31,7 +37,7 @@
 - A directory read that's too small for the next entry gets an error, since an empty reply would mean the end. But one that asks only for the room that the last read left unused gets an empty reply.
 - A directory can only be opened or created with OREAD, so not with OEXEC.
 - A directory lists its files in the order that they were created.
-- A removed file can still be used through fids that have it open, and counts against the quotas until they're clunked. Until then, other fids on it can stat and wstat it, but not open or rename it.
+- A removed file can still be used through fids that have it open, and counts against the quotas until they're clunked. Until then, other fids on it can stat and wstat it, even to truncate it, but not open or rename it.
 - A Tremove through a fid that removes its file on close needs no further permission.
 - Holes in a file count against the quota. All clients share the quotas.
 - When the process is short of memory, creates and writes are refused. If it gets shorter still, so are opens, and wstats that give a name or a group.
