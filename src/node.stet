@@ -5,7 +5,7 @@ import ./file_data { FileData }
 import ./pipe { Pipe }
 import ./protocol {
   Name, OpenMode, Qid, Refusal, Stat, StatChange, append_only_bit, directory_bit, exclusive_bit,
-  may_write, temporary_bit,
+  may_write, messages_bit, pipe_bit, temporary_bit,
 }
 
 // An id is never used twice, so it's also the path in a file's qid.
@@ -18,6 +18,9 @@ pub const nobody = "none"
 
 // The rest of a mode says what kind of node it is.
 const changeable_bits: u32 = append_only_bit | exclusive_bit | temporary_bit | 0o777
+
+// A plain 9P2000 client doesn't know these, so its wstat may leave them out.
+const pipe_bits: u32 = pipe_bit | messages_bit
 
 pub type Kind = directory | file | pipe
 
@@ -55,7 +58,8 @@ pub fn Node.new_child(self, id: NodeId, name: Name, mode: u32, user: Name) -> No
   (content, inherited): (Content, u32) = match mode & ~changeable_bits {
     0 => (:file(FileData()), 0o666)
     protocol.directory_bit => (:directory(Children()), 0o777)
-    protocol.pipe_bit => (:pipe(Pipe()), 0o666)
+    kind if (kind & pipe_bit) != 0 and (kind & ~pipe_bits) == 0 =>
+      (:pipe(Pipe(keeps_messages: (kind & messages_bit) != 0)), 0o666)
     else => fail Refusal.bad_mode
   }
 
@@ -138,9 +142,7 @@ pub fn Node.set_attributes(edit self, change: StatChange, seen: Stat, user: Str)
   may_change = is_owner or is_in_group(user, seen.group)
   if change.mode is some(mode) and mode != seen.mode {
     if not may_change { fail Refusal.denied }
-
-    // A plain 9P2000 client doesn't know the pipe bit, so it may leave that out.
-    @mode = mode | (seen.mode & protocol.pipe_bit)
+    @mode = mode | (seen.mode & pipe_bits)
     if ((@mode ^ seen.mode) & ~changeable_bits) != 0 { fail Refusal.bad_mode }
   }
 

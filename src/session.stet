@@ -183,9 +183,12 @@ pub fn Session.answer(edit self, tag: Tag, request: Request) -> List<Response> {
   claim if old @has_version and result is [Response { reply: :error(_), .. }] {
     match request {
       :read(fid, _, _) if (old @handles).get(fid)?.access?.can_read == true =>
-        Waiting.add failed _ or Session.read_directory failed _
+        Waiting.add failed _ or Session.read_directory failed _ or Tree.read_pipe failed _
       :write(fid, _, _) if (old @handles).get(fid)?.access?.can_write == true =>
-        Waiting.add failed _ or write_pipe failed _ or write_file failed _
+        Waiting.add failed _
+          or Tree.check_write_size failed _
+          or write_pipe failed _
+          or write_file failed _
       else => true
     }
   }
@@ -275,10 +278,11 @@ pub fn Session.resume(edit self) -> Response? {
 
   claim read_pipe.calls.size <= 1
 
-  // A waiting read is only answered with what its pipe gave.
+  // A waiting read is only answered with what its pipe gave, or with its pipe's refusal.
   claim every asked in old @waiting.calls {
     if result is some(response) and response.tag == asked.tag and asked.transfer is :read(_) {
-      response.reply is :read(bytes) and read_pipe returned some(bytes)
+      (response.reply is :read(bytes) and read_pipe returned some(bytes))
+        or (response.reply is :error(_) and Tree.read_pipe failed _)
     }
   }
 
@@ -297,8 +301,10 @@ pub fn Session.resume(edit self) -> Response? {
   claim write_pipe.calls.size <= 1
   claim if result?.reply is some(:write(_)) { write_pipe returned _ }
 
-  // A call is only refused if its write was, and then it changes no file.
-  claim if result?.reply is some(:error(_)) { write_pipe failed _ and has_changed_no_file() }
+  // A call is only refused if its read or write was, and then it changes no file.
+  claim if result?.reply is some(:error(_)) {
+    (read_pipe failed _ or write_pipe failed _) and has_changed_no_file()
+  }
 
   call = @waiting.calls[try @find_ready_call()]
   response = Response { tag: call.tag, reply: try complete(call) }
@@ -471,6 +477,7 @@ fn Session.write(edit self, tag: Tag, fid: Fid, offset: u64, bytes: [u8]) -> Rep
   if access?.can_write != true { fail Refusal.wrong_access }
   if bytes.is_empty() { return :write(0) }
   if kind_of(node) is :pipe {
+    shared_state.read(Shared, tree => tree.check_write_size(node, bytes.size))
     return @begin(Call { tag, fid, pipe: node, transfer: :write(bytes, user) })
   }
 
@@ -520,7 +527,10 @@ fn Session.begin(edit self, take call: Call) -> Reply? {
 // Returns none if the call has to go on waiting.
 fn complete(call: Call) -> Reply? {
   match call.transfer {
-    :read(count) => :read(try read_pipe(call.pipe, count))
+    :read(count) => {
+      taken = read_pipe(call.pipe, count) catch refusal { return :error(refusal) }
+      :read(try taken)
+    }
     :write(bytes, user) => {
       write_pipe(call.pipe, bytes, user) catch refusal { return :error(refusal) }
       :write(u32(bytes.size))
@@ -531,15 +541,20 @@ fn complete(call: Call) -> Reply? {
 fn read_pipe(pipe: NodeId, count: ReadCount) -> List<u8>? {
   // A change may be run again on a new draft, and then only its last run is committed.
   claim shared_state.change.calls.size == 1
-  claim last Tree.read_pipe returned taken and taken == result
+  claim succeeds == (shared_state.change returned _)
+  claim if succeeds {
+    last Tree.read_pipe returned taken and taken == result
+  } else {
+    Tree.read_pipe failed _
+  }
 
   // A read is only empty if its pipe has been removed, and has nothing left.
-  claim if result is some([]) {
+  claim if succeeds and result is some([]) {
     any Tree.read_pipe(tree) returned some([]) { tree.has_ended(pipe) }
   }
 
   shared_state.change(Shared, (tree, tx) => {
-    claim tree.is_after_pipe_read(old tree, pipe, count, result)
+    claim if succeeds { tree.is_after_pipe_read(old tree, pipe, count, result) }
     claim Tree.read_pipe.calls.size == 1
 
     tree.read_pipe(edit tx, pipe, count)

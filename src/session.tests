@@ -1,5 +1,5 @@
 // These tests give requests straight to sessions that share a small tree.
-import ./protocol { Stat, append_only_bit, directory_bit, exclusive_bit, pipe_bit }
+import ./protocol { Stat, append_only_bit, directory_bit, exclusive_bit, messages_bit, pipe_bit }
 import ./wire
 
 const max_bytes = 1 << 20
@@ -362,9 +362,9 @@ test "a remove that would delete its file anyway, by closing it, isn't refused" 
 }
 
 // Returns two sessions that have the same pipe open as fid 1.
-fn sharing_a_pipe() -> (Session, Session) {
+fn sharing_a_pipe(bits: u32 = 0) -> (Session, Session) {
   var ann = attached(), bob = attached("bob")
-  ann.make(1, "/pipe", pipe_bit | 0o666)
+  ann.make(1, "/pipe", pipe_bit | bits | 0o666)
   bob.open_path(1, "/pipe")
   (ann, bob)
 }
@@ -622,6 +622,52 @@ test "a waiting write that's refused when its turn comes adds nothing" {
   expect bob.get(1) == "z"
 }
 
+test "each read of a message pipe gives one whole message, or is refused and takes nothing" {
+  var p = attached()
+  p.make(1, "/jobs", 0x0030_0000 | 0o666)
+  for job in ["job1", "", "job-two"] { p.put(1, job) }
+  expect p.entry(1).length == 11
+  expect p.ask(:read(1, 0, 3)) == :error(:message_too_long)
+  expect p.get(1, count: 0) == ""
+  expect p.entry(1).length == 11
+  expect p.get(1) == "job1"
+  expect p.get(1) == "job-two"
+  p.start(1, :read(1, 0, 100))
+}
+
+test "a read that's too small for a message is refused in its turn, and the next gets it" {
+  var (a, b) = sharing_a_pipe(messages_bit)
+  var p = attached(), c = attached(message_size: 8192)
+  p.open_path(1, "/pipe")
+  c.open_path(1, "/pipe")
+  a.start(1, :read(1, 0, 2))
+  b.start(1, :read(1, 0, 100))
+  p.put(1, "hello")
+  expect a.resume() == Response { tag: 1, reply: :error(:message_too_long) }
+  expect b.resume() == read_reply(1, "hello")
+
+  expect p.ask(:write(1, 0, pattern[..65_537])) == :error(:message_too_long)
+  p.put(1, pattern[..65_536])
+  expect p.ask(:write(1, 0, pattern[..65_537])) == :error(:message_too_long)
+  expect c.ask(:read(1, 0, 65_536)) == :error(:message_too_long)
+  expect b.get(1, count: 65_536) == pattern[..65_536]
+}
+
+test "a stream takes a write that's too long to be a message" {
+  var (ann, _) = sharing_a_pipe()
+  ann.put(1, pattern[..65_537])
+}
+
+test "a message pipe's threshold and quota count only the messages' bytes" {
+  var (ann, bob) = sharing_a_pipe(messages_bit)
+  ann.make(2, "/large")
+  ann.put(2, "x", offset: max_bytes - 65_537)
+  for size in [1, 65_534, 1] { ann.put(1, pattern[..size]) }
+  ann.start(1, :write(1, 0, ['y']))
+  expect bob.get(1).size == 1
+  expect ann.resume() == Response { tag: 1, reply: :write(1) }
+}
+
 test "an append-only file ignores offsets and truncation" {
   var ann = attached()
   ann.make(1, "/log", append_only_bit | 0o666)
@@ -744,9 +790,19 @@ test "nobody can rename the root or shut others out of it" {
 }
 
 test "a pipe stays a pipe when its permissions change" {
+  bits = each(u32(0), messages_bit)
+  var (ann, _) = sharing_a_pipe(bits)
+  mode = each(0, pipe_bit, bits, pipe_bit | bits) | 0o600
+  expect ann.ask(:write_stat(1, StatChange { mode })) == :write_stat
+  expect ann.entry(1).mode == (pipe_bit | bits | 0o600)
+}
+
+test "only a pipe can have a pipe's other bits, and a wstat can't add them" {
   var (ann, _) = sharing_a_pipe()
-  expect ann.ask(:write_stat(1, StatChange { mode: 0o600 })) == :write_stat
-  expect ann.entry(1).mode == (pipe_bit | 0o600)
+  bits: u32 = 0x0010_0000
+  kind = each(0, directory_bit, directory_bit | pipe_bit)
+  expect ann.ask(:create(0, "a", kind | bits | 0o666, reading)) == :error(:bad_mode)
+  expect ann.ask(:write_stat(1, StatChange { mode: pipe_bit | bits | 0o666 })) == :error(:bad_mode)
 }
 
 type Use =
@@ -842,6 +898,7 @@ table NewFile | mode: u32 {
   log         | append_only_bit + 0o666
   lock        | exclusive_bit + 0o644
   pipe        | pipe_bit + 0o666
+  messages    | pipe_bit + messages_bit + 0o666
   directory   | directory_bit + 0o777
 }
 

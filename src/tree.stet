@@ -7,7 +7,7 @@ import ./file_data { FileData }
 import ./listing { Page, fill_page }
 import ./node { Kind, Node, NodeId, file_name, nobody, now, root }
 import ./opens { ClientId, OpenFile, Opener, Opens }
-import ./pipe { Direction }
+import ./pipe { Direction, Pipe, longest_message }
 import ./protocol {
   Fid, Name, OpenMode, Qid, Refusal, Stat, StatChange, directory_bit, empty_stat_size, may_execute,
   may_write,
@@ -71,7 +71,7 @@ spec fn Tree.has_no_new_nodes(self, earlier: Tree) -> Bool {
 // These two are about the nodes that are in both trees.
 spec fn Tree.has_same_pipes(self, earlier: Tree) -> Bool {
   every id: NodeId {
-    not (earlier.nodes.has(id) and @nodes.has(id)) or @unread(id) == earlier.unread(id)
+    not (earlier.nodes.has(id) and @nodes.has(id)) or @pipe(id) == earlier.pipe(id)
   }
 }
 
@@ -381,8 +381,8 @@ pub fn Tree.write_file(edit self, id: NodeId, offset: u64, bytes: [u8], user: Na
 spec fn Tree.is_live(self, id: NodeId) -> Bool { @nodes.get(id)?.is_removed == false }
 
 // What a pipe holds, or none if there's no such pipe.
-spec fn Tree.unread(self, id: NodeId) -> [u8]? {
-  if @nodes.get(id)?.content is some(:pipe(pipe)) { pipe.unread } else { none }
+spec fn Tree.pipe(self, id: NodeId) -> Pipe? {
+  if @nodes.get(id)?.content is some(:pipe(pipe)) { pipe } else { none }
 }
 
 spec fn Tree.differs_only_at(self, earlier: Tree, id: NodeId) -> Bool {
@@ -400,29 +400,28 @@ pub spec fn Tree.is_after_pipe_read(
   count: Size,
   taken: [u8]?,
 ) -> Bool {
-  earlier.unread(id) is some(held)
-    and @unread(id) is some(left)
-    and (taken else []) + left == held
-    and (taken is none) == (held.is_empty() and earlier.is_live(id))
-    and (taken is not some(bytes) or bytes.size == min(count, held.size))
+  earlier.pipe(id) is some(was)
+    and @pipe(id) is some(pipe)
+    and (if taken is some(bytes) { pipe.is_after_read(was, count, bytes) } else { pipe == was })
+    and (taken is none) == (was.unread.is_empty() and earlier.is_live(id))
     and @differs_only_at(earlier, id)
 }
 
 // A write puts all of its bytes behind those that the pipe held.
 pub spec fn Tree.is_after_pipe_write(self, earlier: Tree, id: NodeId, bytes: [u8]) -> Bool {
-  earlier.unread(id) is some(held)
-    and @unread(id) is some(now_held)
-    and now_held == held + bytes
+  earlier.pipe(id) is some(was)
+    and @pipe(id) is some(pipe)
+    and pipe.is_after_write(was, bytes)
     and @differs_only_at(earlier, id)
 }
 
 pub spec fn Tree.has_ended(self, id: NodeId) -> Bool {
-  not @is_live(id) and @unread(id) is some([])
+  not @is_live(id) and @pipe(id) is some(pipe) and pipe.unread.is_empty()
 }
 
 // A call on a removed pipe never waits.
 pub fn Tree.is_pipe_ready(self, id: NodeId, direction: Direction) -> Bool {
-  claim @unread(id) is some(held)
+  claim @pipe(id)?.unread is some(held)
     and result
       == (not @is_live(id)
         or if direction is :reading { held.size > 0 } else { held.size < 65_536 })
@@ -447,7 +446,8 @@ pub fn Tree.find_ready_call(self, calls: [Call]) -> Int? {
 
 // Returns none if the read has to wait.
 pub fn Tree.read_pipe(edit self, edit tx: Tx, id: NodeId, count: Size) -> List<u8>? {
-  claim @is_after_pipe_read(old self, id, count, result)
+  claim if succeeds { @is_after_pipe_read(old self, id, count, result) }
+  claim fails == ((old self).pipe(id) is some(was) and was.has_message_longer_than(count))
 
   if not @is_pipe_ready(id, :reading) { return none }
   @wake_clients(edit tx, id)
@@ -455,6 +455,14 @@ pub fn Tree.read_pipe(edit self, edit tx: Tx, id: NodeId, count: Size) -> List<u
   bytes = pipe.read(count)
   @used_bytes -= bytes.size
   bytes
+}
+
+pub fn Tree.check_write_size(self, id: NodeId, size: Size) {
+  claim fails == (@pipe(id)?.keeps_messages == true and size > 65_536)
+
+  if size > longest_message and @nodes.at(id).content is :pipe(pipe) and pipe.keeps_messages {
+    fail Refusal.message_too_long
+  }
 }
 
 pub fn Tree.write_pipe(edit self, edit tx: Tx, id: NodeId, bytes: [u8], user: Name) {
