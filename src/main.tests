@@ -286,3 +286,27 @@ test "a client that closes one of its two fids on a pipe is still woken" {
     expect send("a", []) == r_read(7, "abc")
   })
 }
+
+test "a waiting read is answered empty once its pipe's last writer has gone" {
+  with_server(() => {
+    for client in ["a", "b", "p"] { attach(client) }
+    expect send("a", t_create(1, 0, "pipe", 0x0028_01B6, 0)).get(4) == 115
+    expect send("a", t_read(7, 0, 100)).is_empty()
+    for client in ["p", "b"] {
+      expect send(client, t_walk(1, 0, 1, ["pipe"])).get(4) == 111
+      expect send(client, t_open(1, 1, 1)).get(4) == 113
+    }
+
+    expect send("p", t_write(1, 1, "one") + message(120, 2, le(4, 1)))
+      == r_write(1, 3) + message(121, 2)
+    expect send("a", []) == r_read(7, "one")
+    expect send("a", t_read(8, 0, 100)).is_empty()
+    close("b")
+    expect send("a", []) == r_read(8, "")
+
+    expect send("p", t_walk(1, 0, 1, ["pipe"])).get(4) == 111
+    expect send("p", t_open(1, 1, 1)) == r_error(1, "pipe has ended")
+    expect send("p", t_open(1, 0, 0)).get(4) == 113
+    expect send("p", t_read(1, 0, 100)).contains(counted("pipe"))
+  })
+}

@@ -4,8 +4,8 @@ import ./children { Children }
 import ./file_data { FileData }
 import ./pipe { Pipe }
 import ./protocol {
-  Name, OpenMode, Qid, Refusal, Stat, StatChange, append_only_bit, directory_bit, exclusive_bit,
-  may_write, messages_bit, pipe_bit, temporary_bit,
+  Name, OpenMode, Qid, Refusal, Stat, StatChange, append_only_bit, directory_bit, ending_bit,
+  exclusive_bit, may_write, messages_bit, pipe_bit, temporary_bit,
 }
 
 // An id is never used twice, so it's also the path in a file's qid.
@@ -20,7 +20,7 @@ pub const nobody = "none"
 const changeable_bits: u32 = append_only_bit | exclusive_bit | temporary_bit | 0o777
 
 // A plain 9P2000 client doesn't know these, so its wstat may leave them out.
-const pipe_bits: u32 = pipe_bit | messages_bit
+const pipe_bits: u32 = pipe_bit | messages_bit | ending_bit
 
 pub type Kind = directory | file | pipe
 
@@ -106,6 +106,8 @@ pub fn Node.is_append_only(self) -> Bool {
 }
 
 pub fn Node.is_exclusive(self) -> Bool { (@mode & exclusive_bit) != 0 }
+
+pub fn Node.ends_with_writers(self) -> Bool { (@mode & ending_bit) != 0 }
 
 pub fn Node.length(self) -> Size {
   match @content {

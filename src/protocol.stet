@@ -28,6 +28,7 @@ pub const exclusive_bit: u32 = 0x2000_0000
 pub const temporary_bit: u32 = 0x0400_0000  // This is only a hint to backup programs.
 pub const pipe_bit: u32 = 0x0020_0000       // This one is borrowed from 9P2000.u.
 pub const messages_bit: u32 = 0x0010_0000   // A pipe that keeps each write whole.
+pub const ending_bit: u32 = 0x0008_0000     // A pipe that ends when its last writer goes.
 
 // The server's identity for a file. `kind` is the top byte of its mode.
 pub data Qid { kind: u8, version: u32, path: u64 }
@@ -136,4 +137,5 @@ pub table Refusal        | message: Str {
   bad_offset             | "bad offset in directory read"
   entry_too_large        | "no room for a whole directory entry"
   message_too_long       | "message too long"
+  pipe_ended             | "pipe has ended"
 }

@@ -548,9 +548,9 @@ fn read_pipe(pipe: NodeId, count: ReadCount) -> List<u8>? {
     Tree.read_pipe failed _
   }
 
-  // A read is only empty if its pipe has been removed, and has nothing left.
+  // A read is only empty if its pipe has ended, and has nothing left.
   claim if succeeds and result is some([]) {
-    any Tree.read_pipe(tree) returned some([]) { tree.has_ended(pipe) }
+    any Tree.read_pipe(tree) returned some([]) { tree.is_drained(pipe) }
   }
 
   shared_state.change(Shared, (tree, tx) => {
@@ -608,10 +608,10 @@ fn Session.remove(edit self, fid: Fid) -> Reply {
 fn release(opener: Opener) {
   claim shared_state.change.calls.size == 1
 
-  shared_state.change(Shared, (tree, _) => {
+  shared_state.change(Shared, (tree, tx) => {
     claim tree.is_after_release(old tree)
 
-    tree.release(opener)
+    tree.release(edit tx, opener)
   })
 }
 

@@ -1,5 +1,7 @@
 // These tests give requests straight to sessions that share a small tree.
-import ./protocol { Stat, append_only_bit, directory_bit, exclusive_bit, messages_bit, pipe_bit }
+import ./protocol {
+  Stat, append_only_bit, directory_bit, ending_bit, exclusive_bit, messages_bit, pipe_bit,
+}
 import ./wire
 
 const max_bytes = 1 << 20
@@ -7,6 +9,7 @@ const max_bytes = 1 << 20
 with Shared = tree.new(tree.Quota { max_files: 20, max_bytes })
 
 const reading = OpenMode { access: :read_only }
+const writing = OpenMode { access: :write_only }
 const updating = OpenMode { access: :read_write }
 
 fn Session.ask(edit self, request: Request) -> Reply {
@@ -668,6 +671,83 @@ test "a message pipe's threshold and quota count only the messages' bytes" {
   expect ann.resume() == Response { tag: 1, reply: :write(1) }
 }
 
+test "a late reader gets what's left in a pipe that has ended, and then empty reads" {
+  var p = attached(), a = attached()
+  expect p.ask(:create(0, "jobs", 0x0038_0000 | 0o666, writing)) is :create(_, _)
+  for job in ["a", "b"] { p.put(0, job) }
+  expect p.ask(:version(8192, "9P2000")) is :version(_, _)
+  a.open_path(1, "/jobs", reading)
+  for wanted in ["a", "b", "", ""] { expect a.get(1) == wanted }
+}
+
+test "a refused remove ends a pipe, and removing one ends it while it still has a writer" {
+  var ann = attached(), bob = attached("bob")
+  ann.make(1, "/d", directory_bit | 0o777)
+  ann.reach(2, "/d")
+  expect ann.ask(:create(2, "p", pipe_bit | ending_bit | 0o666, reading)) is :create(_, _)
+  expect ann.ask(:write_stat(1, StatChange { mode: directory_bit | 0o755 })) == :write_stat
+  bob.open_path(1, "/d/p", writing)
+  ann.start(1, :read(2, 0, 9))
+  if each(false, true) {
+    expect bob.ask(:remove(1)) == :error(:denied)
+  } else {
+    ann.reach(3, "/d/p")
+    expect ann.ask(:remove(3)) == :remove
+    expect bob.ask(:write(1, 0, [1])) == :error(:removed)
+  }
+
+  expect ann.resume() == read_reply(1, "")
+}
+
+type Visit = open(Access, truncates: Bool) | clunk | new_version | reconnect
+
+test "a pipe ends just when it has had a writer and has none, if it has the bit" (
+  has_bit: Bool,
+  steps: [(Bool, Few, Visit); 16],
+) {
+  var watcher = attached(), sessions = [attached(), attached("bob")]
+  mode = pipe_bit | 0o777 | if has_bit { ending_bit } else { 0 }
+  expect watcher.ask(:create(0, "pipe", mode, reading)) is :create(_, _)
+  watcher.start(1, :read(0, 0, 1))
+
+  var opens = Map<(Bool, Few), Bool>(), had_writer = false, has_ended = false
+  for (is_bob, fid, step) in steps {
+    edit session = sessions[Int(is_bob)]
+    match (step, opens.has((is_bob, fid))) {
+      (:open(access, truncates), false) => {
+        is_writer = access is :write_only | :read_write
+        session.reach(fid, "/pipe")
+        reply = session.ask(:open(fid, OpenMode { access, truncates }))
+        if is_writer and has_ended {
+          expect reply == :error(:pipe_ended)
+          expect session.ask(:clunk(fid)) == :clunk
+        } else {
+          expect reply is :open(_, _)
+          opens[(is_bob, fid)] = is_writer
+          had_writer = had_writer or is_writer
+        }
+      }
+      (:clunk, true) => {
+        expect session.ask(:clunk(fid)) == :clunk
+        opens.swap_remove((is_bob, fid))
+      }
+      (:new_version, _) => {
+        expect session.ask(:version(8192, "9P2000")) is :version(_, _)
+        expect session.ask(:attach(0, no_fid, "cy", "")) is :attach(_)
+        opens.retain((key, _) => key.0 != is_bob)
+      }
+      (:reconnect, _) => {
+        session = attached()
+        opens.retain((key, _) => key.0 != is_bob)
+      }
+      else => continue
+    }
+
+    has_ended = has_bit and had_writer and not opens.values().has(true)
+    expect watcher.can_resume() == has_ended
+  }
+}
+
 test "an append-only file ignores offsets and truncation" {
   var ann = attached()
   ann.make(1, "/log", append_only_bit | 0o666)
@@ -790,7 +870,7 @@ test "nobody can rename the root or shut others out of it" {
 }
 
 test "a pipe stays a pipe when its permissions change" {
-  bits = each(u32(0), messages_bit)
+  bits = each(0, messages_bit, ending_bit, messages_bit | ending_bit)
   var (ann, _) = sharing_a_pipe(bits)
   mode = each(0, pipe_bit, bits, pipe_bit | bits) | 0o600
   expect ann.ask(:write_stat(1, StatChange { mode })) == :write_stat
@@ -799,7 +879,7 @@ test "a pipe stays a pipe when its permissions change" {
 
 test "only a pipe can have a pipe's other bits, and a wstat can't add them" {
   var (ann, _) = sharing_a_pipe()
-  bits: u32 = 0x0010_0000
+  bits: u32 = each(0x0010_0000, 0x0008_0000, 0x0018_0000)
   kind = each(0, directory_bit, directory_bit | pipe_bit)
   expect ann.ask(:create(0, "a", kind | bits | 0o666, reading)) == :error(:bad_mode)
   expect ann.ask(:write_stat(1, StatChange { mode: pipe_bit | bits | 0o666 })) == :error(:bad_mode)
@@ -899,6 +979,7 @@ table NewFile | mode: u32 {
   lock        | exclusive_bit + 0o644
   pipe        | pipe_bit + 0o666
   messages    | pipe_bit + messages_bit + 0o666
+  ending      | pipe_bit + ending_bit + 0o666
   directory   | directory_bit + 0o777
 }
 

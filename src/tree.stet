@@ -13,12 +13,13 @@ import ./protocol {
   may_write,
 }
 import ./waiting { Call }
+import ./writers { Writers }
 
 pub shared port Shared = SharedState<Tree>
 
 const pipe_changed = tasks.Notify.new()
 
-// This wakes a client whenever a pipe that it has open is read, written or removed.
+// This wakes a client whenever a pipe that it has open is read, written or ended.
 pub fn pipe_changed_for(client: ClientId) -> tasks.Notify { pipe_changed.derive(client) }
 
 pub data Quota { max_files: Size, max_bytes: Size }
@@ -28,6 +29,7 @@ pub type Tree {
   nodes: Table<NodeId, Node> = Table(),
   names: Table<(NodeId, Text), NodeId> = Table(),  // Finds a node by its directory and its name.
   opens: Opens = Opens(),
+  writers: Writers = Writers(),
   next_id: NodeId = root + 1,
   next_client: ClientId = 0,
   used_bytes: Size = 0,  // The total of the nodes' lengths.
@@ -87,6 +89,7 @@ fn Tree.visit_tables(edit self, edit visitor: Visitor) {
   @nodes.visit_with_rows(edit visitor, Node.visit_tables)
   @names.visit(edit visitor)
   @opens.visit_tables(edit visitor)
+  @writers.visit_tables(edit visitor)
 }
 
 pub fn new(quota: Quota) -> SharedState<Tree> {
@@ -181,7 +184,7 @@ pub fn Tree.create(
   @nodes.put(child.id, child)
   @names.put((parent_id, name), child.id)
   @nodes.at_to_edit(parent_id).add_child(child.id, user)
-  @opens.add(opener, OpenFile { node: child.id, user, removes_on_close: how.removes_on_close })
+  @add_open(child.id, how, opener, user)
   child.qid()
 }
 
@@ -202,8 +205,13 @@ pub fn Tree.open(edit self, id: NodeId, how: OpenMode, opener: Opener, user: Nam
     if node.kind() is :file and not node.is_append_only() { @resize(id, 0, user) }
   }
 
-  @opens.add(opener, OpenFile { node: id, user, removes_on_close: how.removes_on_close })
+  @add_open(id, how, opener, user)
   @node(id).qid()
+}
+
+fn Tree.add_open(edit self, id: NodeId, how: OpenMode, opener: Opener, user: Name) {
+  if how.access.can_write and @nodes.at(id).ends_with_writers() { @writers.add(id, opener) }
+  @opens.add(opener, OpenFile { node: id, user, removes_on_close: how.removes_on_close })
 }
 
 // Does nothing if the handle isn't open.
@@ -213,7 +221,7 @@ pub fn Tree.close(edit self, edit tx: Tx, opener: Opener) {
     @unlink(edit tx, file.node, file.user)
   }
 
-  @release(opener)
+  @release(edit tx, opener)
 }
 
 // A release changes no node. At most it frees one that was removed, and that nobody has open now.
@@ -225,10 +233,15 @@ pub spec fn Tree.is_after_release(self, earlier: Tree) -> Bool {
 }
 
 // Closes a handle without removing its file, however it was opened.
-pub fn Tree.release(edit self, opener: Opener) {
+pub fn Tree.release(edit self, edit tx: Tx, opener: Opener) {
   claim @is_after_release(old self)
 
   file = @opens.remove(opener) else return
+  if @nodes.at(file.node).ends_with_writers() {
+    @writers.remove(file.node, opener)
+    if @writers.are_gone(file.node) { @wake_clients(edit tx, file.node) }
+  }
+
   if @nodes.at(file.node).is_removed { @free_if_closed(file.node) }
 }
 
@@ -266,6 +279,7 @@ fn Tree.unlink(edit self, edit tx: Tx, id: NodeId, user: Name) {
 fn Tree.free_if_closed(edit self, id: NodeId) {
   if @opens.has(id) { return }
   @used_bytes -= @nodes.at(id).length()
+  if @kind(id) is :pipe { @writers.forget(id) }
   @nodes.remove(id)
 }
 
@@ -391,8 +405,8 @@ spec fn Tree.differs_only_at(self, earlier: Tree, id: NodeId) -> Bool {
   }
 }
 
-// A read returns the oldest bytes, and the pipe keeps the rest. It waits just when a live pipe is
-// empty, and so it's only empty at the pipe's end.
+// A read returns the oldest bytes, and the pipe keeps the rest. It waits just when the pipe is
+// empty and hasn't ended, and so it's only empty at the pipe's end.
 pub spec fn Tree.is_after_pipe_read(
   self,
   earlier: Tree,
@@ -403,7 +417,7 @@ pub spec fn Tree.is_after_pipe_read(
   earlier.pipe(id) is some(was)
     and @pipe(id) is some(pipe)
     and (if taken is some(bytes) { pipe.is_after_read(was, count, bytes) } else { pipe == was })
-    and (taken is none) == (was.unread.is_empty() and earlier.is_live(id))
+    and (taken is none) == (was.unread.is_empty() and not earlier.has_ended(id))
     and @differs_only_at(earlier, id)
 }
 
@@ -415,20 +429,21 @@ pub spec fn Tree.is_after_pipe_write(self, earlier: Tree, id: NodeId, bytes: [u8
     and @differs_only_at(earlier, id)
 }
 
-pub spec fn Tree.has_ended(self, id: NodeId) -> Bool {
-  not @is_live(id) and @pipe(id) is some(pipe) and pipe.unread.is_empty()
+spec fn Tree.has_ended(self, id: NodeId) -> Bool { not @is_live(id) or @writers.are_gone(id) }
+
+pub spec fn Tree.is_drained(self, id: NodeId) -> Bool {
+  @has_ended(id) and @pipe(id) is some(pipe) and pipe.unread.is_empty()
 }
 
-// A call on a removed pipe never waits.
+// A pipe that has ended is ready for any call.
 pub fn Tree.is_pipe_ready(self, id: NodeId, direction: Direction) -> Bool {
   claim @pipe(id)?.unread is some(held)
     and result
-      == (not @is_live(id)
-        or if direction is :reading { held.size > 0 } else { held.size < 65_536 })
+      == (@has_ended(id) or if direction is :reading { held.size > 0 } else { held.size < 65_536 })
 
   node = @nodes.at(id)
   :pipe(pipe) = node.content else panic("only a call on a pipe waits")
-  node.is_removed or pipe.is_ready(direction)
+  node.is_removed or pipe.is_ready(direction) or @writers.are_gone(id)
 }
 
 pub fn Tree.find_ready_call(self, calls: [Call]) -> Int? {
