@@ -16,22 +16,22 @@ fn with_server(scenario: fn()) {
 fn send(client: Str, bytes: [u8]) -> List<u8> { write_bytes(client, bytes, 1s).bytes() }
 
 // Connects, with the root as fid 0.
-fn attach(client: Str) {
-  expect send(client, t_version(8192, "9P2000")) == r_version(8192, "9P2000")
+fn attach(client: Str, size: Int = 8192) {
+  expect send(client, t_version(size, "9P2000")) == r_version(size, "9P2000")
   expect send(client, t_attach(1, 0, "ann")).get(4) == 105
 }
 
 // Connects each client, with the same pipe open as fid 1.
-fn share_pipe(clients: [Str]) {
+fn share_pipe(clients: [Str], mode: Int = 0x0020_01B6, size: Int = 8192) {
   for index, client in clients {
-    attach(client)
+    attach(client, size)
     if index == 0 {
       expect send(client, t_walk(1, 0, 1, [])) == message(111, 1, le(2, 0))
-      expect send(client, t_create(1, 1, "pipe", 0x0020_01B6, 2))
-        == message(115, 1, qid(0, 0, 1) + le(4, 8168))
+      expect send(client, t_create(1, 1, "pipe", mode, 2))
+        == message(115, 1, qid(0, 0, 1) + le(4, size - 24))
     } else {
       expect send(client, t_walk(1, 0, 1, ["pipe"])) == message(111, 1, le(2, 1) + qid(0, 0, 1))
-      expect send(client, t_open(1, 1, 2)) == message(113, 1, qid(0, 0, 1) + le(4, 8168))
+      expect send(client, t_open(1, 1, 2)) == message(113, 1, qid(0, 0, 1) + le(4, size - 24))
     }
   }
 }
@@ -308,5 +308,127 @@ test "a waiting read is answered empty once its pipe's last writer has gone" {
     expect send("p", t_open(1, 1, 1)) == r_error(1, "pipe has ended")
     expect send("p", t_open(1, 0, 0)).get(4) == 113
     expect send("p", t_read(1, 0, 100)).contains(counted("pipe"))
+  })
+}
+
+test "reads are served in the order that they arrived, across connections" {
+  with_server(() => {
+    share_pipe(["a", "b", "c", "p"])
+    for tag, client in ["a", "b", "c", "a"] { expect send(client, t_read(tag, 1, 1)).is_empty() }
+    expect send("b", t_flush(9, 1)) == r_flush(9)
+    expect send("p", t_write(1, 1, "xyz")) == r_write(1, 3)
+    expect send("a", []) == r_read(0, "x") + r_read(3, "z")
+    expect send("c", []) == r_read(2, "y")
+    expect send("b", []).is_empty()
+  })
+}
+
+test "writes are served in the order that they arrived, less a dropped connection's" {
+  with_server(() => {
+    share_pipe(["a", "b", "c", "p"], size: 65_560)
+    block = "x".repeat(65_536)
+    expect send("p", t_write(1, 1, block)) == r_write(1, 65_536)
+    for client in ["a", "b", "c"] { expect send(client, t_write(1, 1, client)).is_empty() }
+    close("b")
+    wait(1s)
+    expect send("p", t_read(1, 1, 65_536)) == r_read(1, block)
+    for client in ["a", "c"] { expect send(client, []) == r_write(1, 1) }
+    expect send("p", t_read(1, 1, 100)) == r_read(1, "ac")
+  })
+}
+
+test "a new read doesn't overtake a waiting one, even right behind the write that feeds it" {
+  with_server(() => {
+    share_pipe(["a", "b"])
+    expect send("a", t_read(7, 1, 1)).is_empty()
+    expect send("b", t_write(1, 1, "xy") + t_read(2, 1, 1)) == r_write(1, 2) + r_read(2, "y")
+    expect send("a", []) == r_read(7, "x")
+  })
+}
+
+test "when the first in line is abandoned, the next is served with no further request" {
+  abandon = each(
+    t_flush(3, 7),
+    message(120, 3, le(4, 1)),
+    message(122, 3, le(4, 1)),
+    t_version(8192, "9P2000"),
+    le(4, 0),
+  )
+  with_server(() => {
+    share_pipe(["a", "b"])
+    expect send("a", t_walk(1, 0, 2, ["pipe"]) + t_open(2, 2, 1)).get(4) == 111
+    for client in ["a", "b"] { expect send(client, t_read(7, 1, 9)).is_empty() }
+    expect send("a", t_write(1, 2, "job") + abandon).starts_with(r_write(1, 3))
+    expect send("b", []) == r_read(7, "job")
+  })
+}
+
+test "a read that's too small for a message wakes the next in line" {
+  with_server(() => {
+    share_pipe(["a", "b", "p"], mode: 0x0030_01B6)
+    expect send("a", t_read(7, 1, 2)).is_empty()
+    expect send("b", t_read(7, 1, 100)).is_empty()
+    expect send("p", t_write(1, 1, "hello")) == r_write(1, 5)
+    expect send("a", []) == r_error(7, "message too long")
+    expect send("b", []) == r_read(7, "hello")
+  })
+}
+
+// Makes a file of 8,000 bytes as fid 2, and returns reads of it whose replies fill the connection.
+fn backlog(client: Str, reads: Size) -> List<u8> {
+  expect send(client, t_walk(1, 0, 2, []) + t_create(2, 2, client, 0o666, 2)).get(4) == 111
+  expect send(client, t_write(1, 2, "x".repeat(8000))) == r_write(1, 8000)
+  List.filled_by(reads, i => t_read(1000 + i, 2, 8000)).join([])
+}
+
+// Sends bytes, and takes no reply.
+fn post(client: Str, bytes: [u8]) { expect write_bytes(client, bytes, 0s).bytes().is_empty() }
+
+test "stalled clients delay another by a second at most, and get their places back" {
+  reads = each(9..=20)  // The server is held up at a different point for each.
+  with_server(() => {
+    share_pipe(["a", "b", "c", "p"], mode: 0x0030_01B6)
+    backlogs = [backlog("a", reads), backlog("c", reads)]
+    for client in ["a", "c"] {
+      expect send(client, List.filled_by(50, i => t_read(i, 1, 100)).join([])).is_empty()
+    }
+
+    expect send("b", t_read(7, 1, 100) + t_read(8, 1, 100)).is_empty()
+    post("a", backlogs[0])
+    post("c", backlogs[1])
+    post("p", t_write(1, 1, "x"))
+    expect send("b", []) == r_read(7, "x")
+
+    expect send("a", []).size == reads * 8011
+    expect send("p", t_write(2, 1, "y")) == r_write(1, 1) + r_write(2, 1)
+    expect send("a", []) == r_read(0, "y")
+  })
+}
+
+test "a client that pauses for a moment keeps its turn" {
+  with_server(() => {
+    share_pipe(["a", "b", "p"])
+    requests = backlog("a", 20)
+    for client in ["a", "b"] { expect send(client, t_read(7, 1, 100)).is_empty() }
+    post("a", requests)
+    post("p", t_write(1, 1, "x"))
+    wait(600ms)
+    expect send("a", []).contains(r_read(7, "x"))
+    expect send("b", []).is_empty()
+  })
+}
+
+test "a stalled client's waiting write is passed over, and is written once it catches up" {
+  with_server(() => {
+    share_pipe(["a", "b", "p"], size: 65_560)
+    block = "x".repeat(65_536)
+    expect send("p", t_write(1, 1, block)) == r_write(1, 65_536)
+    requests = backlog("a", 30)
+    for client in ["a", "b"] { expect send(client, t_write(7, 1, client)).is_empty() }
+    post("a", requests)
+    expect send("p", t_read(1, 1, 65_536)) == r_read(1, block)
+    expect send("b", []) == r_write(7, 1)
+    expect send("a", []).contains(r_write(7, 1))
+    expect send("p", t_read(1, 1, 100)) == r_read(1, "ba")
   })
 }

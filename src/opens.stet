@@ -51,4 +51,6 @@ pub fn Opens.has(self, node: NodeId) -> Bool { @by_node.has(node) }
 
 pub fn Opens.fids_of(self, client: ClientId) -> List<Fid> { @by_client.get(client)?.keys() else [] }
 
-pub fn Opens.clients_of(self, node: NodeId) -> List<ClientId> { @by_node.get(node)?.keys() else [] }
+pub fn Opens.is_open_by(self, node: NodeId, client: ClientId) -> Bool {
+  @by_node.get(node)?.has(client) == true
+}

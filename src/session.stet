@@ -2,6 +2,7 @@
 import shared_state
 import tasks
 import server/config
+import ./line { Ticket }
 import ./listing { Listing }
 import ./node { Kind, NodeId, root }
 import ./opens { ClientId, Opener }
@@ -9,7 +10,7 @@ import ./protocol {
   Access, Fid, MessageSize, Name, OpenMode, Refusal, Reply, Request, Response, StatChange, Tag,
   io_header_size, max_message_size, max_walk_names, no_fid,
 }
-import ./tree { Shared, Tree, pipe_changed_for }
+import ./tree { Shared, Tree, turn_came_for }
 import ./waiting { Call, ReadCount, Waiting }
 
 const max_handles = 65_536
@@ -37,6 +38,8 @@ pub type Session {
   pub readonly message_size: MessageSize = max_message_size,
   handles: Map<Fid, Handle> = Map(),
   pub readonly waiting: Waiting = Waiting(),
+  // The client has closed, so its waiting calls are abandoned.
+  pub readonly has_left: Bool = false,
 }
 
 pub fn Session.new() -> Session {
@@ -89,7 +92,7 @@ pub fn Session.answer(edit self, tag: Tag, request: Request) -> List<Response> {
 
   // It only waits for its own pipe, or behind a call of the same kind on that pipe.
   claim if @waiting.calls.last() is some(call) and call.tag == tag {
-    Tree.is_pipe_ready(id: call.pipe, direction: call.direction()) returned false
+    Tree.is_turn_of(id: call.pipe, direction: call.direction()) returned false
       or read_pipe returned none
       or (old @waiting.calls).any(earlier => earlier.shares_line_with(call))
   }
@@ -202,6 +205,7 @@ pub fn Session.answer(edit self, tag: Tag, request: Request) -> List<Response> {
   if request is :clunk(fid) | :remove(fid) {
     responses =
       @waiting.remove_calls_on(fid).map(ended => Response { tag: ended, reply: :error(:clunked) })
+    if not responses.is_empty() { @update_places(@handles[fid].node) }
   }
 
   outcome: Reply? = @perform(tag, request) catch refusal { :error(refusal) }
@@ -209,10 +213,12 @@ pub fn Session.answer(edit self, tag: Tag, request: Request) -> List<Response> {
   responses
 }
 
-// No change was committed, unless it only found a pipe empty, or released a refused Tremove's fid.
+// No change was committed, unless it only moved calls in their lines, found a pipe empty, or
+// released a refused Tremove's fid.
 spec fn has_changed_no_file() -> Bool {
-  changes = shared_state.change.calls.size
-  not shared_state.change returned _
+  changes = shared_state.change.calls.size - take_ticket.calls.size - set_places.calls.size
+  changes == 0
+    or (changes == 1 and shared_state.change failed _)
     or (changes == 1 and read_pipe returned none)
     or (changes == 2 and shared_state.change failed _ and release called)
 }
@@ -239,7 +245,7 @@ spec fn asks_for(request: Request, call: Call, message_size: Int) -> Bool {
   }
 }
 
-// Completes the oldest waiting call whose pipe is ready for it, if there is one.
+// Completes the oldest waiting call whose turn has come, if there is one.
 pub fn Session.resume(edit self) -> Response? {
   // Only a call that's waiting is answered, and that ends its wait.
   claim if result is some(response) {
@@ -258,13 +264,17 @@ pub fn Session.resume(edit self) -> Response? {
 
   // The call that's tried is one whose pipe is ready, so a write never goes into a full pipe.
   claim before complete(call) {
-    any Tree.find_ready_call(tree, _) returned _ { tree.is_pipe_ready(call.pipe, call.direction()) }
+    any Tree.find_ready_call(tree, _, _) returned _ {
+      tree.is_pipe_ready(call.pipe, call.direction())
+    }
   }
 
-  // If any call's pipe is ready for it, one is answered.
+  // If any call's turn has come, one is answered.
   claim if result is none {
     read_pipe returned none
-      or any Tree.find_ready_call(_, calls) returned none { calls == @waiting.calls }
+      or any Tree.find_ready_call(_, client, calls) returned none {
+        client == @client.id and calls == @waiting.calls
+      }
   }
 
   // Whatever is taken from a pipe is in the reply to a call that asked that pipe for it.
@@ -308,25 +318,65 @@ pub fn Session.resume(edit self) -> Response? {
 
   call = @waiting.calls[try @find_ready_call()]
   response = Response { tag: call.tag, reply: try complete(call) }
+  pipe = call.pipe
   @waiting.remove(response.tag)
+  @update_places(pipe)
   response
 }
 
 pub fn Session.can_resume(self) -> Bool {
-  claim any Tree.find_ready_call(_, calls) returned found {
-    calls == @waiting.calls and result == (found is not none)
+  claim any Tree.find_ready_call(_, client, calls) returned found {
+    client == @client.id and calls == @waiting.calls and result == (found is not none)
   }
 
   @find_ready_call() is not none
 }
 
 // This is woken whenever `can_resume` may have become true.
-pub fn Session.wakeup(self) -> tasks.Notify { pipe_changed_for(@client.id) }
+pub fn Session.wakeup(self) -> tasks.Notify { turn_came_for(@client.id) }
+
+pub fn Session.is_in_line(self) -> Bool { not @has_left and not @waiting.calls.is_empty() }
+
+// The calls keep their tickets, so `rejoin_lines` puts them back where they were.
+pub fn Session.leave_lines(self) {
+  for pipe in @waiting.pipes() { set_places(pipe, @client.id, none, none) }
+}
+
+pub fn Session.rejoin_lines(self) {
+  for pipe in @waiting.pipes() { @update_places(pipe) }
+}
+
+// The abandoned calls hold up no other client. They're kept so that this one's last requests can't
+// overtake them.
+pub fn Session.mark_left(edit self) {
+  @has_left = true
+  @leave_lines()
+}
 
 fn Session.find_ready_call(self) -> Int? {
-  calls = @waiting.calls[..]
-  shared_state.read(Shared, tree => tree.find_ready_call(calls))
+  (client, calls) = (@client.id, @waiting.calls[..])
+  shared_state.read(Shared, tree => tree.find_ready_call(client, calls))
 }
+
+// This has to follow every change in the calls that wait on `pipe`.
+fn Session.update_places(self, pipe: NodeId) {
+  if @has_left { return }
+  set_places(
+    pipe,
+    @client.id,
+    @waiting.oldest_ticket(pipe, :reading),
+    @waiting.oldest_ticket(pipe, :writing),
+  )
+}
+
+fn set_places(pipe: NodeId, client: ClientId, to_read: Ticket?, to_write: Ticket?) {
+  shared_state.change(
+    Shared,
+    (tree, tx) => tree.set_places(edit tx, pipe, client, to_read, to_write),
+  )
+}
+
+fn take_ticket() -> Ticket { shared_state.change(Shared, (tree, _) => tree.take_ticket()) }
 
 // Returns none if the request has to wait.
 fn Session.perform(edit self, tag: Tag, request: Request) -> Reply? fails Refusal {
@@ -334,7 +384,9 @@ fn Session.perform(edit self, tag: Tag, request: Request) -> Reply? fails Refusa
 
   // A change that grows the tree when memory is short would end the connection.
   claim before shared_state.change(_, _) {
-    stores_nothing_new(request) or last config.has_memory_for_growth returned true
+    stores_nothing_new(request)
+      or last config.has_memory_for_growth returned true
+      or Tree.is_turn_of called
   }
 
   if not @has_version and request is not :version(_, _) | :flush(_) { fail Refusal.no_version }
@@ -358,7 +410,7 @@ fn Session.perform(edit self, tag: Tag, request: Request) -> Reply? fails Refusa
 
 // These are how a client gives memory back, so they have to go ahead regardless.
 spec fn stores_nothing_new(request: Request) -> Bool {
-  request is :version(_, _) | :read(_, _, _) | :clunk(_) | :remove(_)
+  request is :version(_, _) | :flush(_) | :read(_, _, _) | :clunk(_) | :remove(_)
     or request is :write_stat(_, StatChange { name: none, group: none, .. })
 }
 
@@ -387,11 +439,13 @@ fn Session.attach(edit self, fid: Fid, auth_fid: Fid, user_name: Str, tree_name:
 }
 
 // A flush is never refused. If its call isn't waiting, then that call's reply has gone ahead.
-fn Session.flush(edit self, old_tag: Tag) -> Reply uses nothing {
+fn Session.flush(edit self, old_tag: Tag) -> Reply {
   // It abandons no other call.
   claim @waiting.calls == (old @waiting.calls).filter(call => call.tag != old_tag)
 
+  pipe = @waiting.calls.first_where(call => call.tag == old_tag)?.pipe else return :flush
   @waiting.remove(old_tag)
+  @update_places(pipe)
   :flush
 }
 
@@ -515,12 +569,15 @@ fn Session.begin(edit self, take call: Call) -> Reply? {
     last Tree.is_pipe_ready(id: tried.pipe, direction: tried.direction()) returned true
   }
 
-  is_ready = shared_state.read(Shared, tree => tree.is_pipe_ready(call.pipe, call.direction()))
-  if is_ready and not @waiting.has_call_ahead_of(call) and complete(call) is some(reply) {
+  (client, pipe) = (@client.id, call.pipe)
+  is_turn = shared_state.read(Shared, tree => tree.is_turn_of(client, pipe, call.direction()))
+  if is_turn and not @waiting.has_call_ahead_of(call) and complete(call) is some(reply) {
     return reply
   }
 
+  call.ticket = take_ticket()
   @waiting.add(call)
+  @update_places(pipe)
   none
 }
 

@@ -482,19 +482,18 @@ test "two clients' reads, writes and flushes agree with a plain queue" (
 ) {
   (ann, bob) = sharing_a_pipe()
   var sessions = [ann, bob], written = List<u8>(), read_so_far = 0
-  var lines = List.filled(2, List<(Tag, Int)>())  // Each client's reads, as a tag and a count.
+  var line = List<(Int, Tag, Int)>()  // The waiting reads, as a client, a tag and a count.
   for (is_bob, step) in steps {
     client = if is_bob { 1 } else { 0 }
     edit session = sessions[client]
-    edit line = lines[client]
     unread = written[read_so_far..]
     match step {
       :read(tag, count) => {
-        if line.any(waiter => waiter.0 == tag) { continue }
+        if line.any(waiter => waiter.0 == client and waiter.1 == tag) { continue }
         responses = session.answer(tag, :read(1, 0, count))
         if unread.is_empty() or not line.is_empty() {
           expect responses == []
-          line.push((tag, count))
+          line.push((client, tag, count))
         } else {
           expect responses == [read_reply(tag, unread.first_items(count))]
           read_so_far += unread.first_items(count).size
@@ -507,11 +506,11 @@ test "two clients' reads, writes and flushes agree with a plain queue" (
       }
       :flush(tag) => {
         expect session.ask(:flush(tag)) == :flush
-        line.retain(waiter => waiter.0 != tag)
+        line.retain(waiter => waiter.0 != client or waiter.1 != tag)
       }
-      :resume if unread.is_empty() or line.is_empty() => expect session.resume() is none
+      :resume if unread.is_empty() or line.first()?.0 != client => expect session.resume() is none
       :resume => {
-        (tag, count) = line.remove(0)
+        (_, tag, count) = line.remove(0)
         expect session.resume() == read_reply(tag, unread.first_items(count))
         read_so_far += unread.first_items(count).size
       }
@@ -531,14 +530,20 @@ table Amount | size: Size {
 
 type Traffic = read(on_second: Bool, Amount) | write(on_second: Bool, Amount) | flush(Few) | resume
 
-data ModelCall { tag: Tag, pipe: Size, is_write: Bool, bytes: List<u8> }
+data ModelCall { is_bob: Bool, tag: Tag, pipe: Size, is_write: Bool, bytes: List<u8> }
 
 // What README.md says of two pipes. A read's `bytes` only give its count.
-data Model { held: [List<u8>; 2] = [[], []], is_first_removed: Bool = false }
+data Model {
+  held: [List<u8>; 2] = [[], []],
+  is_first_removed: Bool = false,
+  waiting: List<ModelCall> = [],
+}
 
 fn Model.has_ended(self, pipe: Size) -> Bool { pipe == 0 and @is_first_removed }
 
 fn Model.is_ready(self, call: ModelCall) -> Bool {
+  first = @waiting.first_where(other => other.pipe == call.pipe and other.is_write == call.is_write)
+  if (first?.tag else call.tag) != call.tag { return false }
   size = @held[call.pipe].size
   @has_ended(call.pipe) or if call.is_write { size < 65_536 } else { size > 0 }
 }
@@ -566,7 +571,7 @@ test "two pipes that fill up, and one that's removed, agree with plain queues" (
   bob.open_path(2, "/second")
   bob.reach(3, "/pipe")
 
-  var sessions = [ann, bob], model = Model {}, lines = List.filled(2, List<ModelCall>())
+  var sessions = [ann, bob], model = Model {}
   for number, (is_bob, step) in steps {
     if number == 40 - removed_at % 20 {
       expect sessions[1].ask(:remove(3)) == :remove
@@ -574,10 +579,10 @@ test "two pipes that fill up, and one that's removed, agree with plain queues" (
     }
 
     edit session = sessions[Int(is_bob)]
-    edit line = lines[Int(is_bob)]
     match step {
       :read(on_second, amount) | :write(on_second, amount) => {
         call = ModelCall {
+          is_bob,
           tag: Tag(number + 1),
           pipe: Int(on_second),
           is_write: step is :write(_, _),
@@ -589,21 +594,23 @@ test "two pipes that fill up, and one that's removed, agree with plain queues" (
           call.tag,
           if call.is_write { :write(fid, 0, call.bytes) } else { :read(fid, 0, u32(amount.size)) },
         )
-        is_behind = line.any(other => other.pipe == call.pipe and other.is_write == call.is_write)
-        if is_behind or not model.is_ready(call) {
+        if not model.is_ready(call) {
           expect responses == []
-          line.push(call)
+          model.waiting.push(call)
         } else {
           expect responses == [model.respond(call)]
         }
       }
-      :flush(place) => if place <= line.size {
-        expect session.ask(:flush(line.remove(place - 1).tag)) == :flush
+      :flush(place) => {
+        tag = model.waiting.filter(call => call.is_bob == is_bob).get(place - 1)?.tag else continue
+        expect session.ask(:flush(tag)) == :flush
+        model.waiting.retain(call => call.tag != tag)
       }
       :resume => {
-        at = line.find_where(call => model.is_ready(call))
+        at = model.waiting.find_where(call => call.is_bob == is_bob and model.is_ready(call))
         expect session.can_resume() == (at is not none)
-        expect session.resume() == if at is some(i) { model.respond(line.remove(i)) } else { none }
+        expect session.resume()
+          == if at is some(i) { model.respond(model.waiting.remove(i)) } else { none }
       }
     }
 

@@ -5,6 +5,7 @@ import server/listener
 import ./file_data
 import ./protocol { Request, Response, Tag }
 import ./session { Session }
+import ./stall
 import ./wire
 
 const idle_timeout = 60s
@@ -29,29 +30,35 @@ pub fn handle_connection(edit connection: listener.Connection) fails listener.En
       and after listener.Connection.wait_for_more_input_or(_) returned _ {
         listener.Connection.wait_for called
       }
-      and after send(_, _) returned _ { listener.Connection.wait_for called }
+      and after send(_, _, _) returned _ { listener.Connection.wait_for called }
   }
 
-  var session = Session(), has_left = false
+  var session = Session()
   loop {
-    invariant has_left == (listener.Connection.wait_for returned :peer_closed)
+    invariant session.has_left == (listener.Connection.wait_for returned :peer_closed)
 
     connection.mark_idle()
+    flush(edit connection, session)
 
     // A mounted tree may be quiet for days. TCP keepalive drops a client that's dead.
     timeout = if session.has_version { forever } else { idle_timeout }
     event = connection.wait_for_more_input_or(
       session.wakeup(),
       timeout,
-      () => not has_left and session.can_resume(),
+      () => not session.has_left and session.can_resume(),
     )
     if event is :timed_out { fail :idle }
 
     answer_requests(edit connection, edit session) catch BrokenProtocol(_) { return }
-    while not has_left and session.can_resume() {
+    while not session.has_left and session.can_resume() {
+      flush(edit connection, session)
+
       // The close may be queued behind requests that haven't been read yet.
-      has_left = connection.wait_for(session.wakeup(), 0s, () => false) is :peer_closed
-      if not has_left { resume_call(edit connection, edit session) }
+      if connection.wait_for(session.wakeup(), 0s, () => false) is :peer_closed {
+        session.mark_left()
+      } else {
+        resume_call(edit connection, edit session)
+      }
     }
   }
 }
@@ -93,7 +100,7 @@ fn answer_request(
 
   // Each of the session's replies is sent once and in order, unless the connection ends.
   claim Session.answer.calls.size == 1
-  claim before send(_, response) {
+  claim before send(_, _, response) {
     last Session.answer returned responses and responses.get(send.calls.size) == response
   }
 
@@ -101,27 +108,35 @@ fn answer_request(
     last Session.answer returned responses and send.calls.size == responses.size
   }
 
-  for response in session.answer(tag, request) { send(edit connection, response) }
+  for response in session.answer(tag, request) { send(edit connection, session, response) }
 }
 
-// Answers one waiting call, unless another client has got to its pipe first.
+// Answers one waiting call, unless its turn has passed.
 fn resume_call(edit connection: listener.Connection, edit session: Session) {
   // A reply is sent as soon as it's made, so no flush can come between.
   claim Session.resume.calls.size == 1
-  claim before send(_, response) { Session.resume returned some(response) }
+  claim before send(_, _, response) { Session.resume returned some(response) }
   claim if succeeds {
     send.calls.size == if Session.resume returned none { 0 } else { 1 }
   }
 
-  if session.resume() is some(response) { send(edit connection, response) }
+  if session.resume() is some(response) { send(edit connection, session, response) }
 }
 
-fn send(edit connection: listener.Connection, response: Response) {
+fn send(edit connection: listener.Connection, session: Session, response: Response) {
   claim before listener.Connection.send(_, bytes) { bytes == wire.encode(response) }
   claim listener.Connection.send.calls.size == 1
 
-  connection.send(wire.encode(response))
+  socket = connection.socket
+  stall.watch(socket, session, () => connection.send(wire.encode(response)))
 
   // One client's long batch of requests mustn't hold up the others.
   if not tasks.yield_now() { fail listener.EndReason.aborted }
+}
+
+// A wait on the connection would send the replies that are held back, but with no watch for a
+// stall.
+fn flush(edit connection: listener.Connection, session: Session) {
+  socket = connection.socket
+  if session.is_in_line() { stall.watch(socket, session, () => connection.flush()) }
 }

@@ -4,6 +4,7 @@ import shared_state { SharedState, Table, Tx, Visitor }
 import tasks
 import ./children { Children }
 import ./file_data { FileData }
+import ./line { Lines, Ticket }
 import ./listing { Page, fill_page }
 import ./node { Kind, Node, NodeId, file_name, nobody, now, root }
 import ./opens { ClientId, OpenFile, Opener, Opens }
@@ -17,10 +18,10 @@ import ./writers { Writers }
 
 pub shared port Shared = SharedState<Tree>
 
-const pipe_changed = tasks.Notify.new()
+const turn_came = tasks.Notify.new()
 
-// This wakes a client whenever a pipe that it has open is read, written or ended.
-pub fn pipe_changed_for(client: ClientId) -> tasks.Notify { pipe_changed.derive(client) }
+// This wakes a client when it's first in a line whose pipe is ready.
+pub fn turn_came_for(client: ClientId) -> tasks.Notify { turn_came.derive(client) }
 
 pub data Quota { max_files: Size, max_bytes: Size }
 
@@ -30,6 +31,10 @@ pub type Tree {
   names: Table<(NodeId, Text), NodeId> = Table(),  // Finds a node by its directory and its name.
   opens: Opens = Opens(),
   writers: Writers = Writers(),
+
+  // A pipe has its row from the start, since a change can't add one when memory is short.
+  lines: Table<NodeId, Lines> = Table(),
+  next_ticket: Ticket = 0,
   next_id: NodeId = root + 1,
   next_client: ClientId = 0,
   used_bytes: Size = 0,  // The total of the nodes' lengths.
@@ -90,6 +95,7 @@ fn Tree.visit_tables(edit self, edit visitor: Visitor) {
   @names.visit(edit visitor)
   @opens.visit_tables(edit visitor)
   @writers.visit_tables(edit visitor)
+  @lines.visit(edit visitor)
 }
 
 pub fn new(quota: Quota) -> SharedState<Tree> {
@@ -184,6 +190,7 @@ pub fn Tree.create(
   @nodes.put(child.id, child)
   @names.put((parent_id, name), child.id)
   @nodes.at_to_edit(parent_id).add_child(child.id, user)
+  if child.kind() is :pipe { @lines.put(child.id, Lines()) }
   @add_open(child.id, how, opener, user)
   child.qid()
 }
@@ -237,12 +244,18 @@ pub fn Tree.release(edit self, edit tx: Tx, opener: Opener) {
   claim @is_after_release(old self)
 
   file = @opens.remove(opener) else return
-  if @nodes.at(file.node).ends_with_writers() {
-    @writers.remove(file.node, opener)
-    if @writers.are_gone(file.node) { @wake_clients(edit tx, file.node) }
-  }
-
+  if @kind(file.node) is :pipe { @leave_pipe(edit tx, file.node, opener) }
   if @nodes.at(file.node).is_removed { @free_if_closed(file.node) }
+}
+
+// A client's places go with its last handle, so none is left behind however its connection ends.
+fn Tree.leave_pipe(edit self, edit tx: Tx, id: NodeId, opener: Opener) {
+  @writers.remove(id, opener)
+  if @opens.is_open_by(id, opener.client) {
+    @wake_next(edit tx, id)
+  } else {
+    @set_places(edit tx, id, opener.client, none, none)
+  }
 }
 
 pub fn Tree.open_fids(self, client: ClientId) -> List<Fid> { @opens.fids_of(client) }
@@ -272,14 +285,18 @@ fn Tree.unlink(edit self, edit tx: Tx, id: NodeId, user: Name) {
   parent = node.parent
   @names.remove((parent, node.name))
   @nodes.at_to_edit(parent).remove_child(id, user)
-  if @kind(id) is :pipe { @wake_clients(edit tx, id) }
+  if @kind(id) is :pipe { @wake_next(edit tx, id) }
   @free_if_closed(id)
 }
 
 fn Tree.free_if_closed(edit self, id: NodeId) {
   if @opens.has(id) { return }
   @used_bytes -= @nodes.at(id).length()
-  if @kind(id) is :pipe { @writers.forget(id) }
+  if @kind(id) is :pipe {
+    @writers.forget(id)
+    @lines.remove(id)
+  }
+
   @nodes.remove(id)
 }
 
@@ -446,17 +463,47 @@ pub fn Tree.is_pipe_ready(self, id: NodeId, direction: Direction) -> Bool {
   node.is_removed or pipe.is_ready(direction) or @writers.are_gone(id)
 }
 
-pub fn Tree.find_ready_call(self, calls: [Call]) -> Int? {
+pub fn Tree.take_ticket(edit self) -> Ticket { replace(edit @next_ticket, @next_ticket + 1) }
+
+// Records the tickets of a client's oldest waiting read and write of a pipe.
+pub fn Tree.set_places(
+  edit self,
+  edit tx: Tx,
+  id: NodeId,
+  client: ClientId,
+  to_read: Ticket?,
+  to_write: Ticket?,
+) {
+  edit lines = @lines.at_to_edit(id)
+  lines.reads.set_place(client, to_read)
+  lines.writes.set_place(client, to_write)
+  @wake_next(edit tx, id)
+}
+
+// Returns whether the pipe is ready, and no other client is ahead in line.
+pub fn Tree.is_turn_of(self, client: ClientId, id: NodeId, direction: Direction) -> Bool {
+  @is_pipe_ready(id, direction) and (@lines.at(id).of(direction).first() else client) == client
+}
+
+fn Tree.wake_next(self, edit tx: Tx, id: NodeId) {
+  for direction in Direction.all {
+    if @lines.at(id).of(direction).first() is some(client) and @is_pipe_ready(id, direction) {
+      tx.wake_all(turn_came_for(client))
+    }
+  }
+}
+
+pub fn Tree.find_ready_call(self, client: ClientId, calls: [Call]) -> Int? {
   // It passes over just the calls that have to wait, so they hold up no other.
   claim if result is some(at) {
-    0 <= at < calls.size and @is_pipe_ready(calls[at].pipe, calls[at].direction())
+    0 <= at < calls.size and @is_turn_of(client, calls[at].pipe, calls[at].direction())
   }
 
   claim every call in calls[..result else calls.size] {
-    not @is_pipe_ready(call.pipe, call.direction())
+    not @is_turn_of(client, call.pipe, call.direction())
   }
 
-  calls.find_where(call => @is_pipe_ready(call.pipe, call.direction()))
+  calls.find_where(call => @is_turn_of(client, call.pipe, call.direction()))
 }
 
 // Returns none if the read has to wait.
@@ -465,10 +512,10 @@ pub fn Tree.read_pipe(edit self, edit tx: Tx, id: NodeId, count: Size) -> List<u
   claim fails == ((old self).pipe(id) is some(was) and was.has_message_longer_than(count))
 
   if not @is_pipe_ready(id, :reading) { return none }
-  @wake_clients(edit tx, id)
   :pipe(pipe) = edit @nodes.at_to_edit(id).content else panic("the node is a pipe")
   bytes = pipe.read(count)
   @used_bytes -= bytes.size
+  @wake_next(edit tx, id)
   bytes
 }
 
@@ -486,15 +533,11 @@ pub fn Tree.write_pipe(edit self, edit tx: Tx, id: NodeId, bytes: [u8], user: Na
 
   if @nodes.at(id).is_removed { fail Refusal.removed }
   @charge(bytes.size)
-  @wake_clients(edit tx, id)
   edit node = @nodes.at_to_edit(id)
   :pipe(pipe) = edit node.content else panic("the node is a pipe")
   pipe.write(bytes)
   node.mark_modified(user)
-}
-
-fn Tree.wake_clients(self, edit tx: Tx, id: NodeId) {
-  for client in @opens.clients_of(id) { tx.wake_all(pipe_changed_for(client)) }
+  @wake_next(edit tx, id)
 }
 
 fn Tree.resize(edit self, id: NodeId, length: Size, user: Name) {

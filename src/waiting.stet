@@ -1,7 +1,8 @@
 // One connection's pipe calls that haven't been answered yet.
 //
-// The pipe knows nothing of these calls, and sets no bytes aside for them. A call touches its pipe
-// only at the moment that it's answered, so forgetting it is all that it takes to abandon it.
+// A pipe sets no bytes aside for these calls. A call touches them only at the moment that it's
+// answered, so abandoning it only means forgetting it, and giving up its place in line.
+import ./line { Ticket }
 import ./node { NodeId }
 import ./pipe { Direction }
 import ./protocol { Fid, Name, Refusal, Tag }
@@ -12,7 +13,8 @@ const max_unwritten_bytes = 16 << 20
 pub type ReadCount = Size where it > 0  // A read of no bytes never waits.
 pub type Transfer = read(count: ReadCount) | write(bytes: List<u8>, user: Name)
 
-pub data Call { tag: Tag, fid: Fid, pipe: NodeId, transfer: Transfer }
+// `ticket` is none until the call has to wait.
+pub data Call { tag: Tag, fid: Fid, pipe: NodeId, transfer: Transfer, ticket: Ticket? = none }
 
 pub fn Call.direction(self) -> Direction {
   claim (result is :reading) == (@transfer is :read(_))
@@ -41,6 +43,12 @@ pub fn Waiting.has(self, tag: Tag) -> Bool { @calls.any(call => call.tag == tag)
 // Returns whether a new call has to queue behind an earlier one.
 pub fn Waiting.has_call_ahead_of(self, new_call: Call) -> Bool {
   @calls.any(call => call.pipe == new_call.pipe and call.direction() == new_call.direction())
+}
+
+pub fn Waiting.pipes(self) -> Set<NodeId> { Set.of(@calls.map(call => call.pipe)) }
+
+pub fn Waiting.oldest_ticket(self, pipe: NodeId, direction: Direction) -> Ticket? {
+  @calls.first_where(call => call.pipe == pipe and call.direction() == direction)?.ticket
 }
 
 pub fn Waiting.add(edit self, take new_call: Call) {
