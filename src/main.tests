@@ -432,3 +432,18 @@ test "a stalled client's waiting write is passed over, and is written once it ca
     expect send("p", t_read(1, 1, 100)) == r_read(1, "ba")
   })
 }
+
+test "a client with a backlog takes its turn between two of its other replies" {
+  with_server(() => {
+    share_pipe(["a", "b", "p"])
+    requests = backlog("a", 60)
+    for client in ["a", "b"] { expect send(client, t_read(7, 1, 1)).is_empty() }
+    post("a", requests)
+    expect send("p", t_write(1, 1, "yz")) == r_write(1, 2)
+
+    replies = send("a", [])
+    expect replies.size == 60 * 8011 + r_read(7, "y").size
+    expect replies.find_bytes(r_read(7, "y")) is some(at) and at < 30 * 8011
+    expect send("b", []) == r_read(7, "z")
+  })
+}

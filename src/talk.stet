@@ -10,6 +10,9 @@ import ./wire
 
 const idle_timeout = 60s
 
+// How long a client's backlog of requests may keep it from taking its turn at a pipe.
+const max_batch_time = 10ms
+
 pub fn options(max_file_size: Size) -> listener.Options {
   listener.Options {
     files_per_connection: 0,
@@ -66,7 +69,8 @@ pub fn handle_connection(edit connection: listener.Connection) fails listener.En
 // The client sent something that can't be answered, even with an error.
 data BrokenProtocol {}
 
-// Answers each whole message that has arrived, and leaves the rest of the input buffered.
+// Answers the whole messages that have arrived, and leaves the rest of the input buffered. It stops
+// early if other clients may be waiting for this one to take its turn.
 fn answer_requests(edit connection: listener.Connection, edit session: Session) {
   claim before answer_request(_, _, tag, request) {
     last wire.decode returned decoded and decoded == (tag, request)
@@ -74,6 +78,7 @@ fn answer_requests(edit connection: listener.Connection, edit session: Session) 
 
   claim if succeeds { answer_request.calls.size == wire.decode.calls.size }
 
+  deadline = Clock.monotonic() + max_batch_time
   while connection.buffered().le32(0) is some(size) {
     // After a bad size, there's no telling where the next message begins.
     if not wire.header_size <= size <= session.message_size { fail BrokenProtocol {} }
@@ -87,6 +92,7 @@ fn answer_requests(edit connection: listener.Connection, edit session: Session) 
     // Any reply with this tag would be taken for the reply to the call that's waiting.
     if session.waiting.has(tag) { fail BrokenProtocol {} }
     answer_request(edit connection, edit session, tag, request)
+    if session.is_in_line() and Clock.monotonic() > deadline and session.can_resume() { return }
   }
 }
 
