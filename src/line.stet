@@ -30,3 +30,7 @@ pub fn Lines.new() -> Lines { Lines { reads: Line {}, writes: Line {} } }
 pub fn Lines.of(self, direction: Direction) -> read Line {
   if direction is :reading { @reads } else { @writes }
 }
+
+pub fn Lines.has(self, client: ClientId) -> Bool {
+  Direction.all.any(direction => @of(direction).places.any(place => place.client == client))
+}

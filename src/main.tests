@@ -447,3 +447,16 @@ test "a client with a backlog takes its turn between two of its other replies" {
     expect send("b", []) == r_read(7, "z")
   })
 }
+
+test "a client that stalls in the same batch as its first waiting call is passed over too" {
+  (reads, ahead) = (each(9, 10, 17, 30), each(0, 4, 8))
+  with_server(() => {
+    share_pipe(["a", "b", "p"])
+    requests = backlog("a", reads)
+    post("a", requests[..23 * ahead] + t_read(7, 1, 100) + requests[23 * ahead..])
+    wait(100ms)
+    post("b", t_read(7, 1, 100))
+    post("p", t_write(1, 1, "x"))
+    expect send("b", []) == r_read(7, "x")
+  })
+}

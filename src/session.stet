@@ -335,11 +335,15 @@ pub fn Session.can_resume(self) -> Bool {
 // This is woken whenever `can_resume` may have become true.
 pub fn Session.wakeup(self) -> tasks.Notify { turn_came_for(@client.id) }
 
+pub fn Session.client_id(self) -> ClientId { @client.id }
+
 pub fn Session.is_in_line(self) -> Bool { not @has_left and not @waiting.calls.is_empty() }
 
 // The calls keep their tickets, so `rejoin_lines` puts them back where they were.
-pub fn Session.leave_lines(self) {
-  for pipe in @waiting.pipes() { set_places(pipe, @client.id, none, none) }
+pub fn leave_lines(client: ClientId) {
+  for pipe in shared_state.read(Shared, tree => tree.pipes_awaited_by(client)) {
+    set_places(pipe, client, none, none)
+  }
 }
 
 pub fn Session.rejoin_lines(self) {
@@ -350,7 +354,7 @@ pub fn Session.rejoin_lines(self) {
 // overtake them.
 pub fn Session.mark_left(edit self) {
   @has_left = true
-  @leave_lines()
+  leave_lines(@client.id)
 }
 
 fn Session.find_ready_call(self) -> Int? {

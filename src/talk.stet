@@ -33,7 +33,7 @@ pub fn handle_connection(edit connection: listener.Connection) fails listener.En
       and after listener.Connection.wait_for_more_input_or(_) returned _ {
         listener.Connection.wait_for called
       }
-      and after send(_, _, _) returned _ { listener.Connection.wait_for called }
+      and after send(_, _) returned _ { listener.Connection.wait_for called }
   }
 
   var session = Session()
@@ -41,7 +41,6 @@ pub fn handle_connection(edit connection: listener.Connection) fails listener.En
     invariant session.has_left == (listener.Connection.wait_for returned :peer_closed)
 
     connection.mark_idle()
-    flush(edit connection, session)
 
     // A mounted tree may be quiet for days. TCP keepalive drops a client that's dead.
     timeout = if session.has_version { forever } else { idle_timeout }
@@ -52,10 +51,8 @@ pub fn handle_connection(edit connection: listener.Connection) fails listener.En
     )
     if event is :timed_out { fail :idle }
 
-    answer_requests(edit connection, edit session) catch BrokenProtocol(_) { return }
+    answer_batch(edit connection, edit session) catch BrokenProtocol(_) { return }
     while not session.has_left and session.can_resume() {
-      flush(edit connection, session)
-
       // The close may be queued behind requests that haven't been read yet.
       if connection.wait_for(session.wakeup(), 0s, () => false) is :peer_closed {
         session.mark_left()
@@ -69,16 +66,35 @@ pub fn handle_connection(edit connection: listener.Connection) fails listener.En
 // The client sent something that can't be answered, even with an error.
 data BrokenProtocol {}
 
+// Watching for a stall takes a task, so it's only done once the client has a place in some line.
+fn answer_batch(edit connection: listener.Connection, edit session: Session) {
+  if not session.is_in_line() {
+    answer_requests(edit connection, edit session, deadline: none)
+  }
+
+  if session.is_in_line() {
+    deadline = Clock.monotonic() + max_batch_time
+    stall.watch(
+      edit connection,
+      edit session,
+      (edit watched, edit asker) => answer_requests(edit watched, edit asker, deadline),
+    )
+  }
+}
+
 // Answers the whole messages that have arrived, and leaves the rest of the input buffered. It stops
-// early if other clients may be waiting for this one to take its turn.
-fn answer_requests(edit connection: listener.Connection, edit session: Session) {
+// early at the deadline or, if there's none, when a call has to wait.
+fn answer_requests(
+  edit connection: listener.Connection,
+  edit session: Session,
+  deadline: MonotonicTime?,
+) {
   claim before answer_request(_, _, tag, request) {
     last wire.decode returned decoded and decoded == (tag, request)
   }
 
   claim if succeeds { answer_request.calls.size == wire.decode.calls.size }
 
-  deadline = Clock.monotonic() + max_batch_time
   while connection.buffered().le32(0) is some(size) {
     // After a bad size, there's no telling where the next message begins.
     if not wire.header_size <= size <= session.message_size { fail BrokenProtocol {} }
@@ -92,7 +108,8 @@ fn answer_requests(edit connection: listener.Connection, edit session: Session) 
     // Any reply with this tag would be taken for the reply to the call that's waiting.
     if session.waiting.has(tag) { fail BrokenProtocol {} }
     answer_request(edit connection, edit session, tag, request)
-    if session.is_in_line() and Clock.monotonic() > deadline and session.can_resume() { return }
+    must_stop = if deadline is some(end) { Clock.monotonic() > end } else { session.is_in_line() }
+    if must_stop { return }
   }
 }
 
@@ -106,7 +123,7 @@ fn answer_request(
 
   // Each of the session's replies is sent once and in order, unless the connection ends.
   claim Session.answer.calls.size == 1
-  claim before send(_, _, response) {
+  claim before send(_, response) {
     last Session.answer returned responses and responses.get(send.calls.size) == response
   }
 
@@ -114,35 +131,29 @@ fn answer_request(
     last Session.answer returned responses and send.calls.size == responses.size
   }
 
-  for response in session.answer(tag, request) { send(edit connection, session, response) }
+  for response in session.answer(tag, request) { send(edit connection, response) }
 }
 
 // Answers one waiting call, unless its turn has passed.
 fn resume_call(edit connection: listener.Connection, edit session: Session) {
   // A reply is sent as soon as it's made, so no flush can come between.
   claim Session.resume.calls.size == 1
-  claim before send(_, _, response) { Session.resume returned some(response) }
+  claim before send(_, response) { Session.resume returned some(response) }
   claim if succeeds {
     send.calls.size == if Session.resume returned none { 0 } else { 1 }
   }
 
-  if session.resume() is some(response) { send(edit connection, session, response) }
+  if session.resume() is some(response) {
+    stall.watch(edit connection, edit session, (edit watched, _) => send(edit watched, response))
+  }
 }
 
-fn send(edit connection: listener.Connection, session: Session, response: Response) {
+fn send(edit connection: listener.Connection, response: Response) {
   claim before listener.Connection.send(_, bytes) { bytes == wire.encode(response) }
   claim listener.Connection.send.calls.size == 1
 
-  socket = connection.socket
-  stall.watch(socket, session, () => connection.send(wire.encode(response)))
+  connection.send(wire.encode(response))
 
   // One client's long batch of requests mustn't hold up the others.
   if not tasks.yield_now() { fail listener.EndReason.aborted }
-}
-
-// A wait on the connection would send the replies that are held back, but with no watch for a
-// stall.
-fn flush(edit connection: listener.Connection, session: Session) {
-  socket = connection.socket
-  if session.is_in_line() { stall.watch(socket, session, () => connection.flush()) }
 }

@@ -480,6 +480,11 @@ pub fn Tree.set_places(
   @wake_next(edit tx, id)
 }
 
+pub fn Tree.pipes_awaited_by(self, client: ClientId) -> Set<NodeId> {
+  open_nodes = @open_fids(client).filter_map(fid => @opens.get(Opener { client, fid })?.node)
+  Set.of(open_nodes.filter(id => @lines.get(id)?.has(client) == true))
+}
+
 // Returns whether the pipe is ready, and no other client is ahead in line.
 pub fn Tree.is_turn_of(self, client: ClientId, id: NodeId, direction: Direction) -> Bool {
   @is_pipe_ready(id, direction) and (@lines.at(id).of(direction).first() else client) == client
