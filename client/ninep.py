@@ -5,8 +5,8 @@ import struct
 
 VERSION, ATTACH, ERROR, FLUSH, WALK, OPEN, CREATE = 100, 104, 107, 108, 110, 112, 114
 READ, WRITE, CLUNK, REMOVE, STAT, WSTAT = 116, 118, 120, 122, 124, 126
-DIRECTORY, PIPE = 0x80000000, 0x00200000
-READ_ONLY, READ_WRITE, REMOVE_ON_CLOSE = 0, 2, 0x40
+DIRECTORY, PIPE, MESSAGES, ENDING = 0x80000000, 0x00200000, 0x00100000, 0x00080000
+READ_ONLY, WRITE_ONLY, READ_WRITE, REMOVE_ON_CLOSE = 0, 1, 2, 0x40
 IO_SIZE = 65536
 
 

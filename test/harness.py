@@ -7,7 +7,7 @@ import sys
 import time
 
 sys.path.insert(0, str(pathlib.Path(__file__).resolve().parent.parent / "client"))
-from ninep import READ_ONLY, Client, Refused, entries
+from ninep import READ_ONLY, READ_WRITE, Client, Refused, entries
 
 PORT = int(os.environ["PORT"])
 NO_SPACE = "No space left on device"
@@ -35,9 +35,9 @@ def creating(name, mode=0o666):
     return client
 
 
-def opening(name):
+def opening(name, how=READ_WRITE):
     client = Client(PORT)
-    finish(client, client.walk(0, 1, name), client.open(1))
+    finish(client, client.walk(0, 1, name), client.open(1, how))
     return client
 
 

@@ -4,7 +4,7 @@ import sys
 
 sys.dont_write_bytecode = True
 from harness import NO_SPACE, PORT, creating, finish, in_batches, opening, refusal, running_server
-from ninep import IO_SIZE, READ_ONLY, Client
+from ninep import IO_SIZE, PIPE, READ_ONLY, Client
 
 LONG_NAME = "x" * 255
 
@@ -36,7 +36,7 @@ def renames():
 for growth in [renames, opens]:
     with running_server(STET_MEMORY="200M"):
         client, request = growth()
-        filler = creating("filler")
+        filler, waiter = creating("filler"), creating("pipe", PIPE | 0o666)
         offsets = range(0, 1 << 30, IO_SIZE)
         repeat_until_refused(filler, offsets, lambda at: filler.write(1, bytes(IO_SIZE), at))
 
@@ -45,6 +45,9 @@ for growth in [renames, opens]:
         assert reader.wait(reader.read(1)) == bytes(IO_SIZE)
 
         repeat_until_refused(client, range(1, 65_536), request)
+
+        # A read can still wait in line, and be flushed.
+        waiter.wait(waiter.flush(waiter.read(1)))
 
         # And room can still be made.
         finish(filler, filler.wstat(1, length=0), filler.write(1, b"x"))

@@ -1,0 +1,141 @@
+#!/usr/bin/env python3
+"""Runs pools of workers against the built server, with clients that are slow, stalled or gone."""
+import select
+import socket
+import sys
+import time
+from concurrent.futures import ThreadPoolExecutor
+
+sys.dont_write_bytecode = True
+from harness import PORT, creating, finish, in_batches, opening, refusal, running_server
+from ninep import ENDING, IO_SIZE, MESSAGES, PIPE, READ_ONLY, WRITE_ONLY, Client
+
+JOBS = PIPE | MESSAGES | ENDING | 0o666
+
+
+def waiting_read(client, fid=1):
+    """Returns once the server has received the read."""
+    tag = client.read(fid)
+    client.wait(client.stat(fid))
+    return tag
+
+
+def with_large_file(client, name):
+    finish(client, client.walk(0, 2), client.create(2, name), client.write(2, bytes(IO_SIZE)))
+    return client
+
+
+def read_to_end(worker):
+    return list(iter(lambda: worker.wait(worker.read(1)), b""))
+
+
+def workers_take_turns(name):
+    producer = creating(name, JOBS)
+    workers = [opening(name, READ_ONLY) for _ in range(4)]
+    tags = [waiting_read(worker) for worker in workers]
+    for n in range(400):
+        producer.wait(producer.write(1, b"job %d" % n))
+        assert workers[n % 4].wait(tags[n % 4]) == b"job %d" % n
+        tags[n % 4] = waiting_read(workers[n % 4])
+    producer.close()
+    assert [worker.wait(tag) for worker, tag in zip(workers, tags)] == [b""] * 4
+
+
+def producers_and_workers_race(name):
+    def job(source, n):
+        return bytes([source]) + n.to_bytes(2, "big") * (1 + n * 7919 % 5000)
+
+    def produce(source):
+        producer = producers[source]
+        in_batches(producer, range(1500), lambda n: [producer.write(1, job(source, n))])
+        producer.close()
+
+    producers = [creating(name, JOBS), opening(name, WRITE_ONLY), opening(name, WRITE_ONLY)]
+    with ThreadPoolExecutor(7) as pool:
+        results = pool.map(read_to_end, [opening(name, READ_ONLY) for _ in range(4)])
+        list(pool.map(produce, range(3)))
+        shares = list(results)
+    assert sorted(sum(shares, [])) == [job(source, n) for source in range(3) for n in range(1500)]
+    for share in shares:
+        assert sorted(share, key=lambda job: job[0]) == sorted(share)
+
+
+def most_messages(name):
+    producer, worker = creating(name, JOBS), opening(name, READ_ONLY)
+    in_batches(producer, range(IO_SIZE), lambda n: [producer.write(1, bytes([n % 251]))])
+    largest = producer.write(1, bytes(IO_SIZE))
+    assert refusal(producer, producer.write(1, bytes(IO_SIZE + 1))) == "message too long"
+    assert largest not in producer.replies
+    for start in range(0, IO_SIZE, 512):
+        wanted = [bytes([n % 251]) for n in range(start, start + 512)]
+        assert finish(worker, *[worker.read(1) for _ in wanted]) == wanted
+    finish(producer, largest, producer.clunk(1))
+    assert read_to_end(worker) == [bytes(IO_SIZE)]
+
+
+def stalled_worker_is_passed_over(name):
+    p, a, b = creating(name, JOBS), with_large_file(opening(name), f"{name}.a"), opening(name)
+    first = waiting_read(a)
+    backlog = [a.read(2) for _ in range(2000)]
+    time.sleep(2)
+    tag, started = waiting_read(b), time.monotonic()
+    p.wait(p.write(1, b"x"))
+    assert b.wait(tag) == b"x" and time.monotonic() - started < 2
+    assert all(a.wait(tag) == bytes(IO_SIZE) for tag in backlog)
+    waiting_read(b)
+    p.wait(p.write(1, b"y"))
+    assert a.wait(first) == b"y"
+
+
+def stalled_on_the_most_pipes(name):
+    a, b, fids = with_large_file(Client(PORT), name), Client(PORT), range(10, 10 + 4096)
+    in_batches(a, fids, lambda n: [a.walk(0, n), a.create(n, f"{name}{n}", JOBS)])
+    in_batches(b, fids, lambda n: [b.walk(0, n, f"{name}{n}"), b.open(n)])
+    passed_over = [a.read(n) for n in fids]
+    backlog = [a.read(2) for _ in range(2000)]
+    time.sleep(2)
+    in_batches(b, fids, lambda n: [b.write(n, b"x"), b.read(n)])
+    assert all(a.wait(tag) == bytes(IO_SIZE) for tag in backlog)
+    in_batches(b, fids, lambda n: [b.write(n, b"y")])
+    assert finish(a, *passed_over) == [b"y"] * 4096
+
+
+def slow_worker_keeps_its_turn(name):
+    p, a, b = creating(name, JOBS), with_large_file(opening(name), f"{name}.a"), opening(name)
+    first, second = waiting_read(a), waiting_read(b)
+    backlog = [a.read(2) for _ in range(400)]
+    for at, tag in enumerate(backlog):
+        a.wait(tag)
+        time.sleep(0.04 if at < 40 else 0)
+        if at == 30:
+            p.wait(p.write(1, b"x"))
+    assert a.wait(first) == b"x"
+    p.wait(p.write(1, b"y"))
+    assert b.wait(second) == b"y"
+
+
+def half_closed_worker_holds_nobody_up(name):
+    p, a, b = creating(name, JOBS), with_large_file(opening(name), f"{name}.a"), opening(name)
+    abandoned, tag = waiting_read(a), waiting_read(b)
+    backlog = [a.read(2) for _ in range(1000)]
+    a.socket.shutdown(socket.SHUT_WR)
+    p.wait(p.write(1, b"x"))
+    assert all(a.wait(tag) == bytes(IO_SIZE) for tag in backlog[:500])
+    assert select.select([b.socket], [], [], 5)[0] and b.wait(tag) == b"x"
+    assert all(a.wait(tag) == bytes(IO_SIZE) for tag in backlog[500:])
+    assert a.input.read() == b"" and abandoned not in a.replies
+
+
+with running_server():
+    for check in [
+        workers_take_turns,
+        producers_and_workers_race,
+        most_messages,
+        stalled_worker_is_passed_over,
+        stalled_on_the_most_pipes,
+        slow_worker_keeps_its_turn,
+        half_closed_worker_holds_nobody_up,
+    ]:
+        started = time.monotonic()
+        check(check.__name__)
+        print(f"{check.__name__}: {time.monotonic() - started:.2f} s", flush=True)
