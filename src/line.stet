@@ -10,11 +10,33 @@ pub type Ticket = Int  // A later call has a higher one.
 pub data Place { client: ClientId, ticket: Ticket }
 
 pub type Line { pub readonly places: List<Place> = [] }
+  // The oldest ticket is first.
+  claim every i in 0..@places.size {
+    every j in i..@places.size { @places[i].ticket <= @places[j].ticket }
+  }
 
-pub fn Line.first(self) -> ClientId? { @places.first()?.client }
+pub fn Line.first(self) -> ClientId? {
+  claim (result is none) == @places.is_empty()
+  claim if result is some(client) { @has_nobody_ahead_of(client) }
+
+  @places.first()?.client
+}
+
+// Nobody is waiting, or else no ticket is older than this client's.
+pub spec fn Line.has_nobody_ahead_of(self, client: ClientId) -> Bool {
+  @places.is_empty() or any own in @places {
+    own.client == client and every other in @places { own.ticket <= other.ticket }
+  }
+}
 
 // With no ticket, the client leaves the line.
 pub fn Line.set_place(edit self, client: ClientId, ticket: Ticket?) {
+  // Nobody else loses a place or gains one, and the client has just the one that it's given.
+  claim every place: Place {
+    @places.has(place)
+      == if place.client == client { ticket == place.ticket } else { (old @places).has(place) }
+  }
+
   @places.retain(place => place.client != client)
   if ticket is some(own) {
     at = @places.find_where(place => place.ticket > own) else @places.size

@@ -107,7 +107,11 @@ pub fn Node.is_append_only(self) -> Bool {
 
 pub fn Node.is_exclusive(self) -> Bool { (@mode & exclusive_bit) != 0 }
 
-pub fn Node.ends_with_writers(self) -> Bool { (@mode & ending_bit) != 0 }
+pub fn Node.ends_with_writers(self) -> Bool {
+  claim result == ((@mode & 0x0008_0000) != 0)
+
+  (@mode & ending_bit) != 0
+}
 
 pub fn Node.length(self) -> Size {
   match @content {

@@ -262,10 +262,10 @@ pub fn Session.resume(edit self) -> Response? {
     }
   }
 
-  // The call that's tried is one whose pipe is ready, so a write never goes into a full pipe.
+  // The call that's tried is one whose turn has come, so a write never goes into a full pipe.
   claim before complete(call) {
     any Tree.find_ready_call(tree, _, _) returned _ {
-      tree.is_pipe_ready(call.pipe, call.direction())
+      tree.is_turn_of(old @client.id, call.pipe, call.direction())
     }
   }
 
@@ -364,6 +364,10 @@ fn Session.find_ready_call(self) -> Int? {
 
 // This has to follow every change in the calls that wait on `pipe`.
 fn Session.update_places(self, pipe: NodeId) {
+  claim shared_state.change.calls.size == if @has_left { 0 } else { 1 }
+  claim set_places.calls.size == if @has_left { 0 } else { 1 }
+  claim shared_state.change never failed
+
   if @has_left { return }
   set_places(
     pipe,
@@ -374,19 +378,44 @@ fn Session.update_places(self, pipe: NodeId) {
 }
 
 fn set_places(pipe: NodeId, client: ClientId, to_read: Ticket?, to_write: Ticket?) {
-  shared_state.change(
-    Shared,
-    (tree, tx) => tree.set_places(edit tx, pipe, client, to_read, to_write),
-  )
+  claim shared_state.change.calls.size == 1 and shared_state.change never failed
+
+  shared_state.change(Shared, (tree, tx) => {
+    claim tree.has_same_nodes(old tree)
+
+    tree.set_places(edit tx, pipe, client, to_read, to_write)
+  })
 }
 
-fn take_ticket() -> Ticket { shared_state.change(Shared, (tree, _) => tree.take_ticket()) }
+fn take_ticket() -> Ticket {
+  claim shared_state.change.calls.size == 1 and shared_state.change never failed
+
+  shared_state.change(Shared, (tree, _) => {
+    claim tree.has_same_nodes(old tree)
+
+    tree.take_ticket()
+  })
+}
 
 // Returns none if the request has to wait.
 fn Session.perform(edit self, tag: Tag, request: Request) -> Reply? fails Refusal {
   proved require not @waiting.has(tag)
 
-  // A change that grows the tree when memory is short would end the connection.
+  // `answer` says the same of its responses.
+  claim if succeeds and result is some(:read(bytes)) {
+    read_pipe returned some(bytes)
+      or read_file returned bytes
+      or (request is :read(_, _, 0) and bytes.is_empty())
+  }
+
+  claim if succeeds and result is some(:write(count)) {
+    write_pipe returned _ or write_file returned _ or (request is :write(_, _, []) and count == 0)
+  }
+
+  claim if fails or result is some(:error(_)) { has_changed_no_file() }
+
+  // A change that grows the tree when memory is short would end the connection. A pipe call only
+  // does that in `write_pipe`, which checks for itself.
   claim before shared_state.change(_, _) {
     stores_nothing_new(request)
       or last config.has_memory_for_growth returned true
@@ -569,8 +598,13 @@ fn write_file(file: NodeId, offset: u64, bytes: [u8], user: Name) {
 // Completes a pipe call if it can go ahead now, and otherwise leaves it waiting.
 fn Session.begin(edit self, take call: Call) -> Reply? {
   proved require not @waiting.has(call.tag)
+  claim if fails or result is some(:error(_)) { has_changed_no_file() }
   claim before complete(tried) {
-    last Tree.is_pipe_ready(id: tried.pipe, direction: tried.direction()) returned true
+    last Tree.is_turn_of(
+      client: old @client.id,
+      id: tried.pipe,
+      direction: tried.direction(),
+    ) returned true
   }
 
   (client, pipe) = (@client.id, call.pipe)

@@ -50,6 +50,19 @@ pub type Tree {
   // Only a create adds a node, and only a remove or a close takes one away.
   claim every pub method except [create] { @has_no_new_nodes(old self) }
   claim every pub method except [remove, close, release] { (old self).has_no_new_nodes(self) }
+  // A pipe keeps each writer until that handle is closed, and only ends when one is.
+  claim every pub method except [close, release] { @keeps_writers(old self, but: none) }
+  claim every pub method except [close, release] {
+    every id: NodeId { not @writers.are_gone(id) or (old @writers).are_gone(id) }
+  }
+  // The end is final.
+  claim every pub method {
+    every id: NodeId {
+      not (old @writers).are_gone(id) or @writers.are_gone(id) or not @nodes.has(id)
+    }
+  }
+  // A later call gets a higher ticket.
+  claim every pub method except [take_ticket] { @next_ticket == old @next_ticket }
   // A draft holds a copy of each node that's edited, and has to fit in its connection's memory.
   claim every pub method { @differs_in_two_nodes_at_most(old self) }
 
@@ -88,6 +101,22 @@ spec fn Tree.has_same_files(self, earlier: Tree, but: NodeId?) -> Bool {
       or not (earlier.nodes.has(id) and @nodes.has(id))
       or identical(@file(id), earlier.file(id))
   }
+}
+
+spec fn Tree.keeps_writers(self, earlier: Tree, but: Opener?) -> Bool {
+  every id: NodeId, opener: Opener {
+    opener == but
+      or not @nodes.has(id)
+      or not earlier.writers.has(id, opener)
+      or @writers.has(id, opener)
+  }
+}
+
+// A handle that's opened to write a pipe that ends with its writers counts as one of its writers.
+spec fn Tree.counts_writer(self, id: NodeId, how: OpenMode, opener: Opener) -> Bool {
+  how.access is :read_only | :execute
+    or @nodes.get(id)?.ends_with_writers() == false
+    or @writers.has(id, opener)
 }
 
 fn Tree.visit_tables(edit self, edit visitor: Visitor) {
@@ -179,6 +208,8 @@ pub fn Tree.create(
     not (old @nodes).has(result.path) and @nodes.get(result.path)?.length() == 0
   }
 
+  claim if succeeds { @counts_writer(result.path, how, opener) }
+
   parent = @linked_node(parent_id)
   parent.check_directory(user, may_write)
   child = parent.new_child(@next_id, file_name(name), mode, user)
@@ -202,6 +233,8 @@ pub fn Tree.open(edit self, id: NodeId, how: OpenMode, opener: Opener, user: Nam
     @is_after_resize(old self, id, if empties { 0 } else { none })
   }
 
+  claim if succeeds { @counts_writer(id, how, opener) }
+
   node = @linked_node(id)
   node.check_open_mode(how)
   node.check_permission(user, how.access.permissions)
@@ -223,6 +256,8 @@ fn Tree.add_open(edit self, id: NodeId, how: OpenMode, opener: Opener, user: Nam
 
 // Does nothing if the handle isn't open.
 pub fn Tree.close(edit self, edit tx: Tx, opener: Opener) {
+  claim @keeps_writers(old self, but: opener)
+
   file = @opens.get(opener) else return
   if file.removes_on_close and not @nodes.at(file.node).is_removed {
     @unlink(edit tx, file.node, file.user)
@@ -242,6 +277,7 @@ pub spec fn Tree.is_after_release(self, earlier: Tree) -> Bool {
 // Closes a handle without removing its file, however it was opened.
 pub fn Tree.release(edit self, edit tx: Tx, opener: Opener) {
   claim @is_after_release(old self)
+  claim @keeps_writers(old self, but: opener)
 
   file = @opens.remove(opener) else return
   if @kind(file.node) is :pipe { @leave_pipe(edit tx, file.node, opener) }
@@ -463,7 +499,13 @@ pub fn Tree.is_pipe_ready(self, id: NodeId, direction: Direction) -> Bool {
   node.is_removed or pipe.is_ready(direction) or @writers.are_gone(id)
 }
 
-pub fn Tree.take_ticket(edit self) -> Ticket { replace(edit @next_ticket, @next_ticket + 1) }
+pub spec fn Tree.has_same_nodes(self, earlier: Tree) -> Bool { identical(@nodes, earlier.nodes) }
+
+pub fn Tree.take_ticket(edit self) -> Ticket {
+  claim result == old @next_ticket and result < @next_ticket
+
+  replace(edit @next_ticket, @next_ticket + 1)
+}
 
 // Records the tickets of a client's oldest waiting read and write of a pipe.
 pub fn Tree.set_places(
@@ -487,6 +529,14 @@ pub fn Tree.pipes_awaited_by(self, client: ClientId) -> Set<NodeId> {
 
 // Returns whether the pipe is ready, and no other client is ahead in line.
 pub fn Tree.is_turn_of(self, client: ClientId, id: NodeId, direction: Direction) -> Bool {
+  claim if result {
+    @is_pipe_ready(id, direction) and @lines.at(id).of(direction).has_nobody_ahead_of(client)
+  }
+
+  claim result
+    or not @is_pipe_ready(id, direction)
+    or @lines.at(id).of(direction).places.any(place => place.client != client)
+
   @is_pipe_ready(id, direction) and (@lines.at(id).of(direction).first() else client) == client
 }
 
