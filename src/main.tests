@@ -460,3 +460,43 @@ test "a client that stalls in the same batch as its first waiting call is passed
     expect send("b", []) == r_read(7, "x")
   })
 }
+
+test "when a flush races a producer, the jobs still go out in the line's order" {
+  with_server(() => {
+    share_pipe(["a", "b", "c", "p"], mode: 0x0030_01B6)
+    for client in ["a", "b", "c"] { expect send(client, t_read(7, 1, 9)).is_empty() }
+    clients = ["a", "p"]
+    requests = [t_flush(8, 7), t_write(1, 1, "one") + t_write(2, 1, "two")]
+    replies = simulate(only: [], () => tasks.map_index(2, i => send(clients[i], requests[i])))
+
+    was_abandoned = replies[0] == r_flush(8)
+    if not was_abandoned { expect replies[0] == r_read(7, "one") + r_flush(8) }
+    expect send("b", []) == r_read(7, if was_abandoned { "one" } else { "two" })
+    expect send("c", []) == if was_abandoned { r_read(7, "two") } else { [] }
+  })
+}
+
+test "a writer that stays stalled is dropped after a minute, which ends its pipe" {
+  with_server(() => {
+    share_pipe(["a"], mode: 0x0028_01B6)
+    attach("b")
+    expect send("b", t_walk(1, 0, 1, ["pipe"]) + t_open(2, 1, 0)).get(4) == 111
+    post("a", t_read(7, 1, 9) + backlog("a", 20))
+    wait(50s)
+    expect send("b", t_read(7, 1, 9)).is_empty()
+    wait(20s)
+    expect send("b", []) == r_read(7, "")
+  })
+}
+
+test "a shutdown ends on time with a stalled client in line" {
+  with_server(() => {
+    share_pipe(["a"])
+    post("a", t_read(7, 1, 9) + backlog("a", 20))
+    wait(each(100ms, 2s))
+    since = checkpoint()
+    send_sigterm()
+    expect since.exit_codes() == [0]
+    expect checkpoint().at - since.at <= 4000
+  })
+}
