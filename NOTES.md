@@ -1,7 +1,7 @@
 # Notes
 
 ## Open questions
-- **How slowly may a client take its replies and keep its turn?** The server only sees what TCP tells it. Here a connection has stopped when a reply is held up and the client's system has accepted nothing for 0.8 seconds. A system reports its progress in steps, so a client that takes a large backlog very slowly looks as if it has stopped. One that's just fast enough keeps its turn, and the others wait until its next reply fits.
+- **How slowly may a client take its replies and keep its turn?** The server only sees what TCP tells it. Here a connection has stopped when a reply is held up and the client's system has accepted less than 64 KiB in 0.75 seconds. A system reports its progress in steps, so a client that takes a large backlog very slowly looks as if it has stopped. One that's just fast enough keeps its turn, and the others wait until its next reply fits.
 
 ## Rules that must always hold
 1. Once my flush is answered, I never get a reply to the request that I flushed.
@@ -22,7 +22,7 @@
 - A pipe ends when it's removed. One with 0x00080000 also ends, for good, when the last fid that was created or opened with OWRITE or ORDWR goes. Any other outlasts its writers.
 - A message of more than 65,536 bytes is refused at once with "message too long", even if the pipe is full. A read that's too small for the oldest message gets the same error when its turn comes, and takes nothing.
 - A pipe's reads are served in the order that the server received them, across all connections, and so are its writes. A request counts as received when the server comes to it, after those ahead of it on its connection.
-- A connection that has stopped taking its replies delays the others by a second at most. Its calls are then passed over. They get their old places back once the reply that was held up has been sent.
+- A connection that has stopped taking its replies delays the others by a second at most. Its calls are then passed over. They get their old places back once the reply that was held up has been sent, and the client has taken another 64 KiB or all that there is. The server may take 10 ms to notice that.
 - There's no sign-in, so anyone who can reach the port may attach, under any user name. Permissions only prevent accidents. One client can use up the quotas, or the process's memory with the fids and waiting calls of many connections.
 - A pipe read that needn't wait is answered even if a close follows it, so its bytes are lost if the client has gone.
 - A client that reads no replies gets no more buffering than TCP's. One that sends 100 pairs of 64 KiB writes and reads before it reads any reply stalls, and is dropped after 60 seconds.

@@ -40,6 +40,9 @@ pub type Session {
   pub readonly waiting: Waiting = Waiting(),
   // The client has closed, so its waiting calls are abandoned.
   pub readonly has_left: Bool = false,
+
+  // While the client is stalled, this is how many bytes it had accepted when it stopped.
+  pub readonly stalled_at: Int? = none,
 }
 
 pub fn Session.new() -> Session {
@@ -337,7 +340,11 @@ pub fn Session.wakeup(self) -> tasks.Notify { turn_came_for(@client.id) }
 
 pub fn Session.client_id(self) -> ClientId { @client.id }
 
-pub fn Session.is_in_line(self) -> Bool { not @has_left and not @waiting.calls.is_empty() }
+fn Session.is_passed_over(self) -> Bool { @has_left or @stalled_at is not none }
+
+pub fn Session.has_calls(self) -> Bool { not @waiting.calls.is_empty() }
+
+pub fn Session.is_in_line(self) -> Bool { @has_calls() and not @is_passed_over() }
 
 // The calls keep their tickets, so `rejoin_lines` puts them back where they were.
 pub fn leave_lines(client: ClientId) {
@@ -346,7 +353,11 @@ pub fn leave_lines(client: ClientId) {
   }
 }
 
-pub fn Session.rejoin_lines(self) {
+// This follows `leave_lines`, and keeps the client out of line until `rejoin_lines`.
+pub fn Session.mark_stalled(edit self, accepted_bytes: Int) { @stalled_at = accepted_bytes }
+
+pub fn Session.rejoin_lines(edit self) {
+  @stalled_at = none
   for pipe in @waiting.pipes() { @update_places(pipe) }
 }
 
@@ -364,11 +375,11 @@ fn Session.find_ready_call(self) -> Int? {
 
 // This has to follow every change in the calls that wait on `pipe`.
 fn Session.update_places(self, pipe: NodeId) {
-  claim shared_state.change.calls.size == if @has_left { 0 } else { 1 }
-  claim set_places.calls.size == if @has_left { 0 } else { 1 }
+  claim shared_state.change.calls.size == if @is_passed_over() { 0 } else { 1 }
+  claim set_places.calls.size == if @is_passed_over() { 0 } else { 1 }
   claim shared_state.change never failed
 
-  if @has_left { return }
+  if @is_passed_over() { return }
   set_places(
     pipe,
     @client.id,

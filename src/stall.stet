@@ -4,13 +4,17 @@ import tasks
 import server/listener
 import ./session { Session, leave_lines }
 
-// Together these have to be under the one second that others may be delayed.
-const patience = 800ms
+// A stall is noticed after this and a look or two, and others may only be delayed by a second.
+const patience = 750ms
 const look_interval = 50ms
 
+// After a client stops, its system still accepts a last short segment, and that can let a write
+// finish. So it takes this many bytes to show that the client itself is reading.
+const min_progress = 64 << 10
+
 // Runs `work`, and sends any replies that are held back, since a later wait would send them
-// unwatched. If the client stops taking its replies, its calls are passed over until that's done.
-// So `work` mustn't go on to another request once it has been held up.
+// unwatched. If the client stops taking its replies, its calls are passed over. So `work` mustn't
+// go on to another request once it has been held up.
 pub fn watch<E>(
   edit connection: listener.Connection,
   edit session: Session,
@@ -19,35 +23,53 @@ pub fn watch<E>(
   if not session.is_in_line() { return work(edit connection, edit session) }
 
   (socket, client) = (connection.socket, session.client_id())
-  var has_stalled = false
+  var stalled_at: Int? = none
   tasks.cancel_when_with(
-    edit has_stalled,
+    edit stalled_at,
     () => {
       work(edit connection, edit session)
       connection.flush()
     },
-    (edit stalled) => {
-      stalled = wait_for_stall(socket)
-      if stalled {
+    (edit found) => {
+      found = wait_for_stall(socket)
+      if found is not none {
         leave_lines(client)
         _ = tasks.sleep(forever)  // Returning would cancel the work.
       }
     },
   )
 
-  if has_stalled { session.rejoin_lines() }
+  if stalled_at is some(accepted) {
+    session.mark_stalled(accepted)
+    check_caught_up(socket, edit session)
+  }
 }
 
-// Returns false if it's canceled first. One write can wait for seconds on a client that's reading
-// steadily, so this also looks at what the client's system has yet to accept.
-fn wait_for_stall(socket: net.ConnId) -> Bool {
-  var progress_at = Clock.monotonic(), seen: (Int, Int)? = none
+// Gives a stalled client its places back if it's taking its replies again.
+pub fn check_caught_up(socket: net.ConnId, edit session: Session) {
+  accepted = session.stalled_at else return
+  if Net.unacked_bytes(socket) == 0 or accepted_bytes(socket) >= accepted + min_progress {
+    session.rejoin_lines()
+  }
+}
+
+// Returns how much the client had accepted when it stopped, or none if this is canceled first.
+fn wait_for_stall(socket: net.ConnId) -> Int? {
+  var progress_at = Clock.monotonic(), seen: Int? = none
   while tasks.sleep(look_interval) is :woke {
-    counts = (Net.bytes_written(socket), Net.unacked_bytes(socket))
-    if counts != seen { progress_at = Clock.monotonic() }
-    if Clock.monotonic() - progress_at >= patience { return true }
-    seen = counts
+    accepted = accepted_bytes(socket)
+    if seen is not some(earlier) or accepted >= earlier + min_progress {
+      progress_at = Clock.monotonic()
+      seen = accepted
+    }
+
+    if Clock.monotonic() - progress_at >= patience { return accepted }
   }
 
-  false
+  none
+}
+
+// During a write, this includes the part of it that the system has no room for yet.
+fn accepted_bytes(socket: net.ConnId) -> Int {
+  Net.bytes_written(socket) - Net.unacked_bytes(socket)
 }

@@ -13,6 +13,9 @@ const idle_timeout = 60s
 // How long a client's backlog of requests may keep it from taking its turn at a pipe.
 const max_batch_time = 10ms
 
+// Nothing wakes the server when a stalled client takes the last of its replies.
+const catch_up_interval = 10ms
+
 pub fn options(max_file_size: Size) -> listener.Options {
   listener.Options {
     files_per_connection: 0,
@@ -43,16 +46,25 @@ pub fn handle_connection(edit connection: listener.Connection) fails listener.En
     connection.mark_idle()
 
     // A mounted tree may be quiet for days. TCP keepalive drops a client that's dead.
-    timeout = if session.has_version { forever } else { idle_timeout }
+    is_behind = session.stalled_at is not none and session.has_calls()
+    timeout = if is_behind {
+      catch_up_interval
+    } else if session.has_version {
+      forever
+    } else {
+      idle_timeout
+    }
+
     event = connection.wait_for_more_input_or(
       session.wakeup(),
       timeout,
-      () => not session.has_left and session.can_resume(),
+      () => session.is_in_line() and session.can_resume(),
     )
-    if event is :timed_out { fail :idle }
+    if event is :timed_out and not is_behind { fail :idle }
 
+    stall.check_caught_up(connection.socket, edit session)
     answer_batch(edit connection, edit session) catch BrokenProtocol(_) { return }
-    while not session.has_left and session.can_resume() {
+    while session.is_in_line() and session.can_resume() {
       // The close may be queued behind requests that haven't been read yet.
       if connection.wait_for(session.wakeup(), 0s, () => false) is :peer_closed {
         session.mark_left()
@@ -66,13 +78,13 @@ pub fn handle_connection(edit connection: listener.Connection) fails listener.En
 // The client sent something that can't be answered, even with an error.
 data BrokenProtocol {}
 
-// Watching for a stall takes a task, so it's only done once the client has a place in some line.
+// Watching for a stall takes a task, so it's only done once the client has a call waiting.
 fn answer_batch(edit connection: listener.Connection, edit session: Session) {
-  if not session.is_in_line() {
+  if not session.has_calls() {
     answer_requests(edit connection, edit session, deadline: none)
   }
 
-  if session.is_in_line() {
+  if session.has_calls() {
     deadline = Clock.monotonic() + max_batch_time
     stall.watch(
       edit connection,
@@ -108,7 +120,7 @@ fn answer_requests(
     // Any reply with this tag would be taken for the reply to the call that's waiting.
     if session.waiting.has(tag) { fail BrokenProtocol {} }
     answer_request(edit connection, edit session, tag, request)
-    must_stop = if deadline is some(end) { Clock.monotonic() > end } else { session.is_in_line() }
+    must_stop = if deadline is some(end) { Clock.monotonic() > end } else { session.has_calls() }
     if must_stop { return }
   }
 }

@@ -8,7 +8,7 @@ from concurrent.futures import ThreadPoolExecutor
 
 sys.dont_write_bytecode = True
 from harness import PORT, creating, finish, in_batches, opening, refusal, running_server
-from ninep import ENDING, IO_SIZE, MESSAGES, PIPE, READ_ONLY, WRITE_ONLY, Client
+from ninep import ENDING, IO_SIZE, MESSAGES, PIPE, READ_ONLY, WRITE_ONLY, Client, entries
 
 JOBS = PIPE | MESSAGES | ENDING | 0o666
 
@@ -18,6 +18,10 @@ def waiting_read(client, fid=1):
     tag = client.read(fid)
     client.wait(client.stat(fid))
     return tag
+
+
+def length_of(client):
+    return entries(client.wait(client.stat(1))[2:])[0][2]
 
 
 def with_large_file(client, name):
@@ -87,6 +91,27 @@ def stalled_worker_is_passed_over(name):
     assert a.wait(first) == b"y"
 
 
+def stalled_with_the_most_reads(name):
+    p, a, b = creating(name, JOBS), opening(name), opening(name)
+    tags = [a.read(1) for _ in range(4095)] + [waiting_read(a)]
+    tag, written, started = waiting_read(b), 0, time.monotonic()
+    while not select.select([b.socket], [], [], 0.002)[0]:
+        p.wait(p.write(1, bytes(IO_SIZE)))
+        written += 1
+    assert time.monotonic() - started < 1.3, "a second, and time to fill the connection"
+    b.wait(tag)
+
+    # TCP may now take a little more, but the worker hasn't caught up, so it gets no more jobs.
+    while length_of(p):
+        b.wait(b.read(1))
+        written -= 1
+    p.wait(p.write(1, b"x"))
+    time.sleep(2.5)
+    assert length_of(p) == 1
+
+    assert finish(a, *tags[:written]) == [bytes(IO_SIZE)] * (written - 1) + [b"x"]
+
+
 def stalled_on_the_most_pipes(name):
     a, b, fids = with_large_file(Client(PORT), name), Client(PORT), range(10, 10 + 4096)
     in_batches(a, fids, lambda n: [a.walk(0, n), a.create(n, f"{name}{n}", JOBS)])
@@ -132,6 +157,7 @@ with running_server():
         producers_and_workers_race,
         most_messages,
         stalled_worker_is_passed_over,
+        stalled_with_the_most_reads,
         stalled_on_the_most_pipes,
         slow_worker_keeps_its_turn,
         half_closed_worker_holds_nobody_up,
