@@ -112,11 +112,9 @@ spec fn Tree.keeps_writers(self, earlier: Tree, but: Opener?) -> Bool {
   }
 }
 
-// A handle that's opened to write a pipe that ends with its writers counts as one of its writers.
+// A handle that's opened to write a pipe counts as one of its writers.
 spec fn Tree.counts_writer(self, id: NodeId, how: OpenMode, opener: Opener) -> Bool {
-  how.access is :read_only | :execute
-    or @nodes.get(id)?.ends_with_writers() == false
-    or @writers.has(id, opener)
+  how.access is :read_only | :execute or @pipe(id) is none or @writers.has(id, opener)
 }
 
 fn Tree.visit_tables(edit self, edit visitor: Visitor) {
@@ -221,7 +219,11 @@ pub fn Tree.create(
   @nodes.put(child.id, child)
   @names.put((parent_id, name), child.id)
   @nodes.at_to_edit(parent_id).add_child(child.id, user)
-  if child.kind() is :pipe { @lines.put(child.id, Lines()) }
+  if child.kind() is :pipe {
+    @lines.put(child.id, Lines())
+    @writers.add_pipe(child.id)
+  }
+
   @add_open(child.id, how, opener, user)
   child.qid()
 }
@@ -250,7 +252,7 @@ pub fn Tree.open(edit self, id: NodeId, how: OpenMode, opener: Opener, user: Nam
 }
 
 fn Tree.add_open(edit self, id: NodeId, how: OpenMode, opener: Opener, user: Name) {
-  if how.access.can_write and @nodes.at(id).ends_with_writers() { @writers.add(id, opener) }
+  if how.access.can_write and @kind(id) is :pipe { @writers.add(id, opener) }
   @opens.add(opener, OpenFile { node: id, user, removes_on_close: how.removes_on_close })
 }
 
@@ -286,7 +288,7 @@ pub fn Tree.release(edit self, edit tx: Tx, opener: Opener) {
 
 // A client's places go with its last handle, so none is left behind however its connection ends.
 fn Tree.leave_pipe(edit self, edit tx: Tx, id: NodeId, opener: Opener) {
-  @writers.remove(id, opener)
+  @writers.remove(id, opener, seals_if_last: @nodes.at(id).ends_with_writers())
   if @opens.is_open_by(id, opener.client) {
     @wake_next(edit tx, id)
   } else {

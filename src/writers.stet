@@ -1,4 +1,5 @@
-// Who writes to each pipe that ends with its writers.
+// Who has each pipe open for writing. A sealed pipe takes no new writers, and has ended once it has
+// none.
 import shared_state { Table, Visitor }
 import ./node { NodeId }
 import ./opens { Opener }
@@ -6,9 +7,9 @@ import ./protocol { Refusal }
 
 data Writer {}
 
-data Row { writers: Table<Opener, Writer> = Table(), are_gone: Bool = false }
+data Row { writers: Table<Opener, Writer> = Table(), is_sealed: Bool = false }
 
-// A pipe gets its row with its first writer.
+// A pipe has its row from the start, so that it can be sealed when memory is short.
 pub type Writers { by_pipe: Table<NodeId, Row> = Table() }
 
 pub fn Writers.new() -> Writers { Writers {} }
@@ -21,20 +22,27 @@ pub spec fn Writers.has(self, pipe: NodeId, opener: Opener) -> Bool {
   @by_pipe.get(pipe) is some(row) and row.writers.has(opener)
 }
 
-pub fn Writers.are_gone(self, pipe: NodeId) -> Bool { @by_pipe.get(pipe)?.are_gone == true }
+pub fn Writers.is_sealed(self, pipe: NodeId) -> Bool { @by_pipe.get(pipe)?.is_sealed == true }
+
+pub fn Writers.are_gone(self, pipe: NodeId) -> Bool {
+  @by_pipe.get(pipe) is some(row) and row.is_sealed and row.writers.is_empty()
+}
+
+pub fn Writers.add_pipe(edit self, pipe: NodeId) { @by_pipe.put(pipe, Row {}) }
 
 pub fn Writers.add(edit self, pipe: NodeId, opener: Opener) {
-  claim fails == (old self).are_gone(pipe)
+  claim fails == (old self).is_sealed(pipe)
 
-  if @are_gone(pipe) { fail Refusal.pipe_ended }
-  @by_pipe.get_or_insert(pipe, Row {}).writers.put(opener, Writer {})
+  if @is_sealed(pipe) { fail Refusal.pipe_ended }
+  @by_pipe.at_to_edit(pipe).writers.put(opener, Writer {})
 }
 
 // The handle needn't be one of the pipe's writers.
-pub fn Writers.remove(edit self, pipe: NodeId, opener: Opener) {
-  edit row = @by_pipe.get_to_edit(pipe) else return
+pub fn Writers.remove(edit self, pipe: NodeId, opener: Opener, seals_if_last: Bool) {
+  if not @by_pipe.at(pipe).writers.has(opener) { return }
+  edit row = @by_pipe.at_to_edit(pipe)
   row.writers.remove(opener)
-  if row.writers.is_empty() { row.are_gone = true }
+  if seals_if_last and row.writers.is_empty() { row.is_sealed = true }
 }
 
 pub fn Writers.forget(edit self, pipe: NodeId) { @by_pipe.remove(pipe) }
