@@ -2,8 +2,8 @@
 import tasks
 import server/scenarios { checkpoint, close, send_sigterm, wait, write_bytes }
 import ./messages {
-  counted, le, message, qid, r_error, r_flush, r_read, r_version, r_write, t_attach, t_create,
-  t_flush, t_open, t_read, t_version, t_walk, t_write,
+  counted, le, message, qid, r_error, r_flush, r_read, r_version, r_write, r_wstat, t_attach,
+  t_create, t_flush, t_open, t_read, t_version, t_walk, t_write, t_wstat,
 }
 
 with scenarios
@@ -16,9 +16,9 @@ fn with_server(scenario: fn()) {
 fn send(client: Str, bytes: [u8]) -> List<u8> { write_bytes(client, bytes, 1s).bytes() }
 
 // Connects, with the root as fid 0.
-fn attach(client: Str, size: Int = 8192) {
+fn attach(client: Str, size: Int = 8192, user: Str = "ann") {
   expect send(client, t_version(size, "9P2000")) == r_version(size, "9P2000")
-  expect send(client, t_attach(1, 0, "ann")).get(4) == 105
+  expect send(client, t_attach(1, 0, user)).get(4) == 105
 }
 
 // Connects each client, with the same pipe open as fid 1.
@@ -308,6 +308,52 @@ test "a waiting read is answered empty once its pipe's last writer has gone" {
     expect send("p", t_open(1, 1, 1)) == r_error(1, "pipe has ended")
     expect send("p", t_open(1, 0, 0)).get(4) == 113
     expect send("p", t_read(1, 0, 100)).contains(counted("pipe"))
+  })
+}
+
+// Has "a" create a stream with no writer, on which "b" and "c" each have a read waiting as tag 7.
+// Each of them also has fid 2 on it, which isn't open.
+fn wait_on_a_new_queue() {
+  attach("a")
+  expect send("a", t_walk(1, 0, 1, [])).get(4) == 111
+  expect send("a", t_create(1, 1, "pipe", 0x0020_01B6, 0)).get(4) == 115
+  for client in ["b", "c"] {
+    attach(client, user: "bob")
+    expect send(client, t_walk(1, 0, 1, ["pipe"])).get(4) == 111
+    expect send(client, t_open(1, 1, 0)).get(4) == 113
+    expect send(client, t_read(7, 1, 100)).is_empty()
+  }
+
+  for client in ["a", "b", "c"] { expect send(client, t_walk(1, 0, 2, ["pipe"])).get(4) == 111 }
+}
+
+test "a wstat through a fid that isn't open ends a pipe, and wakes all of its readers" {
+  with_server(() => {
+    wait_on_a_new_queue()
+    expect send("a", t_read(7, 1, 100)).is_empty()
+    expect send("a", t_wstat(1, 2, 0x0028_01B6)) == r_wstat(1) + r_read(7, "")
+    for client in ["b", "c"] { expect send(client, []) == r_read(7, "") }
+    for how in [1, 2] {
+      expect send("b", t_open(1, 2, how)) == r_error(1, "pipe has ended")
+    }
+  })
+}
+
+test "when a wstat races a producer, the job is either refused or read before the end" {
+  with_server(() => {
+    wait_on_a_new_queue()
+    attach("p")
+    expect send("p", t_walk(1, 0, 1, ["pipe"])).get(4) == 111
+    clients = ["a", "p"]
+    produce = t_open(1, 1, 1) + t_write(2, 1, "job") + message(120, 3, le(4, 1))
+    requests = [t_wstat(1, 2, 0x0028_01B6), produce]
+    replies = simulate(only: [], () => tasks.map_index(2, i => send(clients[i], requests[i])))
+
+    was_refused = replies[1].starts_with(r_error(1, "pipe has ended"))
+    expect replies[0] == r_wstat(1)
+    expect replies[1].contains(r_write(2, 3)) == not was_refused
+    expect send("b", []) == r_read(7, if was_refused { "" } else { "job" })
+    expect send("c", []) == r_read(7, "")
   })
 }
 

@@ -61,3 +61,12 @@ pub fn t_write(tag: Int, fid: Int, bytes: [u8]) -> List<u8> {
 }
 
 pub fn r_write(tag: Int, count: Int) -> List<u8> { message(119, tag, le(4, count)) }
+
+// A wstat that changes just the mode.
+pub fn t_wstat(tag: Int, fid: Int, mode: Int) -> List<u8> {
+  numbers = List.filled(19, u8(0xFF)) + le(4, mode) + List.filled(16, u8(0xFF))
+  empty_names = le(8, 0)
+  message(126, tag, le(4, fid) + counted(counted(numbers + empty_names)))
+}
+
+pub fn r_wstat(tag: Int) -> List<u8> { message(127, tag) }

@@ -149,7 +149,8 @@ pub fn Node.set_attributes(edit self, change: StatChange, seen: Stat, user: Str)
   if change.mode is some(mode) and mode != seen.mode {
     if not may_change { fail Refusal.denied }
     @mode = mode | (seen.mode & pipe_bits)
-    if ((@mode ^ seen.mode) & ~changeable_bits) != 0 { fail Refusal.bad_mode }
+    allowed = if @kind() is :pipe { changeable_bits | ending_bit } else { changeable_bits }
+    if ((@mode ^ seen.mode) & ~allowed) != 0 { fail Refusal.bad_mode }
   }
 
   if change.modified_at is some(modified_at) and modified_at != seen.modified_at {

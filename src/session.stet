@@ -181,7 +181,7 @@ pub fn Session.answer(edit self, tag: Tag, request: Request) -> List<Response> {
     request is :open(fid, asked) and (old @handles).get(fid)?.node == id and how == asked
   }
 
-  claim before Tree.write_stat(_, id, change, _) {
+  claim before Tree.write_stat(_, _, id, change, _) {
     request is :write_stat(fid, asked) and (old @handles).get(fid)?.node == id and change == asked
   }
 
@@ -733,7 +733,7 @@ fn Session.stat(self, fid: Fid) -> Reply {
 fn Session.write_stat(self, fid: Fid, change: StatChange) -> Reply {
   Handle { node, user, .. } = @handle(fid)
   if change.name is not none or change.group is not none { check_memory(reserve: 0) }
-  shared_state.change(Shared, (tree, _) => tree.write_stat(node, change, user))
+  shared_state.change(Shared, (tree, tx) => tree.write_stat(edit tx, node, change, user))
   :write_stat
 }
 

@@ -706,9 +706,14 @@ test "a refused remove ends a pipe, and removing one ends it while it still has 
   expect ann.resume() == read_reply(1, "")
 }
 
-type Visit = open(Access, truncates: Bool) | clunk | new_version | reconnect
+type Visit =
+  | open(Access, truncates: Bool)
+  | clunk
+  | new_version
+  | reconnect
+  | set_mode(with_bit: Bool)
 
-test "a pipe ends just when it has had a writer and has none, if it has the bit" (
+test "a pipe with the bit ends just when it has no writer, once it's had one or a wstat added the bit" (
   has_bit: Bool,
   steps: [(Bool, Few, Visit); 16],
 ) {
@@ -717,7 +722,7 @@ test "a pipe ends just when it has had a writer and has none, if it has the bit"
   expect watcher.ask(:create(0, "pipe", mode, reading)) is :create(_, _)
   watcher.start(1, :read(0, 0, 1))
 
-  var opens = Map<(Bool, Few), Bool>(), had_writer = false, has_ended = false
+  var opens = Map<(Bool, Few), Bool>(), had_writer = false, has_ended = false, was_added = false
   for (is_bob, fid, step) in steps {
     edit session = sessions[Int(is_bob)]
     match (step, opens.has((is_bob, fid))) {
@@ -725,7 +730,7 @@ test "a pipe ends just when it has had a writer and has none, if it has the bit"
         is_writer = access is :write_only | :read_write
         session.reach(fid, "/pipe")
         reply = session.ask(:open(fid, OpenMode { access, truncates }))
-        if is_writer and has_ended {
+        if is_writer and (has_ended or was_added) {
           expect reply == :error(:pipe_ended)
           expect session.ask(:clunk(fid)) == :clunk
         } else {
@@ -747,10 +752,14 @@ test "a pipe ends just when it has had a writer and has none, if it has the bit"
         session = attached()
         opens.retain((key, _) => key.0 != is_bob)
       }
+      (:set_mode(with_bit), _) => {
+        expect watcher.set_mode(0, 0o777 | if with_bit { ending_bit } else { 0 }) == :write_stat
+        was_added = was_added or (with_bit and not has_bit)
+      }
       else => continue
     }
 
-    has_ended = has_bit and had_writer and not opens.values().has(true)
+    has_ended = (was_added or (has_bit and had_writer)) and not opens.values().has(true)
     expect watcher.can_resume() == has_ended
   }
 }
@@ -884,12 +893,136 @@ test "a pipe stays a pipe when its permissions change" {
   expect ann.entry(1).mode == (pipe_bit | bits | 0o600)
 }
 
-test "only a pipe can have a pipe's other bits, and a wstat can't add them" {
+test "only a pipe can have a pipe's other bits, and a wstat can only add the ending bit" {
   var (ann, _) = sharing_a_pipe()
   bits: u32 = each(0x0010_0000, 0x0008_0000, 0x0018_0000)
   kind = each(0, directory_bit, directory_bit | pipe_bit)
   expect ann.ask(:create(0, "a", kind | bits | 0o666, reading)) == :error(:bad_mode)
-  expect ann.ask(:write_stat(1, StatChange { mode: pipe_bit | bits | 0o666 })) == :error(:bad_mode)
+  expect ann.ask(:write_stat(1, StatChange { mode: pipe_bit | bits | 0o666 }))
+    == if bits == 0x0008_0000 { :write_stat } else { :error(:bad_mode) }
+}
+
+fn Session.set_mode(edit self, fid: Fid, mode: u32) -> Reply {
+  @ask(:write_stat(fid, StatChange { mode }))
+}
+
+// Returns ann's session, with a pipe that has never had a writer open to read as fid 1.
+fn reading_jobs(bits: u32) -> Session {
+  var ann = attached()
+  ann.reach(1, "/")
+  expect ann.ask(:create(1, "jobs", bits | 0o666, reading)) is :create(_, _)
+  ann
+}
+
+test "a queue that a wstat ends keeps its jobs for a worker that comes later" {
+  var a = reading_jobs(0x0030_0000), bobs = [attached("bob"), attached("bob")]
+  for index, job in ["job1", "job2"] {
+    bobs[index].open_path(1, "/jobs", writing)
+    bobs[index].put(1, job)
+    expect bobs[index].ask(:clunk(1)) == :clunk
+  }
+
+  expect a.set_mode(1, 0x0038_0000 | 0o666) == :write_stat
+  expect a.entry(1) is Stat { mode: 0x0038_01B6, length: 8, .. }
+  expect a.ask(:clunk(1)) == :clunk
+  a.open_path(1, "/", reading)
+  expect a.list(1) == "jobs"
+  bobs[0].open_path(1, "/jobs", reading)
+  for wanted in ["job1", "job2", "", ""] { expect bobs[0].get(1) == wanted }
+}
+
+test "one wstat can end a pipe, rename it and change its permissions" {
+  var a = reading_jobs(0x0030_0000)
+  change = StatChange { name: "done", mode: 0x0008_0000 | 0o644 }
+  expect a.ask(:write_stat(1, change)) == :write_stat
+  expect a.entry(1) is Stat { name: "done", mode: 0x0038_01A4, .. }
+  expect a.get(1) == ""
+}
+
+test "a wstat that's refused ends no pipe" {
+  var a = reading_jobs(0x0020_0000), b = attached("bob")
+  a.start(1, :read(1, 0, 100))
+  b.reach(1, "/jobs")
+  ending = StatChange { mode: 0x0028_0000 | 0o666 }
+  expect b.ask(:write_stat(1, ending)) == :error(:denied)
+  for (change, refusal) in [
+    (StatChange { ..ending, owner: "bob" }, Refusal.denied),
+    (StatChange { mode: 0x0038_0000 | 0o666 }, Refusal.bad_mode),
+    (StatChange { ..ending, name: ".." }, Refusal.bad_name),
+    (StatChange { ..ending, length: 1 }, Refusal.denied),
+    (StatChange { ..ending, group: "x".repeat(256) }, Refusal.bad_user),
+  ] {
+    expect a.ask(:write_stat(1, change)) == :error(refusal)
+  }
+
+  expect a.entry(1).mode == (0x0020_0000 | 0o666)
+  expect a.resume() is none
+  b.open_path(2, "/jobs", writing)
+  b.put(2, "x")
+  expect a.resume() == read_reply(1, "x")
+}
+
+test "repeating the ending bit doesn't end a pipe that's waiting for its first writer" {
+  var a = reading_jobs(0x0028_0000), b = attached("bob")
+  a.start(1, :read(1, 0, 100))
+  expect a.set_mode(1, 0x0028_0000 | 0o662) == :write_stat
+  expect a.resume() is none
+  b.open_path(1, "/jobs", writing)
+  b.put(1, "x")
+  expect b.ask(:clunk(1)) == :clunk
+  expect a.resume() == read_reply(1, "x")
+  expect a.get(1) == ""
+}
+
+test "a wstat can't give a plain file or a directory any of a pipe's bits" {
+  var a = attached()
+  mode = each(0o666, directory_bit | 0o777)
+  a.make(1, "/a", mode)
+  expect a.set_mode(1, mode | (u32(each(1..8)) << 19)) == :error(:bad_mode)
+  expect a.entry(1).mode == mode
+}
+
+test "a pipe's group may end it too, and leaving the bit out later doesn't undo that" {
+  var ann = reading_jobs(pipe_bit), bob = attached("bob")
+  expect ann.ask(:write_stat(1, StatChange { group: "bob" })) == :write_stat
+  bob.reach(1, "/jobs")
+  expect bob.set_mode(1, ending_bit | 0o666) == :write_stat
+  expect ann.set_mode(1, pipe_bit | 0o666) == :write_stat
+  expect ann.entry(1).mode == (pipe_bit | ending_bit | 0o666)
+  expect ann.get(1) == ""
+  expect bob.ask(:open(1, writing)) == :error(:pipe_ended)
+}
+
+test "a wstat shuts new writers out at once, but the end waits for those that the pipe has" {
+  var ann = reading_jobs(pipe_bit | each(0, messages_bit)), bob = attached("bob")
+  bob.open_path(1, "/jobs", each(writing, updating))
+  bob.put(1, pattern[..65_536])
+  bob.start(1, :write(1, 0, ['y']))
+  expect ann.set_mode(1, ending_bit | 0o666) == :write_stat
+  bob.reach(2, "/jobs")
+  expect bob.ask(:open(2, writing)) == :error(:pipe_ended)
+
+  expect bob.resume() is none
+  expect ann.get(1, count: 65_536) == pattern[..65_536]
+  expect bob.resume() == Response { tag: 1, reply: :write(1) }
+  expect ann.get(1) == "y"
+  for tag in 1..=2 { ann.start(Tag(tag), :read(1, 0, 100)) }
+  bob.put(1, "z")
+  expect ann.resume() == read_reply(1, "z")
+  expect ann.resume() is none
+  expect bob.ask(:clunk(1)) == :clunk
+  expect ann.resume() == read_reply(2, "")
+}
+
+test "a removed pipe can be given the ending bit until it's closed" {
+  var (ann, bob) = sharing_a_pipe()
+  ann.reach(2, "/pipe")
+  bob.put(1, "last")
+  expect bob.ask(:remove(1)) == :remove
+  expect ann.set_mode(2, ending_bit | 0o666) == :write_stat
+  for wanted in ["last", ""] { expect ann.get(1) == wanted }
+  expect ann.ask(:clunk(1)) == :clunk
+  expect ann.set_mode(2, ending_bit | 0o666) == :error(:removed)
 }
 
 type Use =
@@ -995,7 +1128,7 @@ type Action =
   | create(path: [ShortName; 2], is_nested: Bool, kind: NewFile, how: OpenMode)
   | read(offset: u64, count: u32)
   | write(offset: u64, size: Few)
-  | change(name: ShortName?, length: u64?)
+  | change(name: ShortName?, length: u64?, kind: NewFile?)
   | clunk
   | remove
 
@@ -1011,7 +1144,9 @@ fn Action.requests(self, fid: Fid) -> List<Request> {
     ]
     :read(offset, count) => [:read(fid, offset, count)]
     :write(offset, size) => [:write(fid, offset, List.filled(size, size))]
-    :change(name, length) => [:write_stat(fid, StatChange { name: name?.text(), length })]
+    :change(name, length, kind) => [
+      :write_stat(fid, StatChange { name: name?.text(), length, mode: kind?.mode }),
+    ]
     :clunk => [:clunk(fid)]
     :remove => [:remove(fid)]
   }

@@ -339,11 +339,12 @@ fn Tree.free_if_closed(edit self, id: NodeId) {
 }
 
 // If any part is refused, the draft is dropped, and so none of them happens.
-pub fn Tree.write_stat(edit self, id: NodeId, change: StatChange, user: Name) {
+pub fn Tree.write_stat(edit self, edit tx: Tx, id: NodeId, change: StatChange, user: Name) {
   claim if succeeds { @is_after_resize(old self, id, change.length) }
   claim @differs_only_at_and_parent(old self, id)
 
   seen = @stat(id)
+  had_ending_bit = @nodes.at(id).ends_with_writers()
   if change.name is some(name) and name != seen.name { @rename(id, file_name(name), user) }
   if change.length is some(length) and length != seen.length {
     node = @node(id)
@@ -353,6 +354,10 @@ pub fn Tree.write_stat(edit self, id: NodeId, change: StatChange, user: Name) {
   }
 
   @nodes.at_to_edit(id).set_attributes(change, seen, user)
+  if @nodes.at(id).ends_with_writers() and not had_ending_bit {
+    @writers.seal(id)
+    @wake_next(edit tx, id)
+  }
 }
 
 fn Tree.rename(edit self, id: NodeId, name: Name, user: Name) {

@@ -45,4 +45,6 @@ pub fn Writers.remove(edit self, pipe: NodeId, opener: Opener, seals_if_last: Bo
   if seals_if_last and row.writers.is_empty() { row.is_sealed = true }
 }
 
+pub fn Writers.seal(edit self, pipe: NodeId) { @by_pipe.at_to_edit(pipe).is_sealed = true }
+
 pub fn Writers.forget(edit self, pipe: NodeId) { @by_pipe.remove(pipe) }
