@@ -4,7 +4,7 @@ import sys
 
 sys.dont_write_bytecode = True
 from harness import NO_SPACE, PORT, creating, finish, in_batches, opening, refusal, running_server
-from ninep import IO_SIZE, PIPE, READ_ONLY, Client
+from ninep import ENDING, IO_SIZE, PIPE, READ_ONLY, Client
 
 LONG_NAME = "x" * 255
 
@@ -37,6 +37,7 @@ for growth in [renames, opens]:
     with running_server(STET_MEMORY="200M"):
         client, request = growth()
         filler, waiter = creating("filler"), creating("pipe", PIPE | 0o666)
+        worker = opening("pipe", READ_ONLY)
         offsets = range(0, 1 << 30, IO_SIZE)
         repeat_until_refused(filler, offsets, lambda at: filler.write(1, bytes(IO_SIZE), at))
 
@@ -48,6 +49,11 @@ for growth in [renames, opens]:
 
         # A read can still wait in line, and be flushed.
         waiter.wait(waiter.flush(waiter.read(1)))
+
+        # A pipe can still be ended.
+        last_read = worker.read(1)
+        finish(waiter, waiter.wstat(1, mode=ENDING | 0o666), waiter.clunk(1))
+        assert worker.wait(last_read) == b""
 
         # And room can still be made.
         finish(filler, filler.wstat(1, length=0), filler.write(1, b"x"))

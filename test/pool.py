@@ -77,6 +77,23 @@ def most_messages(name):
     assert read_to_end(worker) == [bytes(IO_SIZE)]
 
 
+def ended_with_the_most_writers_and_reads(name):
+    owner, fids = creating(name, JOBS & ~ENDING), range(2, 65_536)
+    in_batches(owner, fids, lambda n: [owner.walk(0, n, name), owner.open(n, WRITE_ONLY)])
+    worker = opening(name, READ_ONLY)
+    jobs = [bytes(IO_SIZE - 1), bytes(IO_SIZE), b"this one has to wait"]
+    writes = [owner.write(1, job) for job in jobs]
+    owner.wait(owner.wstat(1, "x" * 255, JOBS))
+    worker.wait(worker.walk(0, 2, "x" * 255))
+    assert refusal(worker, worker.open(2, WRITE_ONLY)) == "pipe has ended"
+
+    assert finish(worker, *[worker.read(1) for _ in jobs]) == jobs
+    reads = [worker.read(1) for _ in range(4095)] + [waiting_read(worker)]
+    finish(owner, *writes, owner.write(65_535, b"last"))
+    owner.close()
+    assert finish(worker, *reads) == [b"last"] + [b""] * 4095
+
+
 def stalled_worker_is_passed_over(name):
     p, a, b = creating(name, JOBS), with_large_file(opening(name), f"{name}.a"), opening(name)
     first = waiting_read(a)
@@ -156,6 +173,7 @@ with running_server():
         workers_take_turns,
         producers_and_workers_race,
         most_messages,
+        ended_with_the_most_writers_and_reads,
         stalled_worker_is_passed_over,
         stalled_with_the_most_reads,
         stalled_on_the_most_pipes,

@@ -10,7 +10,7 @@ from harness import PORT, names_in_root, running_server
 
 top = pathlib.Path(__file__).resolve().parent.parent
 examples = re.findall(r"```sh\n(.*?)```", (top / "README.md").read_text(), re.DOTALL)
-assert len(examples) == 2
+assert len(examples) == 3
 
 with running_server():
     for example in examples:
