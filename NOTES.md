@@ -16,7 +16,7 @@
 10. Each message that I write is read whole and once, in order, and is never split or joined to another.
 11. Unless it's removed, a pipe never ends while I have it open for writing, and no reader sees the end before everything that was written has been read.
 12. While I take my replies, no later call of the same kind on a pipe is served before mine, and a call that someone abandoned never holds mine up.
-13. Ending a pipe loses nothing that it holds.
+13. Ending a pipe without removing it loses nothing that it holds.
 14. A wstat that's refused ends no pipe.
 
 ## Other rules

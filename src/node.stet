@@ -143,6 +143,14 @@ pub fn Node.mark_modified(edit self, user: Name) {
 // Makes the parts of a change that are up to the owner. A field that repeats what `seen` has isn't
 // a change, since some clients send back a whole entry.
 pub fn Node.set_attributes(edit self, change: StatChange, seen: Stat, user: Str) {
+  claim identical(self, Node { ..old self, mode: @mode, modified_at: @modified_at, group: @group })
+
+  // The ending bit is added just when it's asked for, and only to a pipe. It's never taken away.
+  claim if succeeds and seen.mode == old @mode {
+    @ends_with_writers() == ((old self).ends_with_writers() or asks_for_ending_bit(change))
+      and (@kind() is :pipe or @ends_with_writers() == (old self).ends_with_writers())
+  }
+
   if change.owner is some(owner) and owner != seen.owner { fail Refusal.denied }
   is_owner = user == seen.owner and @id != root
   may_change = is_owner or is_in_group(user, seen.group)
@@ -162,6 +170,10 @@ pub fn Node.set_attributes(edit self, change: StatChange, seen: Stat, user: Str)
     if not is_owner { fail Refusal.denied }
     @group = Name.of(group) else fail Refusal.bad_user
   }
+}
+
+pub spec fn asks_for_ending_bit(change: StatChange) -> Bool {
+  change.mode is some(mode) and (mode & 0x0008_0000) != 0
 }
 
 // There's no list of users, so a group's one member is the user of the same name.

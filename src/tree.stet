@@ -6,7 +6,7 @@ import ./children { Children }
 import ./file_data { FileData }
 import ./line { Lines, Ticket }
 import ./listing { Page, fill_page }
-import ./node { Kind, Node, NodeId, file_name, nobody, now, root }
+import ./node { Kind, Node, NodeId, asks_for_ending_bit, file_name, nobody, now, root }
 import ./opens { ClientId, OpenFile, Opener, Opens }
 import ./pipe { Direction, Pipe, longest_message }
 import ./protocol {
@@ -41,6 +41,7 @@ pub type Tree {
 }
   // A new node never takes the place of another.
   claim every id: NodeId { id < @next_id or not @nodes.has(id) }
+  claim every id: NodeId { id < @next_id or not @writers.has_pipe(id) }
   // Only a pipe's reads and writes change what it holds.
   claim every pub method except [read_pipe, write_pipe] { @has_same_pipes(old self) }
   // A file's bytes are only changed by a write, an open or a wstat, each of which says how.
@@ -50,15 +51,21 @@ pub type Tree {
   // Only a create adds a node, and only a remove or a close takes one away.
   claim every pub method except [create] { @has_no_new_nodes(old self) }
   claim every pub method except [remove, close, release] { (old self).has_no_new_nodes(self) }
-  // A pipe keeps each writer until that handle is closed, and only ends when one is.
+  // A pipe keeps each writer until that handle is closed, and only ends then or by a wstat.
   claim every pub method except [close, release] { @keeps_writers(old self, but: none) }
-  claim every pub method except [close, release] {
+  claim every pub method except [close, release, write_stat] {
     every id: NodeId { not @writers.are_gone(id) or (old @writers).are_gone(id) }
   }
   // The end is final.
   claim every pub method {
     every id: NodeId {
       not (old @writers).are_gone(id) or @writers.are_gone(id) or not @nodes.has(id)
+    }
+  }
+  // So is the refusal of new writers.
+  claim every pub method {
+    every id: NodeId {
+      not (old @writers).is_sealed(id) or @writers.is_sealed(id) or not @nodes.has(id)
     }
   }
   // A later call gets a higher ticket.
@@ -237,6 +244,11 @@ pub fn Tree.open(edit self, id: NodeId, how: OpenMode, opener: Opener, user: Nam
 
   claim if succeeds { @counts_writer(id, how, opener) }
 
+  // A sealed pipe gets no new writer.
+  claim if (old self).pipe(id) is not none and (old @writers).is_sealed(id) {
+    fails or how.access is :read_only | :execute
+  }
+
   node = @linked_node(id)
   node.check_open_mode(how)
   node.check_permission(user, how.access.permissions)
@@ -343,6 +355,15 @@ pub fn Tree.write_stat(edit self, edit tx: Tx, id: NodeId, change: StatChange, u
   claim if succeeds { @is_after_resize(old self, id, change.length) }
   claim @differs_only_at_and_parent(old self, id)
 
+  // It seals a pipe just when it adds the ending bit to it. So one that's refused seals none.
+  spec adds_ending_bit =
+    asks_for_ending_bit(change) and (old @nodes).get(id)?.ends_with_writers() == false
+  claim if succeeds and adds_ending_bit {
+    @pipe(id) is not none and @writers.is_after_seal(old @writers, id)
+  } else {
+    identical(@writers, old @writers)
+  }
+
   seen = @stat(id)
   had_ending_bit = @nodes.at(id).ends_with_writers()
   if change.name is some(name) and name != seen.name { @rename(id, file_name(name), user) }
@@ -366,6 +387,7 @@ fn Tree.rename(edit self, id: NodeId, name: Name, user: Name) {
     and @has_same_files(old self, but: none)
   claim (old self).has_no_new_nodes(self)
   claim @differs_only_at_and_parent(old self, id)
+  claim @nodes.get(id)?.mode == (old @nodes).get(id)?.mode
 
   node = @linked_node(id)
   parent = node.parent
@@ -608,6 +630,7 @@ fn Tree.resize(edit self, id: NodeId, length: Size, user: Name) {
     and @has_same_pipes(old self)
   claim if succeeds { @is_after_resize(old self, id, u64(length)) }
   claim @differs_only_at(old self, id)
+  claim @nodes.get(id)?.mode == (old @nodes).get(id)?.mode
 
   @charge(length - @nodes.at(id).length())
   edit node = @nodes.at_to_edit(id)

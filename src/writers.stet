@@ -18,6 +18,8 @@ pub fn Writers.visit_tables(edit self, edit visitor: Visitor) {
   @by_pipe.visit_with_rows(edit visitor, (row, inner) => row.writers.visit(edit inner))
 }
 
+pub spec fn Writers.has_pipe(self, pipe: NodeId) -> Bool { @by_pipe.has(pipe) }
+
 pub spec fn Writers.has(self, pipe: NodeId, opener: Opener) -> Bool {
   @by_pipe.get(pipe) is some(row) and row.writers.has(opener)
 }
@@ -25,6 +27,9 @@ pub spec fn Writers.has(self, pipe: NodeId, opener: Opener) -> Bool {
 pub fn Writers.is_sealed(self, pipe: NodeId) -> Bool { @by_pipe.get(pipe)?.is_sealed == true }
 
 pub fn Writers.are_gone(self, pipe: NodeId) -> Bool {
+  // However it was sealed, a pipe doesn't end on a handle that has it open for writing.
+  claim if result { @by_pipe.get(pipe)?.writers.size() == 0 }
+
   @by_pipe.get(pipe) is some(row) and row.is_sealed and row.writers.is_empty()
 }
 
@@ -46,5 +51,14 @@ pub fn Writers.remove(edit self, pipe: NodeId, opener: Opener, seals_if_last: Bo
 }
 
 pub fn Writers.seal(edit self, pipe: NodeId) { @by_pipe.at_to_edit(pipe).is_sealed = true }
+
+// This pipe is sealed, and has ended unless it had a writer. No other has changed.
+pub spec fn Writers.is_after_seal(self, earlier: Writers, pipe: NodeId) -> Bool {
+  @is_sealed(pipe)
+    and earlier.by_pipe.get(pipe)?.writers.is_empty() == @are_gone(pipe)
+    and every other: NodeId {
+      other == pipe or identical(@by_pipe.get(other), earlier.by_pipe.get(other))
+    }
+}
 
 pub fn Writers.forget(edit self, pipe: NodeId) { @by_pipe.remove(pipe) }
