@@ -668,6 +668,32 @@ test "a stream takes a write that's too long to be a message" {
   ann.put(1, pattern[..65_537])
 }
 
+test "a message that's longer than its writer's iounit is refused, and doesn't jam the queue" {
+  var a = attached(message_size: 8192), b = attached("bob", 8192)
+  expect a.ask(:create(0, "jobs", 0x0038_0000 | 0o666, writing)) is :create(_, 8168)
+  b.open_path(1, "/jobs", reading)
+  expect a.ask(:write(0, 0, pattern[..8169])) == :error(:message_too_long)
+  expect a.entry(0).length == 0
+
+  a.put(0, pattern[..8168])
+  a.put(0, "next")
+  expect a.ask(:clunk(0)) == :clunk
+  expect b.get(1, count: 8168) == pattern[..8168]
+  for wanted in ["next", ""] { expect b.get(1, count: 8168) == wanted }
+}
+
+test "a full message pipe refuses such a write at once, and a stream or a file takes it" {
+  var a = attached(message_size: 8192)
+  a.make(1, "/jobs", 0x0030_0000 | 0o666)
+  for _ in 0..9 { a.put(1, pattern[..8168]) }
+  expect a.entry(1).length == 73_512
+  expect a.ask(:write(1, 0, pattern[..8169])) == :error(:message_too_long)
+  expect a.entry(1).length == 73_512
+
+  a.make(2, "/other", each(0, pipe_bit) | 0o666)
+  a.put(2, pattern[..8169])
+}
+
 test "a message pipe's threshold and quota count only the messages' bytes" {
   var (ann, bob) = sharing_a_pipe(messages_bit)
   ann.make(2, "/large")
