@@ -425,6 +425,16 @@ fn Session.perform(edit self, tag: Tag, request: Request) -> Reply? fails Refusa
 
   claim if fails or result is some(:error(_)) { has_changed_no_file() }
 
+  // A message only goes ahead, or waits to, if a read with this message size can take it whole.
+  claim before Session.begin(_, call) {
+    if call.transfer is :write(bytes, _) {
+      any Tree.check_write_size(tree) returned _ {
+        not tree.keeps_messages(call.pipe)
+          or bytes.size <= read_limit(u32.max_value(), old @message_size)
+      }
+    }
+  }
+
   // A change that grows the tree when memory is short would end the connection. A pipe call only
   // does that in `write_pipe`, which checks for itself.
   claim before shared_state.change(_, _) {

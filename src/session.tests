@@ -694,6 +694,38 @@ test "a full message pipe refuses such a write at once, and a stream or a file t
   a.put(2, pattern[..8169])
 }
 
+type Excess = Int where -2 <= it <= 2
+
+test "a message is accepted just when a worker with its writer's message size can read it" (
+  message_size: MessageSize,
+  excess: Excess,
+  worker_has_more: u8,
+  is_full: Bool,
+) {
+  var (filler, _) = sharing_a_pipe(messages_bit)
+  var producer = attached(message_size: u32(message_size))
+  var worker = attached("bob", u32(message_size + worker_has_more))
+  producer.reach(1, "/pipe")
+  :open(_, io_unit) = producer.ask(:open(1, writing)) else panic("the open was refused")
+  worker.open_path(1, "/pipe", reading)
+  if is_full { filler.put(1, pattern[..65_536]) }
+
+  job = pattern[..io_unit + excess]
+  var responses = producer.answer(1, :write(1, 0, job))
+  if excess > 0 {
+    expect responses == [Response { tag: 1, reply: :error(:message_too_long) }]
+    return
+  }
+
+  if is_full {
+    expect filler.get(1, count: 65_536).size == 65_536
+    responses.push(producer.resume() else panic("the write still waits"))
+  }
+
+  expect responses == [Response { tag: 1, reply: :write(u32(job.size)) }]
+  expect worker.get(1, count: u32.max_value()) == job
+}
+
 test "a message pipe's threshold and quota count only the messages' bytes" {
   var (ann, bob) = sharing_a_pipe(messages_bit)
   ann.make(2, "/large")

@@ -603,6 +603,8 @@ pub fn Tree.read_pipe(edit self, edit tx: Tx, id: NodeId, count: Size) -> List<u
   bytes
 }
 
+pub spec fn Tree.keeps_messages(self, id: NodeId) -> Bool { @pipe(id)?.keeps_messages == true }
+
 pub fn Tree.check_write_size(self, id: NodeId, size: Size) {
   claim fails == (@pipe(id)?.keeps_messages == true and size > 65_536)
 
