@@ -18,12 +18,13 @@
 12. While I take my replies, no later call of the same kind on a pipe is served before mine, and a call that someone abandoned never holds mine up.
 13. Ending a pipe without removing it loses nothing that it holds.
 14. A wstat that's refused ends no pipe.
+15. A message of mine that's accepted can be read by any worker whose message size is at least mine.
 
 ## Other rules
 - A client makes a pipe by setting 0x00200000 in Tcreate's permissions. It may add 0x00100000 for whole messages, and 0x00080000 for a pipe that ends with its writers. Those two are refused without the first. A wstat can add only 0x00080000, and only to a pipe. A mode that leaves one of the three out keeps it.
 - A pipe ends when it's removed. One that's created with 0x00080000 also ends, for good, when the last fid that was created or opened with OWRITE or ORDWR goes. One without that bit outlasts its writers.
 - Whoever may change a pipe's mode may end it, by a wstat that adds 0x00080000 through any fid, with or without other changes. From then on, opening it with OWRITE or ORDWR is refused with "pipe has ended". It ends as soon as no fid has it open for writing, even if none ever has. If the pipe already has the bit, repeating it is no change.
-- A message of more than 65,536 bytes is refused at once with "message too long", even if the pipe is full. A read that's too small for the oldest message gets the same error when its turn comes, and takes nothing.
+- A message that's longer than its writer's iounit is refused at once with "message too long", even if the pipe is full. A stream or a plain file takes such a write. A read that's too small for the oldest message gets the same error when its turn comes, and takes nothing.
 - A pipe's reads are served in the order that the server received them, across all connections, and so are its writes. A request counts as received when the server comes to it, after those ahead of it on its connection.
 - A connection that has stopped taking its replies delays the others by a second at most. Its calls are then passed over. They get their old places back once the reply that was held up has been sent, and the client has taken another 64 KiB or all that there is. The server may take 10 ms to notice that.
 - A connection has stopped taking its replies when one is held up and the client's system has accepted less than 64 KiB in 0.75 seconds. A system reports its progress in steps, so a client that takes a large backlog very slowly counts as stopped. One that's just fast enough keeps its turn, and the others wait until its next reply fits.

@@ -4,8 +4,6 @@ import ./protocol { Refusal }
 // A write is never split, so a pipe may hold up to one write more than this.
 pub const capacity = 64 << 10
 
-pub const longest_message = 64 << 10
-
 pub type Direction = reading | writing
 
 pub type Pipe {

@@ -435,6 +435,13 @@ fn Session.perform(edit self, tag: Tag, request: Request) -> Reply? fails Refusa
     }
   }
 
+  // No shorter message is refused for its length.
+  claim before Tree.check_write_size(_, _, size, longest_message) {
+    request is :write(_, _, bytes)
+      and size == bytes.size
+      and longest_message == read_limit(u32.max_value(), old @message_size)
+  }
+
   // A change that grows the tree when memory is short would end the connection. A pipe call only
   // does that in `write_pipe`, which checks for itself.
   claim before shared_state.change(_, _) {
@@ -585,7 +592,8 @@ fn Session.write(edit self, tag: Tag, fid: Fid, offset: u64, bytes: [u8]) -> Rep
   if access?.can_write != true { fail Refusal.wrong_access }
   if bytes.is_empty() { return :write(0) }
   if kind_of(node) is :pipe {
-    shared_state.read(Shared, tree => tree.check_write_size(node, bytes.size))
+    longest_message = @io_size()
+    shared_state.read(Shared, tree => tree.check_write_size(node, bytes.size, longest_message))
     return @begin(Call { tag, fid, pipe: node, transfer: :write(bytes, user) })
   }
 

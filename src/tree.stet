@@ -8,7 +8,7 @@ import ./line { Lines, Ticket }
 import ./listing { Page, fill_page }
 import ./node { Kind, Node, NodeId, asks_for_ending_bit, file_name, nobody, now, root }
 import ./opens { ClientId, OpenFile, Opener, Opens }
-import ./pipe { Direction, Pipe, longest_message }
+import ./pipe { Direction, Pipe }
 import ./protocol {
   Fid, Name, OpenMode, Qid, Refusal, Stat, StatChange, directory_bit, empty_stat_size, may_execute,
   may_write,
@@ -605,8 +605,8 @@ pub fn Tree.read_pipe(edit self, edit tx: Tx, id: NodeId, count: Size) -> List<u
 
 pub spec fn Tree.keeps_messages(self, id: NodeId) -> Bool { @pipe(id)?.keeps_messages == true }
 
-pub fn Tree.check_write_size(self, id: NodeId, size: Size) {
-  claim fails == (@pipe(id)?.keeps_messages == true and size > 65_536)
+pub fn Tree.check_write_size(self, id: NodeId, size: Size, longest_message: Size) {
+  claim fails == (@keeps_messages(id) and size > longest_message)
 
   if size > longest_message and @nodes.at(id).content is :pipe(pipe) and pipe.keeps_messages {
     fail Refusal.message_too_long
