@@ -1,7 +1,7 @@
 # Notes
 
 ## Open questions
-- **What should a wstat that adds the ending bit do while the pipe is open for writing?** The ticket says that the pipe has then ended, but rule 11 says that it can't have, and the ticket doesn't lift that rule. So the wstat succeeds and new writers are refused at once, but the fids that are open for writing carry on, with their waiting writes, and the pipe ends when the last of them goes. A producer that never leaves, or the caller's own ORDWR fid, therefore keeps the workers waiting. The other choices are to refuse that wstat, or to change rule 11 and cut the writers off.
+None.
 
 ## Rules that must always hold
 1. Once my flush is answered, I never get a reply to the request that I flushed.
@@ -23,7 +23,7 @@
 ## Other rules
 - A client makes a pipe by setting 0x00200000 in Tcreate's permissions. It may add 0x00100000 for whole messages, and 0x00080000 for a pipe that ends with its writers. Those two are refused without the first. A wstat can add only 0x00080000, and only to a pipe. A mode that leaves one of the three out keeps it.
 - A pipe ends when it's removed. One that's created with 0x00080000 also ends, for good, when the last fid that was created or opened with OWRITE or ORDWR goes. One without that bit outlasts its writers.
-- Whoever may change a pipe's mode may end it, by a wstat that adds 0x00080000 through any fid, with or without other changes. From then on, opening it with OWRITE or ORDWR is refused with "pipe has ended". It ends as soon as no fid has it open for writing, even if none ever has. If the pipe already has the bit, repeating it is no change.
+- Whoever may change a pipe's mode may end it, by a wstat that adds 0x00080000 through any fid, with or without other changes. From then on, opening it with OWRITE or ORDWR is refused with "pipe has ended". Fids that already have it open for writing carry on, with their waiting writes. It ends as soon as no fid has it open for writing, even if none ever has. If the pipe already has the bit, repeating it is no change.
 - A message that's longer than its writer's iounit is refused at once with "message too long", even if the pipe is full. A stream or a plain file takes such a write. A read that's too small for the oldest message gets the same error when its turn comes, and takes nothing.
 - A pipe's reads are served in the order that the server received them, across all connections, and so are its writes. A request counts as received when the server comes to it, after those ahead of it on its connection.
 - A connection that has stopped taking its replies delays the others by a second at most. Its calls are then passed over. They get their old places back once the reply that was held up has been sent, and the client has taken another 64 KiB or all that there is. The server may take 10 ms to notice that.
