@@ -1032,6 +1032,29 @@ test "repeating the ending bit doesn't end a pipe that's waiting for its first w
   expect a.get(1) == ""
 }
 
+test "a mode that leaves a pipe's mode as it is needs no permission" {
+  var a = reading_jobs(0x0028_0000), b = attached("bob")
+  a.start(1, :read(1, 0, 100))
+  b.reach(1, "/jobs")
+  expect b.ask(:write_stat(1, StatChange { name: "q", mode: 0o666 })) == :write_stat
+  expect b.set_mode(1, 0x0008_0000 | 0o666) == :write_stat
+  expect b.set_mode(1, 0x0020_0000 | 0o666) == :write_stat
+  expect a.entry(1) is Stat { name: "q", mode: 0x0028_01B6, .. }
+  expect a.resume() is none
+}
+
+test "adding the ending bit, or changing a pipe's permissions, does need permission" {
+  var a = reading_jobs(0x0030_0000), b = attached("bob")
+  a.start(1, :read(1, 0, 100))
+  b.reach(1, "/jobs")
+  expect b.set_mode(1, 0o666) == :write_stat
+  ending = StatChange { name: "s", mode: 0x0008_0000 | 0o666 }
+  expect b.ask(:write_stat(1, ending)) == :error(:denied)
+  expect b.set_mode(1, 0o644) == :error(:denied)
+  expect a.entry(1) is Stat { name: "jobs", mode: 0x0030_01B6, .. }
+  expect a.resume() is none
+}
+
 test "a wstat can't give a plain file or a directory any of a pipe's bits" {
   var a = attached()
   mode = each(0o666, directory_bit | 0o777)
