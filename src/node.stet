@@ -151,6 +151,12 @@ pub fn Node.set_attributes(edit self, change: StatChange, seen: Stat, user: Str)
       and (@kind() is :pipe or @ends_with_writers() == (old self).ends_with_writers())
   }
 
+  // Anyone may ask for what a node has already, and only its owner or its group may get more.
+  claim if asks_for_nothing_new(change, seen) { succeeds }
+  claim if succeeds and user != seen.owner and user != seen.group {
+    asks_for_nothing_new(change, seen) and identical(self, old self)
+  }
+
   if change.owner is some(owner) and owner != seen.owner { fail Refusal.denied }
   is_owner = user == seen.owner and @id != root
   may_change = is_owner or is_in_group(user, seen.group)
@@ -174,6 +180,16 @@ pub fn Node.set_attributes(edit self, change: StatChange, seen: Stat, user: Str)
 
 pub spec fn asks_for_ending_bit(change: StatChange) -> Bool {
   change.mode is some(mode) and (mode & 0x0008_0000) != 0
+}
+
+// A mode may leave out a pipe's three bits, and no others.
+spec fn asks_for_nothing_new(change: StatChange, seen: Stat) -> Bool {
+  mode = change.mode else seen.mode
+  (mode & ~seen.mode) == 0
+    and (seen.mode & ~mode & ~0x0038_0000) == 0
+    and (change.modified_at is none or change.modified_at == seen.modified_at)
+    and (change.owner is none or change.owner == seen.owner)
+    and (change.group is none or change.group == seen.group)
 }
 
 // There's no list of users, so a group's one member is the user of the same name.

@@ -1055,6 +1055,25 @@ test "adding the ending bit, or changing a pipe's permissions, does need permiss
   expect a.resume() is none
 }
 
+test "anyone may send just the wstats that would change nothing if the owner sent them" {
+  kind = each(0, directory_bit, pipe_bit | (u32(each(0..4)) << 19))
+  var ann = attached(), bob = attached("bob")
+  ann.make(1, "/a", kind | 0o644)
+  bob.reach(1, "/a")
+  before = ann.entry(1)
+  mode =
+    (kind & directory_bit) | (u32(each(0..8)) << 19) | each(0o644, 0o600, exclusive_bit | 0o644)
+  change = each(
+    StatChange { mode },
+    StatChange { mode, modified_at: before.modified_at, length: 0, owner: "ann", group: "none" },
+  )
+
+  reply = bob.ask(:write_stat(1, change))
+  expect ann.entry(1) == before
+  changes_nothing = ann.ask(:write_stat(1, change)) == :write_stat and ann.entry(1) == before
+  expect reply == if changes_nothing { :write_stat } else { :error(:denied) }
+}
+
 test "a wstat can't give a plain file or a directory any of a pipe's bits" {
   var a = attached()
   mode = each(0o666, directory_bit | 0o777)
