@@ -21,7 +21,7 @@ None.
 15. A message of mine that's accepted can be read by any worker whose message size is at least mine.
 
 ## Other rules
-- A client makes a pipe by setting 0x00200000 in Tcreate's permissions. It may add 0x00100000 for whole messages, and 0x00080000 for a pipe that ends with its writers. Those two are refused without the first. A wstat can add only 0x00080000, and only to a pipe. A mode that leaves one of the three out keeps it.
+- A client makes a pipe by setting 0x00200000 in Tcreate's permissions. It may add 0x00100000 for whole messages, and 0x00080000 for a pipe that ends with its writers. Those two are refused without the first. A wstat can add only 0x00080000, and only to a pipe. A mode that leaves one of the three out keeps it, and one that would leave the pipe's mode as it is needs no permission.
 - A pipe ends when it's removed. One that's created with 0x00080000 also ends, for good, when the last fid that was created or opened with OWRITE or ORDWR goes. One without that bit outlasts its writers.
 - Whoever may change a pipe's mode may end it, by a wstat that adds 0x00080000 through any fid, with or without other changes. From then on, opening it with OWRITE or ORDWR is refused with "pipe has ended". Fids that already have it open for writing carry on, with their waiting writes. It ends as soon as no fid has it open for writing, even if none ever has. If the pipe already has the bit, repeating it is no change.
 - A message that's longer than its writer's iounit is refused at once with "message too long", even if the pipe is full. A stream or a plain file takes such a write. A read that's too small for the oldest message gets the same error when its turn comes, and takes nothing.

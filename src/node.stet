@@ -160,9 +160,10 @@ pub fn Node.set_attributes(edit self, change: StatChange, seen: Stat, user: Str)
   if change.owner is some(owner) and owner != seen.owner { fail Refusal.denied }
   is_owner = user == seen.owner and @id != root
   may_change = is_owner or is_in_group(user, seen.group)
-  if change.mode is some(mode) and mode != seen.mode {
+  new_mode = (change.mode else seen.mode) | (seen.mode & pipe_bits)
+  if new_mode != seen.mode {
     if not may_change { fail Refusal.denied }
-    @mode = mode | (seen.mode & pipe_bits)
+    @mode = new_mode
     allowed = if @kind() is :pipe { changeable_bits | ending_bit } else { changeable_bits }
     if ((@mode ^ seen.mode) & ~allowed) != 0 { fail Refusal.bad_mode }
   }
