@@ -8,7 +8,7 @@ sys.dont_write_bytecode = True
 from harness import creating, finish, in_batches, running_server
 from ninep import IO_SIZE
 
-MIB = 1 << 20
+MIB, QUOTA = 1 << 20, 1 << 40
 ROUNDS = 10
 
 
@@ -45,11 +45,28 @@ def large_file():
     def measure(size):
         client = clients[size]
 
-        def write_and_cut():
-            client.wait(client.write(1, b"y" * 100, size))
+        def write_and_cut(data, gap=0):
+            client.wait(client.write(1, data, size + gap))
             client.wait(client.wstat(1, length=size))
 
-        return {"write 100 bytes and cut them off": seconds_for(500, write_and_cut)}
+        def cut_and_write(count):
+            client.wait(client.wstat(1, length=size - count))
+            client.wait(client.write(1, b"x" * count, size - count))
+
+        def pad_and_cut():
+            finish(client, client.wstat(1, length=size + IO_SIZE), client.wstat(1, length=size))
+
+        steps = {
+            "write 100 bytes and cut them off": lambda: write_and_cut(b"y" * 100),
+            "the same past a hole": lambda: write_and_cut(b"y" * 100, gap=IO_SIZE),
+            "cut off a byte and write it again": lambda: cut_and_write(1),
+            "the same for 64 KiB": lambda: cut_and_write(IO_SIZE),
+            "add a hole and cut it off": pad_and_cut,
+            "overwrite": lambda: client.wait(client.write(1, b"x" * 100, size // 2)),
+            "read": lambda: client.wait(client.read(1, size // 2, 100)),
+            "stat": lambda: client.wait(client.stat(1)),
+        }
+        return {work: seconds_for(500, step) for work, step in steps.items()}
 
     compare(measure, *clients)
     for size, client in clients.items():
@@ -57,7 +74,17 @@ def large_file():
         assert finish(client, client.read(1, size - 1), client.remove(1))[0] == b"x" + bytes(100)
 
 
-for check in [large_file]:
-    with running_server():
+def file_of_holes():
+    client = creating("holes")
+
+    def write_and_cut(size):
+        client.wait(client.write(1, b"y", size - 1))
+        client.wait(client.wstat(1, length=0))
+
+    compare(lambda size: {"cut": seconds_for(500, lambda: write_and_cut(size))}, MIB, QUOTA)
+
+
+for check in [large_file, file_of_holes]:
+    with running_server("--max-bytes", str(QUOTA)):
         print(check.__name__, flush=True)
         check()
