@@ -3,6 +3,9 @@ import shared_state { Table, Visitor }
 
 const block_size = 8 << 10
 
+// Going through this many of a file's blocks takes longer than looking one up by its index.
+const blocks_per_lookup = 32
+
 type Blocks = Table<Int, List<u8>>
 
 pub type FileData { pub readonly size: Size = 0, blocks: Blocks = Table() }
@@ -112,34 +115,30 @@ fn overwrite(edit block: List<u8>, from: Size, part: [u8]) {
 pub fn FileData.resize(edit self, size: Size) {
   claim @is_after_resize(old self, size)
 
-  if size < @size { cut_off(edit @blocks, size) }
+  if size < @size { cut_off(edit @blocks, size, @size) }
   @size = size
 }
 
 // A draft records each block that's cut off. slow/large_quota.py checks that this is enough.
 pub fn memory_to_truncate(size: Size) -> Size { size.ceil_div(block_size) * 128 }
 
-fn cut_off(edit blocks: Blocks, size: Size) {
+fn cut_off(edit blocks: Blocks, size: Size, end: Size) {
+  proved require every at: Size { at < end or stored_byte(blocks, at) == 0 }
   claim every at: Size {
     stored_byte(blocks, at) == if at < size { stored_byte(old blocks, at) } else { 0 }
   }
 
-  remove_from(edit blocks, size.ceil_div(block_size))
+  remove_between(edit blocks, size.ceil_div(block_size), end.ceil_div(block_size))
   if edit blocks.get_to_edit(size / block_size) is some(last) { last.truncate(size % block_size) }
 }
 
 // This would be a `retain`, but proofs can't see what a Table's does.
-fn remove_from(edit blocks: Blocks, first: Int) {
+fn remove_between(edit blocks: Blocks, first: Size, end: Size) {
   claim every index: Int {
-    blocks.get(index) == if index < first { (old blocks).get(index) } else { none }
+    blocks.get(index) == if first <= index < end { none } else { (old blocks).get(index) }
   }
 
-  dropped = blocks.keys_where((index, _) => index >= first)
-  prove every index in dropped { index >= first }
-  prove every index: Int {
-    if blocks.has(index) and index >= first { dropped.has(index) }
-  }
-
+  dropped = indexes_between(blocks, first, end)
   for done, index in dropped {
     invariant every other: Int {
       blocks.get(other) == if dropped[..done].has(other) { none } else { (old blocks).get(other) }
@@ -147,4 +146,23 @@ fn remove_from(edit blocks: Blocks, first: Int) {
 
     blocks.remove(index)
   }
+}
+
+// A short cut mustn't go through all of a large file's blocks, nor a long one through its holes.
+fn indexes_between(blocks: Blocks, first: Size, end: Size) -> List<Int> {
+  claim every index in result { first <= index < end }
+  claim every index in first..end {
+    if blocks.has(index) { result.has(index) }
+  }
+
+  if end - first > blocks.size() / blocks_per_lookup {
+    return blocks.keys_where((index, _) => first <= index < end)
+  }
+
+  var found = List<Int>()
+  for index in first..end {
+    if blocks.has(index) { found.push(index) }
+  }
+
+  found
 }

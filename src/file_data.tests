@@ -32,3 +32,22 @@ test "a file agrees with a plain list of bytes" (steps: [Step; 8]) {
     expect file.read(0, model.size + 1) == model
   }
 }
+
+type Block = Int where 0 <= it < 256
+
+test "no cut leaves bytes behind, however few of the file's blocks it takes" (holes: [Block; 8]) {
+  var file = FileData()
+  for block in 0..256 {
+    if not holes.has(block) { file.write(block * block_size, [1, 2]) }
+  }
+
+  size = (256 - each(1..=12)) * block_size + each(0, 1)
+  file.resize(size)
+  file.resize(256 * block_size)
+  for block in 0..256 {
+    for index, byte in file.read(u64(block * block_size), 2) {
+      is_kept = block * block_size + index < size and not holes.has(block)
+      expect byte == if is_kept { index + 1 } else { 0 }
+    }
+  }
+}
