@@ -41,6 +41,13 @@ def opening(name, how=READ_WRITE):
     return client
 
 
+def waiting_read(client, fid=1):
+    """Returns once the server has received the read."""
+    tag = client.read(fid)
+    client.wait(client.stat(fid))
+    return tag
+
+
 def names_in_root():
     client, names, offset = Client(PORT), [], 0
     client.wait(client.open(0, READ_ONLY))

@@ -8,16 +8,10 @@ from concurrent.futures import ThreadPoolExecutor
 
 sys.dont_write_bytecode = True
 from harness import PORT, creating, finish, in_batches, opening, refusal, running_server
+from harness import waiting_read
 from ninep import ENDING, IO_SIZE, MESSAGES, PIPE, READ_ONLY, WRITE_ONLY, Client, entries
 
 JOBS = PIPE | MESSAGES | ENDING | 0o666
-
-
-def waiting_read(client, fid=1):
-    """Returns once the server has received the read."""
-    tag = client.read(fid)
-    client.wait(client.stat(fid))
-    return tag
 
 
 def length_of(client):
@@ -142,6 +136,17 @@ def stalled_on_the_most_pipes(name):
     assert finish(a, *passed_over) == [b"y"] * 4096
 
 
+def one_read_on_each_of_the_most_pipes(name):
+    a, b, fids = Client(PORT, "ann"), Client(PORT, "bob"), range(1, 4097)
+    in_batches(a, fids, lambda n: [a.walk(0, n), a.create(n, f"{name}{n}", JOBS & ~ENDING)])
+    reads = [a.read(n) for n in fids]
+    a.wait(a.flush(reads[0]))
+    for n, event in [(1, b"x"), (4096, b"y")]:
+        finish(b, b.walk(0, n, f"{name}{n}"), b.open(n), b.write(n, event))
+    assert a.wait(reads[-1]) == b"y"
+    assert length_of(a) == 1 and a.replies == {}
+
+
 def slow_worker_keeps_its_turn(name):
     p, a, b = creating(name, JOBS), with_large_file(opening(name), f"{name}.a"), opening(name)
     first, second = waiting_read(a), waiting_read(b)
@@ -177,6 +182,7 @@ with running_server():
         stalled_worker_is_passed_over,
         stalled_with_the_most_reads,
         stalled_on_the_most_pipes,
+        one_read_on_each_of_the_most_pipes,
         slow_worker_keeps_its_turn,
         half_closed_worker_holds_nobody_up,
     ]:

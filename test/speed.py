@@ -1,15 +1,18 @@
 #!/usr/bin/env python3
 """Checks that the built server's requests take at most twice as long when it holds much more."""
+import random
 import statistics
 import sys
 import time
 
 sys.dont_write_bytecode = True
-from harness import creating, finish, in_batches, running_server
-from ninep import IO_SIZE
+from harness import PORT, creating, finish, in_batches, running_server
+from ninep import IO_SIZE, MESSAGES, PIPE, Client
 
 MIB, QUOTA = 1 << 20, 1 << 40
 ROUNDS = 10
+QUEUE, JOB = PIPE | MESSAGES | 0o666, b"j" * 100
+PIPES = range(10, 10 + 4096)  # These are their fids, and their names.
 
 
 def seconds_for(count, step):
@@ -84,7 +87,57 @@ def file_of_holes():
     compare(lambda size: {"cut": seconds_for(500, lambda: write_and_cut(size))}, MIB, QUOTA)
 
 
-for check in [large_file, file_of_holes]:
+def creating_pipes():
+    client = Client(PORT)
+    in_batches(client, PIPES, lambda n: [client.walk(0, n), client.create(n, f"{n}", QUEUE)])
+    return client
+
+
+def opening_pipes():
+    client = Client(PORT)
+    in_batches(client, PIPES, lambda n: [client.walk(0, n, f"{n}"), client.open(n)])
+    return client
+
+
+def reads_on_quiet_pipes():
+    creating_pipes().close()
+    creating("file").close()
+
+    def measure(count):
+        client = opening_pipes()
+        for fid in PIPES[:count]:
+            client.read(fid)
+        finish(client, client.walk(0, 1, "file"), client.open(1))
+        seconds = seconds_for(1000, lambda: client.wait(client.write(1, JOB)))
+        client.close()
+        return {"write to a file": seconds}
+
+    compare(measure, 0, 4096)
+
+
+def watching_many_pipes():
+    writer, choices = creating_pipes(), random.Random(1)
+
+    def measure(count):
+        watcher, fids = opening_pipes(), PIPES[:count]
+        reads = {fid: watcher.read(fid) for fid in fids}
+        watcher.wait(watcher.stat(0))
+
+        def event():
+            fid = choices.choice(fids)
+            writer.wait(writer.write(fid, JOB))
+            assert watcher.wait(reads[fid]) == JOB
+            reads[fid] = watcher.read(fid)
+
+        seconds = seconds_for(1000, event)
+        in_batches(watcher, fids, lambda fid: [watcher.flush(reads[fid])])
+        watcher.close()
+        return {"an event": seconds}
+
+    compare(measure, 16, 4096)
+
+
+for check in [large_file, file_of_holes, reads_on_quiet_pipes, watching_many_pipes]:
     with running_server("--max-bytes", str(QUOTA)):
         print(check.__name__, flush=True)
         check()
