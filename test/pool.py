@@ -39,6 +39,20 @@ def workers_take_turns(name):
     assert [worker.wait(tag) for worker, tag in zip(workers, tags)] == [b""] * 4
 
 
+def workers_with_the_most_reads_take_turns(name):
+    producer = creating(name, JOBS & ~ENDING)
+    workers = [opening(name, READ_ONLY) for _ in range(4)]
+    turns = [[waiting_read(worker) for worker in workers] for _ in range(4096)]
+    for start in range(0, 8192, 16):
+        finish(producer, *[producer.write(1, b"%d" % n) for n in range(start, start + 16)])
+    finish(producer, producer.clunk(1), producer.walk(0, 1, name), producer.wstat(1, mode=JOBS))
+
+    for k, worker in enumerate(workers):
+        wanted = [b"%d" % n for n in range(k, 8192, 4)] + [b""] * 2048
+        for tags, job in zip(turns, wanted, strict=True):
+            assert worker.wait(tags[k]) == job and worker.replies == {}, "out of order"
+
+
 def producers_and_workers_race(name):
     def job(source, n):
         return bytes([source]) + n.to_bytes(2, "big") * (1 + n * 7919 % 5000)
@@ -176,6 +190,7 @@ def half_closed_worker_holds_nobody_up(name):
 with running_server():
     for check in [
         workers_take_turns,
+        workers_with_the_most_reads_take_turns,
         producers_and_workers_race,
         most_messages,
         ended_with_the_most_writers_and_reads,

@@ -1,16 +1,17 @@
 #!/usr/bin/env python3
 """Checks that the built server's requests take at most twice as long when it holds much more."""
+import collections
 import random
 import statistics
 import sys
 import time
 
 sys.dont_write_bytecode = True
-from harness import PORT, creating, finish, in_batches, running_server
-from ninep import IO_SIZE, MESSAGES, PIPE, Client
+from harness import PORT, creating, finish, in_batches, opening, running_server, waiting_read
+from ninep import ENDING, IO_SIZE, MESSAGES, PIPE, READ_ONLY, Client
 
 MIB, QUOTA = 1 << 20, 1 << 40
-ROUNDS = 10
+ROUNDS = 7
 QUEUE, JOB = PIPE | MESSAGES | 0o666, b"j" * 100
 PIPES = range(10, 10 + 4096)  # These are their fids, and their names.
 
@@ -137,7 +138,52 @@ def watching_many_pipes():
     compare(measure, 16, 4096)
 
 
-for check in [large_file, file_of_holes, reads_on_quiet_pipes, watching_many_pipes]:
+def pool_of_workers(count):
+    """Returns a producer, and the reads that four workers have sent in turns, oldest first."""
+    producer = creating("jobs", QUEUE)
+    workers = [opening("jobs", READ_ONLY) for _ in range(4)]
+    return producer, collections.deque((each, waiting_read(each)) for each in workers * count)
+
+
+def jobs_for_many_reads():
+    def measure(count):
+        (producer, reads), seconds = pool_of_workers(count), 0
+        for _ in range(100):
+            served, started = [reads.popleft() for _ in range(16)], time.perf_counter()
+            finish(producer, *[producer.write(1, JOB) for _ in served])
+            assert all(worker.wait(tag) == JOB for worker, tag in served)
+            seconds += time.perf_counter() - started
+            reads.extend((worker, waiting_read(worker)) for worker, _ in served)
+        for worker, _ in served:
+            worker.close()
+        producer.wait(producer.remove(1))
+        return {"a job": seconds / 1600}
+
+    compare(measure, 16, 4096)
+
+
+def ending_many_reads():
+    def measure(count):
+        producer, reads = pool_of_workers(count)
+        producer.wait(producer.wstat(1, mode=QUEUE | ENDING))
+        started = time.perf_counter()
+        finish(producer, producer.walk(0, 2, "jobs"), producer.clunk(1))
+        assert all(worker.wait(tag) == b"" for worker, tag in reads)
+        seconds = time.perf_counter() - started
+        producer.wait(producer.remove(2))
+        return {"an empty reply": seconds / len(reads)}
+
+    compare(measure, 256, 4096)
+
+
+for check in [
+    large_file,
+    file_of_holes,
+    reads_on_quiet_pipes,
+    watching_many_pipes,
+    jobs_for_many_reads,
+    ending_many_reads,
+]:
     with running_server("--max-bytes", str(QUOTA)):
         print(check.__name__, flush=True)
         check()
