@@ -176,6 +176,67 @@ def ending_many_reads():
     compare(measure, 256, 4096)
 
 
+def times_of_other_requests(client):
+    """Fid 1 is a file, fid 2 is a pipe with no call waiting, and others may wait on PIPES."""
+
+    def open_and_clunk(name):
+        finish(client, client.walk(0, 3, name), client.open(3), client.clunk(3))
+
+    steps = {
+        "stat": lambda: client.wait(client.stat(1)),
+        "write and read a file": lambda: finish(client, client.write(1, JOB), client.read(1)),
+        "open and clunk a file": lambda: open_and_clunk("file"),
+        "open and clunk a pipe that has calls": lambda: open_and_clunk(f"{PIPES[0]}"),
+        "flush nothing": lambda: client.wait(client.flush(0xFFFF)),
+        "wait and flush": lambda: client.wait(client.flush(client.read(2))),
+        "write and read a pipe": lambda: finish(client, client.write(2, JOB), client.read(2)),
+        "wait and be answered": lambda: finish(client, client.read(2), client.write(2, JOB)),
+    }
+    return {work: seconds_for(300, step) for work, step in steps.items()}
+
+
+def requests_beside_waiting_calls():
+    owner = creating_pipes()
+    finish(owner, owner.walk(0, 1), owner.create(1, "file"))
+    finish(owner, owner.walk(0, 2), owner.create(2, "pipe", QUEUE))
+
+    def measure(count, start_call):
+        client = opening_pipes()
+        for fid, name in [(1, "file"), (2, "pipe")]:
+            finish(client, client.walk(0, fid, name), client.open(fid))
+        for fid in PIPES[:count]:
+            start_call(client, fid)
+        client.wait(client.stat(0))
+        times = times_of_other_requests(client)
+        assert client.replies == {}, "a call didn't wait"
+        client.close()
+        return times
+
+    def compare_beside(calls, start_call):
+        print(f" {calls}")
+        compare(lambda count: measure(count, start_call), 16, 4095)
+
+    compare_beside("reads of many pipes", lambda client, fid: client.read(fid))
+    compare_beside("reads of one pipe", lambda client, _: client.read(PIPES[0]))
+    owner.wait(owner.write(PIPES[0], bytes(IO_SIZE)))
+    compare_beside("writes to one pipe", lambda client, _: client.write(PIPES[0], JOB))
+
+
+def many_pipes_ready_at_once():
+    client = creating_pipes()
+
+    def measure(count):
+        fids = PIPES[:count]
+
+        def burst():
+            reads = [client.read(fid) for fid in fids]
+            finish(client, *[client.write(fid, JOB) for fid in fids], *reads)
+
+        return {"an event": seconds_for(4096 // count, burst) / count}
+
+    compare(measure, 64, 4096)
+
+
 for check in [
     large_file,
     file_of_holes,
@@ -183,6 +244,8 @@ for check in [
     watching_many_pipes,
     jobs_for_many_reads,
     ending_many_reads,
+    requests_beside_waiting_calls,
+    many_pipes_ready_at_once,
 ]:
     with running_server("--max-bytes", str(QUOTA)):
         print(check.__name__, flush=True)
