@@ -2,10 +2,13 @@
 //
 // A call that has to wait takes a ticket, and stays with its connection. A line has only each
 // client's oldest ticket, so its length doesn't depend on how many calls a client has waiting.
+import ./node { NodeId }
 import ./opens { ClientId }
 import ./pipe { Direction }
 
 pub type Ticket = Int  // A later call has a higher one.
+
+pub data LineId { pipe: NodeId, direction: Direction }
 
 pub data Place { client: ClientId, ticket: Ticket }
 
@@ -15,11 +18,11 @@ pub type Line { pub readonly places: List<Place> = [] }
     every j in i..@places.size { @places[i].ticket <= @places[j].ticket }
   }
 
-pub fn Line.first(self) -> ClientId? {
+pub fn Line.first(self) -> Place? {
   claim (result is none) == @places.is_empty()
-  claim if result is some(client) { @has_nobody_ahead_of(client) }
+  claim if result is some(place) { @has_nobody_ahead_of(place.client) }
 
-  @places.first()?.client
+  @places.first()
 }
 
 // Nobody is waiting, or else no ticket is older than this client's.

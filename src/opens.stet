@@ -49,6 +49,8 @@ pub fn Opens.remove(edit self, opener: Opener) -> OpenFile? {
 
 pub fn Opens.has(self, node: NodeId) -> Bool { @by_node.has(node) }
 
+pub fn Opens.has_client(self, client: ClientId) -> Bool { @by_client.has(client) }
+
 pub fn Opens.fids_of(self, client: ClientId) -> List<Fid> { @by_client.get(client)?.keys() else [] }
 
 pub fn Opens.is_open_by(self, node: NodeId, client: ClientId) -> Bool {

@@ -2,7 +2,7 @@
 import shared_state
 import tasks
 import server/config
-import ./line { Ticket }
+import ./line { LineId, Ticket }
 import ./listing { Listing }
 import ./node { Kind, NodeId, root }
 import ./opens { ClientId, Opener }
@@ -267,7 +267,7 @@ pub fn Session.resume(edit self) -> Response? {
 
   // The call that's tried is one whose turn has come, so a write never goes into a full pipe.
   claim before complete(call) {
-    any Tree.find_ready_call(tree, _, _) returned _ {
+    any Tree.find_ready_line(tree, _) returned _ {
       tree.is_turn_of(old @client.id, call.pipe, call.direction())
     }
   }
@@ -275,9 +275,7 @@ pub fn Session.resume(edit self) -> Response? {
   // If any call's turn has come, one is answered.
   claim if result is none {
     read_pipe returned none
-      or any Tree.find_ready_call(_, client, calls) returned none {
-        client == @client.id and calls == @waiting.calls
-      }
+      or any Tree.find_ready_line(_, client) returned none { client == @client.id }
   }
 
   // Whatever is taken from a pipe is in the reply to a call that asked that pipe for it.
@@ -319,7 +317,8 @@ pub fn Session.resume(edit self) -> Response? {
     (read_pipe failed _ or write_pipe failed _) and has_changed_no_file()
   }
 
-  call = @waiting.calls[try @find_ready_call()]
+  call = @waiting.oldest_in(try @find_ready_line())
+    else panic("a client only has a place in a line where it has a call")
   response = Response { tag: call.tag, reply: try complete(call) }
   pipe = call.pipe
   @waiting.remove(response.tag)
@@ -328,11 +327,11 @@ pub fn Session.resume(edit self) -> Response? {
 }
 
 pub fn Session.can_resume(self) -> Bool {
-  claim any Tree.find_ready_call(_, client, calls) returned found {
-    client == @client.id and calls == @waiting.calls and result == (found is not none)
+  claim any Tree.find_ready_line(_, client) returned found {
+    client == @client.id and result == (found is not none)
   }
 
-  @find_ready_call() is not none
+  @find_ready_line() is not none
 }
 
 // This is woken whenever `can_resume` may have become true.
@@ -368,9 +367,9 @@ pub fn Session.mark_left(edit self) {
   leave_lines(@client.id)
 }
 
-fn Session.find_ready_call(self) -> Int? {
-  (client, calls) = (@client.id, @waiting.calls[..])
-  shared_state.read(Shared, tree => tree.find_ready_call(client, calls))
+fn Session.find_ready_line(self) -> LineId? {
+  client = @client.id
+  shared_state.read(Shared, tree => tree.find_ready_line(client))
 }
 
 // This has to follow every change in the calls that wait on `pipe`.
@@ -383,8 +382,8 @@ fn Session.update_places(self, pipe: NodeId) {
   set_places(
     pipe,
     @client.id,
-    @waiting.oldest_ticket(pipe, :reading),
-    @waiting.oldest_ticket(pipe, :writing),
+    @waiting.oldest_in(LineId { pipe, direction: :reading })?.ticket,
+    @waiting.oldest_in(LineId { pipe, direction: :writing })?.ticket,
   )
 }
 

@@ -4,7 +4,7 @@ import shared_state { SharedState, Table, Tx, Visitor }
 import tasks
 import ./children { Children }
 import ./file_data { FileData }
-import ./line { Lines, Ticket }
+import ./line { LineId, Lines, Ticket }
 import ./listing { Page, fill_page }
 import ./node { Kind, Node, NodeId, asks_for_ending_bit, file_name, nobody, now, root }
 import ./opens { ClientId, OpenFile, Opener, Opens }
@@ -13,7 +13,7 @@ import ./protocol {
   Fid, Name, OpenMode, Qid, Refusal, Stat, StatChange, directory_bit, empty_stat_size, may_execute,
   may_write,
 }
-import ./waiting { Call }
+import ./turns { Turn, Turns }
 import ./writers { Writers }
 
 pub shared port Shared = SharedState<Tree>
@@ -34,6 +34,7 @@ pub type Tree {
 
   // A pipe has its row from the start, since a change can't add one when memory is short.
   lines: Table<NodeId, Lines> = Table(),
+  turns: Turns = Turns(),
   next_ticket: Ticket = 0,
   next_id: NodeId = root + 1,
   next_client: ClientId = 0,
@@ -130,6 +131,7 @@ fn Tree.visit_tables(edit self, edit visitor: Visitor) {
   @opens.visit_tables(edit visitor)
   @writers.visit_tables(edit visitor)
   @lines.visit(edit visitor)
+  @turns.visit_tables(edit visitor)
 }
 
 pub fn new(quota: Quota) -> SharedState<Tree> {
@@ -264,7 +266,11 @@ pub fn Tree.open(edit self, id: NodeId, how: OpenMode, opener: Opener, user: Nam
 }
 
 fn Tree.add_open(edit self, id: NodeId, how: OpenMode, opener: Opener, user: Name) {
-  if how.access.can_write and @kind(id) is :pipe { @writers.add(id, opener) }
+  if @kind(id) is :pipe {
+    if how.access.can_write { @writers.add(id, opener) }
+    @turns.add_client(opener.client)
+  }
+
   @opens.add(opener, OpenFile { node: id, user, removes_on_close: how.removes_on_close })
 }
 
@@ -296,13 +302,14 @@ pub fn Tree.release(edit self, edit tx: Tx, opener: Opener) {
   file = @opens.remove(opener) else return
   if @kind(file.node) is :pipe { @leave_pipe(edit tx, file.node, opener) }
   if @nodes.at(file.node).is_removed { @free_if_closed(file.node) }
+  if not @opens.has_client(opener.client) { @turns.forget(opener.client) }
 }
 
 // A client's places go with its last handle, so none is left behind however its connection ends.
 fn Tree.leave_pipe(edit self, edit tx: Tx, id: NodeId, opener: Opener) {
   @writers.remove(id, opener, seals_if_last: @nodes.at(id).ends_with_writers())
   if @opens.is_open_by(id, opener.client) {
-    @wake_next(edit tx, id)
+    @update_turns(edit tx, id)
   } else {
     @set_places(edit tx, id, opener.client, none, none)
   }
@@ -335,7 +342,7 @@ fn Tree.unlink(edit self, edit tx: Tx, id: NodeId, user: Name) {
   parent = node.parent
   @names.remove((parent, node.name))
   @nodes.at_to_edit(parent).remove_child(id, user)
-  if @kind(id) is :pipe { @wake_next(edit tx, id) }
+  if @kind(id) is :pipe { @update_turns(edit tx, id) }
   @free_if_closed(id)
 }
 
@@ -377,7 +384,7 @@ pub fn Tree.write_stat(edit self, edit tx: Tx, id: NodeId, change: StatChange, u
   @nodes.at_to_edit(id).set_attributes(change, seen, user)
   if @nodes.at(id).ends_with_writers() and not had_ending_bit {
     @writers.seal(id)
-    @wake_next(edit tx, id)
+    @update_turns(edit tx, id)
   }
 }
 
@@ -545,10 +552,18 @@ pub fn Tree.set_places(
   to_read: Ticket?,
   to_write: Ticket?,
 ) {
+  // Whoever was first may not be afterwards.
+  for direction in Direction.all {
+    if @lines.at(id).of(direction).first() is some(first) {
+      turn = Turn { ticket: first.ticket, line: LineId { pipe: id, direction } }
+      @turns.set(first.client, turn, has_come: false)
+    }
+  }
+
   edit lines = @lines.at_to_edit(id)
   lines.reads.set_place(client, to_read)
   lines.writes.set_place(client, to_write)
-  @wake_next(edit tx, id)
+  @update_turns(edit tx, id)
 }
 
 pub fn Tree.pipes_awaited_by(self, client: ClientId) -> Set<NodeId> {
@@ -566,28 +581,27 @@ pub fn Tree.is_turn_of(self, client: ClientId, id: NodeId, direction: Direction)
     or not @is_pipe_ready(id, direction)
     or @lines.at(id).of(direction).places.any(place => place.client != client)
 
-  @is_pipe_ready(id, direction) and (@lines.at(id).of(direction).first() else client) == client
+  @is_pipe_ready(id, direction)
+    and (@lines.at(id).of(direction).first()?.client else client) == client
 }
 
-fn Tree.wake_next(self, edit tx: Tx, id: NodeId) {
+// This has to follow every change in a pipe's lines, or in whether it's ready.
+fn Tree.update_turns(edit self, edit tx: Tx, id: NodeId) {
   for direction in Direction.all {
-    if @lines.at(id).of(direction).first() is some(client) and @is_pipe_ready(id, direction) {
-      tx.wake_all(turn_came_for(client))
-    }
+    first = @lines.at(id).of(direction).first() else continue
+    turn = Turn { ticket: first.ticket, line: LineId { pipe: id, direction } }
+    has_come = @is_pipe_ready(id, direction)
+    @turns.set(first.client, turn, has_come)
+    if has_come { tx.wake_all(turn_came_for(first.client)) }
   }
 }
 
-pub fn Tree.find_ready_call(self, client: ClientId, calls: [Call]) -> Int? {
-  // It passes over just the calls that have to wait, so they hold up no other.
-  claim if result is some(at) {
-    0 <= at < calls.size and @is_turn_of(client, calls[at].pipe, calls[at].direction())
-  }
+// Of the lines in which a client's turn has come, returns the one that has its oldest call.
+pub fn Tree.find_ready_line(self, client: ClientId) -> LineId? {
+  claim if result is some(line) { @is_turn_of(client, line.pipe, line.direction) }
 
-  claim every call in calls[..result else calls.size] {
-    not @is_turn_of(client, call.pipe, call.direction())
-  }
-
-  calls.find_where(call => @is_turn_of(client, call.pipe, call.direction()))
+  @turns.of(client)
+    .first_where(turn => @is_turn_of(client, turn.line.pipe, turn.line.direction))?.line
 }
 
 // Returns none if the read has to wait.
@@ -599,7 +613,7 @@ pub fn Tree.read_pipe(edit self, edit tx: Tx, id: NodeId, count: Size) -> List<u
   :pipe(pipe) = edit @nodes.at_to_edit(id).content else panic("the node is a pipe")
   bytes = pipe.read(count)
   @used_bytes -= bytes.size
-  @wake_next(edit tx, id)
+  @update_turns(edit tx, id)
   bytes
 }
 
@@ -623,7 +637,7 @@ pub fn Tree.write_pipe(edit self, edit tx: Tx, id: NodeId, bytes: [u8], user: Na
   :pipe(pipe) = edit node.content else panic("the node is a pipe")
   pipe.write(bytes)
   node.mark_modified(user)
-  @wake_next(edit tx, id)
+  @update_turns(edit tx, id)
 }
 
 fn Tree.resize(edit self, id: NodeId, length: Size, user: Name) {

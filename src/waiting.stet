@@ -2,7 +2,7 @@
 //
 // A pipe sets no bytes aside for these calls. A call touches them only at the moment that it's
 // answered, so abandoning it only means forgetting it, and giving up its place in line.
-import ./line { Ticket }
+import ./line { LineId, Ticket }
 import ./node { NodeId }
 import ./pipe { Direction }
 import ./protocol { Fid, Name, Refusal, Tag }
@@ -47,8 +47,8 @@ pub fn Waiting.has_call_ahead_of(self, new_call: Call) -> Bool {
 
 pub fn Waiting.pipes(self) -> Set<NodeId> { Set.of(@calls.map(call => call.pipe)) }
 
-pub fn Waiting.oldest_ticket(self, pipe: NodeId, direction: Direction) -> Ticket? {
-  @calls.first_where(call => call.pipe == pipe and call.direction() == direction)?.ticket
+pub fn Waiting.oldest_in(self, line: LineId) -> read Call? {
+  @calls.first_where(call => call.pipe == line.pipe and call.direction() == line.direction)
 }
 
 pub fn Waiting.add(edit self, take new_call: Call) {
