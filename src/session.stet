@@ -11,7 +11,7 @@ import ./protocol {
   io_header_size, max_message_size, max_walk_names, no_fid,
 }
 import ./tree { Shared, Tree, turn_came_for }
-import ./waiting { Call, ReadCount, Waiting }
+import ./waiting { Call, ReadCount, Waiter, Waiting }
 
 const max_handles = 65_536
 const stat_header_size = 9  // The bytes of an Rstat that come before its entry.
@@ -65,44 +65,48 @@ pub fn Session.answer(edit self, tag: Tag, request: Request) -> List<Response> {
 
   // Only a clunk or a remove answers other calls, with one reply for each that waits on its fid.
   claim if request is :clunk(fid) | :remove(fid) {
-    result.size == (old @waiting.calls).count(call => call.fid == fid) + 1
+    result.size == (old @waiting.by_tag).values().count(waiter => waiter.call.fid == fid) + 1
   } else {
     result.size <= 1
   }
 
   // No other request begins to wait, so one that has been flushed never comes back.
-  claim every call in @waiting.calls { call.tag == tag or (old @waiting).has(call.tag) }
+  claim every other: Tag {
+    other == tag or (old @waiting).has(other) or not @waiting.has(other)
+  }
 
   // No call is forgotten. It waits on unchanged, or is answered, flushed or ended by a new version.
-  claim every call in old @waiting.calls {
-    @waiting.calls.has(call)
-      or result.any(response => response.tag == call.tag)
-      or request == :flush(call.tag)
+  claim every other, waiter in old @waiting.by_tag {
+    @waiting.by_tag.get(other) == waiter
+      or result.any(response => response.tag == other)
+      or request == :flush(other)
       or (request is :version(_, _) and result is [Response { reply: :version(_, _), .. }])
   }
 
-  // The calls that aren't ended keep their order, and a new one goes behind them.
-  spec kept = (old @waiting.calls).filter(call => not ends_wait(request, call))
-  claim @waiting.calls == kept
-    or (@waiting.calls.last() is some(call)
-      and @waiting.calls == kept + [call]
-      and call.tag == tag
-      and asks_for(request, call, @message_size)
-      and @handles.get(call.fid)?.node == call.pipe)
+  // The calls that aren't ended keep their tickets, and a new one goes behind them.
+  claim every other, waiter in old @waiting.by_tag {
+    @waiting.by_tag.get(other) == if ends_wait(request, waiter.call) { none } else { waiter }
+  }
+
+  claim if @waiting.by_tag.get(tag) is some(Waiter { call, ticket }) {
+    asks_for(request, call, @message_size)
+      and @handles.get(call.fid)?.node == call.pipe
+      and every _, earlier in old @waiting.by_tag { earlier.ticket < ticket }
+  }
 
   // This request is answered once, or else it waits.
   claim result.count(response => response.tag == tag) == if @waiting.has(tag) { 0 } else { 1 }
 
   // It only waits for its own pipe, or behind a call of the same kind on that pipe.
-  claim if @waiting.calls.last() is some(call) and call.tag == tag {
-    Tree.is_turn_of(id: call.pipe, direction: call.direction()) returned false
+  claim if @waiting.by_tag.get(tag) is some(Waiter { call, .. }) {
+    Tree.is_turn_of(id: call.pipe, direction: call.line().direction) returned false
       or read_pipe returned none
-      or (old @waiting.calls).any(earlier => earlier.shares_line_with(call))
+      or any _, earlier in old @waiting.by_tag { earlier.call.line() == call.line() }
   }
 
   // Nor does it overtake such a call.
   claim before complete(call) {
-    every earlier in old @waiting.calls { not earlier.shares_line_with(call) }
+    every _, earlier in old @waiting.by_tag { earlier.call.line() != call.line() }
   }
 
   // Unless a walk's reply has a qid for every name, the handles are as they were.
@@ -256,19 +260,21 @@ pub fn Session.resume(edit self) -> Response? {
   }
 
   // Every other call waits on, unchanged and in its place.
-  claim @waiting.calls == (old @waiting.calls).filter(kept => result?.tag != kept.tag)
+  claim every tag: Tag {
+    result?.tag == tag or @waiting.by_tag.get(tag) == (old @waiting.by_tag).get(tag)
+  }
 
   // No call overtakes an earlier one of the same kind on its pipe.
-  claim every at, asked in old @waiting.calls {
-    if result?.tag == asked.tag {
-      every earlier in (old @waiting.calls)[..at] { not earlier.shares_line_with(asked) }
+  claim if result is some(response) and (old @waiting.by_tag).get(response.tag) is some(served) {
+    every _, other in old @waiting.by_tag {
+      other.call.line() != served.call.line() or served.ticket <= other.ticket
     }
   }
 
   // The call that's tried is one whose turn has come, so a write never goes into a full pipe.
   claim before complete(call) {
     any Tree.find_ready_line(tree, _) returned _ {
-      tree.is_turn_of(old @client.id, call.pipe, call.direction())
+      tree.is_turn_of(old @client.id, call.pipe, call.line().direction)
     }
   }
 
@@ -280,33 +286,30 @@ pub fn Session.resume(edit self) -> Response? {
 
   // Whatever is taken from a pipe is in the reply to a call that asked that pipe for it.
   claim after read_pipe(pipe, count) returned some(bytes) {
-    any asked in old @waiting.calls {
-      asked.pipe == pipe
-        and asked.transfer == :read(count)
-        and result == Response { tag: asked.tag, reply: :read(bytes) }
-    }
+    result is some(Response { tag, reply })
+      and reply == :read(bytes)
+      and (old @waiting.by_tag).get(tag)?.call is some(asked)
+      and asked.pipe == pipe
+      and asked.transfer == :read(count)
   }
 
   claim read_pipe.calls.size <= 1
 
   // A waiting read is only answered with what its pipe gave, or with its pipe's refusal.
-  claim every asked in old @waiting.calls {
-    if result is some(response) and response.tag == asked.tag and asked.transfer is :read(_) {
-      (response.reply is :read(bytes) and read_pipe returned some(bytes))
-        or (response.reply is :error(_) and Tree.read_pipe failed _)
-    }
+  claim if result is some(response)
+      and (old @waiting.by_tag).get(response.tag)?.call.transfer is some(:read(_)) {
+    (response.reply is :read(bytes) and read_pipe returned some(bytes))
+      or (response.reply is :error(_) and Tree.read_pipe failed _)
   }
 
   // A waiting write adds its bytes to its pipe just when it's answered as written.
   claim after write_pipe(pipe, bytes, _) returned _ {
     result is some(Response { tag, reply: :write(count) })
       and count == bytes.size
-      and any asked in old @waiting.calls {
-        asked.tag == tag
-          and asked.pipe == pipe
-          and asked.transfer is :write(held, _)
-          and held == bytes
-      }
+      and (old @waiting.by_tag).get(tag)?.call is some(asked)
+      and asked.pipe == pipe
+      and asked.transfer is :write(held, _)
+      and held == bytes
   }
 
   claim write_pipe.calls.size <= 1
@@ -317,7 +320,7 @@ pub fn Session.resume(edit self) -> Response? {
     (read_pipe failed _ or write_pipe failed _) and has_changed_no_file()
   }
 
-  call = @waiting.oldest_in(try @find_ready_line())
+  call = @waiting.oldest_in(try @find_ready_line())?.call
     else panic("a client only has a place in a line where it has a call")
   response = Response { tag: call.tag, reply: try complete(call) }
   pipe = call.pipe
@@ -341,7 +344,7 @@ pub fn Session.client_id(self) -> ClientId { @client.id }
 
 fn Session.is_passed_over(self) -> Bool { @has_left or @stalled_at is not none }
 
-pub fn Session.has_calls(self) -> Bool { not @waiting.calls.is_empty() }
+pub fn Session.has_calls(self) -> Bool { not @waiting.by_tag.is_empty() }
 
 pub fn Session.is_in_line(self) -> Bool { @has_calls() and not @is_passed_over() }
 
@@ -501,9 +504,11 @@ fn Session.attach(edit self, fid: Fid, auth_fid: Fid, user_name: Str, tree_name:
 // A flush is never refused. If its call isn't waiting, then that call's reply has gone ahead.
 fn Session.flush(edit self, old_tag: Tag) -> Reply {
   // It abandons no other call.
-  claim @waiting.calls == (old @waiting.calls).filter(call => call.tag != old_tag)
+  claim every tag: Tag {
+    @waiting.by_tag.get(tag) == if tag == old_tag { none } else { (old @waiting.by_tag).get(tag) }
+  }
 
-  pipe = @waiting.calls.first_where(call => call.tag == old_tag)?.pipe else return :flush
+  pipe = @waiting.by_tag.get(old_tag)?.call.pipe else return :flush
   @waiting.remove(old_tag)
   @update_places(pipe)
   :flush
@@ -631,19 +636,16 @@ fn Session.begin(edit self, take call: Call) -> Reply? {
     last Tree.is_turn_of(
       client: old @client.id,
       id: tried.pipe,
-      direction: tried.direction(),
+      direction: tried.line().direction,
     ) returned true
   }
 
-  (client, pipe) = (@client.id, call.pipe)
-  is_turn = shared_state.read(Shared, tree => tree.is_turn_of(client, pipe, call.direction()))
-  if is_turn and not @waiting.has_call_ahead_of(call) and complete(call) is some(reply) {
-    return reply
-  }
+  (client, line) = (@client.id, call.line())
+  is_turn = shared_state.read(Shared, tree => tree.is_turn_of(client, line.pipe, line.direction))
+  if is_turn and @waiting.oldest_in(line) is none and complete(call) is some(reply) { return reply }
 
-  call.ticket = take_ticket()
-  @waiting.add(call)
-  @update_places(pipe)
+  @waiting.add(call, take_ticket())
+  @update_places(line.pipe)
   none
 }
 

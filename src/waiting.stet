@@ -2,9 +2,9 @@
 //
 // A pipe sets no bytes aside for these calls. A call touches them only at the moment that it's
 // answered, so abandoning it only means forgetting it, and giving up its place in line.
+import ./groups { Groups }
 import ./line { LineId, Ticket }
 import ./node { NodeId }
-import ./pipe { Direction }
 import ./protocol { Fid, Name, Refusal, Tag }
 
 const max_calls = 4096
@@ -13,67 +13,104 @@ const max_unwritten_bytes = 16 << 20
 pub type ReadCount = Size where it > 0  // A read of no bytes never waits.
 pub type Transfer = read(count: ReadCount) | write(bytes: List<u8>, user: Name)
 
-// `ticket` is none until the call has to wait.
-pub data Call { tag: Tag, fid: Fid, pipe: NodeId, transfer: Transfer, ticket: Ticket? = none }
-
-pub fn Call.direction(self) -> Direction {
-  claim (result is :reading) == (@transfer is :read(_))
-
-  if @transfer is :read(_) { :reading } else { :writing }
-}
+pub data Call { tag: Tag, fid: Fid, pipe: NodeId, transfer: Transfer }
 
 // The reads of a pipe are served in order, and so are its writes.
-pub spec fn Call.shares_line_with(self, other: Call) -> Bool {
-  @pipe == other.pipe and (@transfer is :read(_)) == (other.transfer is :read(_))
+pub fn Call.line(self) -> LineId {
+  claim result.pipe == @pipe and (result.direction is :reading) == (@transfer is :read(_))
+
+  LineId { pipe: @pipe, direction: if @transfer is :read(_) { :reading } else { :writing } }
 }
 
 fn Call.unwritten_bytes(self) -> Size {
   if @transfer is :write(bytes, _) { bytes.size } else { 0 }
 }
 
-// The oldest call is first.
-pub type Waiting { pub readonly calls: List<Call> = [] }
-  // No two calls have the same tag.
-  claim every call in @calls { @calls.count(other => other.tag == call.tag) == 1 }
+pub data Waiter { call: Call, ticket: Ticket }
+
+// Nothing that a request does may go through all of the calls, or those that wait would slow it.
+pub type Waiting {
+  pub readonly by_tag: Map<Tag, Waiter> = Map(),
+  by_line: Groups<LineId> = Groups.new(),
+  by_fid: Groups<Fid> = Groups.new(),
+  next_ticket: Ticket = 0,  // No call to come has a lower one.
+  unwritten_bytes: Size = 0,
+}
+  // Each call is in the group of its line and that of its fid, and the groups have nothing else.
+  claim every tag, waiter in @by_tag {
+    waiter.call.tag == tag
+      and waiter.ticket < @next_ticket
+      and @by_line.get(waiter.call.line(), waiter.ticket) == tag
+      and @by_fid.get(waiter.call.fid, waiter.ticket) == tag
+  }
+  claim every line: LineId, ticket: Ticket {
+    if @by_line.get(line, ticket) is some(tag) {
+      @by_tag.get(tag) is some(waiter) and waiter.call.line() == line and waiter.ticket == ticket
+    }
+  }
+  claim every fid: Fid, ticket: Ticket {
+    if @by_fid.get(fid, ticket) is some(tag) {
+      @by_tag.get(tag) is some(waiter) and waiter.call.fid == fid and waiter.ticket == ticket
+    }
+  }
+  claim @unwritten_bytes == @by_tag.values().sum(waiter => waiter.call.unwritten_bytes())
 
 pub fn Waiting.new() -> Waiting { Waiting {} }
 
-pub fn Waiting.has(self, tag: Tag) -> Bool { @calls.any(call => call.tag == tag) }
+pub fn Waiting.has(self, tag: Tag) -> Bool { @by_tag.has(tag) }
 
-// Returns whether a new call has to queue behind an earlier one.
-pub fn Waiting.has_call_ahead_of(self, new_call: Call) -> Bool {
-  @calls.any(call => call.pipe == new_call.pipe and call.direction() == new_call.direction())
+pub fn Waiting.pipes(self) -> Set<NodeId> { Set.of(@by_tag.map((_, waiter) => waiter.call.pipe)) }
+
+pub fn Waiting.oldest_in(self, line: LineId) -> read Waiter? {
+  claim if result is some(oldest) {
+    oldest.call.line() == line and @by_tag.get(oldest.call.tag) == oldest
+  }
+
+  claim every _, waiter in @by_tag {
+    waiter.call.line() != line or (result is some(oldest) and oldest.ticket <= waiter.ticket)
+  }
+
+  (_, tag) = try @by_line.oldest(line)
+  @by_tag[tag]
 }
 
-pub fn Waiting.pipes(self) -> Set<NodeId> { Set.of(@calls.map(call => call.pipe)) }
-
-pub fn Waiting.oldest_in(self, line: LineId) -> read Call? {
-  @calls.first_where(call => call.pipe == line.pipe and call.direction() == line.direction)
-}
-
-pub fn Waiting.add(edit self, take new_call: Call) {
-  proved require not @has(new_call.tag)
+pub fn Waiting.add(edit self, take call: Call, ticket: Ticket) {
+  proved require not @has(call.tag)
+  require ticket >= @next_ticket
 
   // A call is only turned away at the limits that README.md gives.
-  claim fails
-    == (old @calls.size >= 4096
-      or (old @calls + [new_call]).sum(call => call.unwritten_bytes()) > 16 << 20)
+  spec held = (old @by_tag).values().sum(waiter => waiter.call.unwritten_bytes())
+  claim fails == (old @by_tag.size >= 4096 or held + (old call).unwritten_bytes() > 16 << 20)
 
-  unwritten_bytes = @calls.sum(call => call.unwritten_bytes()) + new_call.unwritten_bytes()
-  if @calls.size >= max_calls or unwritten_bytes > max_unwritten_bytes {
+  unwritten_bytes = @unwritten_bytes + call.unwritten_bytes()
+  if @by_tag.size >= max_calls or unwritten_bytes > max_unwritten_bytes {
     fail Refusal.too_many_waiting
   }
 
-  @calls.push(new_call)
+  @unwritten_bytes = unwritten_bytes
+  @next_ticket = ticket + 1
+  tag = call.tag
+  @by_line.add(call.line(), ticket, tag)
+  @by_fid.add(call.fid, ticket, tag)
+  @by_tag[tag] = Waiter { call, ticket }
 }
 
-pub fn Waiting.remove(edit self, tag: Tag) { @calls.retain(call => call.tag != tag) }
+pub fn Waiting.remove(edit self, tag: Tag) {
+  Waiter { call, ticket } = @by_tag.swap_remove(tag) else return
+  @by_line.remove(call.line(), ticket)
+  @by_fid.remove(call.fid, ticket)
+  @unwritten_bytes -= call.unwritten_bytes()
+}
 
-// Removes the calls that were made through `fid`, and returns their tags.
+// Removes the calls that were made through `fid`, and returns their tags, oldest first.
 pub fn Waiting.remove_calls_on(edit self, fid: Fid) -> List<Tag> {
   claim every tag in result { (old self).has(tag) and not @has(tag) }
 
-  tags = @calls.filter(call => call.fid == fid).map(call => call.tag)
-  @calls.retain(call => call.fid != fid)
+  var tags = List<Tag>()
+  while @by_fid.oldest(fid) is some((_, tag)) {
+    @remove(tag)
+    tags.push(tag)
+  }
+
   tags
 }
