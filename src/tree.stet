@@ -13,7 +13,7 @@ import ./protocol {
   Fid, Name, OpenMode, Qid, Refusal, Stat, StatChange, directory_bit, empty_stat_size, may_execute,
   may_write,
 }
-import ./turns { Turn, Turns }
+import ./turns { Turn }
 import ./writers { Writers }
 
 pub shared port Shared = SharedState<Tree>
@@ -34,7 +34,6 @@ pub type Tree {
 
   // A pipe has its row from the start, since a change can't add one when memory is short.
   lines: Table<NodeId, Lines> = Table(),
-  turns: Turns = Turns(),
   next_ticket: Ticket = 0,
   next_id: NodeId = root + 1,
   next_client: ClientId = 0,
@@ -131,7 +130,6 @@ fn Tree.visit_tables(edit self, edit visitor: Visitor) {
   @opens.visit_tables(edit visitor)
   @writers.visit_tables(edit visitor)
   @lines.visit(edit visitor)
-  @turns.visit_tables(edit visitor)
 }
 
 pub fn new(quota: Quota) -> SharedState<Tree> {
@@ -266,11 +264,7 @@ pub fn Tree.open(edit self, id: NodeId, how: OpenMode, opener: Opener, user: Nam
 }
 
 fn Tree.add_open(edit self, id: NodeId, how: OpenMode, opener: Opener, user: Name) {
-  if @kind(id) is :pipe {
-    if how.access.can_write { @writers.add(id, opener) }
-    @turns.add_client(opener.client)
-  }
-
+  if how.access.can_write and @kind(id) is :pipe { @writers.add(id, opener) }
   @opens.add(opener, OpenFile { node: id, user, removes_on_close: how.removes_on_close })
 }
 
@@ -302,7 +296,7 @@ pub fn Tree.release(edit self, edit tx: Tx, opener: Opener) {
   file = @opens.remove(opener) else return
   if @kind(file.node) is :pipe { @leave_pipe(edit tx, file.node, opener) }
   if @nodes.at(file.node).is_removed { @free_if_closed(file.node) }
-  if not @opens.has_client(opener.client) { @turns.forget(opener.client) }
+  @opens.forget_if_idle(opener.client)
 }
 
 // A client's places go with its last handle, so none is left behind however its connection ends.
@@ -556,7 +550,7 @@ pub fn Tree.set_places(
   for direction in Direction.all {
     if @lines.at(id).of(direction).first() is some(first) {
       turn = Turn { ticket: first.ticket, line: LineId { pipe: id, direction } }
-      @turns.set(first.client, turn, has_come: false)
+      @opens.set_turn(first.client, turn, has_come: false)
     }
   }
 
@@ -591,7 +585,7 @@ fn Tree.update_turns(edit self, edit tx: Tx, id: NodeId) {
     first = @lines.at(id).of(direction).first() else continue
     turn = Turn { ticket: first.ticket, line: LineId { pipe: id, direction } }
     has_come = @is_pipe_ready(id, direction)
-    @turns.set(first.client, turn, has_come)
+    @opens.set_turn(first.client, turn, has_come)
     if has_come { tx.wake_all(turn_came_for(first.client)) }
   }
 }
@@ -600,7 +594,7 @@ fn Tree.update_turns(edit self, edit tx: Tx, id: NodeId) {
 pub fn Tree.find_ready_line(self, client: ClientId) -> LineId? {
   claim if result is some(line) { @is_turn_of(client, line.pipe, line.direction) }
 
-  @turns.of(client)
+  @opens.turns_of(client)
     .first_where(turn => @is_turn_of(client, turn.line.pipe, turn.line.direction))?.line
 }
 
