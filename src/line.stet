@@ -8,6 +8,19 @@ import ./pipe { Direction }
 
 pub type Ticket = Int  // A later call has a higher one.
 
+// This is kept out of the tree, where taking a ticket would cost a whole change.
+pub shared port Tickets = TicketCounter { take_ticket }
+
+default Tickets = TicketCounter {}
+
+pub type TicketCounter { next: Ticket = 0 }
+
+pub fn TicketCounter.take_ticket(edit self) -> Ticket {
+  claim result == old @next and result < @next
+
+  replace(edit @next, @next + 1)
+}
+
 pub data LineId { pipe: NodeId, direction: Direction }
 
 pub data Place { client: ClientId, ticket: Ticket }

@@ -2,7 +2,7 @@
 import shared_state
 import tasks
 import server/config
-import ./line { LineId, Ticket }
+import ./line { LineId, Ticket, Tickets }
 import ./listing { Listing }
 import ./node { Kind, NodeId, root }
 import ./opens { ClientId, Opener }
@@ -223,7 +223,7 @@ pub fn Session.answer(edit self, tag: Tag, request: Request) -> List<Response> {
 // No change was committed, unless it only moved calls in their lines, found a pipe empty, or
 // released a refused Tremove's fid.
 spec fn has_changed_no_file() -> Bool {
-  changes = shared_state.change.calls.size - take_ticket.calls.size - set_places.calls.size
+  changes = shared_state.change.calls.size - set_places.calls.size
   changes == 0
     or (changes == 1 and shared_state.change failed _)
     or (changes == 1 and read_pipe returned none)
@@ -397,16 +397,6 @@ fn set_places(pipe: NodeId, client: ClientId, to_read: Ticket?, to_write: Ticket
     claim tree.has_same_nodes(old tree)
 
     tree.set_places(edit tx, pipe, client, to_read, to_write)
-  })
-}
-
-fn take_ticket() -> Ticket {
-  claim shared_state.change.calls.size == 1 and shared_state.change never failed
-
-  shared_state.change(Shared, (tree, _) => {
-    claim tree.has_same_nodes(old tree)
-
-    tree.take_ticket()
   })
 }
 
@@ -644,7 +634,7 @@ fn Session.begin(edit self, take call: Call) -> Reply? {
   is_turn = shared_state.read(Shared, tree => tree.is_turn_of(client, line.pipe, line.direction))
   if is_turn and @waiting.oldest_in(line) is none and complete(call) is some(reply) { return reply }
 
-  @waiting.add(call, take_ticket())
+  @waiting.add(call, Tickets.take_ticket())
   @update_places(line.pipe)
   none
 }

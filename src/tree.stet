@@ -34,7 +34,6 @@ pub type Tree {
 
   // A pipe has its row from the start, since a change can't add one when memory is short.
   lines: Table<NodeId, Lines> = Table(),
-  next_ticket: Ticket = 0,
   next_id: NodeId = root + 1,
   next_client: ClientId = 0,
   used_bytes: Size = 0,  // The total of the nodes' lengths.
@@ -68,8 +67,6 @@ pub type Tree {
       not (old @writers).is_sealed(id) or @writers.is_sealed(id) or not @nodes.has(id)
     }
   }
-  // A later call gets a higher ticket.
-  claim every pub method except [take_ticket] { @next_ticket == old @next_ticket }
   // A draft holds a copy of each node that's edited, and has to fit in its connection's memory.
   claim every pub method { @differs_in_two_nodes_at_most(old self) }
 
@@ -530,12 +527,6 @@ pub fn Tree.is_pipe_ready(self, id: NodeId, direction: Direction) -> Bool {
 }
 
 pub spec fn Tree.has_same_nodes(self, earlier: Tree) -> Bool { identical(@nodes, earlier.nodes) }
-
-pub fn Tree.take_ticket(edit self) -> Ticket {
-  claim result == old @next_ticket and result < @next_ticket
-
-  replace(edit @next_ticket, @next_ticket + 1)
-}
 
 // Records the tickets of a client's oldest waiting read and write of a pipe.
 pub fn Tree.set_places(
