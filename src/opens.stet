@@ -40,6 +40,8 @@ pub fn Opens.get(self, opener: Opener) -> read OpenFile? {
 
 // Returns none if the handle wasn't open.
 pub fn Opens.remove(edit self, opener: Opener) -> OpenFile? {
+  claim @has_same_turns(old self)
+
   edit client = @by_client.get_to_edit(opener.client) else return none
   file = copy try client.files.get(opener.fid)
   client.files.remove(opener.fid)
@@ -53,6 +55,8 @@ pub fn Opens.remove(edit self, opener: Opener) -> OpenFile? {
 
 // This follows `remove`, once the client has left the lines of the pipe that it closed.
 pub fn Opens.forget_if_idle(edit self, client: ClientId) {
+  claim @has_same_turns(old self)
+
   if not @by_client.at(client).files.is_empty() { return }
   if not @turns_of(client).is_empty() { panic("a client with no open file has no turn") }
   @by_client.remove(client)
@@ -72,7 +76,23 @@ pub fn Opens.turns_of(self, client: ClientId) -> [Turn] {
   if @by_client.get(client) is some(row) { row.turns.oldest_first } else { [] }
 }
 
+spec fn Opens.has_same_turns(self, earlier: Opens) -> Bool {
+  every client: ClientId { @turns_of(client) == earlier.turns_of(client) }
+}
+
+pub spec fn Opens.has_same_opens(self, earlier: Opens) -> Bool {
+  every opener: Opener { @get(opener) == earlier.get(opener) }
+}
+
 pub fn Opens.set_turn(edit self, client: ClientId, turn: Turn, has_come: Bool) {
+  claim @has_same_opens(old self)
+  claim if has_come { @turns_of(client).has(turn) }
+  claim every other: ClientId, kept: Turn {
+    if (old self).turns_of(other).has(kept) and (other != client or kept != turn) {
+      @turns_of(other).has(kept)
+    }
+  }
+
   if @by_client.at(client).turns.has(turn) == has_come { return }
   edit turns = @by_client.at_to_edit(client).turns
   if has_come { turns.add(turn) } else { turns.remove(turn) }

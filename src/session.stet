@@ -11,6 +11,7 @@ import ./protocol {
   io_header_size, max_message_size, max_walk_names, no_fid,
 }
 import ./tree { Shared, Tree, turn_came_for }
+import ./turns { Turn }
 import ./waiting { Call, ReadCount, Waiter, Waiting }
 
 const max_handles = 65_536
@@ -65,7 +66,7 @@ pub fn Session.answer(edit self, tag: Tag, request: Request) -> List<Response> {
 
   // Only a clunk or a remove answers other calls, with one reply for each that waits on its fid.
   claim if request is :clunk(fid) | :remove(fid) {
-    result.size == (old @waiting.by_tag).values().count(waiter => waiter.call.fid == fid) + 1
+    result.size == (old @waiting).count_on(fid) + 1
   } else {
     result.size <= 1
   }
@@ -273,15 +274,14 @@ pub fn Session.resume(edit self) -> Response? {
 
   // The call that's tried is one whose turn has come, so a write never goes into a full pipe.
   claim before complete(call) {
-    any Tree.find_ready_line(tree, _) returned _ {
+    any Tree.find_turn(tree, _) returned _ {
       tree.is_turn_of(old @client.id, call.pipe, call.line().direction)
     }
   }
 
   // If any call's turn has come, one is answered.
   claim if result is none {
-    read_pipe returned none
-      or any Tree.find_ready_line(_, client) returned none { client == @client.id }
+    read_pipe returned none or any Tree.find_turn(_, client) returned none { client == @client.id }
   }
 
   // Whatever is taken from a pipe is in the reply to a call that asked that pipe for it.
@@ -320,7 +320,7 @@ pub fn Session.resume(edit self) -> Response? {
     (read_pipe failed _ or write_pipe failed _) and has_changed_no_file()
   }
 
-  call = @waiting.oldest_in(try @find_ready_line())?.call
+  call = @waiting.oldest_in(try @find_turn()?.line)?.call
     else panic("a client only has a place in a line where it has a call")
   response = Response { tag: call.tag, reply: try complete(call) }
   pipe = call.pipe
@@ -330,11 +330,11 @@ pub fn Session.resume(edit self) -> Response? {
 }
 
 pub fn Session.can_resume(self) -> Bool {
-  claim any Tree.find_ready_line(_, client) returned found {
+  claim any Tree.find_turn(_, client) returned found {
     client == @client.id and result == (found is not none)
   }
 
-  @find_ready_line() is not none
+  @find_turn() is not none
 }
 
 // This is woken whenever `can_resume` may have become true.
@@ -370,9 +370,9 @@ pub fn Session.mark_left(edit self) {
   leave_lines(@client.id)
 }
 
-fn Session.find_ready_line(self) -> LineId? {
+fn Session.find_turn(self) -> Turn? {
   client = @client.id
-  shared_state.read(Shared, tree => tree.find_ready_line(client))
+  shared_state.read(Shared, tree => tree.find_turn(client))
 }
 
 // This has to follow every change in the calls that wait on `pipe`.

@@ -4,7 +4,7 @@ import shared_state { SharedState, Table, Tx, Visitor }
 import tasks
 import ./children { Children }
 import ./file_data { FileData }
-import ./line { LineId, Lines, Ticket }
+import ./line { LineId, Lines, Place, Ticket }
 import ./listing { Page, fill_page }
 import ./node { Kind, Node, NodeId, asks_for_ending_bit, file_name, nobody, now, root }
 import ./opens { ClientId, OpenFile, Opener, Opens }
@@ -67,6 +67,8 @@ pub type Tree {
       not (old @writers).is_sealed(id) or @writers.is_sealed(id) or not @nodes.has(id)
     }
   }
+  // No client misses a turn that has come.
+  claim every pub method { @keeps_turns(old self, but: none) }
   // A draft holds a copy of each node that's edited, and has to fit in its connection's memory.
   claim every pub method { @differs_in_two_nodes_at_most(old self) }
 
@@ -130,6 +132,12 @@ fn Tree.visit_tables(edit self, edit visitor: Visitor) {
 }
 
 pub fn new(quota: Quota) -> SharedState<Tree> {
+  shared_state.new(empty_tree(quota), Tree.visit_tables)
+}
+
+fn empty_tree(quota: Quota) -> Tree {
+  claim every line: LineId { result.lists_turn_in(line) }
+
   var tree = Tree { quota }
   tree.nodes.put(root, Node {
     id: root,
@@ -143,7 +151,7 @@ pub fn new(quota: Quota) -> SharedState<Tree> {
     content: :directory(Children()),
   })
 
-  shared_state.new(tree, Tree.visit_tables)
+  tree
 }
 
 pub fn Tree.new_client(edit self) -> ClientId { replace(edit @next_client, @next_client + 1) }
@@ -270,11 +278,16 @@ pub fn Tree.close(edit self, edit tx: Tx, opener: Opener) {
   claim @keeps_writers(old self, but: opener)
 
   file = @opens.get(opener) else return
+  spec id = file.node
   if file.removes_on_close and not @nodes.at(file.node).is_removed {
     @unlink(edit tx, file.node, file.user)
   }
 
+  prove @opens.get(opener)?.node == id
+  prove @differs_only_at_and_parent(old self, id)
   @release(edit tx, opener)
+  prove @differs_only_at_and_parent(old self, id)
+  prove @differs_in_two_nodes_at_most(old self)
 }
 
 // A release changes no node. At most it frees one that was removed, and that nobody has open now.
@@ -288,9 +301,14 @@ pub spec fn Tree.is_after_release(self, earlier: Tree) -> Bool {
 // Closes a handle without removing its file, however it was opened.
 pub fn Tree.release(edit self, edit tx: Tx, opener: Opener) {
   claim @is_after_release(old self)
+  claim every id: NodeId {
+    id == (old @opens).get(opener)?.node or identical(@nodes.get(id), (old @nodes).get(id))
+  }
+
   claim @keeps_writers(old self, but: opener)
 
   file = @opens.remove(opener) else return
+  prove (old @opens).get(opener)?.node == file.node
   if @kind(file.node) is :pipe { @leave_pipe(edit tx, file.node, opener) }
   if @nodes.at(file.node).is_removed { @free_if_closed(file.node) }
   @opens.forget_if_idle(opener.client)
@@ -298,6 +316,8 @@ pub fn Tree.release(edit self, edit tx: Tx, opener: Opener) {
 
 // A client's places go with its last handle, so none is left behind however its connection ends.
 fn Tree.leave_pipe(edit self, edit tx: Tx, id: NodeId, opener: Opener) {
+  claim @updates_turns_at(old self, id)
+
   @writers.remove(id, opener, seals_if_last: @nodes.at(id).ends_with_writers())
   if @opens.is_open_by(id, opener.client) {
     @update_turns(edit tx, id)
@@ -327,6 +347,13 @@ fn Tree.unlink(edit self, edit tx: Tx, id: NodeId, user: Name) {
     and @has_same_pipes(old self)
     and @has_same_files(old self, but: none)
   claim @differs_only_at_and_parent(old self, id)
+  claim @keeps_turns(old self, but: none) and @opens.has_same_opens(old @opens)
+  claim @keeps_writers(old self, but: none)
+  claim every pipe: NodeId {
+    not @nodes.has(pipe)
+      or (@writers.are_gone(pipe) == (old @writers).are_gone(pipe)
+        and @writers.is_sealed(pipe) == (old @writers).is_sealed(pipe))
+  }
 
   edit node = @nodes.at_to_edit(id)
   node.is_removed = true
@@ -338,6 +365,8 @@ fn Tree.unlink(edit self, edit tx: Tx, id: NodeId, user: Name) {
 }
 
 fn Tree.free_if_closed(edit self, id: NodeId) {
+  claim @keeps_turns(old self, but: none)
+
   if @opens.has(id) { return }
   @used_bytes -= @nodes.at(id).length()
   if @kind(id) is :pipe {
@@ -516,10 +545,13 @@ pub spec fn Tree.is_drained(self, id: NodeId) -> Bool {
 }
 
 // A pipe that has ended is ready for any call.
+spec fn Tree.is_ready(self, id: NodeId, direction: Direction) -> Bool {
+  @pipe(id)?.unread is some(held)
+    and (@has_ended(id) or if direction is :reading { held.size > 0 } else { held.size < 65_536 })
+}
+
 pub fn Tree.is_pipe_ready(self, id: NodeId, direction: Direction) -> Bool {
-  claim @pipe(id)?.unread is some(held)
-    and result
-      == (@has_ended(id) or if direction is :reading { held.size > 0 } else { held.size < 65_536 })
+  claim @pipe(id) is not none and result == @is_ready(id, direction)
 
   node = @nodes.at(id)
   :pipe(pipe) = node.content else panic("only a call on a pipe waits")
@@ -537,14 +569,9 @@ pub fn Tree.set_places(
   to_read: Ticket?,
   to_write: Ticket?,
 ) {
-  // Whoever was first may not be afterwards.
-  for direction in Direction.all {
-    if @lines.at(id).of(direction).first() is some(first) {
-      turn = Turn { ticket: first.ticket, line: LineId { pipe: id, direction } }
-      @opens.set_turn(first.client, turn, has_come: false)
-    }
-  }
+  claim @updates_turns_at(old self, id)
 
+  @withdraw_turns(id)
   edit lines = @lines.at_to_edit(id)
   lines.reads.set_place(client, to_read)
   lines.writes.set_place(client, to_write)
@@ -570,9 +597,29 @@ pub fn Tree.is_turn_of(self, client: ClientId, id: NodeId, direction: Direction)
     and (@lines.at(id).of(direction).first()?.client else client) == client
 }
 
+// This has to come before a change in a pipe's lines, since whoever is first may not stay so.
+fn Tree.withdraw_turns(edit self, id: NodeId) {
+  claim @keeps_turns(old self, but: id)
+
+  for direction in Direction.all {
+    invariant @keeps_turns(old self, but: id)
+
+    first = @lines.at(id).of(direction).first() else continue
+    turn = Turn { ticket: first.ticket, line: LineId { pipe: id, direction } }
+    @opens.set_turn(first.client, turn, has_come: false)
+  }
+}
+
 // This has to follow every change in a pipe's lines, or in whether it's ready.
 fn Tree.update_turns(edit self, edit tx: Tx, id: NodeId) {
-  for direction in Direction.all {
+  claim @updates_turns_at(old self, id) and @opens.has_same_opens(old @opens)
+
+  for done, direction in Direction.all {
+    invariant @keeps_turns(old self, but: id) and @opens.has_same_opens(old @opens)
+    invariant every earlier in Direction.all[..done] {
+      @lists_turn_in(LineId { pipe: id, direction: earlier })
+    }
+
     first = @lines.at(id).of(direction).first() else continue
     turn = Turn { ticket: first.ticket, line: LineId { pipe: id, direction } }
     has_come = @is_pipe_ready(id, direction)
@@ -581,12 +628,43 @@ fn Tree.update_turns(edit self, edit tx: Tx, id: NodeId) {
   }
 }
 
-// Of the lines in which a client's turn has come, returns the one that has its oldest call.
-pub fn Tree.find_ready_line(self, client: ClientId) -> LineId? {
-  claim if result is some(line) { @is_turn_of(client, line.pipe, line.direction) }
+// The place that's first in a line, if its pipe is ready for it.
+spec fn Tree.next_served(self, line: LineId) -> Place? {
+  if @is_ready(line.pipe, line.direction) {
+    @lines.get(line.pipe)?.of(line.direction).places.first()
+  } else {
+    none
+  }
+}
 
-  @opens.turns_of(client)
-    .first_where(turn => @is_turn_of(client, turn.line.pipe, turn.line.direction))?.line
+spec fn Tree.lists_turn_in(self, line: LineId) -> Bool {
+  opaque
+  @next_served(line) is not some(place)
+    or @opens.turns_of(place.client).has(Turn { ticket: place.ticket, line })
+}
+
+spec fn Tree.keeps_turns(self, earlier: Tree, but: NodeId?) -> Bool {
+  every line: LineId {
+    line.pipe == but or not earlier.lists_turn_in(line) or @lists_turn_in(line)
+  }
+}
+
+spec fn Tree.updates_turns_at(self, earlier: Tree, id: NodeId) -> Bool {
+  @keeps_turns(earlier, but: id) and every line: LineId { line.pipe != id or @lists_turn_in(line) }
+}
+
+pub fn Tree.find_turn(self, client: ClientId) -> Turn? {
+  claim if result is some(turn) { @is_turn_of(client, turn.line.pipe, turn.line.direction) }
+
+  // It finds the oldest of the client's turns, so the calls that have to wait hold up no other.
+  claim every line: LineId {
+    if @lists_turn_in(line) and @next_served(line) is some(place) and place.client == client {
+      result is some(turn) and turn.ticket <= place.ticket
+    }
+  }
+
+  turns = @opens.turns_of(client)
+  turns.first_where(turn => @is_turn_of(client, turn.line.pipe, turn.line.direction))
 }
 
 // Returns none if the read has to wait.

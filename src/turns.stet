@@ -7,6 +7,9 @@ pub data Turn { ticket: Ticket, line: LineId }
 
 // This isn't a Table, since a change can't add a row when memory is short.
 pub type Turns { pub readonly oldest_first: List<Turn> = [] }
+  claim every i in 0..@oldest_first.size {
+    every j in i..@oldest_first.size { @oldest_first[i].ticket <= @oldest_first[j].ticket }
+  }
 
 pub fn Turns.new() -> Turns { Turns {} }
 

@@ -102,12 +102,29 @@ pub fn Waiting.remove(edit self, tag: Tag) {
   @unwritten_bytes -= call.unwritten_bytes()
 }
 
+spec fn Waiting.is_on(self, tag: Tag, fid: Fid) -> Bool { @by_tag.get(tag)?.call.fid == fid }
+
+pub spec fn Waiting.count_on(self, fid: Fid) -> Int {
+  @by_tag.values().count(waiter => waiter.call.fid == fid)
+}
+
 // Removes the calls that were made through `fid`, and returns their tags, oldest first.
 pub fn Waiting.remove_calls_on(edit self, fid: Fid) -> List<Tag> {
-  claim every tag in result { (old self).has(tag) and not @has(tag) }
+  claim every tag: Tag {
+    result.has(tag) == (old self).is_on(tag, fid)
+      and @by_tag.get(tag) == if result.has(tag) { none } else { (old @by_tag).get(tag) }
+  }
+
+  claim result.size == (old self).count_on(fid)
 
   var tags = List<Tag>()
   while @by_fid.oldest(fid) is some((_, tag)) {
+    invariant tags.size + @count_on(fid) == (old self).count_on(fid)
+    invariant every other: Tag {
+      (not tags.has(other) or (old self).is_on(other, fid))
+        and @by_tag.get(other) == if tags.has(other) { none } else { (old @by_tag).get(other) }
+    }
+
     @remove(tag)
     tags.push(tag)
   }
