@@ -618,6 +618,82 @@ test "two pipes that fill up, and one that's removed, agree with plain queues" (
   }
 }
 
+type Watch = read(Few) | write(Few) | flush(Few) | reopen(Few) | stall_or_catch_up | resume
+
+data Watcher { client: Size, tag: Tag, fid: Fid }
+
+test "watchers of several pipes get their oldest turn first, around clunks and stalls" (
+  steps: [(Bool, Watch); 60],
+) {
+  // Fids 1 and 3 are on one pipe, and fid 2 is on another.
+  var sessions = [attached(), attached("bob")], producer = attached()
+  for pipe in 0..2 { producer.make(Fid(pipe + 1), "/{pipe}", pipe_bit | 0o666) }
+  for edit session in sessions {
+    for fid in 1..=3 { session.open_path(Fid(fid), "/{fid % 2}") }
+  }
+
+  var line = List<Watcher>(), held = [0, 0], is_stalled = [false, false]
+  for number, (is_bob, step) in steps {
+    client = Int(is_bob)
+    edit session = sessions[client]
+    match step {
+      :read(fid) => {
+        watcher = Watcher { client, tag: Tag(number + 1), fid }
+        is_behind = line.any(
+          other => other.fid % 2 == fid % 2
+            and (other.client == client or not is_stalled[other.client])
+        )
+        if is_behind or held[fid % 2] == 0 {
+          session.start(watcher.tag, :read(fid, 0, 1))
+          line.push(watcher)
+        } else {
+          expect session.get(fid, count: 1) == "x"
+          held[fid % 2] -= 1
+        }
+      }
+      :write(fid) => {
+        producer.put(fid % 2 + 1, "x")
+        held[fid % 2] += 1
+      }
+      :flush(place) => {
+        tag = line.filter(watcher => watcher.client == client).get(place - 1)?.tag else continue
+        expect session.ask(:flush(tag)) == :flush
+        line.retain(watcher => watcher.tag != tag)
+      }
+      :reopen(fid) => {
+        ended = line.filter(watcher => watcher.client == client and watcher.fid == fid)
+        expect session.answer(0, :clunk(fid))
+          == ended.map(watcher => Response { tag: watcher.tag, reply: :error(:clunked) })
+            + [Response { tag: 0, reply: :clunk }]
+        line.retain(watcher => not ended.has(watcher))
+        session.open_path(fid, "/{fid % 2}")
+      }
+      :stall_or_catch_up => {
+        is_stalled[client] = not is_stalled[client]
+        if is_stalled[client] {
+          leave_lines(session.client_id())
+          session.mark_stalled(0)
+        } else {
+          session.rejoin_lines()
+        }
+      }
+      :resume => {
+        active = line.filter(watcher => not is_stalled[watcher.client])
+        next = active.first_where(
+          watcher => watcher.client == client
+            and held[watcher.fid % 2] > 0
+            and active.first_where(other => other.fid % 2 == watcher.fid % 2) == watcher
+        )
+        expect session.resume() == next.map(watcher => read_reply(watcher.tag, "x"))
+        if next is some(served) {
+          held[served.fid % 2] -= 1
+          line.retain(watcher => watcher != served)
+        }
+      }
+    }
+  }
+}
+
 test "a waiting write that's refused when its turn comes adds nothing" {
   var (ann, bob) = sharing_a_pipe()
   ann.put(1, "x".repeat(65_536))
