@@ -278,16 +278,11 @@ pub fn Tree.close(edit self, edit tx: Tx, opener: Opener) {
   claim @keeps_writers(old self, but: opener)
 
   file = @opens.get(opener) else return
-  spec id = file.node
   if file.removes_on_close and not @nodes.at(file.node).is_removed {
     @unlink(edit tx, file.node, file.user)
   }
 
-  prove @opens.get(opener)?.node == id
-  prove @differs_only_at_and_parent(old self, id)
   @release(edit tx, opener)
-  prove @differs_only_at_and_parent(old self, id)
-  prove @differs_in_two_nodes_at_most(old self)
 }
 
 // A release changes no node. At most it frees one that was removed, and that nobody has open now.
@@ -602,8 +597,6 @@ fn Tree.withdraw_turns(edit self, id: NodeId) {
   claim @keeps_turns(old self, but: id)
 
   for direction in Direction.all {
-    invariant @keeps_turns(old self, but: id)
-
     first = @lines.at(id).of(direction).first() else continue
     turn = Turn { ticket: first.ticket, line: LineId { pipe: id, direction } }
     @opens.set_turn(first.client, turn, has_come: false)
