@@ -26,6 +26,7 @@ None.
 - Whoever may change a pipe's mode may end it, by a wstat that adds 0x00080000 through any fid, with or without other changes. From then on, opening it with OWRITE or ORDWR is refused with "pipe has ended". Fids that already have it open for writing carry on, with their waiting writes. It ends as soon as no fid has it open for writing, even if none ever has. If the pipe already has the bit, repeating it is no change.
 - A message that's longer than its writer's iounit is refused at once with "message too long", even if the pipe is full. A stream or a plain file takes such a write. A read that's too small for the oldest message gets the same error when its turn comes, and takes nothing.
 - A pipe's reads are served in the order that the server received them, across all connections, and so are its writes. A request counts as received when the server comes to it, after those ahead of it on its connection.
+- A request, a job or an empty reply takes about as long however many calls a connection has waiting, and twice as long at most. The same goes for cutting a few bytes off a file, however large it is.
 - A connection that has stopped taking its replies delays the others by a second at most. Its calls are then passed over. They get their old places back once the reply that was held up has been sent, and the client has taken another 64 KiB or all that there is. The server may take 10 ms to notice that.
 - A connection has stopped taking its replies when one is held up and the client's system has accepted less than 64 KiB in 0.75 seconds. A system reports its progress in steps, so a client that takes a large backlog very slowly counts as stopped. One that's just fast enough keeps its turn, and the others wait until its next reply fits.
 - There's no sign-in, so anyone who can reach the port may attach, under any user name. Permissions only prevent accidents. One client can use up the quotas, or the process's memory with the fids and waiting calls of many connections.

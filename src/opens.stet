@@ -1,5 +1,6 @@
 // Which files are open, and by whom. This is shared so that a file can outlast its removal while
-// it's open, and so that a connection's files can be closed however it ends.
+// it's open, and so that a connection's files can be closed however it ends. It also has each
+// client's turns at the pipes that it has open.
 import shared_state { Table, Visitor }
 import ./node { NodeId }
 import ./protocol { Fid, Name }
@@ -12,8 +13,7 @@ pub data Opener { client: ClientId, fid: Fid }
 
 pub data OpenFile { node: NodeId, user: Name, removes_on_close: Bool }
 
-// A client can only have a turn at a pipe that it has open. The turns share this row because each
-// further table would slow every change to the tree.
+// The turns share this row because each further table would slow every change to the tree.
 data Client { files: Table<Fid, OpenFile> = Table(), turns: Turns = Turns() }
 
 // The two tables have the same opens, and neither keeps an empty row.
