@@ -1,73 +1,13 @@
-// These tests give requests straight to sessions that share a small tree.
 import ./protocol {
   Stat, append_only_bit, directory_bit, ending_bit, exclusive_bit, messages_bit, pipe_bit,
 }
+import ./tests/helpers {
+  Peer, all_entries, attached, max_bytes, names_in, pattern, read_reply, reading, reading_jobs,
+  sharing_a_pipe, small_tree, updating, writing,
+}
 import ./wire
 
-const max_bytes = 1 << 20
-
-with Shared = tree.new(tree.Quota { max_files: 20, max_bytes })
-
-const reading = OpenMode { access: :read_only }
-const writing = OpenMode { access: :write_only }
-const updating = OpenMode { access: :read_write }
-
-fn Session.ask(edit self, request: Request) -> Reply {
-  [Response { tag: 0, reply }] = @answer(0, request) else panic("there wasn't just one reply")
-  reply
-}
-
-// Sends a request that has to wait.
-fn Session.start(edit self, tag: Tag, request: Request) { expect @answer(tag, request) == [] }
-
-// Returns a session whose fid 0 is the root.
-fn attached(user: Str = "ann", message_size: u32 = max_message_size) -> Session {
-  var session = Session()
-  expect session.ask(:version(message_size, "9P2000")) is :version(_, _)
-  expect session.ask(:attach(0, no_fid, user, "")) is :attach(_)
-  session
-}
-
-fn names_in(path: Str) -> List<Text> {
-  path.split('/').filter(name => name != "").map(name => "{name}")
-}
-
-fn Session.reach(edit self, fid: Fid, path: Str) {
-  names = names_in(path)
-  expect @ask(:walk(0, fid, names)) is :walk(qids) and qids.size == names.size
-}
-
-// Creates `path`, and leaves it open as `fid`.
-fn Session.make(edit self, fid: Fid, path: Str, mode: u32 = 0o666) {
-  (directory, name) = path.cut_last('/')
-  @reach(fid, directory)
-  how = if (mode & directory_bit) == 0 { updating } else { reading }
-  expect @ask(:create(fid, name else panic("a path begins with /"), mode, how)) is :create(_, _)
-}
-
-fn Session.open_path(edit self, fid: Fid, path: Str, how: OpenMode = updating) {
-  @reach(fid, path)
-  expect @ask(:open(fid, how)) is :open(_, _)
-}
-
-fn Session.list(edit self, fid: Fid, offset: u64 = 0, count: u32 = 8192) -> Text {
-  :entries(entries) = @ask(:read(fid, offset, count)) else panic("the read was refused")
-  entries.map(entry => "{entry.name}").join(" ")
-}
-
-fn Session.entry(edit self, fid: Fid) -> Stat {
-  :stat(stat) = @ask(:stat(fid)) else panic("the stat was refused")
-  stat
-}
-
-fn Session.put(edit self, fid: Fid, bytes: [u8], offset: u64 = 0) {
-  expect @ask(:write(fid, offset, bytes)) == :write(u32(bytes.size))
-}
-
-fn Session.get(edit self, fid: Fid, offset: u64 = 0, count: u32 = 100) -> List<u8> {
-  :read(bytes) = @ask(:read(fid, offset, count)) else panic("the read was refused")
-  bytes
-}
+with Shared = small_tree()
 
 test "a walk goes down and up, and stays at the root" {
   var ann = attached()
@@ -268,7 +208,7 @@ test "a write past the quota changes nothing" {
 const entry_size = 60  // For a file of ann's that has a one-letter name.
 
 // Makes five files, as fids 1 to 5, and opens the root as fid 9.
-fn listing_five_files() -> Session {
+fn listing_five_files() -> Peer {
   var ann = attached()
   for index, name in names_in("a/b/c/d/e") { ann.make(Fid(index + 1), "/{name}") }
   ann.open_path(9, "/", reading)
@@ -363,16 +303,6 @@ test "a remove that would delete its file anyway, by closing it, isn't refused" 
   expect bob.ask(:remove(1)) == :remove
   expect ann.list(1) == ""
 }
-
-// Returns two sessions that have the same pipe open as fid 1.
-fn sharing_a_pipe(bits: u32 = 0) -> (Session, Session) {
-  var ann = attached(), bob = attached("bob")
-  ann.make(1, "/pipe", pipe_bit | bits | 0o666)
-  bob.open_path(1, "/pipe")
-  (ann, bob)
-}
-
-fn read_reply(tag: Tag, bytes: [u8]) -> Response { Response { tag, reply: :read(bytes) } }
 
 test "pipe reads wait while other requests carry on, and are answered in order" {
   var (ann, bob) = sharing_a_pipe()
@@ -481,16 +411,16 @@ test "two clients' reads, writes and flushes agree with a plain queue" (
   steps: [(Bool, PipeStep); 30],
 ) {
   (ann, bob) = sharing_a_pipe()
-  var sessions = [ann, bob], written = List<u8>(), read_so_far = 0
+  var peers = [ann, bob], written = List<u8>(), read_so_far = 0
   var line = List<(Int, Tag, Int)>()  // The waiting reads, as a client, a tag and a count.
   for (is_bob, step) in steps {
     client = if is_bob { 1 } else { 0 }
-    edit session = sessions[client]
+    edit peer = peers[client]
     unread = written[read_so_far..]
     match step {
       :read(tag, count) => {
         if line.any(waiter => waiter.0 == client and waiter.1 == tag) { continue }
-        responses = session.answer(tag, :read(1, 0, count))
+        responses = peer.answer(tag, :read(1, 0, count))
         if unread.is_empty() or not line.is_empty() {
           expect responses == []
           line.push((client, tag, count))
@@ -501,22 +431,22 @@ test "two clients' reads, writes and flushes agree with a plain queue" (
       }
       :write(count) => {
         bytes = List.filled_by(count, i => u8(written.size + i))
-        session.put(1, bytes)
+        peer.put(1, bytes)
         written.extend(bytes)
       }
       :flush(tag) => {
-        expect session.ask(:flush(tag)) == :flush
+        expect peer.ask(:flush(tag)) == :flush
         line.retain(waiter => waiter.0 != client or waiter.1 != tag)
       }
-      :resume if unread.is_empty() or line.first()?.0 != client => expect session.resume() is none
+      :resume if unread.is_empty() or line.first()?.0 != client => expect peer.resume() is none
       :resume => {
         (_, tag, count) = line.remove(0)
-        expect session.resume() == read_reply(tag, unread.first_items(count))
+        expect peer.resume() == read_reply(tag, unread.first_items(count))
         read_so_far += unread.first_items(count).size
       }
     }
 
-    expect session.entry(1).length == written.size - read_so_far
+    expect peer.entry(1).length == written.size - read_so_far
   }
 }
 
@@ -560,8 +490,6 @@ fn Model.respond(edit self, call: ModelCall) -> Response {
   Response { tag: call.tag, reply: :write(u32(call.bytes.size)) }
 }
 
-const pattern = List.filled_by(65_536 + 40, i => u8(i % 251))
-
 test "two pipes that fill up, and one that's removed, agree with plain queues" (
   steps: [(Bool, Traffic); 40],
   removed_at: u8,
@@ -571,14 +499,14 @@ test "two pipes that fill up, and one that's removed, agree with plain queues" (
   bob.open_path(2, "/second")
   bob.reach(3, "/pipe")
 
-  var sessions = [ann, bob], model = Model {}
+  var peers = [ann, bob], model = Model {}
   for number, (is_bob, step) in steps {
     if number == 40 - removed_at % 20 {
-      expect sessions[1].ask(:remove(3)) == :remove
+      expect peers[1].ask(:remove(3)) == :remove
       model.is_first_removed = true
     }
 
-    edit session = sessions[Int(is_bob)]
+    edit peer = peers[Int(is_bob)]
     match step {
       :read(on_second, amount) | :write(on_second, amount) => {
         call = ModelCall {
@@ -590,7 +518,7 @@ test "two pipes that fill up, and one that's removed, agree with plain queues" (
         }
 
         fid = Fid(call.pipe + 1)
-        responses = session.answer(
+        responses = peer.answer(
           call.tag,
           if call.is_write { :write(fid, 0, call.bytes) } else { :read(fid, 0, u32(amount.size)) },
         )
@@ -603,18 +531,18 @@ test "two pipes that fill up, and one that's removed, agree with plain queues" (
       }
       :flush(place) => {
         tag = model.waiting.filter(call => call.is_bob == is_bob).get(place - 1)?.tag else continue
-        expect session.ask(:flush(tag)) == :flush
+        expect peer.ask(:flush(tag)) == :flush
         model.waiting.retain(call => call.tag != tag)
       }
       :resume => {
         at = model.waiting.find_where(call => call.is_bob == is_bob and model.is_ready(call))
-        expect session.can_resume() == (at is not none)
-        expect session.resume()
+        expect peer.can_resume() == (at is not none)
+        expect peer.resume()
           == if at is some(i) { model.respond(model.waiting.remove(i)) } else { none }
       }
     }
 
-    for pipe, held in model.held { expect session.entry(Fid(pipe + 1)).length == held.size }
+    for pipe, held in model.held { expect peer.entry(Fid(pipe + 1)).length == held.size }
   }
 }
 
@@ -626,16 +554,16 @@ test "watchers of several pipes get their oldest turn first, around clunks and s
   steps: [(Bool, Watch); 60],
 ) {
   // Fids 1 and 3 are on one pipe, and fid 2 is on another.
-  var sessions = [attached(), attached("bob")], producer = attached()
+  var peers = [attached(), attached("bob")], producer = attached()
   for pipe in 0..2 { producer.make(Fid(pipe + 1), "/{pipe}", pipe_bit | 0o666) }
-  for edit session in sessions {
-    for fid in 1..=3 { session.open_path(Fid(fid), "/{fid % 2}") }
+  for edit peer in peers {
+    for fid in 1..=3 { peer.open_path(Fid(fid), "/{fid % 2}") }
   }
 
   var line = List<Watcher>(), held = [0, 0], is_stalled = [false, false]
   for number, (is_bob, step) in steps {
     client = Int(is_bob)
-    edit session = sessions[client]
+    edit peer = peers[client]
     match step {
       :read(fid) => {
         watcher = Watcher { client, tag: Tag(number + 1), fid }
@@ -644,10 +572,10 @@ test "watchers of several pipes get their oldest turn first, around clunks and s
             and (other.client == client or not is_stalled[other.client])
         )
         if is_behind or held[fid % 2] == 0 {
-          session.start(watcher.tag, :read(fid, 0, 1))
+          peer.start(watcher.tag, :read(fid, 0, 1))
           line.push(watcher)
         } else {
-          expect session.get(fid, count: 1) == "x"
+          expect peer.get(fid, count: 1) == "x"
           held[fid % 2] -= 1
         }
       }
@@ -657,24 +585,24 @@ test "watchers of several pipes get their oldest turn first, around clunks and s
       }
       :flush(place) => {
         tag = line.filter(watcher => watcher.client == client).get(place - 1)?.tag else continue
-        expect session.ask(:flush(tag)) == :flush
+        expect peer.ask(:flush(tag)) == :flush
         line.retain(watcher => watcher.tag != tag)
       }
       :reopen(fid) => {
         ended = line.filter(watcher => watcher.client == client and watcher.fid == fid)
-        expect session.answer(0, :clunk(fid))
+        expect peer.answer(0, :clunk(fid))
           == ended.map(watcher => Response { tag: watcher.tag, reply: :error(:clunked) })
             + [Response { tag: 0, reply: :clunk }]
         line.retain(watcher => not ended.has(watcher))
-        session.open_path(fid, "/{fid % 2}")
+        peer.open_path(fid, "/{fid % 2}")
       }
       :stall_or_catch_up => {
         is_stalled[client] = not is_stalled[client]
         if is_stalled[client] {
-          leave_lines(session.client_id())
-          session.mark_stalled(0)
+          leave_lines(peer.session.client_id())
+          peer.session.mark_stalled(0)
         } else {
-          session.rejoin_lines()
+          peer.session.rejoin_lines()
         }
       }
       :resume => {
@@ -684,7 +612,7 @@ test "watchers of several pipes get their oldest turn first, around clunks and s
             and held[watcher.fid % 2] > 0
             and active.first_where(other => other.fid % 2 == watcher.fid % 2) == watcher
         )
-        expect session.resume() == next.map(watcher => read_reply(watcher.tag, "x"))
+        expect peer.resume() == next.map(watcher => read_reply(watcher.tag, "x"))
         if next is some(served) {
           held[served.fid % 2] -= 1
           line.retain(watcher => watcher != served)
@@ -851,22 +779,22 @@ test "a pipe with the bit ends just when it has no writer, once it's had one or 
   has_bit: Bool,
   steps: [(Bool, Few, Visit); 16],
 ) {
-  var watcher = attached(), sessions = [attached(), attached("bob")]
+  var watcher = attached(), peers = [attached(), attached("bob")]
   mode = pipe_bit | 0o777 | if has_bit { ending_bit } else { 0 }
   expect watcher.ask(:create(0, "pipe", mode, reading)) is :create(_, _)
   watcher.start(1, :read(0, 0, 1))
 
   var opens = Map<(Bool, Few), Bool>(), had_writer = false, has_ended = false, was_added = false
   for (is_bob, fid, step) in steps {
-    edit session = sessions[Int(is_bob)]
+    edit peer = peers[Int(is_bob)]
     match (step, opens.has((is_bob, fid))) {
       (:open(access, truncates), false) => {
         is_writer = access is :write_only | :read_write
-        session.reach(fid, "/pipe")
-        reply = session.ask(:open(fid, OpenMode { access, truncates }))
+        peer.reach(fid, "/pipe")
+        reply = peer.ask(:open(fid, OpenMode { access, truncates }))
         if is_writer and (has_ended or was_added) {
           expect reply == :error(:pipe_ended)
-          expect session.ask(:clunk(fid)) == :clunk
+          expect peer.ask(:clunk(fid)) == :clunk
         } else {
           expect reply is :open(_, _)
           opens[(is_bob, fid)] = is_writer
@@ -874,16 +802,16 @@ test "a pipe with the bit ends just when it has no writer, once it's had one or 
         }
       }
       (:clunk, true) => {
-        expect session.ask(:clunk(fid)) == :clunk
+        expect peer.ask(:clunk(fid)) == :clunk
         opens.swap_remove((is_bob, fid))
       }
       (:new_version, _) => {
-        expect session.ask(:version(8192, "9P2000")) is :version(_, _)
-        expect session.ask(:attach(0, no_fid, "cy", "")) is :attach(_)
+        expect peer.ask(:version(8192, "9P2000")) is :version(_, _)
+        expect peer.ask(:attach(0, no_fid, "cy", "")) is :attach(_)
         opens.retain((key, _) => key.0 != is_bob)
       }
       (:reconnect, _) => {
-        session = attached()
+        peer = attached()
         opens.retain((key, _) => key.0 != is_bob)
       }
       (:set_mode(with_bit), _) => {
@@ -914,16 +842,16 @@ test "two clients' files agree with plain lists, when they run out of room" (
   steps: [(Bool, Few, FileStep); 30],
 ) {
   room = 24
-  var sessions = [attached(), attached("bob")], model = List.filled(3, List<u8>())
-  sessions[0].make(9, "/filler")
-  sessions[0].put(9, "x", offset: u64(max_bytes - room - 1))
+  var peers = [attached(), attached("bob")], model = List.filled(3, List<u8>())
+  peers[0].make(9, "/filler")
+  peers[0].put(9, "x", offset: u64(max_bytes - room - 1))
   for fid in 1..=3 {
-    sessions[0].make(Fid(fid), "/{fid}", if fid == 3 { append_only_bit | 0o666 } else { 0o666 })
-    sessions[1].open_path(Fid(fid), "/{fid}")
+    peers[0].make(Fid(fid), "/{fid}", if fid == 3 { append_only_bit | 0o666 } else { 0o666 })
+    peers[1].open_path(Fid(fid), "/{fid}")
   }
 
   for number, (is_bob, fid, step) in steps {
-    edit session = sessions[Int(is_bob)]
+    edit peer = peers[Int(is_bob)]
     is_log = fid == 3
     others = model.sum(file => file.size) - model[fid - 1].size
     var wanted = copy model[fid - 1]
@@ -936,27 +864,27 @@ test "two clients' files agree with plain lists, when they run out of room" (
           wanted[start + index] = byte
         }
 
-        expect session.ask(:write(fid, offset, bytes))
+        expect peer.ask(:write(fid, offset, bytes))
           == if others + wanted.size <= room { :write(size) } else { :error(:no_space) }
       }
       :resize(length) if is_log and length != wanted.size => {
-        expect session.ask(:write_stat(fid, StatChange { length })) == :error(:denied)
+        expect peer.ask(:write_stat(fid, StatChange { length })) == :error(:denied)
       }
       :resize(length) => {
         wanted.truncate(length)
         wanted.grow_to(length, 0)
-        expect session.ask(:write_stat(fid, StatChange { length }))
+        expect peer.ask(:write_stat(fid, StatChange { length }))
           == if others + wanted.size <= room { :write_stat } else { :error(:no_space) }
       }
       :truncate | :reopen => {
-        expect session.ask(:clunk(fid)) == :clunk
-        session.open_path(fid, "/{fid}", OpenMode { ..updating, truncates: step is :truncate })
+        expect peer.ask(:clunk(fid)) == :clunk
+        peer.open_path(fid, "/{fid}", OpenMode { ..updating, truncates: step is :truncate })
         if step is :truncate and not is_log { wanted.clear() }
       }
     }
 
     if others + wanted.size <= room { model[fid - 1] = wanted }
-    for index, file in model { expect sessions[Int(not is_bob)].get(Fid(index + 1)) == file }
+    for index, file in model { expect peers[Int(not is_bob)].get(Fid(index + 1)) == file }
   }
 }
 
@@ -1034,18 +962,6 @@ test "only a pipe can have a pipe's other bits, and a wstat can only add the end
   expect ann.ask(:create(0, "a", kind | bits | 0o666, reading)) == :error(:bad_mode)
   expect ann.ask(:write_stat(1, StatChange { mode: pipe_bit | bits | 0o666 }))
     == if bits == 0x0008_0000 { :write_stat } else { :error(:bad_mode) }
-}
-
-fn Session.set_mode(edit self, fid: Fid, mode: u32) -> Reply {
-  @ask(:write_stat(fid, StatChange { mode }))
-}
-
-// Returns ann's session, with a pipe that has never had a writer open to read as fid 1.
-fn reading_jobs(bits: u32) -> Session {
-  var ann = attached()
-  ann.reach(1, "/")
-  expect ann.ask(:create(1, "jobs", bits | 0o666, reading)) is :create(_, _)
-  ann
 }
 
 test "a queue that a wstat ends keeps its jobs for a worker that comes later" {
@@ -1227,48 +1143,48 @@ fn Lifetimes.close(edit self, open: ModelOpen) {
 test "a file is listed until it's removed, and kept until it's also closed" (
   steps: [(Bool, Few, Use); 40],
 ) {
-  var sessions = [attached(), attached("bob")], model = Lifetimes {}, watcher = attached()
+  var peers = [attached(), attached("bob")], model = Lifetimes {}, watcher = attached()
   watcher.open_path(1, "/", reading)
   for (is_bob, fid, step) in steps {
-    edit session = sessions[Int(is_bob)]
+    edit peer = peers[Int(is_bob)]
     own_opens = model.opens.filter(open => open.is_bob == is_bob)
     match (step, own_opens.first_where(open => open.fid == fid)) {
       (:create(name, removes_on_close), none) if model.find(name) is none => {
-        session.reach(fid, "/")
+        peer.reach(fid, "/")
         how = OpenMode { ..updating, removes_on_close }
-        reply = session.ask(:create(fid, "{name}", 0o666, how))
+        reply = peer.ask(:create(fid, "{name}", 0o666, how))
         :create(qid, _) = reply else panic("the create was refused")
         model.listed.push((qid.path, name))
         model.opens.push(ModelOpen { is_bob, fid, file: qid.path, removes_on_close })
       }
       (:open(name, removes_on_close), none) if model.find(name) is some(file) => {
-        session.open_path(fid, "/{name}", OpenMode { ..updating, removes_on_close })
+        peer.open_path(fid, "/{name}", OpenMode { ..updating, removes_on_close })
         model.opens.push(ModelOpen { is_bob, fid, file, removes_on_close })
       }
       (:rename(name), some(open)) if model.find(name) is none => {
-        reply = session.ask(:write_stat(fid, StatChange { name: "{name}" }))
+        reply = peer.ask(:write_stat(fid, StatChange { name: "{name}" }))
         if model.listed.find_where(entry => entry.0 == open.file) is some(at) {
           expect reply == :write_stat
           model.listed[at].1 = name
         }
       }
       (:clunk, some(open)) => {
-        expect session.ask(:clunk(fid)) == :clunk
+        expect peer.ask(:clunk(fid)) == :clunk
         model.close(open)
       }
       (:remove, some(open)) => {
         is_listed = model.listed.any(entry => entry.0 == open.file)
-        expect session.ask(:remove(fid)) == if is_listed { :remove } else { :error(:removed) }
+        expect peer.ask(:remove(fid)) == if is_listed { :remove } else { :error(:removed) }
         model.unlink(open.file)
         model.close(open)
       }
       (:new_version, _) => {
-        expect session.ask(:version(8192, "9P2000")) is :version(_, _)
-        expect session.ask(:attach(0, no_fid, "cy", "")) is :attach(_)
+        expect peer.ask(:version(8192, "9P2000")) is :version(_, _)
+        expect peer.ask(:attach(0, no_fid, "cy", "")) is :attach(_)
         for open in own_opens { model.close(open) }
       }
       (:reconnect, _) => {
-        session = attached()
+        peer = attached()
         for open in own_opens { model.close(open) }
       }
       else => continue
@@ -1278,7 +1194,7 @@ test "a file is listed until it's removed, and kept until it's also closed" (
     kept = [root] + model.listed.map(entry => entry.0) + model.opens.map(open => open.file)
     expect Set.of(all_entries().map(entry => entry.qid.path)) == Set.of(kept)
     for open in model.opens {
-      expect sessions[Int(open.is_bob)].entry(open.fid).qid.path == open.file
+      expect peers[Int(open.is_bob)].entry(open.fid).qid.path == open.file
     }
   }
 }
@@ -1328,28 +1244,16 @@ fn Action.requests(self, fid: Fid) -> List<Request> {
   }
 }
 
-// Returns the entry of each node that a test of 40 steps can have made, even a removed one that's
-// open.
-fn all_entries() -> List<Stat> {
-  var entries = List<Stat>()
-  for id in 0..=41 {
-    entry = shared_state.read(Shared, tree => tree.stat(NodeId(id))) catch :removed { continue }
-    entries.push(entry)
-  }
-
-  entries
-}
-
 test "whatever is asked, replies fit, refusals change nothing and no quota leaks" (
   steps: [(Bool, Few, Action); 40],
 ) {
-  var sessions = [attached("ann", 256), attached("bob", 256)], filler = attached()
+  var peers = [attached("ann", 256), attached("bob", 256)], filler = attached()
   filler.make(1, "/filler")
   for tag, (is_bob, fid, action) in steps {
-    edit session = sessions[if is_bob { 1 } else { 0 }]
+    edit peer = peers[if is_bob { 1 } else { 0 }]
     for request in action.requests(fid) {
       before = all_entries()
-      responses = session.answer(Tag(tag), request)
+      responses = peer.answer(Tag(tag), request)
       expect responses.all(response => wire.encode(response).size <= 256)
 
       // A remove still closes its fid if the file was already removed, and that may free the file.
@@ -1358,7 +1262,7 @@ test "whatever is asked, replies fit, refusals change nothing and no quota leaks
         expect all_entries() == before
       }
 
-      while session.resume() is some(response) { expect wire.encode(response).size <= 256 }
+      while peer.resume() is some(response) { expect wire.encode(response).size <= 256 }
     }
   }
 
