@@ -3,7 +3,7 @@ import ./protocol {
 }
 import ./tests/helpers {
   Peer, all_entries, attached, max_bytes, names_in, pattern, read_reply, reading, reading_jobs,
-  sharing_a_pipe, small_tree, updating, writing,
+  queue_bits, sharing_a_pipe, small_tree, updating, writing,
 }
 import ./wire
 
@@ -637,34 +637,34 @@ test "a waiting write that's refused when its turn comes adds nothing" {
 }
 
 test "each read of a message pipe gives one whole message, or is refused and takes nothing" {
-  var p = attached()
-  p.make(1, "/jobs", 0x0030_0000 | 0o666)
-  for job in ["job1", "", "job-two"] { p.put(1, job) }
-  expect p.entry(1).length == 11
-  expect p.ask(:read(1, 0, 3)) == :error(:message_too_long)
-  expect p.get(1, count: 0) == ""
-  expect p.entry(1).length == 11
-  expect p.get(1) == "job1"
-  expect p.get(1) == "job-two"
-  p.start(1, :read(1, 0, 100))
+  var ann = attached()
+  ann.make(1, "/jobs", queue_bits | 0o666)
+  for job in ["job1", "", "job-two"] { ann.put(1, job) }
+  expect ann.entry(1).length == 11
+  expect ann.ask(:read(1, 0, 3)) == :error(:message_too_long)
+  expect ann.get(1, count: 0) == ""
+  expect ann.entry(1).length == 11
+  expect ann.get(1) == "job1"
+  expect ann.get(1) == "job-two"
+  ann.start(1, :read(1, 0, 100))
 }
 
 test "a read that's too small for a message is refused in its turn, and the next gets it" {
-  var (a, b) = sharing_a_pipe(messages_bit)
-  var p = attached(), c = attached(message_size: 8192)
-  p.open_path(1, "/pipe")
-  c.open_path(1, "/pipe")
-  a.start(1, :read(1, 0, 2))
-  b.start(1, :read(1, 0, 100))
-  p.put(1, "hello")
-  expect a.resume() == Response { tag: 1, reply: :error(:message_too_long) }
-  expect b.resume() == read_reply(1, "hello")
+  var (ann, bob) = sharing_a_pipe(messages_bit)
+  var producer = attached(), small_worker = attached(message_size: 8192)
+  producer.open_path(1, "/pipe")
+  small_worker.open_path(1, "/pipe")
+  ann.start(1, :read(1, 0, 2))
+  bob.start(1, :read(1, 0, 100))
+  producer.put(1, "hello")
+  expect ann.resume() == Response { tag: 1, reply: :error(:message_too_long) }
+  expect bob.resume() == read_reply(1, "hello")
 
-  expect p.ask(:write(1, 0, pattern[..65_537])) == :error(:message_too_long)
-  p.put(1, pattern[..65_536])
-  expect p.ask(:write(1, 0, pattern[..65_537])) == :error(:message_too_long)
-  expect c.ask(:read(1, 0, 65_536)) == :error(:message_too_long)
-  expect b.get(1, count: 65_536) == pattern[..65_536]
+  expect producer.ask(:write(1, 0, pattern[..65_537])) == :error(:message_too_long)
+  producer.put(1, pattern[..65_536])
+  expect producer.ask(:write(1, 0, pattern[..65_537])) == :error(:message_too_long)
+  expect small_worker.ask(:read(1, 0, 65_536)) == :error(:message_too_long)
+  expect bob.get(1, count: 65_536) == pattern[..65_536]
 }
 
 test "a stream takes a write that's too long to be a message" {
@@ -673,29 +673,29 @@ test "a stream takes a write that's too long to be a message" {
 }
 
 test "a message that's longer than its writer's iounit is refused, and doesn't jam the queue" {
-  var a = attached(message_size: 8192), b = attached("bob", 8192)
-  expect a.ask(:create(0, "jobs", 0x0038_0000 | 0o666, writing)) is :create(_, 8168)
-  b.open_path(1, "/jobs", reading)
-  expect a.ask(:write(0, 0, pattern[..8169])) == :error(:message_too_long)
-  expect a.entry(0).length == 0
+  var ann = attached(message_size: 8192), bob = attached("bob", 8192)
+  expect ann.ask(:create(0, "jobs", queue_bits | ending_bit | 0o666, writing)) is :create(_, 8168)
+  bob.open_path(1, "/jobs", reading)
+  expect ann.ask(:write(0, 0, pattern[..8169])) == :error(:message_too_long)
+  expect ann.entry(0).length == 0
 
-  a.put(0, pattern[..8168])
-  a.put(0, "next")
-  expect a.ask(:clunk(0)) == :clunk
-  expect b.get(1, count: 8168) == pattern[..8168]
-  for wanted in ["next", ""] { expect b.get(1, count: 8168) == wanted }
+  ann.put(0, pattern[..8168])
+  ann.put(0, "next")
+  expect ann.ask(:clunk(0)) == :clunk
+  expect bob.get(1, count: 8168) == pattern[..8168]
+  for wanted in ["next", ""] { expect bob.get(1, count: 8168) == wanted }
 }
 
-test "a full message pipe refuses such a write at once, and a stream or a file takes it" {
-  var a = attached(message_size: 8192)
-  a.make(1, "/jobs", 0x0030_0000 | 0o666)
-  for _ in 0..9 { a.put(1, pattern[..8168]) }
-  expect a.entry(1).length == 73_512
-  expect a.ask(:write(1, 0, pattern[..8169])) == :error(:message_too_long)
-  expect a.entry(1).length == 73_512
+test "a write over the iounit is refused at once by a full queue, and taken by a stream or a file" {
+  var ann = attached(message_size: 8192)
+  ann.make(1, "/jobs", queue_bits | 0o666)
+  for _ in 0..9 { ann.put(1, pattern[..8168]) }
+  expect ann.entry(1).length == 73_512
+  expect ann.ask(:write(1, 0, pattern[..8169])) == :error(:message_too_long)
+  expect ann.entry(1).length == 73_512
 
-  a.make(2, "/other", each(0, pipe_bit) | 0o666)
-  a.put(2, pattern[..8169])
+  ann.make(2, "/other", each(0, pipe_bit) | 0o666)
+  ann.put(2, pattern[..8169])
 }
 
 type Excess = Int where -2 <= it <= 2
@@ -741,12 +741,12 @@ test "a message pipe's threshold and quota count only the messages' bytes" {
 }
 
 test "a late reader gets what's left in a pipe that has ended, and then empty reads" {
-  var p = attached(), a = attached()
-  expect p.ask(:create(0, "jobs", 0x0038_0000 | 0o666, writing)) is :create(_, _)
-  for job in ["a", "b"] { p.put(0, job) }
-  expect p.ask(:version(8192, "9P2000")) is :version(_, _)
-  a.open_path(1, "/jobs", reading)
-  for wanted in ["a", "b", "", ""] { expect a.get(1) == wanted }
+  var producer = attached(), worker = attached()
+  expect producer.ask(:create(0, "jobs", queue_bits | ending_bit | 0o666, writing)) is :create(_, _)
+  for job in ["a", "b"] { producer.put(0, job) }
+  expect producer.ask(:version(8192, "9P2000")) is :version(_, _)
+  worker.open_path(1, "/jobs", reading)
+  for wanted in ["a", "b", "", ""] { expect worker.get(1) == wanted }
 }
 
 test "a refused remove ends a pipe, and removing one ends it while it still has a writer" {
@@ -775,7 +775,7 @@ type Visit =
   | reconnect
   | set_mode(with_bit: Bool)
 
-test "a pipe with the bit ends just when it has no writer, once it's had one or a wstat added the bit" (
+test "a pipe with the ending bit ends just when it has no writer, after a first one or a wstat" (
   has_bit: Bool,
   steps: [(Bool, Few, Visit); 16],
 ) {
@@ -947,6 +947,11 @@ test "nobody can rename the root or shut others out of it" {
   expect client.ask(:write_stat(0, change)) == :error(:denied)
 }
 
+// The other tests use the bits' names.
+test "a pipe's three bits have the values that README.md gives" {
+  expect [pipe_bit, messages_bit, ending_bit] == [0x0020_0000, 0x0010_0000, 0x0008_0000]
+}
+
 test "a pipe stays a pipe when its permissions change" {
   bits = each(0, messages_bit, ending_bit, messages_bit | ending_bit)
   var (ann, _) = sharing_a_pipe(bits)
@@ -957,104 +962,104 @@ test "a pipe stays a pipe when its permissions change" {
 
 test "only a pipe can have a pipe's other bits, and a wstat can only add the ending bit" {
   var (ann, _) = sharing_a_pipe()
-  bits: u32 = each(0x0010_0000, 0x0008_0000, 0x0018_0000)
+  bits: u32 = each(messages_bit, ending_bit, messages_bit | ending_bit)
   kind = each(0, directory_bit, directory_bit | pipe_bit)
   expect ann.ask(:create(0, "a", kind | bits | 0o666, reading)) == :error(:bad_mode)
   expect ann.ask(:write_stat(1, StatChange { mode: pipe_bit | bits | 0o666 }))
-    == if bits == 0x0008_0000 { :write_stat } else { :error(:bad_mode) }
+    == if bits == ending_bit { :write_stat } else { :error(:bad_mode) }
 }
 
 test "a queue that a wstat ends keeps its jobs for a worker that comes later" {
-  var a = reading_jobs(0x0030_0000), bobs = [attached("bob"), attached("bob")]
+  var ann = reading_jobs(queue_bits), bobs = [attached("bob"), attached("bob")]
   for index, job in ["job1", "job2"] {
     bobs[index].open_path(1, "/jobs", writing)
     bobs[index].put(1, job)
     expect bobs[index].ask(:clunk(1)) == :clunk
   }
 
-  expect a.set_mode(1, 0x0038_0000 | 0o666) == :write_stat
-  expect a.entry(1) is Stat { mode: 0x0038_01B6, length: 8, .. }
-  expect a.ask(:clunk(1)) == :clunk
-  a.open_path(1, "/", reading)
-  expect a.list(1) == "jobs"
+  expect ann.set_mode(1, queue_bits | ending_bit | 0o666) == :write_stat
+  expect ann.entry(1).mode == (queue_bits | ending_bit | 0o666) and ann.entry(1).length == 8
+  expect ann.ask(:clunk(1)) == :clunk
+  ann.open_path(1, "/", reading)
+  expect ann.list(1) == "jobs"
   bobs[0].open_path(1, "/jobs", reading)
   for wanted in ["job1", "job2", "", ""] { expect bobs[0].get(1) == wanted }
 }
 
 test "one wstat can end a pipe, rename it and change its permissions" {
-  var a = reading_jobs(0x0030_0000)
-  change = StatChange { name: "done", mode: 0x0008_0000 | 0o644 }
-  expect a.ask(:write_stat(1, change)) == :write_stat
-  expect a.entry(1) is Stat { name: "done", mode: 0x0038_01A4, .. }
-  expect a.get(1) == ""
+  var ann = reading_jobs(queue_bits)
+  change = StatChange { name: "done", mode: ending_bit | 0o644 }
+  expect ann.ask(:write_stat(1, change)) == :write_stat
+  expect ann.entry(1).name == "done" and ann.entry(1).mode == (queue_bits | ending_bit | 0o644)
+  expect ann.get(1) == ""
 }
 
 test "a wstat that's refused ends no pipe" {
-  var a = reading_jobs(0x0020_0000), b = attached("bob")
-  a.start(1, :read(1, 0, 100))
-  b.reach(1, "/jobs")
-  ending = StatChange { mode: 0x0028_0000 | 0o666 }
-  expect b.ask(:write_stat(1, ending)) == :error(:denied)
+  var ann = reading_jobs(pipe_bit), bob = attached("bob")
+  ann.start(1, :read(1, 0, 100))
+  bob.reach(1, "/jobs")
+  ending = StatChange { mode: pipe_bit | ending_bit | 0o666 }
+  expect bob.ask(:write_stat(1, ending)) == :error(:denied)
   for (change, refusal) in [
     (StatChange { ..ending, owner: "bob" }, Refusal.denied),
-    (StatChange { mode: 0x0038_0000 | 0o666 }, Refusal.bad_mode),
+    (StatChange { mode: queue_bits | ending_bit | 0o666 }, Refusal.bad_mode),
     (StatChange { ..ending, name: ".." }, Refusal.bad_name),
     (StatChange { ..ending, length: 1 }, Refusal.denied),
     (StatChange { ..ending, group: "x".repeat(256) }, Refusal.bad_user),
   ] {
-    expect a.ask(:write_stat(1, change)) == :error(refusal)
+    expect ann.ask(:write_stat(1, change)) == :error(refusal)
   }
 
-  expect a.entry(1).mode == (0x0020_0000 | 0o666)
-  expect a.resume() is none
-  b.open_path(2, "/jobs", writing)
-  b.put(2, "x")
-  expect a.resume() == read_reply(1, "x")
+  expect ann.entry(1).mode == (pipe_bit | 0o666)
+  expect ann.resume() is none
+  bob.open_path(2, "/jobs", writing)
+  bob.put(2, "x")
+  expect ann.resume() == read_reply(1, "x")
 }
 
 test "repeating the ending bit doesn't end a pipe that's waiting for its first writer" {
-  var a = reading_jobs(0x0028_0000), b = attached("bob")
-  a.start(1, :read(1, 0, 100))
-  expect a.set_mode(1, 0x0028_0000 | 0o662) == :write_stat
-  expect a.resume() is none
-  b.open_path(1, "/jobs", writing)
-  b.put(1, "x")
-  expect b.ask(:clunk(1)) == :clunk
-  expect a.resume() == read_reply(1, "x")
-  expect a.get(1) == ""
+  var ann = reading_jobs(pipe_bit | ending_bit), bob = attached("bob")
+  ann.start(1, :read(1, 0, 100))
+  expect ann.set_mode(1, pipe_bit | ending_bit | 0o662) == :write_stat
+  expect ann.resume() is none
+  bob.open_path(1, "/jobs", writing)
+  bob.put(1, "x")
+  expect bob.ask(:clunk(1)) == :clunk
+  expect ann.resume() == read_reply(1, "x")
+  expect ann.get(1) == ""
 }
 
 test "a mode that leaves a pipe's mode as it is needs no permission" {
-  var a = reading_jobs(0x0028_0000), b = attached("bob")
-  a.start(1, :read(1, 0, 100))
-  b.reach(1, "/jobs")
-  expect b.ask(:write_stat(1, StatChange { name: "q", mode: 0o666 })) == :write_stat
-  expect b.set_mode(1, 0x0008_0000 | 0o666) == :write_stat
-  expect b.set_mode(1, 0x0020_0000 | 0o666) == :write_stat
-  expect a.entry(1) is Stat { name: "q", mode: 0x0028_01B6, .. }
-  expect a.resume() is none
+  var ann = reading_jobs(pipe_bit | ending_bit), bob = attached("bob")
+  ann.start(1, :read(1, 0, 100))
+  bob.reach(1, "/jobs")
+  expect bob.ask(:write_stat(1, StatChange { name: "q", mode: 0o666 })) == :write_stat
+  expect bob.set_mode(1, ending_bit | 0o666) == :write_stat
+  expect bob.set_mode(1, pipe_bit | 0o666) == :write_stat
+  expect ann.entry(1).name == "q" and ann.entry(1).mode == (pipe_bit | ending_bit | 0o666)
+  expect ann.resume() is none
 }
 
 test "adding the ending bit, or changing a pipe's permissions, does need permission" {
-  var a = reading_jobs(0x0030_0000), b = attached("bob")
-  a.start(1, :read(1, 0, 100))
-  b.reach(1, "/jobs")
-  expect b.set_mode(1, 0o666) == :write_stat
-  ending = StatChange { name: "s", mode: 0x0008_0000 | 0o666 }
-  expect b.ask(:write_stat(1, ending)) == :error(:denied)
-  expect b.set_mode(1, 0o644) == :error(:denied)
-  expect a.entry(1) is Stat { name: "jobs", mode: 0x0030_01B6, .. }
-  expect a.resume() is none
+  var ann = reading_jobs(queue_bits), bob = attached("bob")
+  ann.start(1, :read(1, 0, 100))
+  bob.reach(1, "/jobs")
+  expect bob.set_mode(1, 0o666) == :write_stat
+  ending = StatChange { name: "s", mode: ending_bit | 0o666 }
+  expect bob.ask(:write_stat(1, ending)) == :error(:denied)
+  expect bob.set_mode(1, 0o644) == :error(:denied)
+  expect ann.entry(1).name == "jobs" and ann.entry(1).mode == (queue_bits | 0o666)
+  expect ann.resume() is none
 }
 
 test "anyone may send just the wstats that would change nothing if the owner sent them" {
-  kind = each(0, directory_bit, pipe_bit | (u32(each(0..4)) << 19))
+  kind = each(0, directory_bit, pipe_bit | each(0, messages_bit) | each(0, ending_bit))
   var ann = attached(), bob = attached("bob")
   ann.make(1, "/a", kind | 0o644)
   bob.reach(1, "/a")
   before = ann.entry(1)
-  mode =
-    (kind & directory_bit) | (u32(each(0..8)) << 19) | each(0o644, 0o600, exclusive_bit | 0o644)
+  bits = each(0, pipe_bit) | each(0, messages_bit) | each(0, ending_bit)
+  mode = (kind & directory_bit) | bits | each(0o644, 0o600, exclusive_bit | 0o644)
   change = each(
     StatChange { mode },
     StatChange { mode, modified_at: before.modified_at, length: 0, owner: "ann", group: "none" },
@@ -1067,11 +1072,13 @@ test "anyone may send just the wstats that would change nothing if the owner sen
 }
 
 test "a wstat can't give a plain file or a directory any of a pipe's bits" {
-  var a = attached()
+  bits = each(0, pipe_bit) | each(0, messages_bit) | each(0, ending_bit)
+  if bits == 0 { return }
+  var ann = attached()
   mode = each(0o666, directory_bit | 0o777)
-  a.make(1, "/a", mode)
-  expect a.set_mode(1, mode | (u32(each(1..8)) << 19)) == :error(:bad_mode)
-  expect a.entry(1).mode == mode
+  ann.make(1, "/a", mode)
+  expect ann.set_mode(1, mode | bits) == :error(:bad_mode)
+  expect ann.entry(1).mode == mode
 }
 
 test "a pipe's group may end it too, and leaving the bit out later doesn't undo that" {

@@ -4,7 +4,7 @@ import shared_state { SharedState }
 import ../node { NodeId }
 import ../protocol {
   Fid, OpenMode, Reply, Request, Response, Stat, StatChange, Tag, directory_bit, max_message_size,
-  no_fid, pipe_bit,
+  messages_bit, no_fid, pipe_bit,
 }
 import ../session { Session }
 import ../tree { Shared, Tree }
@@ -16,6 +16,8 @@ pub fn small_tree() -> SharedState<Tree> { tree.new(tree.Quota { max_files: 20, 
 pub const reading = OpenMode { access: :read_only }
 pub const writing = OpenMode { access: :write_only }
 pub const updating = OpenMode { access: :read_write }
+
+pub const queue_bits = pipe_bit | messages_bit  // A queue is a pipe of whole messages.
 
 // Bytes to take slices of, so that one that's lost or out of place shows.
 pub const pattern = List.filled_by(65_536 + 40, i => u8(i % 251))
