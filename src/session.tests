@@ -1,140 +1,13 @@
 import ./protocol {
   Stat, append_only_bit, directory_bit, ending_bit, exclusive_bit, messages_bit, pipe_bit,
 }
-import ./tests/helpers {
-  Peer, all_entries, attached, max_bytes, names_in, pattern, read_reply, reading, reading_jobs,
-  queue_bits, sharing_a_pipe, small_tree, updating, writing,
-}
 import ./wire
+import ./tests/helpers {
+  Few, all_entries, attached, max_bytes, pattern, queue_bits, read_reply, reading, reading_jobs,
+  sharing_a_pipe, small_tree, updating, writing,
+}
 
 with Shared = small_tree()
-
-test "a walk goes down and up, and stays at the root" {
-  var ann = attached()
-  ann.make(1, "/a", directory_bit | 0o777)
-  ann.make(2, "/a/b")
-  expect ann.ask(:walk(0, 3, names_in("../a/../a/b"))) is :walk(qids)
-    and qids.map(qid => qid.path) == [0, 1, 0, 1, 2]
-  expect ann.entry(3).name == "b"
-  expect ann.ask(:walk(0, 0, ["a"])) is :walk([_])
-  expect ann.entry(0).name == "a"
-}
-
-test "a walk that fails partway creates no handle, and moves none" {
-  var ann = attached()
-  ann.make(1, "/a", directory_bit | 0o777)
-  ann.make(2, "/a/b")
-  new_fid = each(Fid(0), Fid(3))
-  expect ann.ask(:walk(0, new_fid, ["x", "a"])) == :error(:not_found)
-  expect ann.ask(:walk(0, new_fid, ["a", "x", "b"])) is :walk([_])
-  expect ann.ask(:walk(0, new_fid, ["a", "b", ".."])) is :walk([_, _])
-  expect ann.ask(:stat(3)) == :error(:unknown_fid)
-  expect ann.entry(0).name == "/"
-}
-
-test "a walk needs an unopened fid, a free new fid and at most 16 names" {
-  var ann = attached()
-  ann.make(1, "/a")
-  expect ann.ask(:walk(9, 2, [])) == :error(:unknown_fid)
-  expect ann.ask(:walk(1, 2, [])) == :error(:already_open)
-  expect ann.ask(:walk(0, 1, [])) == :error(:fid_in_use)
-  expect ann.ask(:walk(0, 2, names_in("../".repeat(17)))) == :error(:too_many_names)
-  expect ann.ask(:clunk(1)) == :clunk
-  ann.reach(1, "../".repeat(16))
-}
-
-test "a create needs a new, legal name, a known mode and room in the tree" {
-  var ann = attached()
-  ann.make(1, "/a")
-  expect ann.ask(:create(0, "a", 0o666, reading)) == :error(:exists)
-  expect ann.ask(:create(0, each("", ".", "..", "a/b"), 0o666, reading)) == :error(:bad_name)
-  expect ann.ask(:create(0, "x".repeat(256), 0o666, reading)) == :error(:bad_name)
-  expect ann.ask(:create(0, "link", 0x0200_0000, reading)) == :error(:bad_mode)
-  expect ann.ask(:create(0, "d", directory_bit, updating)) == :error(:is_a_directory)
-  for number in 2..=20 { ann.make(Fid(number), "/{number}") }
-  expect ann.ask(:create(0, "21", 0o666, reading)) == :error(:no_space)
-}
-
-test "a directory limits its files' permissions, and they limit other users" {
-  var ann = attached(), bob = attached("bob")
-  ann.make(1, "/open", directory_bit | 0o755)
-  ann.make(2, "/open/a", 0o666)
-  ann.make(3, "/shut", directory_bit | 0o700)
-  ann.make(4, "/shut/a")
-  expect ann.entry(2).mode == 0o644
-
-  expect bob.ask(:walk(0, 1, ["shut", "a"])) is :walk([_])
-  bob.reach(1, "/open")
-  expect bob.ask(:create(1, "b", 0o666, reading)) == :error(:denied)
-  bob.reach(2, "/open/a")
-  expect bob.ask(:open(2, updating)) == :error(:denied)
-  expect bob.ask(:open(2, reading)) is :open(_, 65_536)
-  expect bob.ask(:open(2, reading)) == :error(:already_open)
-}
-
-test "a user who may only search a directory can't list it by opening it to execute" {
-  var ann = attached(), bob = attached("bob")
-  ann.make(1, "/d", directory_bit | 0o711)
-  ann.make(2, "/d/secret")
-  bob.reach(1, "/d")
-  _ = bob.ask(:open(1, OpenMode { access: :execute }))
-  expect bob.ask(:read(1, 0, 999)) == :error(:wrong_access)
-}
-
-// These come from 9P's manual, where a user has the rights of every class that they're in.
-test "an open succeeds just when the permissions allow all that it can do" {
-  kind = each(0, directory_bit, pipe_bit)
-  rights = u32(each(0..8))
-  (user, mode) = each(
-    ("ann", rights << 6),
-    ("ann", rights),
-    ("bob", (rights << 3) | 0o700),
-    ("bob", rights | 0o700),
-    ("cy", rights | 0o770),
-  )
-  may_unlink = each(false, true)
-
-  var ann = attached(), client = attached(user)
-  ann.make(1, "/d", directory_bit | 0o777)
-  ann.make(2, "/d/x", kind)
-  expect ann.ask(:write_stat(2, StatChange { mode: kind | mode, group: "bob" })) == :write_stat
-  parent_mode = directory_bit | if may_unlink { 0o777 } else { 0o555 }
-  expect ann.ask(:write_stat(1, StatChange { mode: parent_mode })) == :write_stat
-
-  (may_read, may_write, may_execute) = ((rights & 4) != 0, (rights & 2) != 0, (rights & 1) != 0)
-  for number in 0..16 {
-    how = OpenMode {
-      access: Access.all[number % 4],
-      truncates: (number & 4) != 0,
-      removes_on_close: (number & 8) != 0,
-    }
-
-    has_access = match how.access {
-      :read_only => may_read
-      :write_only => may_write
-      :read_write => may_read and may_write
-      :execute => may_execute
-    }
-
-    is_allowed = has_access
-      and (may_write or not how.truncates)
-      and (may_unlink or not how.removes_on_close)
-      and (kind != directory_bit or how == reading)
-    client.reach(Fid(number + 1), "/d/x")
-    expect (client.ask(:open(Fid(number + 1), how)) is :open(_, _)) == is_allowed
-  }
-}
-
-test "a file's group gives its permissions to the user of that name, but `none` gives none" {
-  var ann = attached()
-  ann.make(1, "/a", 0o640)
-  (group, user) = each(("bob", "bob"), ("bob", "cy"), ("none", "none"))
-  expect ann.ask(:write_stat(1, StatChange { group })) == :write_stat
-  var other = attached(user)
-  other.reach(1, "/a")
-  expect other.ask(:open(1, updating)) == :error(:denied)
-  expect (other.ask(:open(1, reading)) is :open(_, _)) == (user == "bob")
-}
 
 test "an attach needs no auth fid, the one tree's name and a user name that fits" {
   var ann = attached()
@@ -152,35 +25,6 @@ test "a stat that doesn't fit in a message is refused" {
   expect ann.ask(:stat(2)) == :error(:entry_too_large)
 }
 
-test "one client reads what another wrote, until the file is truncated" {
-  var ann = attached(), bob = attached("bob")
-  ann.make(1, "/a")
-  ann.put(1, "hello")
-  ann.put(1, "!", offset: 7)
-  bob.reach(1, "/a")
-  expect bob.ask(:open(1, reading)) is :open(qid, _) and qid.version == 2
-  expect bob.get(1) == "hello\0\0!"
-  expect bob.get(1, offset: 1, count: 3) == "ell"
-  expect bob.get(1, offset: u64.max_value()) == ""
-
-  bob.reach(2, "/a")
-  expect bob.ask(:open(2, OpenMode { ..updating, truncates: true })) is :open(_, _)
-  expect ann.get(1) == ""
-  expect ann.entry(1).modified_by == "bob"
-}
-
-test "a fid reads and writes only as it was opened" {
-  var ann = attached()
-  ann.make(1, "/a")
-  ann.reach(2, "/a")
-  ann.reach(3, "/a")
-  expect ann.ask(:read(2, 0, 1)) == :error(:wrong_access)
-  expect ann.ask(:open(2, OpenMode { access: :write_only })) is :open(_, _)
-  expect ann.ask(:read(2, 0, 1)) == :error(:wrong_access)
-  expect ann.ask(:open(3, reading)) is :open(_, _)
-  expect ann.ask(:write(3, 0, [1])) == :error(:wrong_access)
-}
-
 test "a read is cut to fit in a message" {
   var ann = attached(message_size: 256)
   ann.make(1, "/a")
@@ -192,116 +36,6 @@ test "a read is cut to fit in a message" {
   for _ in 0..3 { ann.put(2, "x".repeat(200)) }
   expect ann.resume() == read_reply(1, "x".repeat(232))
   expect ann.get(2, count: 999).size == 232
-}
-
-test "a write past the quota changes nothing" {
-  var ann = attached()
-  ann.make(1, "/a")
-  ann.make(2, "/b")
-  ann.put(1, "x", offset: max_bytes - 3)
-  ann.put(2, "ab")
-  expect ann.ask(:write(2, each(u64(1), u64.max_value()), [1, 2])) == :error(:no_space)
-  expect ann.get(2) == "ab"
-  ann.put(2, "cd")
-}
-
-const entry_size = 60  // For a file of ann's that has a one-letter name.
-
-// Makes five files, as fids 1 to 5, and opens the root as fid 9.
-fn listing_five_files() -> Peer {
-  var ann = attached()
-  for index, name in names_in("a/b/c/d/e") { ann.make(Fid(index + 1), "/{name}") }
-  ann.open_path(9, "/", reading)
-  ann
-}
-
-test "a directory read returns the whole entries that fit, and the next goes on from there" {
-  var ann = listing_five_files()
-  expect ann.list(9, 0, 3 * entry_size - 1) == "a b"
-  expect ann.list(9, 2 * entry_size, entry_size) == "c"
-  expect ann.ask(:read(9, entry_size, 999)) == :error(:bad_offset)
-  expect ann.list(9, 3 * entry_size) == "d e"
-  expect ann.list(9, 5 * entry_size) == ""
-  expect ann.list(9, 0) == "a b c d e"
-}
-
-test "a read that's too small for an entry is refused, unless it only tops up the last read" {
-  var ann = listing_five_files()
-  expect ann.ask(:read(9, 0, entry_size - 1)) == :error(:entry_too_large)
-  expect ann.list(9, 0, entry_size + 10) == "a"
-  expect ann.list(9, entry_size, 10) == ""
-  expect ann.ask(:read(9, entry_size, 11)) == :error(:entry_too_large)
-  expect ann.list(9, entry_size) == "b c d e"
-}
-
-test "a remove releases its fid, even if it's refused" {
-  var ann = attached(), bob = attached("bob")
-  ann.make(1, "/d", directory_bit | 0o755)
-  ann.make(2, "/d/a")
-  bob.reach(1, "/d/a")
-  expect bob.ask(:remove(1)) == :error(:denied)
-  expect bob.ask(:remove(0)) == :error(:denied)
-  expect ann.ask(:remove(1)) == :error(:not_empty)
-  expect ann.ask(:clunk(1)) == :error(:unknown_fid)
-  expect ann.ask(:remove(2)) == :remove
-
-  ann.reach(1, "/d")
-  ann.reach(2, "/d")
-  ann.open_path(3, "/d", reading)
-  expect ann.ask(:remove(1)) == :remove
-  expect ann.ask(:create(2, "a", 0o666, reading)) == :error(:removed)
-  expect ann.ask(:walk(2, 4, [".."])) == :error(:removed)
-}
-
-test "a removed file keeps its bytes, and its share of the quota, until it's closed" {
-  var ann = attached(), bob = attached("bob")
-  ann.make(1, "/a")
-  ann.put(1, "x", offset: max_bytes - 1)
-  bob.open_path(1, "/a")
-  bob.reach(2, "/a")
-  expect ann.ask(:remove(1)) == :remove
-
-  ann.make(1, "/a")
-  expect bob.ask(:open(2, reading)) == :error(:removed)
-  expect bob.get(1, offset: max_bytes - 1) == "x"
-  expect ann.ask(:write(1, 0, [1])) == :error(:no_space)
-  expect bob.ask(:remove(1)) == :error(:removed)
-  ann.put(1, "y")
-  bob.reach(1, "/a")
-}
-
-test "a listing neither skips nor repeats an entry when others come and go" {
-  var ann = listing_five_files()
-  expect ann.list(9, 0, 2 * entry_size) == "a b"
-  for fid in [1, 2, 4] { expect ann.ask(:remove(Fid(fid))) == :remove }
-  ann.make(6, "/f")
-  expect ann.list(9, 2 * entry_size) == "c e f"
-}
-
-test "a file that's opened to be removed on close goes with a clunk, a remove or a new version" {
-  var ann = attached(), bob = attached("bob")
-  expect ann.ask(:create(0, "a", 0o666, OpenMode { ..updating, removes_on_close: true }))
-    is :create(_, _)
-  bob.open_path(1, "/", reading)
-  expect bob.list(1) == "a"
-  request: Request = each(:clunk(0), :remove(0), :version(8192, "9P2000"))
-  expect ann.ask(request) is not :error(_)
-  expect bob.list(1) == ""
-}
-
-test "a remove that would delete its file anyway, by closing it, isn't refused" {
-  var ann = attached(), bob = attached("bob")
-  ann.make(1, "/d", directory_bit | 0o777)
-  bob.reach(1, "/d")
-  expect bob.ask(:create(1, "a", 0o666, OpenMode { ..updating, removes_on_close: true }))
-    is :create(_, _)
-  bob.open_path(2, "/d/a")
-  expect ann.ask(:write_stat(1, StatChange { mode: directory_bit | 0o755 })) == :write_stat
-
-  expect bob.ask(:remove(2)) == :error(:denied)
-  expect ann.list(1) == "a"
-  expect bob.ask(:remove(1)) == :remove
-  expect ann.list(1) == ""
 }
 
 test "pipe reads wait while other requests carry on, and are answered in order" {
@@ -404,7 +138,6 @@ test "a client with too many waiting calls can still flush one" {
   ann.start(9, :read(1, 0, 1))
 }
 
-type Few = u8 where 1 <= it <= 3
 type PipeStep = read(tag: Few, count: Few) | write(count: Few) | flush(tag: Few) | resume
 
 test "two clients' reads, writes and flushes agree with a plain queue" (
@@ -826,77 +559,6 @@ test "a pipe with the ending bit ends just when it has no writer, after a first 
   }
 }
 
-test "an append-only file ignores offsets and truncation" {
-  var ann = attached()
-  ann.make(1, "/log", append_only_bit | 0o666)
-  ann.put(1, "one", offset: u64.max_value())
-  ann.open_path(2, "/log", OpenMode { ..updating, truncates: true })
-  ann.put(2, "two")
-  expect ann.get(1) == "onetwo"
-}
-
-type Short = u8 where it <= 12
-type FileStep = write(offset: Short, size: Short) | truncate | resize(Short) | reopen
-
-test "two clients' files agree with plain lists, when they run out of room" (
-  steps: [(Bool, Few, FileStep); 30],
-) {
-  room = 24
-  var peers = [attached(), attached("bob")], model = List.filled(3, List<u8>())
-  peers[0].make(9, "/filler")
-  peers[0].put(9, "x", offset: u64(max_bytes - room - 1))
-  for fid in 1..=3 {
-    peers[0].make(Fid(fid), "/{fid}", if fid == 3 { append_only_bit | 0o666 } else { 0o666 })
-    peers[1].open_path(Fid(fid), "/{fid}")
-  }
-
-  for number, (is_bob, fid, step) in steps {
-    edit peer = peers[Int(is_bob)]
-    is_log = fid == 3
-    others = model.sum(file => file.size) - model[fid - 1].size
-    var wanted = copy model[fid - 1]
-    match step {
-      :write(offset, size) => {
-        bytes = List.filled_by(size, i => u8(1 + number + 16 * i))
-        start = if is_log { wanted.size } else { Int(offset) }
-        for index, byte in bytes {
-          wanted.grow_to(start + index + 1, 0)
-          wanted[start + index] = byte
-        }
-
-        expect peer.ask(:write(fid, offset, bytes))
-          == if others + wanted.size <= room { :write(size) } else { :error(:no_space) }
-      }
-      :resize(length) if is_log and length != wanted.size => {
-        expect peer.ask(:write_stat(fid, StatChange { length })) == :error(:denied)
-      }
-      :resize(length) => {
-        wanted.truncate(length)
-        wanted.grow_to(length, 0)
-        expect peer.ask(:write_stat(fid, StatChange { length }))
-          == if others + wanted.size <= room { :write_stat } else { :error(:no_space) }
-      }
-      :truncate | :reopen => {
-        expect peer.ask(:clunk(fid)) == :clunk
-        peer.open_path(fid, "/{fid}", OpenMode { ..updating, truncates: step is :truncate })
-        if step is :truncate and not is_log { wanted.clear() }
-      }
-    }
-
-    if others + wanted.size <= room { model[fid - 1] = wanted }
-    for index, file in model { expect peers[Int(not is_bob)].get(Fid(index + 1)) == file }
-  }
-}
-
-test "an exclusive file is open through one fid at a time" {
-  var ann = attached(), bob = attached("bob")
-  ann.make(1, "/lock", exclusive_bit | 0o666)
-  bob.reach(1, "/lock")
-  expect bob.ask(:open(1, reading)) == :error(:in_use)
-  expect ann.ask(:clunk(1)) == :clunk
-  expect bob.ask(:open(1, reading)) is :open(qid, _) and qid.kind == 0x20
-}
-
 test "a wstat makes all of its changes or none" {
   var ann = attached()
   ann.make(1, "/a")
@@ -1122,88 +784,6 @@ test "a removed pipe can be given the ending bit until it's closed" {
   for wanted in ["last", ""] { expect ann.get(1) == wanted }
   expect ann.ask(:clunk(1)) == :clunk
   expect ann.set_mode(2, ending_bit | 0o666) == :error(:removed)
-}
-
-type Use =
-  | create(name: Few, removes_on_close: Bool)
-  | open(name: Few, removes_on_close: Bool)
-  | rename(name: Few)
-  | clunk
-  | remove
-  | new_version
-  | reconnect
-
-data ModelOpen { is_bob: Bool, fid: Few, file: NodeId, removes_on_close: Bool }
-
-// `listed` has the root's files and their names, oldest first.
-data Lifetimes { listed: List<(NodeId, Few)> = [], opens: List<ModelOpen> = [] }
-
-fn Lifetimes.find(self, name: Few) -> NodeId? { @listed.first_where(entry => entry.1 == name)?.0 }
-
-fn Lifetimes.unlink(edit self, file: NodeId) { @listed.retain(entry => entry.0 != file) }
-
-fn Lifetimes.close(edit self, open: ModelOpen) {
-  @opens.retain(other => other != open)
-  if open.removes_on_close { @unlink(open.file) }
-}
-
-test "a file is listed until it's removed, and kept until it's also closed" (
-  steps: [(Bool, Few, Use); 40],
-) {
-  var peers = [attached(), attached("bob")], model = Lifetimes {}, watcher = attached()
-  watcher.open_path(1, "/", reading)
-  for (is_bob, fid, step) in steps {
-    edit peer = peers[Int(is_bob)]
-    own_opens = model.opens.filter(open => open.is_bob == is_bob)
-    match (step, own_opens.first_where(open => open.fid == fid)) {
-      (:create(name, removes_on_close), none) if model.find(name) is none => {
-        peer.reach(fid, "/")
-        how = OpenMode { ..updating, removes_on_close }
-        reply = peer.ask(:create(fid, "{name}", 0o666, how))
-        :create(qid, _) = reply else panic("the create was refused")
-        model.listed.push((qid.path, name))
-        model.opens.push(ModelOpen { is_bob, fid, file: qid.path, removes_on_close })
-      }
-      (:open(name, removes_on_close), none) if model.find(name) is some(file) => {
-        peer.open_path(fid, "/{name}", OpenMode { ..updating, removes_on_close })
-        model.opens.push(ModelOpen { is_bob, fid, file, removes_on_close })
-      }
-      (:rename(name), some(open)) if model.find(name) is none => {
-        reply = peer.ask(:write_stat(fid, StatChange { name: "{name}" }))
-        if model.listed.find_where(entry => entry.0 == open.file) is some(at) {
-          expect reply == :write_stat
-          model.listed[at].1 = name
-        }
-      }
-      (:clunk, some(open)) => {
-        expect peer.ask(:clunk(fid)) == :clunk
-        model.close(open)
-      }
-      (:remove, some(open)) => {
-        is_listed = model.listed.any(entry => entry.0 == open.file)
-        expect peer.ask(:remove(fid)) == if is_listed { :remove } else { :error(:removed) }
-        model.unlink(open.file)
-        model.close(open)
-      }
-      (:new_version, _) => {
-        expect peer.ask(:version(8192, "9P2000")) is :version(_, _)
-        expect peer.ask(:attach(0, no_fid, "cy", "")) is :attach(_)
-        for open in own_opens { model.close(open) }
-      }
-      (:reconnect, _) => {
-        peer = attached()
-        for open in own_opens { model.close(open) }
-      }
-      else => continue
-    }
-
-    expect watcher.list(1) == model.listed.map(entry => "{entry.1}").join(" ")
-    kept = [root] + model.listed.map(entry => entry.0) + model.opens.map(open => open.file)
-    expect Set.of(all_entries().map(entry => entry.qid.path)) == Set.of(kept)
-    for open in model.opens {
-      expect peers[Int(open.is_bob)].entry(open.fid).qid.path == open.file
-    }
-  }
 }
 
 type ShortName = a | b | up

@@ -22,6 +22,8 @@ pub const queue_bits = pipe_bit | messages_bit  // A queue is a pipe of whole me
 // Bytes to take slices of, so that one that's lost or out of place shows.
 pub const pattern = List.filled_by(65_536 + 40, i => u8(i % 251))
 
+pub type Few = u8 where 1 <= it <= 3  // With so few, generated steps often choose the same one.
+
 // One connection's session, with short ways to make the requests that have to succeed.
 pub data Peer { session: Session }
 
