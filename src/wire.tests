@@ -1,5 +1,6 @@
 import ./messages {
   counted, le, message, t_attach, t_create, t_flush, t_open, t_read, t_version, t_walk, t_write,
+  t_clunk, t_remove, t_stat,
 }
 
 fn t_rename(name: Str) -> List<u8> {
@@ -18,9 +19,9 @@ test "each request is understood, but not if it's cut short or has a byte to spa
     (t_create(1, 2, "a", 0o644, 0x51), :create(2, "a", 0o644, how)),
     (t_read(1, 2, 3), :read(2, 0, 3)),
     (t_write(1, 2, "a"), :write(2, 0, ['a'])),
-    (message(120, 1, le(4, 2)), :clunk(2)),
-    (message(122, 1, le(4, 2)), :remove(2)),
-    (message(124, 1, le(4, 2)), :stat(2)),
+    (t_clunk(1, 2), :clunk(2)),
+    (t_remove(1, 2), :remove(2)),
+    (t_stat(1, 2), :stat(2)),
     (t_rename("b"), :write_stat(2, StatChange { name: "b" })),
   ]
   for (bytes, request) in samples {
