@@ -93,6 +93,20 @@ test "a client agrees on a version, and attaches without signing in" {
   })
 }
 
+test "the options limit the files and the bytes, and pipes count toward both" {
+  settings = ["--listen", "127.0.0.1:8090", "--max-files", "2", "--max-bytes", "10"]
+  scenarios.run(main, settings: settings, () => {
+    no_space = r_error(1, "No space left on device")
+    attach("ann", size: 65_560)
+    create("ann", 1, "file", 0o666, o_read_write)
+    create("ann", 2, "pipe", pipe_bit | 0o666, o_read_write)
+    expect send("ann", t_create(1, 0, "third", 0o666, o_read_write)) == no_space
+    expect send("ann", t_write(1, 1, "123456")) == r_write(1, 6)
+    expect send("ann", t_write(1, 2, "12345")) == no_space
+    expect send("ann", t_write(1, 2, "1234")) == r_write(1, 4)
+  })
+}
+
 test "a message that arrives in pieces is answered once it's whole" {
   with_server(() => {
     bytes = t_version(8192, "9P2000")

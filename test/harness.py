@@ -9,7 +9,8 @@ import time
 sys.path.insert(0, str(pathlib.Path(__file__).resolve().parent.parent / "client"))
 from ninep import READ_ONLY, READ_WRITE, Client, Refused, entries
 
-PORT = int(os.environ["PORT"])
+PROGRAM, PORT = os.environ["PROGRAM"], int(os.environ["PORT"])
+ADDRESS = f"127.0.0.1:{PORT}"
 NO_SPACE = "No space left on device"
 
 
@@ -66,7 +67,7 @@ def wait_for_root(names):
 
 @contextlib.contextmanager
 def running_server(*flags, **variables):
-    command = [os.environ["PROGRAM"], "--listen", f"127.0.0.1:{PORT}", *flags]
+    command = [PROGRAM, "--listen", ADDRESS, *flags]
     server = subprocess.Popen(command, stdout=subprocess.PIPE, env=os.environ | variables)
     try:
         assert server.stdout.readline().startswith(b"listening on")

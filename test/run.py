@@ -3,13 +3,14 @@
 import contextlib
 import os
 import signal
+import subprocess
 import sys
 import time
 from concurrent.futures import ThreadPoolExecutor
 
 sys.dont_write_bytecode = True
 from harness import NO_SPACE, PORT, creating, finish, in_batches, names_in_root, opening, refusal
-from harness import running_server, wait_for_root
+from harness import ADDRESS, PROGRAM, running_server, wait_for_root
 from ninep import IO_SIZE, PIPE, READ_ONLY, READ_WRITE, REMOVE_ON_CLOSE, Client, entries
 
 
@@ -20,6 +21,17 @@ def paused_server():
     os.waitpid(server.pid, os.WUNTRACED)
     yield
     server.send_signal(signal.SIGCONT)
+
+
+def exit_codes():
+    def exit_code(*flags):
+        return subprocess.run([PROGRAM, *flags], capture_output=True, timeout=60).returncode
+
+    client = Client(PORT)
+    assert exit_code() == 2
+    assert exit_code("--listen", ADDRESS, "--max-files", "-1") == 2
+    assert exit_code("--listen", ADDRESS) == 1
+    client.wait(client.stat(0))
 
 
 def stat_and_wstat():
@@ -164,6 +176,7 @@ def flushes_race_with_writes():
 
 with running_server() as server:
     for check in [
+        exit_codes,
         stat_and_wstat,
         largest_file,
         most_files_in_one_directory,

@@ -42,6 +42,18 @@ test "a late reader gets what's left in a pipe that has ended, and then empty re
   for wanted in ["a", "b", "", ""] { expect worker.get(1) == wanted }
 }
 
+test "a producer that clunks loses its waiting write, and the worker sees a normal end" {
+  var ann = attached(), bob = attached("bob")
+  expect ann.ask(:create(0, "jobs", queue_bits | ending_bit | 0o666, writing)) is :create(_, _)
+  bob.open_path(1, "/jobs", reading)
+  ann.put(0, pattern[..65_536])
+  ann.start(1, :write(0, 0, "late".bytes))
+  expect ann.answer(2, :clunk(0))
+    == [Response { tag: 1, reply: :error(:clunked) }, Response { tag: 2, reply: :clunk }]
+  expect bob.get(1, count: 65_536) == pattern[..65_536]
+  expect bob.get(1) == ""
+}
+
 test "a refused remove ends a pipe, and removing one ends it while it still has a writer" {
   var ann = attached(), bob = attached("bob")
   ann.make(1, "/d", directory_bit | 0o777)
@@ -119,6 +131,30 @@ test "a wstat that's refused ends no pipe" {
   bob.open_path(2, "/jobs", writing)
   bob.put(2, "x")
   expect ann.resume() == read_reply(1, "x")
+}
+
+test "a wstat that sends back a queue's entry only ends it if the length is up to date" {
+  var ann = reading_jobs(queue_bits), bob = attached("bob")
+  bob.open_path(1, "/jobs", writing)
+  for job in ["job1", "job2"] { bob.put(1, job) }
+  expect bob.ask(:clunk(1)) == :clunk
+  entry = ann.entry(1)
+  expect entry.length == 8
+  expect ann.get(1) == "job1"
+
+  change = StatChange {
+    mode: entry.mode | ending_bit,
+    modified_at: entry.modified_at,
+    length: u64(entry.length),
+    name: entry.name,
+    owner: entry.owner,
+    group: entry.group,
+  }
+
+  expect ann.ask(:write_stat(1, change)) == :error(:denied)
+  expect ann.entry(1).mode == entry.mode
+  expect ann.ask(:write_stat(1, StatChange { ..change, length: 4 })) == :write_stat
+  for wanted in ["job2", ""] { expect ann.get(1) == wanted }
 }
 
 test "a pipe's group may end it too, and leaving the bit out later doesn't undo that" {

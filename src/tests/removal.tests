@@ -42,6 +42,21 @@ test "a removed file keeps its bytes, and its share of the quota, until it's clo
   bob.reach(1, "/a")
 }
 
+test "a fid that isn't open can truncate a removed file until it's closed, but not rename it" {
+  var ann = attached(), bob = attached("bob")
+  ann.make(1, "/a")
+  ann.put(1, "hello")
+  bob.reach(1, "/a")
+  ann.reach(2, "/a")
+  expect ann.ask(:remove(2)) == :remove
+
+  expect bob.ask(:write_stat(1, StatChange { name: "g" })) == :error(:removed)
+  expect bob.ask(:write_stat(1, StatChange { length: 2 })) == :write_stat
+  expect ann.get(1) == "he"
+  expect ann.ask(:clunk(1)) == :clunk
+  expect bob.ask(:stat(1)) == :error(:removed)
+}
+
 test "a file that's opened to be removed on close goes with a clunk, a remove or a new version" {
   var ann = attached(), bob = attached("bob")
   expect ann.ask(:create(0, "a", 0o666, OpenMode { ..updating, removes_on_close: true }))

@@ -1,7 +1,9 @@
 // Reading and writing a pipe of bytes, and the calls that wait on it.
 import ../protocol { Response, Tag, ending_bit, messages_bit, pipe_bit }
 import ../tree { Shared }
-import ./helpers { max_bytes, read_reply, sharing_a_pipe, small_tree }
+import ./helpers {
+  attached, max_bytes, pattern, read_reply, reading, sharing_a_pipe, small_tree, writing,
+}
 
 with Shared = small_tree()
 
@@ -79,6 +81,24 @@ test "a client with too many waiting calls can still flush one" {
   expect ann.ask(:read(1, 0, 1)) == :error(:too_many_waiting)
   expect ann.ask(:flush(9)) == :flush
   ann.start(9, :read(1, 0, 1))
+}
+
+test "a write past the limit on waiting calls leaves a hole in a stream" {
+  set_time_limit(120s)
+  var ann = attached(), bob = attached("bob")
+  expect ann.ask(:create(0, "pipe", pipe_bit | 0o666, writing)) is :create(_, _)
+  bob.open_path(1, "/pipe", reading)
+  ann.put(0, pattern[..65_536])
+  for tag in 1..=4096 { ann.start(Tag(tag), :write(0, 0, ['a'])) }
+  expect ann.ask(:write(0, 0, ['b'])) == :error(:too_many_waiting)
+
+  expect bob.get(1, count: 65_536) == pattern[..65_536]
+  for tag in 1..=4096 {
+    expect ann.resume() == Response { tag: Tag(tag), reply: :write(1) }
+  }
+
+  ann.put(0, "c")
+  expect bob.get(1, count: 65_536) == "a".repeat(4096) + "c"
 }
 
 test "a clunk first refuses the calls that wait on its fid" {

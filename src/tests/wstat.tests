@@ -1,13 +1,21 @@
 // What a wstat may change, and who may send it. ending.tests has the wstats that end a pipe.
 import ../protocol {
-  Refusal, Stat, StatChange, directory_bit, ending_bit, exclusive_bit, messages_bit, pipe_bit,
+  Refusal, Response, Stat, StatChange, directory_bit, ending_bit, exclusive_bit, messages_bit,
+  pipe_bit,
 }
 import ../tree { Shared }
+import ../wire
 import ./helpers {
   attached, max_bytes, queue_bits, reading, reading_jobs, sharing_a_pipe, small_tree,
 }
 
 with Shared = small_tree()
+
+// The access time and the modification time, as an Rstat has them on the wire.
+fn times_in(entry: Stat) -> (u32?, u32?) {
+  message = wire.encode(Response { tag: 0, reply: :stat(entry) })
+  (message.le32(34), message.le32(38))
+}
 
 test "a wstat makes all of its changes or none" {
   var ann = attached()
@@ -51,6 +59,34 @@ test "a wstat by another user may repeat an entry, but not change it" {
     StatChange { group: "bob" },
   )
   expect bob.ask(:write_stat(1, change)) == :error(:denied)
+}
+
+test "a new length updates both of a file's times, even if the wstat repeats the old one" {
+  var ann = attached()
+  ann.make(1, "/a")
+  ann.put(1, "hello")
+  expect ann.ask(:write_stat(1, StatChange { modified_at: 7 })) == :write_stat
+  expect times_in(ann.entry(1)) == (7, 7)
+
+  expect ann.ask(:write_stat(1, StatChange { length: 2, modified_at: 7 })) == :write_stat
+  expect ann.get(1) == "he"
+  present = u32(Clock.now().seconds())
+  expect present != 7 and times_in(ann.entry(1)) == (present, present)
+}
+
+test "a file takes its directory's group, whose user can make it append-only while it's open" {
+  var ann = attached(), bob = attached("bob")
+  ann.make(1, "/d", directory_bit | 0o777)
+  expect ann.ask(:write_stat(1, StatChange { group: "bob" })) == :write_stat
+  ann.make(2, "/d/a", 0x0400_0000 | 0o660)  // DMTMP
+  ann.put(2, "one")
+  expect ann.entry(2) is Stat { qid, owner: "ann", group: "bob", .. } and qid.kind == 0x04
+
+  bob.open_path(1, "/d/a")
+  expect bob.set_mode(1, 0x4000_0000 | 0o660) == :write_stat  // DMAPPEND
+  ann.put(2, "two", offset: 0)
+  expect bob.get(1) == "onetwo"
+  expect bob.entry(1).qid.kind == 0x40
 }
 
 test "nobody can rename the root or shut others out of it" {
