@@ -8,7 +8,7 @@ import sys
 
 sys.dont_write_bytecode = True
 sys.path.insert(0, str(pathlib.Path(__file__).resolve().parent.parent / "test"))
-from harness import creating, finish, in_batches, running_server
+from harness import creating, finish, in_batches, run_checks, running_server
 from ninep import READ_WRITE, REMOVE_ON_CLOSE
 
 QUOTA, BLOCK_SIZE, TRUNCATE = 24 << 30, 8 << 10, 0x10
@@ -31,11 +31,13 @@ def remove_on_close(client):
     finish(client, client.clunk(1), client.clunk(2))
 
 
-for free in [remove, remove_on_close, shorten, open_to_truncate]:
+def fill_and(free):
     with running_server("--max-bytes", str(QUOTA)):
         # One byte in each block takes as many blocks as a full file, and far less memory.
         client = creating("large")
         in_batches(client, range(0, QUOTA, BLOCK_SIZE), lambda at: [client.write(1, b"x", at)])
         free(client)
         finish(client, client.create(0, "next"), client.wstat(0, length=QUOTA - 1))
-        print(f"{free.__name__}: passed", flush=True)
+
+
+run_checks(fill_and, [remove, remove_on_close, shorten, open_to_truncate])

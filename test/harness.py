@@ -7,11 +7,16 @@ import sys
 import time
 
 sys.path.insert(0, str(pathlib.Path(__file__).resolve().parent.parent / "client"))
-from ninep import READ_ONLY, READ_WRITE, Client, Refused, entries
+from ninep import ENDING, MESSAGES, PIPE, READ_ONLY, READ_WRITE, Client, Refused, entries
 
 PROGRAM, PORT = os.environ["PROGRAM"], int(os.environ["PORT"])
 ADDRESS = f"127.0.0.1:{PORT}"
 NO_SPACE = "No space left on device"
+
+# The modes of the pipes that the scripts make.
+STREAM = PIPE | 0o666
+QUEUE = STREAM | MESSAGES
+ENDING_QUEUE = QUEUE | ENDING
 
 
 def finish(client, *tags):
@@ -39,6 +44,17 @@ def creating(name, mode=0o666):
 def opening(name, how=READ_WRITE):
     client = Client(PORT)
     finish(client, client.walk(0, 1, name), client.open(1, how))
+    return client
+
+
+def create_each(client, fids, mode, how=READ_WRITE, name=str):
+    """Creates a file or a pipe in the root for each fid, and calls it `name(fid)`."""
+    in_batches(client, fids, lambda n: [client.walk(0, n), client.create(n, name(n), mode, how)])
+    return client
+
+
+def open_each(client, fids, how=READ_WRITE, name=str):
+    in_batches(client, fids, lambda n: [client.walk(0, n, name(n)), client.open(n, how)])
     return client
 
 
@@ -76,3 +92,12 @@ def running_server(*flags, **variables):
         assert server.wait(10) == 0
     finally:
         server.kill()
+
+
+def run_checks(run, checks):
+    """Passes each check to `run`, which gives it what it needs, and says how long that took."""
+    for check in checks:
+        print(check.__name__, flush=True)
+        started = time.monotonic()
+        run(check)
+        print(f"  passed in {time.monotonic() - started:.2f} s", flush=True)

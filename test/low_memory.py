@@ -3,8 +3,9 @@
 import sys
 
 sys.dont_write_bytecode = True
-from harness import NO_SPACE, PORT, creating, finish, in_batches, opening, refusal, running_server
-from ninep import ENDING, IO_SIZE, PIPE, READ_ONLY, Client
+from harness import NO_SPACE, PORT, STREAM, create_each, creating, finish, opening, refusal
+from harness import run_checks, running_server
+from ninep import ENDING, IO_SIZE, READ_ONLY, Client
 
 LONG_NAME = "x" * 255
 
@@ -28,15 +29,14 @@ def opens():
 
 
 def renames():
-    client = Client(PORT)
-    in_batches(client, range(1, 65_536), lambda n: [client.walk(0, n), client.create(n, f"{n}")])
+    client = create_each(Client(PORT), range(1, 65_536), 0o666)
     return client, lambda n: client.wstat(n, f"{n:0255}")
 
 
-for growth in [renames, opens]:
+def run_out_of_memory_by(growth):
     with running_server(STET_MEMORY="200M"):
         client, request = growth()
-        filler, waiter = creating("filler"), creating("pipe", PIPE | 0o666)
+        filler, waiter = creating("filler"), creating("pipe", STREAM)
         worker = opening("pipe", READ_ONLY)
         offsets = range(0, 1 << 30, IO_SIZE)
         repeat_until_refused(filler, offsets, lambda at: filler.write(1, bytes(IO_SIZE), at))
@@ -57,4 +57,6 @@ for growth in [renames, opens]:
 
         # And room can still be made.
         finish(filler, filler.wstat(1, length=0), filler.write(1, b"x"))
-        print(f"{growth.__name__}: passed", flush=True)
+
+
+run_checks(run_out_of_memory_by, [renames, opens])

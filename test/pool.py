@@ -7,11 +7,9 @@ import time
 from concurrent.futures import ThreadPoolExecutor
 
 sys.dont_write_bytecode = True
-from harness import PORT, creating, finish, in_batches, opening, refusal, running_server
-from harness import waiting_read
-from ninep import ENDING, IO_SIZE, MESSAGES, PIPE, READ_ONLY, WRITE_ONLY, Client, entries
-
-JOBS = PIPE | MESSAGES | ENDING | 0o666
+from harness import ENDING_QUEUE, PORT, QUEUE, create_each, creating, finish, in_batches, open_each
+from harness import opening, refusal, run_checks, running_server, waiting_read
+from ninep import IO_SIZE, READ_ONLY, WRITE_ONLY, Client, entries
 
 
 def length_of(client):
@@ -23,12 +21,17 @@ def with_large_file(client, name):
     return client
 
 
+def producer_and_workers(name):
+    """All three have the queue as fid 1. The first worker also has a large file as fid 2."""
+    return creating(name, ENDING_QUEUE), with_large_file(opening(name), f"{name}.a"), opening(name)
+
+
 def read_to_end(worker):
     return list(iter(lambda: worker.wait(worker.read(1)), b""))
 
 
 def workers_take_turns(name):
-    producer = creating(name, JOBS)
+    producer = creating(name, ENDING_QUEUE)
     workers = [opening(name, READ_ONLY) for _ in range(4)]
     tags = [waiting_read(worker) for worker in workers]
     for n in range(400):
@@ -40,12 +43,13 @@ def workers_take_turns(name):
 
 
 def workers_with_the_most_reads_take_turns(name):
-    producer = creating(name, JOBS & ~ENDING)
+    producer = creating(name, QUEUE)
     workers = [opening(name, READ_ONLY) for _ in range(4)]
     turns = [[waiting_read(worker) for worker in workers] for _ in range(4096)]
     for start in range(0, 8192, 16):
         finish(producer, *[producer.write(1, b"%d" % n) for n in range(start, start + 16)])
-    finish(producer, producer.clunk(1), producer.walk(0, 1, name), producer.wstat(1, mode=JOBS))
+    finish(producer, producer.clunk(1), producer.walk(0, 1, name))
+    producer.wait(producer.wstat(1, mode=ENDING_QUEUE))
 
     for k, worker in enumerate(workers):
         wanted = [b"%d" % n for n in range(k, 8192, 4)] + [b""] * 2048
@@ -62,7 +66,7 @@ def producers_and_workers_race(name):
         in_batches(producer, range(1500), lambda n: [producer.write(1, job(source, n))])
         producer.close()
 
-    producers = [creating(name, JOBS), opening(name, WRITE_ONLY), opening(name, WRITE_ONLY)]
+    producers = [creating(name, ENDING_QUEUE)] + [opening(name, WRITE_ONLY) for _ in range(2)]
     with ThreadPoolExecutor(7) as pool:
         results = pool.map(read_to_end, [opening(name, READ_ONLY) for _ in range(4)])
         list(pool.map(produce, range(3)))
@@ -73,7 +77,7 @@ def producers_and_workers_race(name):
 
 
 def most_messages(name):
-    producer, worker = creating(name, JOBS), opening(name, READ_ONLY)
+    producer, worker = creating(name, ENDING_QUEUE), opening(name, READ_ONLY)
     in_batches(producer, range(IO_SIZE), lambda n: [producer.write(1, bytes([n % 251]))])
     largest = producer.write(1, bytes(IO_SIZE))
     assert refusal(producer, producer.write(1, bytes(IO_SIZE + 1))) == "message too long"
@@ -86,12 +90,12 @@ def most_messages(name):
 
 
 def ended_with_the_most_writers_and_reads(name):
-    owner, fids = creating(name, JOBS & ~ENDING), range(2, 65_536)
-    in_batches(owner, fids, lambda n: [owner.walk(0, n, name), owner.open(n, WRITE_ONLY)])
+    owner, fids = creating(name, QUEUE), range(2, 65_536)
+    open_each(owner, fids, WRITE_ONLY, name=lambda _: name)
     worker = opening(name, READ_ONLY)
     jobs = [bytes(IO_SIZE - 1), bytes(IO_SIZE), b"this one has to wait"]
     writes = [owner.write(1, job) for job in jobs]
-    owner.wait(owner.wstat(1, "x" * 255, JOBS))
+    owner.wait(owner.wstat(1, "x" * 255, ENDING_QUEUE))
     worker.wait(worker.walk(0, 2, "x" * 255))
     assert refusal(worker, worker.open(2, WRITE_ONLY)) == "pipe has ended"
 
@@ -103,7 +107,7 @@ def ended_with_the_most_writers_and_reads(name):
 
 
 def stalled_worker_is_passed_over(name):
-    p, a, b = creating(name, JOBS), with_large_file(opening(name), f"{name}.a"), opening(name)
+    p, a, b = producer_and_workers(name)
     first = waiting_read(a)
     backlog = [a.read(2) for _ in range(2000)]
     time.sleep(2)
@@ -117,7 +121,7 @@ def stalled_worker_is_passed_over(name):
 
 
 def stalled_with_the_most_reads(name):
-    p, a, b = creating(name, JOBS), opening(name), opening(name)
+    p, a, b = creating(name, ENDING_QUEUE), opening(name), opening(name)
     tags = [a.read(1) for _ in range(4095)] + [waiting_read(a)]
     tag, written, started = waiting_read(b), 0, time.monotonic()
     while not select.select([b.socket], [], [], 0.002)[0]:
@@ -139,8 +143,8 @@ def stalled_with_the_most_reads(name):
 
 def stalled_on_the_most_pipes(name):
     a, b, fids = with_large_file(Client(PORT), name), Client(PORT), range(10, 10 + 4096)
-    in_batches(a, fids, lambda n: [a.walk(0, n), a.create(n, f"{name}{n}", JOBS)])
-    in_batches(b, fids, lambda n: [b.walk(0, n, f"{name}{n}"), b.open(n)])
+    create_each(a, fids, ENDING_QUEUE, name=lambda n: f"{name}{n}")
+    open_each(b, fids, name=lambda n: f"{name}{n}")
     passed_over = [a.read(n) for n in fids]
     backlog = [a.read(2) for _ in range(2000)]
     time.sleep(2)
@@ -152,7 +156,7 @@ def stalled_on_the_most_pipes(name):
 
 def one_read_on_each_of_the_most_pipes(name):
     a, b, fids = Client(PORT, "ann"), Client(PORT, "bob"), range(1, 4097)
-    in_batches(a, fids, lambda n: [a.walk(0, n), a.create(n, f"{name}{n}", JOBS & ~ENDING)])
+    create_each(a, fids, QUEUE, name=lambda n: f"{name}{n}")
     reads = [a.read(n) for n in fids]
     a.wait(a.flush(reads[0]))
     for n, event in [(1, b"x"), (4096, b"y")]:
@@ -162,7 +166,7 @@ def one_read_on_each_of_the_most_pipes(name):
 
 
 def slow_worker_keeps_its_turn(name):
-    p, a, b = creating(name, JOBS), with_large_file(opening(name), f"{name}.a"), opening(name)
+    p, a, b = producer_and_workers(name)
     first, second = waiting_read(a), waiting_read(b)
     backlog = [a.read(2) for _ in range(400)]
     for at, tag in enumerate(backlog):
@@ -176,7 +180,7 @@ def slow_worker_keeps_its_turn(name):
 
 
 def half_closed_worker_holds_nobody_up(name):
-    p, a, b = creating(name, JOBS), with_large_file(opening(name), f"{name}.a"), opening(name)
+    p, a, b = producer_and_workers(name)
     abandoned, tag = waiting_read(a), waiting_read(b)
     backlog = [a.read(2) for _ in range(1000)]
     a.socket.shutdown(socket.SHUT_WR)
@@ -187,8 +191,9 @@ def half_closed_worker_holds_nobody_up(name):
     assert a.input.read() == b"" and abandoned not in a.replies
 
 
+# The checks share a server, so each names its files after itself.
 with running_server():
-    for check in [
+    run_checks(lambda check: check(check.__name__), [
         workers_take_turns,
         workers_with_the_most_reads_take_turns,
         producers_and_workers_race,
@@ -200,7 +205,4 @@ with running_server():
         one_read_on_each_of_the_most_pipes,
         slow_worker_keeps_its_turn,
         half_closed_worker_holds_nobody_up,
-    ]:
-        started = time.monotonic()
-        check(check.__name__)
-        print(f"{check.__name__}: {time.monotonic() - started:.2f} s", flush=True)
+    ])

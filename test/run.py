@@ -5,17 +5,17 @@ import os
 import signal
 import subprocess
 import sys
-import time
 from concurrent.futures import ThreadPoolExecutor
 
 sys.dont_write_bytecode = True
-from harness import NO_SPACE, PORT, creating, finish, in_batches, names_in_root, opening, refusal
-from harness import ADDRESS, PROGRAM, running_server, wait_for_root
-from ninep import IO_SIZE, PIPE, READ_ONLY, READ_WRITE, REMOVE_ON_CLOSE, Client, entries
+from harness import ADDRESS, NO_SPACE, PORT, PROGRAM, STREAM, create_each, creating, finish
+from harness import in_batches, names_in_root, open_each, opening, refusal, run_checks
+from harness import running_server, wait_for_root
+from ninep import IO_SIZE, READ_ONLY, READ_WRITE, REMOVE_ON_CLOSE, Client, entries
 
 
 @contextlib.contextmanager
-def paused_server():
+def paused(server):
     """Lets the server find a client's requests and its close together."""
     server.send_signal(signal.SIGSTOP)
     os.waitpid(server.pid, os.WUNTRACED)
@@ -58,11 +58,7 @@ def largest_file():
 def most_files_in_one_directory():
     clients = [Client(PORT), Client(PORT)]
     for client, numbers in zip(clients, [range(1, 50_001), range(50_001, 100_001)]):
-        in_batches(
-            client,
-            numbers,
-            lambda n: [client.walk(0, n), client.create(n, f"{n:0255}", how=REMOVE_ON_CLOSE)],
-        )
+        create_each(client, numbers, 0o666, REMOVE_ON_CLOSE, name=lambda n: f"{n:0255}")
     assert refusal(client, client.create(0, "one more")) == NO_SPACE
     assert names_in_root() == [f"{n:0255}" for n in range(1, 100_001)]
     clients[0].close()
@@ -70,11 +66,10 @@ def most_files_in_one_directory():
 
 
 def close_with_many_full_pipes():
-    owner, other, numbers = Client(PORT), Client(PORT), range(1, 4001)
-    for n in numbers:
-        pipe = owner.walk(0, n), owner.create(n, f"{n}", PIPE | 0o666, READ_WRITE | REMOVE_ON_CLOSE)
-        finish(owner, *pipe, owner.write(n, bytes(IO_SIZE)))
-    in_batches(other, numbers, lambda n: [other.walk(0, n, f"{n}"), other.open(n)])
+    numbers = range(1, 4001)
+    owner = create_each(Client(PORT), numbers, STREAM, READ_WRITE | REMOVE_ON_CLOSE)
+    in_batches(owner, numbers, lambda n: [owner.write(n, bytes(IO_SIZE))])
+    other = open_each(Client(PORT), numbers)
     owner.close()
     wait_for_root([])
     for n in numbers:
@@ -88,7 +83,7 @@ def most_handles():
 
 
 def most_waiting_reads():
-    reader, writer = creating("pipe", PIPE | 0o666), opening("pipe")
+    reader, writer = creating("pipe", STREAM), opening("pipe")
     tags = [reader.read(1, count=1) for _ in range(4096)]
     assert refusal(reader, reader.read(1)) == "too many waiting requests"
     for tag in tags[::2]:
@@ -101,7 +96,7 @@ def most_waiting_reads():
 
 
 def most_waiting_writes():
-    writer, reader = creating("pipe", PIPE | 0o666), opening("pipe")
+    writer, reader = creating("pipe", STREAM), opening("pipe")
     blocks = [n.to_bytes(2, "little") * (IO_SIZE // 2) for n in range(257)]
     tags = [writer.write(1, block) for block in blocks]
     assert refusal(writer, writer.write(1, b"x")) == "too many waiting requests"
@@ -110,7 +105,7 @@ def most_waiting_writes():
 
 
 def many_clients_on_one_pipe():
-    writer = creating("pipe", PIPE | 0o666)
+    writer = creating("pipe", STREAM)
     readers = [opening("pipe") for _ in range(200)]
     tags = [reader.read(1, count=1) for reader in readers]
     for n in range(200):
@@ -119,12 +114,12 @@ def many_clients_on_one_pipe():
     writer.wait(writer.remove(1))
 
 
-def close_behind_a_last_request():
-    writer, reader = creating("pipe", PIPE | 0o666), opening("pipe")
+def close_behind_a_last_request(server):
+    writer, reader = creating("pipe", STREAM), opening("pipe")
     reader.read(1)
     reader.wait(reader.stat(1))
 
-    with paused_server():
+    with paused(server):
         writer.stat(1)
         reader.stat(1)
         reader.close()
@@ -135,10 +130,10 @@ def close_behind_a_last_request():
     writer.wait(writer.remove(1))
 
 
-def close_behind_the_request_that_readies_a_read():
-    stays, leaves = creating("pipe", PIPE | 0o666), opening("pipe")
+def close_behind_the_request_that_readies_a_read(server):
+    stays, leaves = creating("pipe", STREAM), opening("pipe")
     leaves.wait(leaves.create(0, "present", how=REMOVE_ON_CLOSE))
-    with paused_server():
+    with paused(server):
         leaves.read(1)
         leaves.write(1, b"kept")
         leaves.close()
@@ -161,7 +156,7 @@ def flushes_race_with_writes():
                 numbers.append(int.from_bytes(data, "little"))
             assert reader.replies == {}, "a reply followed its flush's"
 
-    writer = creating("pipe", PIPE | 0o666)
+    writer = creating("pipe", STREAM)
     with ThreadPoolExecutor(3) as pool:
         results = pool.map(read_to_end, [opening("pipe") for _ in range(3)])
         try:
@@ -174,22 +169,29 @@ def flushes_race_with_writes():
     assert sorted(sum(shares, [])) == list(range(5000))
 
 
-with running_server() as server:
-    for check in [
-        exit_codes,
-        stat_and_wstat,
-        largest_file,
-        most_files_in_one_directory,
-        close_with_many_full_pipes,
-        most_handles,
-        most_waiting_reads,
-        most_waiting_writes,
-        many_clients_on_one_pipe,
-        close_behind_a_last_request,
-        close_behind_the_request_that_readies_a_read,
-        flushes_race_with_writes,
-    ]:
-        started = time.monotonic()
-        check()
-        assert names_in_root() == []
-        print(f"{check.__name__}: {time.monotonic() - started:.2f} s", flush=True)
+def run_and_check_root(check, *arguments):
+    check(*arguments)
+    assert names_in_root() == []
+
+
+def main():
+    with running_server() as server:
+        run_checks(run_and_check_root, [
+            exit_codes,
+            stat_and_wstat,
+            largest_file,
+            most_files_in_one_directory,
+            close_with_many_full_pipes,
+            most_handles,
+            most_waiting_reads,
+            most_waiting_writes,
+            many_clients_on_one_pipe,
+            flushes_race_with_writes,
+        ])
+        run_checks(lambda check: run_and_check_root(check, server), [
+            close_behind_a_last_request,
+            close_behind_the_request_that_readies_a_read,
+        ])
+
+
+main()

@@ -7,12 +7,13 @@ import sys
 import time
 
 sys.dont_write_bytecode = True
-from harness import PORT, creating, finish, in_batches, opening, running_server, waiting_read
-from ninep import ENDING, IO_SIZE, MESSAGES, PIPE, READ_ONLY, Client
+from harness import ENDING_QUEUE, PORT, QUEUE, create_each, creating, finish, in_batches, open_each
+from harness import opening, run_checks, running_server, waiting_read
+from ninep import IO_SIZE, READ_ONLY, Client
 
 MIB, QUOTA = 1 << 20, 1 << 40
 ROUNDS = 7
-QUEUE, JOB = PIPE | MESSAGES | 0o666, b"j" * 100
+JOB = b"j" * 100
 PIPES = range(10, 10 + 4096)  # These are their fids, and their names.
 
 
@@ -88,24 +89,12 @@ def file_of_holes():
     compare(lambda size: {"cut": seconds_for(500, lambda: write_and_cut(size))}, MIB, QUOTA)
 
 
-def creating_pipes():
-    client = Client(PORT)
-    in_batches(client, PIPES, lambda n: [client.walk(0, n), client.create(n, f"{n}", QUEUE)])
-    return client
-
-
-def opening_pipes():
-    client = Client(PORT)
-    in_batches(client, PIPES, lambda n: [client.walk(0, n, f"{n}"), client.open(n)])
-    return client
-
-
 def reads_on_quiet_pipes():
-    creating_pipes().close()
+    create_each(Client(PORT), PIPES, QUEUE).close()
     creating("file").close()
 
     def measure(count):
-        client = opening_pipes()
+        client = open_each(Client(PORT), PIPES)
         for fid in PIPES[:count]:
             client.read(fid)
         finish(client, client.walk(0, 1, "file"), client.open(1))
@@ -117,10 +106,10 @@ def reads_on_quiet_pipes():
 
 
 def watching_many_pipes():
-    writer, choices = creating_pipes(), random.Random(1)
+    writer, choices = create_each(Client(PORT), PIPES, QUEUE), random.Random(1)
 
     def measure(count):
-        watcher, fids = opening_pipes(), PIPES[:count]
+        watcher, fids = open_each(Client(PORT), PIPES), PIPES[:count]
         reads = {fid: watcher.read(fid) for fid in fids}
         watcher.wait(watcher.stat(0))
 
@@ -165,7 +154,7 @@ def jobs_for_many_reads():
 def ending_many_reads():
     def measure(count):
         producer, reads = pool_of_workers(count)
-        producer.wait(producer.wstat(1, mode=QUEUE | ENDING))
+        producer.wait(producer.wstat(1, mode=ENDING_QUEUE))
         started = time.perf_counter()
         finish(producer, producer.walk(0, 2, "jobs"), producer.clunk(1))
         assert all(worker.wait(tag) == b"" for worker, tag in reads)
@@ -196,12 +185,12 @@ def times_of_other_requests(client):
 
 
 def requests_beside_waiting_calls():
-    owner = creating_pipes()
+    owner = create_each(Client(PORT), PIPES, QUEUE)
     finish(owner, owner.walk(0, 1), owner.create(1, "file"))
     finish(owner, owner.walk(0, 2), owner.create(2, "pipe", QUEUE))
 
     def measure(count, start_call):
-        client = opening_pipes()
+        client = open_each(Client(PORT), PIPES)
         for fid, name in [(1, "file"), (2, "pipe")]:
             finish(client, client.walk(0, fid, name), client.open(fid))
         for fid in PIPES[:count]:
@@ -223,7 +212,7 @@ def requests_beside_waiting_calls():
 
 
 def many_pipes_ready_at_once():
-    client = creating_pipes()
+    client = create_each(Client(PORT), PIPES, QUEUE)
 
     def measure(count):
         fids = PIPES[:count]
@@ -237,7 +226,12 @@ def many_pipes_ready_at_once():
     compare(measure, 64, 4096)
 
 
-for check in [
+def run_on_a_fresh_server(check):
+    with running_server("--max-bytes", str(QUOTA)):
+        check()
+
+
+run_checks(run_on_a_fresh_server, [
     large_file,
     file_of_holes,
     reads_on_quiet_pipes,
@@ -246,7 +240,4 @@ for check in [
     ending_many_reads,
     requests_beside_waiting_calls,
     many_pipes_ready_at_once,
-]:
-    with running_server("--max-bytes", str(QUOTA)):
-        print(check.__name__, flush=True)
-        check()
+])
