@@ -78,51 +78,46 @@ pub fn handle_connection(edit connection: listener.Connection) fails listener.En
 // The client sent something that can't be answered, even with an error.
 data BrokenProtocol {}
 
-// Watching for a stall takes a task, so it's only done once the client has a call waiting.
+// Answers the whole messages that have arrived, and leaves the rest of the input buffered.
 fn answer_batch(edit connection: listener.Connection, edit session: Session) {
-  if not session.has_calls() {
-    answer_requests(edit connection, edit session, deadline: none)
+  // Watching for a stall takes a task, and a client with no waiting call can't hold anybody up.
+  while not session.has_calls() {
+    if not answer_next(edit connection, edit session) { return }
   }
 
-  if session.has_calls() {
-    deadline = Clock.monotonic() + max_batch_time
-    stall.watch(
-      edit connection,
-      edit session,
-      (edit watched, edit asker) => answer_requests(edit watched, edit asker, deadline),
-    )
-  }
+  // From here on its turn may come, so the batch ends at a deadline. That also ends it after a
+  // reply that was held up, as `stall.watch` needs.
+  deadline = Clock.monotonic() + max_batch_time
+  stall.watch(edit connection, edit session, (edit watched, edit asker) => {
+    while answer_next(edit watched, edit asker) {
+      if Clock.monotonic() > deadline { break }
+    }
+  })
 }
 
-// Answers the whole messages that have arrived, and leaves the rest of the input buffered. It stops
-// early at the deadline or, if there's none, when a call has to wait.
-fn answer_requests(
-  edit connection: listener.Connection,
-  edit session: Session,
-  deadline: MonotonicTime?,
-) {
+// Answers one message, or returns false if the next hasn't all arrived.
+fn answer_next(edit connection: listener.Connection, edit session: Session) -> Bool {
   claim before answer_request(_, _, tag, request) {
     last wire.decode returned decoded and decoded == (tag, request)
   }
 
   claim if succeeds { answer_request.calls.size == wire.decode.calls.size }
 
-  while connection.buffered().le32(0) is some(size) {
-    // After a bad size, there's no telling where the next message begins.
-    if not wire.header_size <= size <= session.message_size { fail BrokenProtocol {} }
-    if connection.buffered_size() < size { return }
-    (tag, request) = wire.decode(connection.buffered()[..size])
-    connection.skip(size)
+  size = connection.buffered().le32(0) else return false
 
-    // A client that begins with nonsense may be speaking some other protocol.
-    if request is :invalid(_) and not session.has_version { fail BrokenProtocol {} }
+  // After a bad size, there's no telling where the next message begins.
+  if not wire.header_size <= size <= session.message_size { fail BrokenProtocol {} }
+  if connection.buffered_size() < size { return false }
+  (tag, request) = wire.decode(connection.buffered()[..size])
+  connection.skip(size)
 
-    // Any reply with this tag would be taken for the reply to the call that's waiting.
-    if session.waiting.has(tag) { fail BrokenProtocol {} }
-    answer_request(edit connection, edit session, tag, request)
-    must_stop = if deadline is some(end) { Clock.monotonic() > end } else { session.has_calls() }
-    if must_stop { return }
-  }
+  // A client that begins with nonsense may be speaking some other protocol.
+  if request is :invalid(_) and not session.has_version { fail BrokenProtocol {} }
+
+  // Any reply with this tag would be taken for the reply to the call that's waiting.
+  if session.waiting.has(tag) { fail BrokenProtocol {} }
+  answer_request(edit connection, edit session, tag, request)
+  true
 }
 
 fn answer_request(
