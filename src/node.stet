@@ -16,10 +16,11 @@ pub const root: NodeId = 0
 // The root's owner and group. Files inherit that group, so the name grants nothing as a group.
 pub const nobody = "none"
 
-// The rest of a mode says what kind of node it is.
-const changeable_bits: u32 = append_only_bit | exclusive_bit | temporary_bit | 0o777
+// Any kind of node may have these, and a wstat may set or clear them.
+const attribute_bits: u32 = append_only_bit | exclusive_bit | temporary_bit | 0o777
 
-// A plain 9P2000 client doesn't know these, so its wstat may leave them out.
+// Only a pipe has these. A plain 9P2000 client doesn't know them, so a wstat that leaves one out
+// keeps it. The only one that a wstat can add is the ending bit.
 const pipe_bits: u32 = pipe_bit | messages_bit | ending_bit
 
 pub type Kind = directory | file | pipe
@@ -55,7 +56,7 @@ pub fn file_name(text: Str) -> Name {
 // Returns an empty node to put in this directory. As 9P requires, it gets no permission that the
 // directory lacks, except that a file may always be made executable.
 pub fn Node.new_child(self, id: NodeId, name: Name, mode: u32, user: Name) -> Node {
-  (content, inherited): (Content, u32) = match mode & ~changeable_bits {
+  (content, inherited): (Content, u32) = match mode & ~attribute_bits {
     0 => (:file(FileData()), 0o666)
     protocol.directory_bit => (:directory(Children()), 0o777)
     kind if (kind & pipe_bit) != 0 and (kind & ~pipe_bits) == 0 =>
@@ -144,6 +145,7 @@ pub fn Node.mark_modified(edit self, user: Name) {
 // a change, since some clients send back a whole entry.
 pub fn Node.set_attributes(edit self, change: StatChange, seen: Stat, user: Str) {
   claim identical(self, Node { ..old self, mode: @mode, modified_at: @modified_at, group: @group })
+  claim if fails { identical(self, old self) }
 
   // The ending bit is added just when it's asked for, and only to a pipe. It's never taken away.
   claim if succeeds and seen.mode == old @mode {
@@ -157,26 +159,40 @@ pub fn Node.set_attributes(edit self, change: StatChange, seen: Stat, user: Str)
     asks_for_nothing_new(change, seen) and identical(self, old self)
   }
 
-  if change.owner is some(owner) and owner != seen.owner { fail Refusal.denied }
   is_owner = user == seen.owner and @id != root
   may_change = is_owner or is_in_group(user, seen.group)
-  new_mode = (change.mode else seen.mode) | (seen.mode & pipe_bits)
-  if new_mode != seen.mode {
-    if not may_change { fail Refusal.denied }
-    @mode = new_mode
-    allowed = if @kind() is :pipe { changeable_bits | ending_bit } else { changeable_bits }
-    if ((@mode ^ seen.mode) & ~allowed) != 0 { fail Refusal.bad_mode }
+  new_mode = unless_same((change.mode else seen.mode) | (seen.mode & pipe_bits), seen.mode)
+  new_time = unless_same(change.modified_at, seen.modified_at)
+  is_new_owner = change.owner is some(owner) and owner != seen.owner
+  is_new_group = change.group is some(group) and group != seen.group
+
+  // The order of these checks decides which refusal a wstat gets.
+  if is_new_owner { fail Refusal.denied }
+  if (new_mode is not none or new_time is not none) and not may_change { fail Refusal.denied }
+  if new_mode is some(mode) and ((mode ^ seen.mode) & ~@changeable_bits()) != 0 {
+    fail Refusal.bad_mode
   }
 
-  if change.modified_at is some(modified_at) and modified_at != seen.modified_at {
-    if not may_change { fail Refusal.denied }
-    @modified_at = modified_at
-  }
+  if is_new_group and not is_owner { fail Refusal.denied }
+  new_group = Name.of(change.group else seen.group) else fail Refusal.bad_user
 
-  if change.group is some(group) and group != seen.group {
-    if not is_owner { fail Refusal.denied }
-    @group = Name.of(group) else fail Refusal.bad_user
-  }
+  if new_mode is some(mode) { @mode = mode }
+  if new_time is some(time) { @modified_at = time }
+  if is_new_group { @group = new_group }
+}
+
+fn unless_same(asked: u32?, current: u32) -> u32? {
+  if asked == current { none } else { asked }
+}
+
+// The rest of a mode is fixed when the node is created.
+fn Node.changeable_bits(self) -> u32 {
+  if @kind() is :pipe { attribute_bits | ending_bit } else { attribute_bits }
+}
+
+// A wstat asks to end a pipe by adding the ending bit. Repeating that bit asks for nothing.
+pub fn Node.is_asked_to_end(self, change: StatChange) -> Bool {
+  change.mode is some(mode) and (mode & ending_bit) != 0 and not @ends_with_writers()
 }
 
 pub spec fn asks_for_ending_bit(change: StatChange) -> Bool {
@@ -201,6 +217,11 @@ pub fn Node.check_permission(self, user: Str, needed: u32) {
   if is_in_group(user, @group) { granted |= @mode >> 3 }
   if user == @owner { granted |= @mode >> 6 }
   if (granted & needed) != needed { fail Refusal.denied }
+}
+
+pub fn Node.check_may_resize(self, user: Str) {
+  @check_permission(user, may_write)
+  if @kind() is not :file or @is_append_only() { fail Refusal.denied }
 }
 
 pub fn Node.check_directory(self, user: Str, needed: u32) {

@@ -387,17 +387,15 @@ pub fn Tree.write_stat(edit self, edit tx: Tx, id: NodeId, change: StatChange, u
   }
 
   seen = @stat(id)
-  had_ending_bit = @nodes.at(id).ends_with_writers()
+  ends_pipe = @nodes.at(id).is_asked_to_end(change)
   if change.name is some(name) and name != seen.name { @rename(id, file_name(name), user) }
   if change.length is some(length) and length != seen.length {
-    node = @node(id)
-    node.check_permission(user, may_write)
-    if node.kind() is not :file or node.is_append_only() { fail Refusal.denied }
+    @node(id).check_may_resize(user)
     @resize(id, Size.of(length) else fail Refusal.no_space, user)
   }
 
   @nodes.at_to_edit(id).set_attributes(change, seen, user)
-  if @nodes.at(id).ends_with_writers() and not had_ending_bit {
+  if ends_pipe {
     @writers.seal(id)
     @update_turns(edit tx, id)
   }
