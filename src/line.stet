@@ -1,7 +1,7 @@
-// Whose turn it is to read a pipe, or to write it.
+// The clients that wait to read a pipe, or to write it. traffic.stet says how lines fit in.
 //
-// A call that has to wait takes a ticket, and stays with its connection. A line has only each
-// client's oldest ticket, so its length doesn't depend on how many calls a client has waiting.
+// A line has only each client's oldest ticket, so its length doesn't depend on how many calls a
+// client has waiting.
 import ./node { NodeId }
 import ./opens { ClientId }
 import ./pipe { Direction }
@@ -65,7 +65,7 @@ pub data Lines { reads: Line, writes: Line }
 
 pub fn Lines.new() -> Lines { Lines { reads: Line {}, writes: Line {} } }
 
-pub fn Lines.of(self, direction: Direction) -> read Line {
+pub fn Lines.of(self, direction: Direction) -> edit Line {
   if direction is :reading { @reads } else { @writes }
 }
 

@@ -100,7 +100,7 @@ pub fn Session.answer(edit self, tag: Tag, request: Request) -> List<Response> {
 
   // It only waits for its own pipe, or behind a call of the same kind on that pipe.
   claim if @waiting.by_tag.get(tag) is some(Waiter { call, .. }) {
-    Tree.is_turn_of(id: call.pipe, direction: call.line().direction) returned false
+    Tree.is_turn_of(line: call.line()) returned false
       or read_pipe returned none
       or any _, earlier in old @waiting.by_tag { earlier.call.line() == call.line() }
   }
@@ -274,9 +274,7 @@ pub fn Session.resume(edit self) -> Response? {
 
   // The call that's tried is one whose turn has come, so a write never goes into a full pipe.
   claim before complete(call) {
-    any Tree.find_turn(tree, _) returned _ {
-      tree.is_turn_of(old @client.id, call.pipe, call.line().direction)
-    }
+    any Tree.find_turn(tree, _) returned _ { tree.is_turn_of(old @client.id, call.line()) }
   }
 
   // If any call's turn has come, one is answered.
@@ -623,15 +621,11 @@ fn Session.begin(edit self, take call: Call) -> Reply? {
   proved require not @waiting.has(call.tag)
   claim if fails or result is some(:error(_)) { has_changed_no_file() }
   claim before complete(tried) {
-    last Tree.is_turn_of(
-      client: old @client.id,
-      id: tried.pipe,
-      direction: tried.line().direction,
-    ) returned true
+    last Tree.is_turn_of(client: old @client.id, line: tried.line()) returned true
   }
 
   (client, line) = (@client.id, call.line())
-  is_turn = shared_state.read(Shared, tree => tree.is_turn_of(client, line.pipe, line.direction))
+  is_turn = shared_state.read(Shared, tree => tree.is_turn_of(client, line))
   if is_turn and @waiting.oldest_in(line) is none and complete(call) is some(reply) { return reply }
 
   @waiting.add(call, Tickets.take_ticket())

@@ -4,17 +4,17 @@ import shared_state { SharedState, Table, Tx, Visitor }
 import tasks
 import ./children { Children }
 import ./file_data { FileData }
-import ./line { LineId, Lines, Place, Ticket }
+import ./line { LineId, Place, Ticket }
 import ./listing { Page, fill_page }
 import ./node { Kind, Node, NodeId, asks_for_ending_bit, file_name, nobody, now, root }
 import ./opens { ClientId, OpenFile, Opener, Opens }
-import ./pipe { Direction, Pipe }
+import ./pipe { Pipe }
 import ./protocol {
   Fid, Name, OpenMode, Qid, Refusal, Stat, StatChange, directory_bit, empty_stat_size, may_execute,
   may_write,
 }
+import ./traffic { Traffic }
 import ./turns { Turn }
-import ./writers { Writers }
 
 pub shared port Shared = SharedState<Tree>
 
@@ -30,17 +30,14 @@ pub type Tree {
   nodes: Table<NodeId, Node> = Table(),
   names: Table<(NodeId, Text), NodeId> = Table(),  // Finds a node by its directory and its name.
   opens: Opens = Opens(),
-  writers: Writers = Writers(),
-
-  // A pipe has its row from the start, since a change can't add one when memory is short.
-  lines: Table<NodeId, Lines> = Table(),
+  traffic: Traffic = Traffic(),
   next_id: NodeId = root + 1,
   next_client: ClientId = 0,
   used_bytes: Size = 0,  // The total of the nodes' lengths.
 }
   // A new node never takes the place of another.
   claim every id: NodeId { id < @next_id or not @nodes.has(id) }
-  claim every id: NodeId { id < @next_id or not @writers.has_pipe(id) }
+  claim every id: NodeId { id < @next_id or not @traffic.has_pipe(id) }
   // Only a pipe's reads and writes change what it holds.
   claim every pub method except [read_pipe, write_pipe] { @has_same_pipes(old self) }
   // A file's bytes are only changed by a write, an open or a wstat, each of which says how.
@@ -53,18 +50,18 @@ pub type Tree {
   // A pipe keeps each writer until that handle is closed, and only ends then or by a wstat.
   claim every pub method except [close, release] { @keeps_writers(old self, but: none) }
   claim every pub method except [close, release, write_stat] {
-    every id: NodeId { not @writers.are_gone(id) or (old @writers).are_gone(id) }
+    every id: NodeId { not @traffic.has_ended(id) or (old @traffic).has_ended(id) }
   }
   // The end is final.
   claim every pub method {
     every id: NodeId {
-      not (old @writers).are_gone(id) or @writers.are_gone(id) or not @nodes.has(id)
+      not (old @traffic).has_ended(id) or @traffic.has_ended(id) or not @nodes.has(id)
     }
   }
   // So is the refusal of new writers.
   claim every pub method {
     every id: NodeId {
-      not (old @writers).is_sealed(id) or @writers.is_sealed(id) or not @nodes.has(id)
+      not (old @traffic).is_sealed(id) or @traffic.is_sealed(id) or not @nodes.has(id)
     }
   }
   // No client misses a turn that has come.
@@ -113,22 +110,21 @@ spec fn Tree.keeps_writers(self, earlier: Tree, but: Opener?) -> Bool {
   every id: NodeId, opener: Opener {
     opener == but
       or not @nodes.has(id)
-      or not earlier.writers.has(id, opener)
-      or @writers.has(id, opener)
+      or not earlier.traffic.has_writer(id, opener)
+      or @traffic.has_writer(id, opener)
   }
 }
 
 // A handle that's opened to write a pipe counts as one of its writers.
 spec fn Tree.counts_writer(self, id: NodeId, how: OpenMode, opener: Opener) -> Bool {
-  how.access is :read_only | :execute or @pipe(id) is none or @writers.has(id, opener)
+  how.access is :read_only | :execute or @pipe(id) is none or @traffic.has_writer(id, opener)
 }
 
 fn Tree.visit_tables(edit self, edit visitor: Visitor) {
   @nodes.visit_with_rows(edit visitor, Node.visit_tables)
   @names.visit(edit visitor)
   @opens.visit_tables(edit visitor)
-  @writers.visit_tables(edit visitor)
-  @lines.visit(edit visitor)
+  @traffic.visit_tables(edit visitor)
 }
 
 pub fn new(quota: Quota) -> SharedState<Tree> {
@@ -231,11 +227,7 @@ pub fn Tree.create(
   @nodes.put(child.id, child)
   @names.put((parent_id, name), child.id)
   @nodes.at_to_edit(parent_id).add_child(child.id, user)
-  if child.kind() is :pipe {
-    @lines.put(child.id, Lines())
-    @writers.add_pipe(child.id)
-  }
-
+  if child.kind() is :pipe { @traffic.add_pipe(child.id) }
   @add_open(child.id, how, opener, user)
   child.qid()
 }
@@ -250,7 +242,7 @@ pub fn Tree.open(edit self, id: NodeId, how: OpenMode, opener: Opener, user: Nam
   claim if succeeds { @counts_writer(id, how, opener) }
 
   // A sealed pipe gets no new writer.
-  claim if (old self).pipe(id) is not none and (old @writers).is_sealed(id) {
+  claim if (old self).pipe(id) is not none and (old @traffic).is_sealed(id) {
     fails or how.access is :read_only | :execute
   }
 
@@ -269,7 +261,11 @@ pub fn Tree.open(edit self, id: NodeId, how: OpenMode, opener: Opener, user: Nam
 }
 
 fn Tree.add_open(edit self, id: NodeId, how: OpenMode, opener: Opener, user: Name) {
-  if how.access.can_write and @kind(id) is :pipe { @writers.add(id, opener) }
+  if @kind(id) is :pipe {
+    if how.access.can_write { @traffic.add_writer(id, opener) }
+    @traffic.add_client(opener.client)
+  }
+
   @opens.add(opener, OpenFile { node: id, user, removes_on_close: how.removes_on_close })
 }
 
@@ -306,14 +302,14 @@ pub fn Tree.release(edit self, edit tx: Tx, opener: Opener) {
   prove (old @opens).get(opener)?.node == file.node
   if @kind(file.node) is :pipe { @leave_pipe(edit tx, file.node, opener) }
   if @nodes.at(file.node).is_removed { @free_if_closed(file.node) }
-  @opens.forget_if_idle(opener.client)
+  if not @opens.has_client(opener.client) { @traffic.forget_client(opener.client) }
 }
 
 // A client's places go with its last handle, so none is left behind however its connection ends.
 fn Tree.leave_pipe(edit self, edit tx: Tx, id: NodeId, opener: Opener) {
   claim @updates_turns_at(old self, id)
 
-  @writers.remove(id, opener, seals_if_last: @nodes.at(id).ends_with_writers())
+  @traffic.remove_writer(id, opener, seals_if_last: @nodes.at(id).ends_with_writers())
   if @opens.is_open_by(id, opener.client) {
     @update_turns(edit tx, id)
   } else {
@@ -342,12 +338,12 @@ fn Tree.unlink(edit self, edit tx: Tx, id: NodeId, user: Name) {
     and @has_same_pipes(old self)
     and @has_same_files(old self, but: none)
   claim @differs_only_at_and_parent(old self, id)
-  claim @keeps_turns(old self, but: none) and @opens.has_same_opens(old @opens)
+  claim @keeps_turns(old self, but: none)
   claim @keeps_writers(old self, but: none)
   claim every pipe: NodeId {
     not @nodes.has(pipe)
-      or (@writers.are_gone(pipe) == (old @writers).are_gone(pipe)
-        and @writers.is_sealed(pipe) == (old @writers).is_sealed(pipe))
+      or (@traffic.has_ended(pipe) == (old @traffic).has_ended(pipe)
+        and @traffic.is_sealed(pipe) == (old @traffic).is_sealed(pipe))
   }
 
   edit node = @nodes.at_to_edit(id)
@@ -364,11 +360,7 @@ fn Tree.free_if_closed(edit self, id: NodeId) {
 
   if @opens.has(id) { return }
   @used_bytes -= @nodes.at(id).length()
-  if @kind(id) is :pipe {
-    @writers.forget(id)
-    @lines.remove(id)
-  }
-
+  if @kind(id) is :pipe { @traffic.forget_pipe(id) }
   @nodes.remove(id)
 }
 
@@ -381,9 +373,9 @@ pub fn Tree.write_stat(edit self, edit tx: Tx, id: NodeId, change: StatChange, u
   spec adds_ending_bit =
     asks_for_ending_bit(change) and (old @nodes).get(id)?.ends_with_writers() == false
   claim if succeeds and adds_ending_bit {
-    @pipe(id) is not none and @writers.is_after_seal(old @writers, id)
+    @pipe(id) is not none and @traffic.is_after_seal(old @traffic, id)
   } else {
-    identical(@writers, old @writers)
+    identical(@traffic, old @traffic)
   }
 
   seen = @stat(id)
@@ -396,7 +388,7 @@ pub fn Tree.write_stat(edit self, edit tx: Tx, id: NodeId, change: StatChange, u
 
   @nodes.at_to_edit(id).set_attributes(change, seen, user)
   if ends_pipe {
-    @writers.seal(id)
+    @traffic.seal(id)
     @update_turns(edit tx, id)
   }
 }
@@ -531,24 +523,25 @@ pub spec fn Tree.is_after_pipe_write(self, earlier: Tree, id: NodeId, bytes: [u8
     and @differs_only_at(earlier, id)
 }
 
-spec fn Tree.has_ended(self, id: NodeId) -> Bool { not @is_live(id) or @writers.are_gone(id) }
+spec fn Tree.has_ended(self, id: NodeId) -> Bool { not @is_live(id) or @traffic.has_ended(id) }
 
 pub spec fn Tree.is_drained(self, id: NodeId) -> Bool {
   @has_ended(id) and @pipe(id) is some(pipe) and pipe.unread.is_empty()
 }
 
 // A pipe that has ended is ready for any call.
-spec fn Tree.is_ready(self, id: NodeId, direction: Direction) -> Bool {
-  @pipe(id)?.unread is some(held)
-    and (@has_ended(id) or if direction is :reading { held.size > 0 } else { held.size < 65_536 })
+spec fn Tree.is_ready(self, line: LineId) -> Bool {
+  @pipe(line.pipe)?.unread is some(held)
+    and (@has_ended(line.pipe)
+      or if line.direction is :reading { held.size > 0 } else { held.size < 65_536 })
 }
 
-pub fn Tree.is_pipe_ready(self, id: NodeId, direction: Direction) -> Bool {
-  claim @pipe(id) is not none and result == @is_ready(id, direction)
+pub fn Tree.is_pipe_ready(self, line: LineId) -> Bool {
+  claim @pipe(line.pipe) is not none and result == @is_ready(line)
 
-  node = @nodes.at(id)
+  node = @nodes.at(line.pipe)
   :pipe(pipe) = node.content else panic("only a call on a pipe waits")
-  node.is_removed or pipe.is_ready(direction) or @writers.are_gone(id)
+  node.is_removed or pipe.is_ready(line.direction) or @traffic.has_ended(line.pipe)
 }
 
 pub spec fn Tree.has_same_nodes(self, earlier: Tree) -> Bool { identical(@nodes, earlier.nodes) }
@@ -564,74 +557,55 @@ pub fn Tree.set_places(
 ) {
   claim @updates_turns_at(old self, id)
 
-  @withdraw_turns(id)
-  edit lines = @lines.at_to_edit(id)
-  lines.reads.set_place(client, to_read)
-  lines.writes.set_place(client, to_write)
+  @traffic.set_place(LineId { pipe: id, direction: :reading }, client, to_read)
+  @traffic.set_place(LineId { pipe: id, direction: :writing }, client, to_write)
   @update_turns(edit tx, id)
 }
 
 pub fn Tree.pipes_awaited_by(self, client: ClientId) -> Set<NodeId> {
   open_nodes = @open_fids(client).filter_map(fid => @opens.get(Opener { client, fid })?.node)
-  Set.of(open_nodes.filter(id => @lines.get(id)?.has(client) == true))
+  Set.of(open_nodes.filter(id => @traffic.is_awaited_by(id, client)))
 }
 
 // Returns whether the pipe is ready, and no other client is ahead in line.
-pub fn Tree.is_turn_of(self, client: ClientId, id: NodeId, direction: Direction) -> Bool {
+pub fn Tree.is_turn_of(self, client: ClientId, line: LineId) -> Bool {
   claim if result {
-    @is_pipe_ready(id, direction) and @lines.at(id).of(direction).has_nobody_ahead_of(client)
+    @is_pipe_ready(line) and @traffic.line(line).has_nobody_ahead_of(client)
   }
 
   claim result
-    or not @is_pipe_ready(id, direction)
-    or @lines.at(id).of(direction).places.any(place => place.client != client)
+    or not @is_pipe_ready(line)
+    or @traffic.line(line).places.any(place => place.client != client)
 
-  @is_pipe_ready(id, direction)
-    and (@lines.at(id).of(direction).first()?.client else client) == client
-}
-
-// This has to come before a change in a pipe's lines, since whoever is first may not stay so.
-fn Tree.withdraw_turns(edit self, id: NodeId) {
-  claim @keeps_turns(old self, but: id)
-
-  for direction in Direction.all {
-    first = @lines.at(id).of(direction).first() else continue
-    turn = Turn { ticket: first.ticket, line: LineId { pipe: id, direction } }
-    @opens.set_turn(first.client, turn, has_come: false)
-  }
+  @is_pipe_ready(line) and (@traffic.line(line).first()?.client else client) == client
 }
 
 // This has to follow every change in a pipe's lines, or in whether it's ready.
 fn Tree.update_turns(edit self, edit tx: Tx, id: NodeId) {
-  claim @updates_turns_at(old self, id) and @opens.has_same_opens(old @opens)
+  claim @updates_turns_at(old self, id)
 
-  for done, direction in Direction.all {
-    invariant @keeps_turns(old self, but: id) and @opens.has_same_opens(old @opens)
-    invariant every earlier in Direction.all[..done] {
-      @lists_turn_in(LineId { pipe: id, direction: earlier })
-    }
+  @update_turn(edit tx, LineId { pipe: id, direction: :reading })
+  @update_turn(edit tx, LineId { pipe: id, direction: :writing })
+}
 
-    first = @lines.at(id).of(direction).first() else continue
-    turn = Turn { ticket: first.ticket, line: LineId { pipe: id, direction } }
-    has_come = @is_pipe_ready(id, direction)
-    @opens.set_turn(first.client, turn, has_come)
-    if has_come { tx.wake_all(turn_came_for(first.client)) }
-  }
+fn Tree.update_turn(edit self, edit tx: Tx, line: LineId) {
+  claim @lists_turn_in(line) and @keeps_turns(old self, but: none)
+
+  first = @traffic.line(line).first() else return
+  has_come = @is_pipe_ready(line)
+  @traffic.set_turn(line, first, has_come)
+  if has_come { tx.wake_all(turn_came_for(first.client)) }
 }
 
 // The place that's first in a line, if its pipe is ready for it.
 spec fn Tree.next_served(self, line: LineId) -> Place? {
-  if @is_ready(line.pipe, line.direction) {
-    @lines.get(line.pipe)?.of(line.direction).places.first()
-  } else {
-    none
-  }
+  if @is_ready(line) { @traffic.places_in(line).first() } else { none }
 }
 
 spec fn Tree.lists_turn_in(self, line: LineId) -> Bool {
   opaque
   @next_served(line) is not some(place)
-    or @opens.turns_of(place.client).has(Turn { ticket: place.ticket, line })
+    or @traffic.turns_of(place.client).has(Turn { ticket: place.ticket, line })
 }
 
 spec fn Tree.keeps_turns(self, earlier: Tree, but: NodeId?) -> Bool {
@@ -645,7 +619,7 @@ spec fn Tree.updates_turns_at(self, earlier: Tree, id: NodeId) -> Bool {
 }
 
 pub fn Tree.find_turn(self, client: ClientId) -> Turn? {
-  claim if result is some(turn) { @is_turn_of(client, turn.line.pipe, turn.line.direction) }
+  claim if result is some(turn) { @is_turn_of(client, turn.line) }
 
   // It finds the oldest of the client's turns, so the calls that have to wait hold up no other.
   claim every line: LineId {
@@ -654,8 +628,8 @@ pub fn Tree.find_turn(self, client: ClientId) -> Turn? {
     }
   }
 
-  turns = @opens.turns_of(client)
-  turns.first_where(turn => @is_turn_of(client, turn.line.pipe, turn.line.direction))
+  turns = @traffic.turns_of(client)
+  turns.first_where(turn => @is_turn_of(client, turn.line))
 }
 
 // Returns none if the read has to wait.
@@ -663,7 +637,7 @@ pub fn Tree.read_pipe(edit self, edit tx: Tx, id: NodeId, count: Size) -> List<u
   claim if succeeds { @is_after_pipe_read(old self, id, count, result) }
   claim fails == ((old self).pipe(id) is some(was) and was.has_message_longer_than(count))
 
-  if not @is_pipe_ready(id, :reading) { return none }
+  if not @is_pipe_ready(LineId { pipe: id, direction: :reading }) { return none }
   :pipe(pipe) = edit @nodes.at_to_edit(id).content else panic("the node is a pipe")
   bytes = pipe.read(count)
   @used_bytes -= bytes.size

@@ -1,5 +1,5 @@
 // The lines in which one client's turn has come, so that it can find a call to answer without going
-// through those that have to wait.
+// through those that have to wait. traffic.stet says how turns fit in.
 import ./line { LineId, Ticket }
 
 // `ticket` is that of the client's oldest call in the line.

@@ -1,0 +1,137 @@
+// Who writes each pipe, who waits at it, and whose turn has come. That's all of a pipe's state but
+// its bytes and its mode, which stay in its node so that a change here doesn't copy them.
+//
+// A call that has to wait takes a ticket, and then shows in up to three places:
+//
+// - Its connection keeps the call and the ticket, as a `Waiter` (waiting.stet).
+// - A pipe has a line of readers and a line of writers. Each client that has calls in a line has
+//   one `Place` there, with the ticket of its oldest (line.stet). The lowest ticket is first.
+// - While a pipe is ready for a line, the client that's first has a `Turn` in it (turns.stet).
+//
+// So Places are made from Waiters, and Turns from Places. To answer a call, a connection goes the
+// other way: its oldest Turn names a line, and it serves its oldest Waiter in that line.
+import shared_state { Table, Visitor }
+import ./line { Line, LineId, Lines, Place, Ticket }
+import ./node { NodeId }
+import ./opens { ClientId, Opener }
+import ./protocol { Refusal }
+import ./turns { Turn, Turns }
+
+data Writer {}
+
+// A sealed pipe takes no new writers, and has ended once it has none.
+data Row {
+  writers: Table<Opener, Writer> = Table(),
+  is_sealed: Bool = false,
+  lines: Lines = Lines(),
+}
+
+// A change can't add a row when memory is short, but calls still have to wait and pipes to end. So
+// a pipe has its row from the start, and a client from when it opens a pipe. Each further table
+// would slow every change to the tree.
+pub type Traffic { by_pipe: Table<NodeId, Row> = Table(), turns: Table<ClientId, Turns> = Table() }
+
+pub fn Traffic.new() -> Traffic { Traffic {} }
+
+pub fn Traffic.visit_tables(edit self, edit visitor: Visitor) {
+  @by_pipe.visit_with_rows(edit visitor, (row, inner) => row.writers.visit(edit inner))
+  @turns.visit(edit visitor)
+}
+
+pub spec fn Traffic.has_pipe(self, pipe: NodeId) -> Bool { @by_pipe.has(pipe) }
+
+pub fn Traffic.add_pipe(edit self, pipe: NodeId) { @by_pipe.put(pipe, Row {}) }
+
+pub fn Traffic.forget_pipe(edit self, pipe: NodeId) { @by_pipe.remove(pipe) }
+
+pub fn Traffic.add_client(edit self, client: ClientId) {
+  if not @turns.has(client) { @turns.put(client, Turns()) }
+}
+
+pub fn Traffic.forget_client(edit self, client: ClientId) {
+  if not @turns_of(client).is_empty() { panic("a client with no open file has no turn") }
+  @turns.remove(client)
+}
+
+// Writers
+
+pub spec fn Traffic.has_writer(self, pipe: NodeId, opener: Opener) -> Bool {
+  @by_pipe.get(pipe) is some(row) and row.writers.has(opener)
+}
+
+pub fn Traffic.is_sealed(self, pipe: NodeId) -> Bool { @by_pipe.get(pipe)?.is_sealed == true }
+
+pub fn Traffic.has_ended(self, pipe: NodeId) -> Bool {
+  // However it was sealed, a pipe doesn't end on a handle that has it open for writing.
+  claim if result { @by_pipe.get(pipe)?.writers.size() == 0 }
+
+  @by_pipe.get(pipe) is some(row) and row.is_sealed and row.writers.is_empty()
+}
+
+pub fn Traffic.add_writer(edit self, pipe: NodeId, opener: Opener) {
+  claim fails == (old self).is_sealed(pipe)
+
+  if @is_sealed(pipe) { fail Refusal.pipe_ended }
+  @by_pipe.at_to_edit(pipe).writers.put(opener, Writer {})
+}
+
+// The handle needn't be one of the pipe's writers.
+pub fn Traffic.remove_writer(edit self, pipe: NodeId, opener: Opener, seals_if_last: Bool) {
+  if not @by_pipe.at(pipe).writers.has(opener) { return }
+  edit row = @by_pipe.at_to_edit(pipe)
+  row.writers.remove(opener)
+  if seals_if_last and row.writers.is_empty() { row.is_sealed = true }
+}
+
+pub fn Traffic.seal(edit self, pipe: NodeId) { @by_pipe.at_to_edit(pipe).is_sealed = true }
+
+// This pipe is sealed, and has ended unless it had a writer. No other has changed.
+pub spec fn Traffic.is_after_seal(self, earlier: Traffic, pipe: NodeId) -> Bool {
+  @is_sealed(pipe)
+    and earlier.by_pipe.get(pipe)?.writers.is_empty() == @has_ended(pipe)
+    and every other: NodeId {
+      other == pipe or identical(@by_pipe.get(other), earlier.by_pipe.get(other))
+    }
+}
+
+// Places
+
+pub fn Traffic.line(self, line: LineId) -> read Line {
+  @by_pipe.at(line.pipe).lines.of(line.direction)
+}
+
+// The same line's places, for claims about an id that may not be a pipe's.
+pub spec fn Traffic.places_in(self, line: LineId) -> [Place] {
+  if @by_pipe.get(line.pipe) is some(row) { row.lines.of(line.direction).places } else { [] }
+}
+
+pub fn Traffic.is_awaited_by(self, pipe: NodeId, client: ClientId) -> Bool {
+  @by_pipe.get(pipe)?.lines.has(client) == true
+}
+
+// Whoever is first may not stay so, and so the line is left with nobody's turn in it.
+pub fn Traffic.set_place(edit self, line: LineId, client: ClientId, ticket: Ticket?) {
+  if @line(line).first() is some(first) { @set_turn(line, first, has_come: false) }
+  @by_pipe.at_to_edit(line.pipe).lines.of(line.direction).set_place(client, ticket)
+}
+
+// Turns
+
+pub fn Traffic.turns_of(self, client: ClientId) -> [Turn] {
+  if @turns.get(client) is some(turns) { turns.oldest_first } else { [] }
+}
+
+pub fn Traffic.set_turn(edit self, line: LineId, place: Place, has_come: Bool) {
+  spec own = Turn { ticket: place.ticket, line }
+  claim if has_come { @turns_of(place.client).has(own) }
+  claim every other: ClientId, kept: Turn {
+    if (old self).turns_of(other).has(kept) and (other != place.client or kept != own) {
+      @turns_of(other).has(kept)
+    }
+  }
+
+  turn = Turn { ticket: place.ticket, line }
+  if @turns.at(place.client).has(turn) == has_come { return }
+  edit turns = @turns.at_to_edit(place.client)
+  if has_come { turns.add(turn) } else { turns.remove(turn) }
+}
