@@ -1,5 +1,7 @@
 // The file tree that all connections share. A change runs on a draft, so one that fails partway
 // leaves the tree as it was.
+part tree/files, tree/lines, tree/pipes
+
 import shared_state { SharedState, Table, Tx, Visitor }
 import tasks
 import ./children { Children }
@@ -17,11 +19,6 @@ import ./traffic { Traffic }
 import ./turns { Turn }
 
 pub shared port Shared = SharedState<Tree>
-
-const turn_came = tasks.Notify.new()
-
-// This wakes a client when it's first in a line whose pipe is ready.
-pub fn turn_came_for(client: ClientId) -> tasks.Notify { turn_came.derive(client) }
 
 pub data Quota { max_files: Size, max_bytes: Size }
 
@@ -113,11 +110,6 @@ spec fn Tree.keeps_writers(self, earlier: Tree, but: Opener?) -> Bool {
       or not earlier.traffic.has_writer(id, opener)
       or @traffic.has_writer(id, opener)
   }
-}
-
-// A handle that's opened to write a pipe counts as one of its writers.
-spec fn Tree.counts_writer(self, id: NodeId, how: OpenMode, opener: Opener) -> Bool {
-  how.access is :read_only | :execute or @pipe(id) is none or @traffic.has_writer(id, opener)
 }
 
 fn Tree.visit_tables(edit self, edit visitor: Visitor) {
@@ -305,18 +297,6 @@ pub fn Tree.release(edit self, edit tx: Tx, opener: Opener) {
   if not @opens.has_client(opener.client) { @traffic.forget_client(opener.client) }
 }
 
-// A client's places go with its last handle, so none is left behind however its connection ends.
-fn Tree.leave_pipe(edit self, edit tx: Tx, id: NodeId, opener: Opener) {
-  claim @updates_turns_at(old self, id)
-
-  @traffic.remove_writer(id, opener, seals_if_last: @nodes.at(id).ends_with_writers())
-  if @opens.is_open_by(id, opener.client) {
-    @update_turns(edit tx, id)
-  } else {
-    @set_places(edit tx, id, opener.client, none, none)
-  }
-}
-
 pub fn Tree.open_fids(self, client: ClientId) -> List<Fid> { @opens.fids_of(client) }
 
 pub fn Tree.remove(edit self, edit tx: Tx, id: NodeId, opener: Opener, user: Name) {
@@ -418,80 +398,7 @@ pub fn Tree.read_directory(self, id: NodeId, last_id: NodeId, count: Size) -> Pa
   fill_page(ids.map(child => @nodes.at(child).stat()), count)
 }
 
-// A plain file's bytes, or none if there's no such file.
-spec fn Tree.file(self, id: NodeId) -> FileData? {
-  if @nodes.get(id)?.content is some(:file(file)) { file } else { none }
-}
-
-pub spec fn Tree.reads_as(self, id: NodeId, offset: u64, count: Size, bytes: [u8]) -> Bool {
-  @file(id) is some(file) and file.reads_as(offset, count, bytes)
-}
-
-// A write goes at its offset, or at the end of an append-only file.
-spec fn Tree.write_start(self, id: NodeId, offset: u64) -> Int {
-  if @nodes.get(id)?.is_append_only() == true and @file(id) is some(file) {
-    file.size
-  } else {
-    offset
-  }
-}
-
-pub spec fn Tree.is_after_file_write(
-  self,
-  earlier: Tree,
-  id: NodeId,
-  offset: u64,
-  bytes: [u8],
-) -> Bool {
-  earlier.file(id) is some(was)
-    and @file(id) is some(file)
-    and file.is_after_write(was, earlier.write_start(id, offset), bytes)
-    and @differs_only_at(earlier, id)
-}
-
-// No file's bytes have changed, except that this one has been cut or padded to `length`, if given.
-spec fn Tree.is_after_resize(self, earlier: Tree, id: NodeId, length: u64?) -> Bool {
-  if length is some(size) and earlier.file(id) is some(was) {
-    @file(id) is some(file)
-      and file.is_after_resize(was, size)
-      and @has_same_files(earlier, but: id)
-  } else {
-    @has_same_files(earlier, but: none)
-  }
-}
-
-pub fn Tree.read_file(self, id: NodeId, offset: u64, count: Size) -> List<u8> {
-  claim @reads_as(id, offset, count, result)
-
-  :file(file) = @nodes.at(id).content else panic("only a plain file is read at an offset")
-  file.read(offset, count)
-}
-
-pub fn Tree.write_file(edit self, id: NodeId, offset: u64, bytes: [u8], user: Name) {
-  claim if succeeds { @is_after_file_write(old self, id, offset, bytes) }
-
-  // It's only refused for lack of room.
-  spec end = (old self).write_start(id, offset) + bytes.size
-  claim if fails and (old self).file(id) is some(was) {
-    max(end, old @used_bytes + max(end - was.size, 0)) > old @quota.max_bytes
-  }
-
-  edit node = @nodes.at_to_edit(id)
-  length_before = node.length()
-  start = if node.is_append_only() { u64(length_before) } else { offset }
-  if start > @quota.max_bytes - bytes.size { fail Refusal.no_space }
-  :file(file) = edit node.content else panic("only a plain file is written at an offset")
-  file.write(Size(start), bytes)
-  node.mark_modified(user)
-  @charge(node.length() - length_before)
-}
-
 spec fn Tree.is_live(self, id: NodeId) -> Bool { @nodes.get(id)?.is_removed == false }
-
-// What a pipe holds, or none if there's no such pipe.
-spec fn Tree.pipe(self, id: NodeId) -> Pipe? {
-  if @nodes.get(id)?.content is some(:pipe(pipe)) { pipe } else { none }
-}
 
 spec fn Tree.differs_only_at(self, earlier: Tree, id: NodeId) -> Bool {
   @is_live(id) == earlier.is_live(id) and every other: NodeId {
@@ -499,189 +406,7 @@ spec fn Tree.differs_only_at(self, earlier: Tree, id: NodeId) -> Bool {
   }
 }
 
-// A read returns the oldest bytes, and the pipe keeps the rest. It waits just when the pipe is
-// empty and hasn't ended, and so it's only empty at the pipe's end.
-pub spec fn Tree.is_after_pipe_read(
-  self,
-  earlier: Tree,
-  id: NodeId,
-  count: Size,
-  taken: [u8]?,
-) -> Bool {
-  earlier.pipe(id) is some(was)
-    and @pipe(id) is some(pipe)
-    and (if taken is some(bytes) { pipe.is_after_read(was, count, bytes) } else { pipe == was })
-    and (taken is none) == (was.unread.is_empty() and not earlier.has_ended(id))
-    and @differs_only_at(earlier, id)
-}
-
-// A write puts all of its bytes behind those that the pipe held.
-pub spec fn Tree.is_after_pipe_write(self, earlier: Tree, id: NodeId, bytes: [u8]) -> Bool {
-  earlier.pipe(id) is some(was)
-    and @pipe(id) is some(pipe)
-    and pipe.is_after_write(was, bytes)
-    and @differs_only_at(earlier, id)
-}
-
-spec fn Tree.has_ended(self, id: NodeId) -> Bool { not @is_live(id) or @traffic.has_ended(id) }
-
-pub spec fn Tree.is_drained(self, id: NodeId) -> Bool {
-  @has_ended(id) and @pipe(id) is some(pipe) and pipe.unread.is_empty()
-}
-
-// A pipe that has ended is ready for any call.
-spec fn Tree.is_ready(self, line: LineId) -> Bool {
-  @pipe(line.pipe)?.unread is some(held)
-    and (@has_ended(line.pipe)
-      or if line.direction is :reading { held.size > 0 } else { held.size < 65_536 })
-}
-
-pub fn Tree.is_pipe_ready(self, line: LineId) -> Bool {
-  claim @pipe(line.pipe) is not none and result == @is_ready(line)
-
-  node = @nodes.at(line.pipe)
-  :pipe(pipe) = node.content else panic("only a call on a pipe waits")
-  node.is_removed or pipe.is_ready(line.direction) or @traffic.has_ended(line.pipe)
-}
-
 pub spec fn Tree.has_same_nodes(self, earlier: Tree) -> Bool { identical(@nodes, earlier.nodes) }
-
-// Records the tickets of a client's oldest waiting read and write of a pipe.
-pub fn Tree.set_places(
-  edit self,
-  edit tx: Tx,
-  id: NodeId,
-  client: ClientId,
-  to_read: Ticket?,
-  to_write: Ticket?,
-) {
-  claim @updates_turns_at(old self, id)
-
-  @traffic.set_place(LineId { pipe: id, direction: :reading }, client, to_read)
-  @traffic.set_place(LineId { pipe: id, direction: :writing }, client, to_write)
-  @update_turns(edit tx, id)
-}
-
-pub fn Tree.pipes_awaited_by(self, client: ClientId) -> Set<NodeId> {
-  open_nodes = @open_fids(client).filter_map(fid => @opens.get(Opener { client, fid })?.node)
-  Set.of(open_nodes.filter(id => @traffic.is_awaited_by(id, client)))
-}
-
-// Returns whether the pipe is ready, and no other client is ahead in line.
-pub fn Tree.is_turn_of(self, client: ClientId, line: LineId) -> Bool {
-  claim if result {
-    @is_pipe_ready(line) and @traffic.line(line).has_nobody_ahead_of(client)
-  }
-
-  claim result
-    or not @is_pipe_ready(line)
-    or @traffic.line(line).places.any(place => place.client != client)
-
-  @is_pipe_ready(line) and (@traffic.line(line).first()?.client else client) == client
-}
-
-// This has to follow every change in a pipe's lines, or in whether it's ready.
-fn Tree.update_turns(edit self, edit tx: Tx, id: NodeId) {
-  claim @updates_turns_at(old self, id)
-
-  @update_turn(edit tx, LineId { pipe: id, direction: :reading })
-  @update_turn(edit tx, LineId { pipe: id, direction: :writing })
-}
-
-fn Tree.update_turn(edit self, edit tx: Tx, line: LineId) {
-  claim @lists_turn_in(line) and @keeps_turns(old self, but: none)
-
-  first = @traffic.line(line).first() else return
-  has_come = @is_pipe_ready(line)
-  @traffic.set_turn(line, first, has_come)
-  if has_come { tx.wake_all(turn_came_for(first.client)) }
-}
-
-// The place that's first in a line, if its pipe is ready for it.
-spec fn Tree.next_served(self, line: LineId) -> Place? {
-  if @is_ready(line) { @traffic.places_in(line).first() } else { none }
-}
-
-spec fn Tree.lists_turn_in(self, line: LineId) -> Bool {
-  opaque
-  @next_served(line) is not some(place)
-    or @traffic.turns_of(place.client).has(Turn { ticket: place.ticket, line })
-}
-
-spec fn Tree.keeps_turns(self, earlier: Tree, but: NodeId?) -> Bool {
-  every line: LineId {
-    line.pipe == but or not earlier.lists_turn_in(line) or @lists_turn_in(line)
-  }
-}
-
-spec fn Tree.updates_turns_at(self, earlier: Tree, id: NodeId) -> Bool {
-  @keeps_turns(earlier, but: id) and every line: LineId { line.pipe != id or @lists_turn_in(line) }
-}
-
-pub fn Tree.find_turn(self, client: ClientId) -> Turn? {
-  claim if result is some(turn) { @is_turn_of(client, turn.line) }
-
-  // It finds the oldest of the client's turns, so the calls that have to wait hold up no other.
-  claim every line: LineId {
-    if @lists_turn_in(line) and @next_served(line) is some(place) and place.client == client {
-      result is some(turn) and turn.ticket <= place.ticket
-    }
-  }
-
-  turns = @traffic.turns_of(client)
-  turns.first_where(turn => @is_turn_of(client, turn.line))
-}
-
-// Returns none if the read has to wait.
-pub fn Tree.read_pipe(edit self, edit tx: Tx, id: NodeId, count: Size) -> List<u8>? {
-  claim if succeeds { @is_after_pipe_read(old self, id, count, result) }
-  claim fails == ((old self).pipe(id) is some(was) and was.has_message_longer_than(count))
-
-  if not @is_pipe_ready(LineId { pipe: id, direction: :reading }) { return none }
-  :pipe(pipe) = edit @nodes.at_to_edit(id).content else panic("the node is a pipe")
-  bytes = pipe.read(count)
-  @used_bytes -= bytes.size
-  @update_turns(edit tx, id)
-  bytes
-}
-
-pub spec fn Tree.keeps_messages(self, id: NodeId) -> Bool { @pipe(id)?.keeps_messages == true }
-
-pub fn Tree.check_write_size(self, id: NodeId, size: Size, longest_message: Size) {
-  claim fails == (@keeps_messages(id) and size > longest_message)
-
-  if size > longest_message and @nodes.at(id).content is :pipe(pipe) and pipe.keeps_messages {
-    fail Refusal.message_too_long
-  }
-}
-
-pub fn Tree.write_pipe(edit self, edit tx: Tx, id: NodeId, bytes: [u8], user: Name) {
-  claim if succeeds { @is_after_pipe_write(old self, id, bytes) }
-  claim fails == (not (old self).is_live(id) or bytes.size > old @quota.max_bytes - old @used_bytes)
-
-  if @nodes.at(id).is_removed { fail Refusal.removed }
-  @charge(bytes.size)
-  edit node = @nodes.at_to_edit(id)
-  :pipe(pipe) = edit node.content else panic("the node is a pipe")
-  pipe.write(bytes)
-  node.mark_modified(user)
-  @update_turns(edit tx, id)
-}
-
-fn Tree.resize(edit self, id: NodeId, length: Size, user: Name) {
-  claim @has_no_new_nodes(old self)
-    and (old self).has_no_new_nodes(self)
-    and @has_same_pipes(old self)
-  claim if succeeds { @is_after_resize(old self, id, u64(length)) }
-  claim @differs_only_at(old self, id)
-  claim @nodes.get(id)?.mode == (old @nodes).get(id)?.mode
-
-  @charge(length - @nodes.at(id).length())
-  edit node = @nodes.at_to_edit(id)
-  :file(file) = edit node.content else panic("only a plain file is resized")
-  file.resize(length)
-  node.mark_modified(user)
-}
 
 // Counts a change in a node's length against the quota.
 fn Tree.charge(edit self, growth: Int) {
