@@ -61,7 +61,7 @@ pub spec fn Traffic.has_writer(self, pipe: NodeId, opener: Opener) -> Bool {
 
 pub fn Traffic.is_sealed(self, pipe: NodeId) -> Bool { @by_pipe.get(pipe)?.is_sealed == true }
 
-pub fn Traffic.has_ended(self, pipe: NodeId) -> Bool {
+pub fn Traffic.writers_are_gone(self, pipe: NodeId) -> Bool {
   // However it was sealed, a pipe doesn't end on a handle that has it open for writing.
   claim if result { @by_pipe.get(pipe)?.writers.size() == 0 }
 
@@ -88,7 +88,7 @@ pub fn Traffic.seal(edit self, pipe: NodeId) { @by_pipe.at_to_edit(pipe).is_seal
 // This pipe is sealed, and has ended unless it had a writer. No other has changed.
 pub spec fn Traffic.is_after_seal(self, earlier: Traffic, pipe: NodeId) -> Bool {
   @is_sealed(pipe)
-    and earlier.by_pipe.get(pipe)?.writers.is_empty() == @has_ended(pipe)
+    and earlier.by_pipe.get(pipe)?.writers.is_empty() == @writers_are_gone(pipe)
     and every other: NodeId {
       other == pipe or identical(@by_pipe.get(other), earlier.by_pipe.get(other))
     }

@@ -49,12 +49,14 @@ pub type Tree {
   // A pipe keeps each writer until that handle is closed, and only ends then or by a wstat.
   claim every pub method except [close, release] { @keeps_writers(old self, but: none) }
   claim every pub method except [close, release, write_stat] {
-    every id: NodeId { not @traffic.has_ended(id) or (old @traffic).has_ended(id) }
+    every id: NodeId {
+      not @traffic.writers_are_gone(id) or (old @traffic).writers_are_gone(id)
+    }
   }
   // The end is final.
   claim every pub method {
     every id: NodeId {
-      not (old @traffic).has_ended(id) or @traffic.has_ended(id) or not @nodes.has(id)
+      not (old @traffic).writers_are_gone(id) or @traffic.writers_are_gone(id) or not @nodes.has(id)
     }
   }
   // So is the refusal of new writers.

@@ -8,7 +8,9 @@ spec fn Tree.pipe(self, id: NodeId) -> Pipe? {
 
 pub spec fn Tree.keeps_messages(self, id: NodeId) -> Bool { @pipe(id)?.keeps_messages == true }
 
-spec fn Tree.has_ended(self, id: NodeId) -> Bool { not @is_live(id) or @traffic.has_ended(id) }
+spec fn Tree.has_ended(self, id: NodeId) -> Bool {
+  not @is_live(id) or @traffic.writers_are_gone(id)
+}
 
 pub spec fn Tree.is_drained(self, id: NodeId) -> Bool {
   @has_ended(id) and @pipe(id) is some(pipe) and pipe.unread.is_empty()
@@ -26,7 +28,7 @@ pub fn Tree.is_pipe_ready(self, line: LineId) -> Bool {
 
   node = @nodes.at(line.pipe)
   :pipe(pipe) = node.content else panic("only a call on a pipe waits")
-  node.is_removed or pipe.is_ready(line.direction) or @traffic.has_ended(line.pipe)
+  node.is_removed or pipe.is_ready(line.direction) or @traffic.writers_are_gone(line.pipe)
 }
 
 // A read returns the oldest bytes, and the pipe keeps the rest. It waits just when the pipe is
