@@ -3,28 +3,45 @@
 // Serves an in-memory file tree over 9P2000.
 import cli
 import net
+import shared_state
 import tasks
 import server/listener
+import ./commit
 import ./file_data
 import ./pipe
 import ./session
 import ./talk
 import ./tree { Shared }
 
+// These are all the changes that `has_changed_no_file` has to account for.
+claim never uses shared_state.change except [
+  commit.new_client,
+  commit.open,
+  commit.create,
+  commit.write_stat,
+  commit.remove,
+  commit.release,
+  commit.close,
+  commit.write_file,
+  commit.read_pipe,
+  commit.write_pipe,
+  commit.set_places,
+]
+
 // The session's claims about pipes cover every way to take from one, or add to one.
 claim never uses pipe.Pipe.read except [tree.Tree.read_pipe]
-claim never uses tree.Tree.read_pipe except [session.read_pipe]
-claim never uses session.read_pipe except [session.complete]
+claim never uses tree.Tree.read_pipe except [commit.read_pipe]
+claim never uses commit.read_pipe except [session.complete]
 claim never uses pipe.Pipe.write except [tree.Tree.write_pipe]
-claim never uses tree.Tree.write_pipe except [session.write_pipe]
-claim never uses session.write_pipe except [session.complete]
+claim never uses tree.Tree.write_pipe except [commit.write_pipe]
+claim never uses commit.write_pipe except [session.complete]
 claim never uses session.complete except [session.Session.begin, session.Session.resume]
 claim never uses session.Session.begin except [session.Session.answer]
 
 // And so do its claims about changing a plain file.
 claim never uses file_data.FileData.write except [tree.Tree.write_file]
-claim never uses tree.Tree.write_file except [session.write_file]
-claim never uses session.write_file except [session.Session.answer]
+claim never uses tree.Tree.write_file except [commit.write_file]
+claim never uses commit.write_file except [session.Session.answer]
 claim never uses tree.Tree.open except [session.Session.answer]
 claim never uses tree.Tree.write_stat except [session.Session.answer]
 

@@ -2,6 +2,7 @@
 import shared_state
 import tasks
 import server/config
+import ./commit { has_changed_no_file, read_pipe, set_places, write_file, write_pipe }
 import ./line { LineId, Ticket, Tickets }
 import ./listing { Listing }
 import ./node { Kind, NodeId, root }
@@ -17,21 +18,11 @@ import ./waiting { Call, ReadCount, Waiter, Waiting }
 const max_handles = 65_536
 const stat_header_size = 9  // The bytes of an Rstat that come before its entry.
 
-// Creates and writes are refused this much sooner, so that a full tree can still be read.
-const memory_kept_for_opens = 2 << 20
-
 // `access` is none until the handle is opened.
 data Handle { node: NodeId, user: Name, access: Access? = none, listing: Listing = Listing() }
 
 // However a connection ends, even in a panic, its Client is dropped, and that closes its files.
-unique type Client { id: ClientId } cleanup close_all(id)
-
-// Each fid has a change of its own, since one draft for them all might not fit in memory.
-fn close_all(client: ClientId) {
-  for fid in shared_state.read(Shared, tree => tree.open_fids(client)) {
-    shared_state.change(Shared, (tree, tx) => tree.close(edit tx, Opener { client, fid }))
-  }
-}
+unique type Client { id: ClientId } cleanup commit.close_all(id)
 
 pub type Session {
   client: Client,
@@ -46,9 +37,7 @@ pub type Session {
   pub readonly stalled_at: Int? = none,
 }
 
-pub fn Session.new() -> Session {
-  Session { client: Client { id: shared_state.change(Shared, (tree, _) => tree.new_client()) } }
-}
+pub fn Session.new() -> Session { Session { client: Client { id: commit.new_client() } } }
 
 // Returns what to send now. If the request has to wait, its reply comes from `resume`.
 pub fn Session.answer(edit self, tag: Tag, request: Request) -> List<Response> {
@@ -221,16 +210,6 @@ pub fn Session.answer(edit self, tag: Tag, request: Request) -> List<Response> {
   responses
 }
 
-// No change was committed, unless it only moved calls in their lines, found a pipe empty, or
-// released a refused Tremove's fid.
-spec fn has_changed_no_file() -> Bool {
-  changes = shared_state.change.calls.size - set_places.calls.size
-  changes == 0
-    or (changes == 1 and shared_state.change failed _)
-    or (changes == 1 and read_pipe returned none)
-    or (changes == 2 and shared_state.change failed _ and release called)
-}
-
 spec fn ends_wait(request: Request, call: Call) -> Bool {
   match request {
     :flush(old_tag) => old_tag == call.tag
@@ -375,9 +354,7 @@ fn Session.find_turn(self) -> Turn? {
 
 // This has to follow every change in the calls that wait on `pipe`.
 fn Session.update_places(self, pipe: NodeId) {
-  claim shared_state.change.calls.size == if @is_passed_over() { 0 } else { 1 }
   claim set_places.calls.size == if @is_passed_over() { 0 } else { 1 }
-  claim shared_state.change never failed
 
   if @is_passed_over() { return }
   set_places(
@@ -386,16 +363,6 @@ fn Session.update_places(self, pipe: NodeId) {
     @waiting.oldest_in(LineId { pipe, direction: :reading })?.ticket,
     @waiting.oldest_in(LineId { pipe, direction: :writing })?.ticket,
   )
-}
-
-fn set_places(pipe: NodeId, client: ClientId, to_read: Ticket?, to_write: Ticket?) {
-  claim shared_state.change.calls.size == 1 and shared_state.change never failed
-
-  shared_state.change(Shared, (tree, tx) => {
-    claim tree.has_same_nodes(old tree)
-
-    tree.set_places(edit tx, pipe, client, to_read, to_write)
-  })
 }
 
 // Returns none if the request has to wait.
@@ -471,7 +438,7 @@ fn Session.negotiate(edit self, offered_size: u32, version: Str) -> Reply {
     else fail Refusal.message_size_too_small
   @handles.clear()
   @waiting = Waiting()
-  close_all(@client.id)
+  commit.close_all(@client.id)
 
   // A client that offers a dialect, such as 9P2000.L, is offered the plain protocol in return.
   @has_version = version.cut('.').0 == "9P2000"
@@ -534,18 +501,14 @@ fn Session.walk(edit self, fid: Fid, new_fid: Fid, names: [Text]) -> Reply {
 
 fn Session.open(edit self, fid: Fid, how: OpenMode) -> Reply {
   Handle { node, user, .. } = @unopened_handle(fid)
-  check_memory(reserve: 0)
-  opener = @opener(fid)
-  qid = shared_state.change(Shared, (tree, _) => tree.open(node, how, opener, user))
+  qid = commit.open(node, how, @opener(fid), user)
   @handles[fid] = Handle { node, user, access: how.access }
   :open(qid, u32(@io_size()))
 }
 
 fn Session.create(edit self, fid: Fid, name: Text, mode: u32, how: OpenMode) -> Reply {
   Handle { node, user, .. } = @unopened_handle(fid)
-  check_memory(reserve: memory_kept_for_opens)
-  opener = @opener(fid)
-  qid = shared_state.change(Shared, (tree, _) => tree.create(node, name, mode, how, opener, user))
+  qid = commit.create(node, name, mode, how, @opener(fid), user)
   @handles[fid] = Handle { node: qid.path, user, access: how.access }
   :create(qid, u32(@io_size()))
 }
@@ -599,23 +562,6 @@ fn read_file(file: NodeId, offset: u64, count: Size) -> List<u8> {
   shared_state.read(Shared, tree => tree.read_file(file, offset, count))
 }
 
-fn write_file(file: NodeId, offset: u64, bytes: [u8], user: Name) {
-  claim shared_state.change.calls.size <= 1
-  claim succeeds == (shared_state.change returned _)
-  claim if succeeds {
-    Tree.write_file returned _
-  } else {
-    check_memory failed _ or Tree.write_file failed _
-  }
-
-  check_memory(reserve: memory_kept_for_opens)
-  shared_state.change(Shared, (tree, _) => {
-    claim if succeeds { tree.is_after_file_write(old tree, file, offset, bytes) }
-
-    tree.write_file(file, offset, bytes, user)
-  })
-}
-
 // Completes a pipe call if it can go ahead now, and otherwise leaves it waiting.
 fn Session.begin(edit self, take call: Call) -> Reply? {
   proved require not @waiting.has(call.tag)
@@ -647,54 +593,9 @@ fn complete(call: Call) -> Reply? {
   }
 }
 
-fn read_pipe(pipe: NodeId, count: ReadCount) -> List<u8>? {
-  // A change may be run again on a new draft, and then only its last run is committed.
-  claim shared_state.change.calls.size == 1
-  claim succeeds == (shared_state.change returned _)
-  claim if succeeds {
-    last Tree.read_pipe returned taken and taken == result
-  } else {
-    Tree.read_pipe failed _
-  }
-
-  // A read is only empty if its pipe has ended, and has nothing left.
-  claim if succeeds and result is some([]) {
-    any Tree.read_pipe(tree) returned some([]) { tree.is_drained(pipe) }
-  }
-
-  shared_state.change(Shared, (tree, tx) => {
-    claim if succeeds { tree.is_after_pipe_read(old tree, pipe, count, result) }
-    claim Tree.read_pipe.calls.size == 1
-
-    tree.read_pipe(edit tx, pipe, count)
-  })
-}
-
-fn write_pipe(pipe: NodeId, bytes: [u8], user: Name) {
-  // A write that has waited checks for memory when its turn comes.
-  claim before shared_state.change(_, _) { check_memory returned _ }
-
-  // A write commits one change, or else it fails and commits none.
-  claim shared_state.change.calls.size <= 1
-  claim succeeds == (shared_state.change returned _)
-  claim if succeeds {
-    Tree.write_pipe returned _
-  } else {
-    check_memory failed _ or Tree.write_pipe failed _
-  }
-
-  check_memory(reserve: memory_kept_for_opens)
-  shared_state.change(Shared, (tree, tx) => {
-    claim if succeeds { tree.is_after_pipe_write(old tree, pipe, bytes) }
-
-    tree.write_pipe(edit tx, pipe, bytes, user)
-  })
-}
-
 fn Session.clunk(edit self, fid: Fid) -> Reply {
   if @handles.swap_remove(fid) is none { fail Refusal.unknown_fid }
-  opener = @opener(fid)
-  shared_state.change(Shared, (tree, tx) => tree.close(edit tx, opener))
+  commit.close(@opener(fid))
   :clunk
 }
 
@@ -702,26 +603,13 @@ fn Session.clunk(edit self, fid: Fid) -> Reply {
 fn Session.remove(edit self, fid: Fid) -> Reply {
   Handle { node, user, .. } = @handles.swap_remove(fid) else fail Refusal.unknown_fid
   opener = @opener(fid)
-  shared_state.change(
-    Shared,
-    (tree, tx) => tree.remove(edit tx, node, opener, user),
-  ) catch refusal {
-    release(opener)
+  commit.remove(node, opener, user) catch refusal {
+    commit.release(opener)
     fail refusal
   }
 
-  release(opener)
+  commit.release(opener)
   :remove
-}
-
-fn release(opener: Opener) {
-  claim shared_state.change.calls.size == 1
-
-  shared_state.change(Shared, (tree, tx) => {
-    claim tree.is_after_release(old tree)
-
-    tree.release(edit tx, opener)
-  })
 }
 
 fn Session.stat(self, fid: Fid) -> Reply {
@@ -735,8 +623,7 @@ fn Session.stat(self, fid: Fid) -> Reply {
 
 fn Session.write_stat(self, fid: Fid, change: StatChange) -> Reply {
   Handle { node, user, .. } = @handle(fid)
-  if change.name is not none or change.group is not none { check_memory(reserve: 0) }
-  shared_state.change(Shared, (tree, tx) => tree.write_stat(edit tx, node, change, user))
+  commit.write_stat(node, change, user)
   :write_stat
 }
 
@@ -759,10 +646,3 @@ fn Session.check_unused(self, fid: Fid) {
 }
 
 fn kind_of(node: NodeId) -> Kind { shared_state.read(Shared, tree => tree.kind(node)) }
-
-// The process may have less memory than the tree's quota allows for.
-fn check_memory(reserve: Size) {
-  claim fails == (config.has_memory_for_growth returned false)
-
-  if not config.has_memory_for_growth(reserve) { fail Refusal.no_space }
-}
