@@ -8,6 +8,7 @@ import tasks
 import server/listener
 import ./commit
 import ./file_data
+import ./lineup
 import ./pipe
 import ./session
 import ./talk
@@ -28,17 +29,23 @@ claim never uses shared_state.change except [
   commit.set_places,
 ]
 
-// The session's claims about pipes cover every way to take from one, or add to one.
+// The claims about requests cover every way to take from a pipe, or add to one.
 claim never uses pipe.Pipe.read except [tree.Tree.read_pipe]
 claim never uses tree.Tree.read_pipe except [commit.read_pipe]
-claim never uses commit.read_pipe except [session.complete]
+claim never uses commit.read_pipe except [lineup.complete]
 claim never uses pipe.Pipe.write except [tree.Tree.write_pipe]
 claim never uses tree.Tree.write_pipe except [commit.write_pipe]
-claim never uses commit.write_pipe except [session.complete]
-claim never uses session.complete except [session.Session.begin, session.Session.resume]
-claim never uses session.Session.begin except [session.Session.answer]
+claim never uses commit.write_pipe except [lineup.complete]
+claim never uses lineup.complete except [lineup.Lineup.begin, lineup.Lineup.resume]
+claim never uses lineup.Lineup.begin except [session.Session.answer]
 
-// And so do its claims about changing a plain file.
+// And every way to end a call's wait.
+claim never uses lineup.Lineup.new except [session.Session.new]
+claim never uses lineup.Lineup.remove except [session.Session.answer, lineup.Lineup.resume]
+claim never uses lineup.Lineup.end_calls_on except [session.Session.answer]
+claim never uses lineup.Lineup.abandon_all except [session.Session.answer]
+
+// And every way to change a plain file.
 claim never uses file_data.FileData.write except [tree.Tree.write_file]
 claim never uses tree.Tree.write_file except [commit.write_file]
 claim never uses commit.write_file except [session.Session.answer]
@@ -47,7 +54,7 @@ claim never uses tree.Tree.write_stat except [session.Session.answer]
 
 // Every reply that the session makes is sent, and nothing else is.
 claim never uses session.Session.answer except [talk.answer_request]
-claim never uses session.Session.resume except [talk.resume_call]
+claim never uses lineup.Lineup.resume except [talk.resume_call]
 claim never uses listener.Connection.send except [talk.answer_request, talk.resume_call]
 
 data Options is cli.Cli {

@@ -1,9 +1,8 @@
 // What the server knows about one connection, and how it answers each request. Nothing here waits.
 import shared_state
-import tasks
 import server/config
-import ./commit { has_changed_no_file, read_pipe, set_places, write_file, write_pipe }
-import ./line { LineId, Ticket, Tickets }
+import ./commit { has_changed_no_file, read_pipe, write_file, write_pipe }
+import ./lineup { Lineup }
 import ./listing { Listing }
 import ./node { Kind, NodeId, root }
 import ./opens { ClientId, Opener }
@@ -11,9 +10,8 @@ import ./protocol {
   Access, Fid, MessageSize, Name, OpenMode, Refusal, Reply, Request, Response, StatChange, Tag,
   io_header_size, max_message_size, max_walk_names, no_fid,
 }
-import ./tree { Shared, Tree, turn_came_for }
-import ./turns { Turn }
-import ./waiting { Call, ReadCount, Waiter, Waiting }
+import ./tree { Shared, Tree }
+import ./waiting { Call, Waiter, Waiting }
 
 const max_handles = 65_536
 const stat_header_size = 9  // The bytes of an Rstat that come before its entry.
@@ -29,74 +27,74 @@ pub type Session {
   pub readonly has_version: Bool = false,
   pub readonly message_size: MessageSize = max_message_size,
   handles: Map<Fid, Handle> = Map(),
-  pub readonly waiting: Waiting = Waiting(),
-  // The client has closed, so its waiting calls are abandoned.
-  pub readonly has_left: Bool = false,
-
-  // While the client is stalled, this is how many bytes it had accepted when it stopped.
-  pub readonly stalled_at: Int? = none,
+  pub lineup: Lineup,  // The calls that wait, which are answered from there.
 }
 
-pub fn Session.new() -> Session { Session { client: Client { id: commit.new_client() } } }
+pub fn Session.new() -> Session {
+  id = commit.new_client()
+  Session { client: Client { id }, lineup: Lineup(id) }
+}
 
-// Returns what to send now. If the request has to wait, its reply comes from `resume`.
+// Returns what to send now. If the request has to wait, its reply comes from `Lineup.resume`.
 pub fn Session.answer(edit self, tag: Tag, request: Request) -> List<Response> {
-  proved require not @waiting.has(tag)
+  proved require not @lineup.waiting.has(tag)
 
   // A flush is answered at once and by nothing else, and its call no longer waits.
   claim if request is :flush(old_tag) {
-    result == [Response { tag, reply: :flush }] and not @waiting.has(old_tag)
+    result == [Response { tag, reply: :flush }] and not @lineup.waiting.has(old_tag)
   }
 
   // A reply goes only to this request or to one that was waiting, and that ends the wait.
   claim every response in result {
-    (response.tag == tag or (old @waiting).has(response.tag)) and not @waiting.has(response.tag)
+    (response.tag == tag or (old @lineup.waiting).has(response.tag))
+      and not @lineup.waiting.has(response.tag)
   }
 
   // Only a clunk or a remove answers other calls, with one reply for each that waits on its fid.
   claim if request is :clunk(fid) | :remove(fid) {
-    result.size == (old @waiting).count_on(fid) + 1
+    result.size == (old @lineup.waiting).count_on(fid) + 1
   } else {
     result.size <= 1
   }
 
   // No other request begins to wait, so one that has been flushed never comes back.
   claim every other: Tag {
-    other == tag or (old @waiting).has(other) or not @waiting.has(other)
+    other == tag or (old @lineup.waiting).has(other) or not @lineup.waiting.has(other)
   }
 
   // No call is forgotten. It waits on unchanged, or is answered, flushed or ended by a new version.
-  claim every other, waiter in old @waiting.by_tag {
-    @waiting.by_tag.get(other) == waiter
+  claim every other, waiter in old @lineup.waiting.by_tag {
+    @lineup.waiting.by_tag.get(other) == waiter
       or result.any(response => response.tag == other)
       or request == :flush(other)
       or (request is :version(_, _) and result is [Response { reply: :version(_, _), .. }])
   }
 
   // The calls that aren't ended keep their tickets, and a new one goes behind them.
-  claim every other, waiter in old @waiting.by_tag {
-    @waiting.by_tag.get(other) == if ends_wait(request, waiter.call) { none } else { waiter }
+  claim every other, waiter in old @lineup.waiting.by_tag {
+    @lineup.waiting.by_tag.get(other) == if ends_wait(request, waiter.call) { none } else { waiter }
   }
 
-  claim if @waiting.by_tag.get(tag) is some(Waiter { call, ticket }) {
+  claim if @lineup.waiting.by_tag.get(tag) is some(Waiter { call, ticket }) {
     asks_for(request, call, @message_size)
       and @handles.get(call.fid)?.node == call.pipe
-      and every _, earlier in old @waiting.by_tag { earlier.ticket < ticket }
+      and every _, earlier in old @lineup.waiting.by_tag { earlier.ticket < ticket }
   }
 
   // This request is answered once, or else it waits.
-  claim result.count(response => response.tag == tag) == if @waiting.has(tag) { 0 } else { 1 }
+  claim result.count(response => response.tag == tag)
+    == if @lineup.waiting.has(tag) { 0 } else { 1 }
 
   // It only waits for its own pipe, or behind a call of the same kind on that pipe.
-  claim if @waiting.by_tag.get(tag) is some(Waiter { call, .. }) {
+  claim if @lineup.waiting.by_tag.get(tag) is some(Waiter { call, .. }) {
     Tree.is_turn_of(line: call.line()) returned false
       or read_pipe returned none
-      or any _, earlier in old @waiting.by_tag { earlier.call.line() == call.line() }
+      or any _, earlier in old @lineup.waiting.by_tag { earlier.call.line() == call.line() }
   }
 
   // Nor does it overtake such a call.
-  claim before complete(call) {
-    every _, earlier in old @waiting.by_tag { earlier.call.line() != call.line() }
+  claim before lineup.complete(call) {
+    every _, earlier in old @lineup.waiting.by_tag { earlier.call.line() != call.line() }
   }
 
   // Unless a walk's reply has a qid for every name, the handles are as they were.
@@ -201,8 +199,7 @@ pub fn Session.answer(edit self, tag: Tag, request: Request) -> List<Response> {
   var responses = List<Response>()
   if request is :clunk(fid) | :remove(fid) {
     responses =
-      @waiting.remove_calls_on(fid).map(ended => Response { tag: ended, reply: :error(:clunked) })
-    if not responses.is_empty() { @update_places(@handles[fid].node) }
+      @lineup.end_calls_on(fid).map(ended => Response { tag: ended, reply: :error(:clunked) })
   }
 
   outcome: Reply? = @perform(tag, request) catch refusal { :error(refusal) }
@@ -232,142 +229,9 @@ spec fn asks_for(request: Request, call: Call, message_size: Int) -> Bool {
   }
 }
 
-// Completes the oldest waiting call whose turn has come, if there is one.
-pub fn Session.resume(edit self) -> Response? {
-  // Only a call that's waiting is answered, and that ends its wait.
-  claim if result is some(response) {
-    (old @waiting).has(response.tag) and not @waiting.has(response.tag)
-  }
-
-  // Every other call waits on, unchanged and in its place.
-  claim every tag: Tag {
-    result?.tag == tag or @waiting.by_tag.get(tag) == (old @waiting.by_tag).get(tag)
-  }
-
-  // No call overtakes an earlier one of the same kind on its pipe.
-  claim if result is some(response) and (old @waiting.by_tag).get(response.tag) is some(served) {
-    every _, other in old @waiting.by_tag {
-      other.call.line() != served.call.line() or served.ticket <= other.ticket
-    }
-  }
-
-  // The call that's tried is one whose turn has come, so a write never goes into a full pipe.
-  claim before complete(call) {
-    any Tree.find_turn(tree, _) returned _ { tree.is_turn_of(old @client.id, call.line()) }
-  }
-
-  // If any call's turn has come, one is answered.
-  claim if result is none {
-    read_pipe returned none or any Tree.find_turn(_, client) returned none { client == @client.id }
-  }
-
-  // Whatever is taken from a pipe is in the reply to a call that asked that pipe for it.
-  claim after read_pipe(pipe, count) returned some(bytes) {
-    result is some(Response { tag, reply })
-      and reply == :read(bytes)
-      and (old @waiting.by_tag).get(tag)?.call is some(asked)
-      and asked.pipe == pipe
-      and asked.transfer == :read(count)
-  }
-
-  claim read_pipe.calls.size <= 1
-
-  // A waiting read is only answered with what its pipe gave, or with its pipe's refusal.
-  claim if result is some(response)
-      and (old @waiting.by_tag).get(response.tag)?.call.transfer is some(:read(_)) {
-    (response.reply is :read(bytes) and read_pipe returned some(bytes))
-      or (response.reply is :error(_) and Tree.read_pipe failed _)
-  }
-
-  // A waiting write adds its bytes to its pipe just when it's answered as written.
-  claim after write_pipe(pipe, bytes, _) returned _ {
-    result is some(Response { tag, reply: :write(count) })
-      and count == bytes.size
-      and (old @waiting.by_tag).get(tag)?.call is some(asked)
-      and asked.pipe == pipe
-      and asked.transfer is :write(held, _)
-      and held == bytes
-  }
-
-  claim write_pipe.calls.size <= 1
-  claim if result?.reply is some(:write(_)) { write_pipe returned _ }
-
-  // A call is only refused if its read or write was, and then it changes no file.
-  claim if result?.reply is some(:error(_)) {
-    (read_pipe failed _ or write_pipe failed _) and has_changed_no_file()
-  }
-
-  call = @waiting.oldest_in(try @find_turn()?.line)?.call
-    else panic("a client only has a place in a line where it has a call")
-  response = Response { tag: call.tag, reply: try complete(call) }
-  pipe = call.pipe
-  @waiting.remove(response.tag)
-  @update_places(pipe)
-  response
-}
-
-pub fn Session.can_resume(self) -> Bool {
-  claim any Tree.find_turn(_, client) returned found {
-    client == @client.id and result == (found is not none)
-  }
-
-  @find_turn() is not none
-}
-
-// This is woken whenever `can_resume` may have become true.
-pub fn Session.wakeup(self) -> tasks.Notify { turn_came_for(@client.id) }
-
-pub fn Session.client_id(self) -> ClientId { @client.id }
-
-fn Session.is_passed_over(self) -> Bool { @has_left or @stalled_at is not none }
-
-pub fn Session.has_calls(self) -> Bool { not @waiting.by_tag.is_empty() }
-
-pub fn Session.is_in_line(self) -> Bool { @has_calls() and not @is_passed_over() }
-
-// The calls keep their tickets, so `rejoin_lines` puts them back where they were.
-pub fn leave_lines(client: ClientId) {
-  for pipe in shared_state.read(Shared, tree => tree.pipes_awaited_by(client)) {
-    set_places(pipe, client, none, none)
-  }
-}
-
-// This follows `leave_lines`, and keeps the client out of line until `rejoin_lines`.
-pub fn Session.mark_stalled(edit self, accepted_bytes: Int) { @stalled_at = accepted_bytes }
-
-pub fn Session.rejoin_lines(edit self) {
-  @stalled_at = none
-  for pipe in @waiting.pipes() { @update_places(pipe) }
-}
-
-// The abandoned calls hold up no other client. They're kept so that this one's last requests can't
-// overtake them.
-pub fn Session.mark_left(edit self) {
-  @has_left = true
-  leave_lines(@client.id)
-}
-
-fn Session.find_turn(self) -> Turn? {
-  client = @client.id
-  shared_state.read(Shared, tree => tree.find_turn(client))
-}
-
-// This has to follow every change in the calls that wait on `pipe`.
-fn Session.update_places(self, pipe: NodeId) {
-  claim set_places.calls.size == if @is_passed_over() { 0 } else { 1 }
-
-  if @is_passed_over() { return }
-  set_places(
-    pipe,
-    @client.id,
-    @waiting.oldest_in(LineId { pipe, direction: :reading })?.ticket,
-    @waiting.oldest_in(LineId { pipe, direction: :writing })?.ticket,
-  )
-}
-
 // Returns none if the request has to wait.
 fn Session.perform(edit self, tag: Tag, request: Request) -> Reply? fails Refusal {
-  proved require not @waiting.has(tag)
+  proved require not @lineup.waiting.has(tag)
 
   // `answer` says the same of its responses.
   claim if succeeds and result is some(:read(bytes)) {
@@ -383,7 +247,7 @@ fn Session.perform(edit self, tag: Tag, request: Request) -> Reply? fails Refusa
   claim if fails or result is some(:error(_)) { has_changed_no_file() }
 
   // A message only goes ahead, or waits to, if a read with this message size can take it whole.
-  claim before Session.begin(_, call) {
+  claim before Lineup.begin(_, call) {
     if call.transfer is :write(bytes, _) {
       any Tree.check_write_size(tree) returned _ {
         not tree.keeps_messages(call.pipe)
@@ -437,7 +301,7 @@ fn Session.negotiate(edit self, offered_size: u32, version: Str) -> Reply {
   @message_size = MessageSize.of(min(Int(offered_size), max_message_size))
     else fail Refusal.message_size_too_small
   @handles.clear()
-  @waiting = Waiting()
+  @lineup.abandon_all()
   commit.close_all(@client.id)
 
   // A client that offers a dialect, such as 9P2000.L, is offered the plain protocol in return.
@@ -458,14 +322,7 @@ fn Session.attach(edit self, fid: Fid, auth_fid: Fid, user_name: Str, tree_name:
 
 // A flush is never refused. If its call isn't waiting, then that call's reply has gone ahead.
 fn Session.flush(edit self, old_tag: Tag) -> Reply {
-  // It abandons no other call.
-  claim every tag: Tag {
-    @waiting.by_tag.get(tag) == if tag == old_tag { none } else { (old @waiting.by_tag).get(tag) }
-  }
-
-  pipe = @waiting.by_tag.get(old_tag)?.call.pipe else return :flush
-  @waiting.remove(old_tag)
-  @update_places(pipe)
+  @lineup.remove(old_tag)
   :flush
 }
 
@@ -514,7 +371,7 @@ fn Session.create(edit self, fid: Fid, name: Text, mode: u32, how: OpenMode) -> 
 }
 
 fn Session.read(edit self, tag: Tag, fid: Fid, offset: u64, count: Size) -> Reply? {
-  proved require not @waiting.has(tag)
+  proved require not @lineup.waiting.has(tag)
   claim before Session.read_directory(_, _, _, _) { kind_of returned :directory }
 
   Handle { node, access, .. } = @handle(fid)
@@ -523,7 +380,7 @@ fn Session.read(edit self, tag: Tag, fid: Fid, offset: u64, count: Size) -> Repl
     :directory => @read_directory(fid, offset, count)
     :file => :read(read_file(node, offset, count))
     :pipe if count == 0 => :read([])
-    :pipe => @begin(Call { tag, fid, pipe: node, transfer: :read(count) })
+    :pipe => @lineup.begin(Call { tag, fid, pipe: node, transfer: :read(count) })
   }
 }
 
@@ -541,7 +398,7 @@ fn Session.read_directory(edit self, fid: Fid, offset: u64, count: Size) -> Repl
 }
 
 fn Session.write(edit self, tag: Tag, fid: Fid, offset: u64, bytes: [u8]) -> Reply? {
-  proved require not @waiting.has(tag)
+  proved require not @lineup.waiting.has(tag)
 
   Handle { node, user, access, .. } = @handle(fid)
   if access?.can_write != true { fail Refusal.wrong_access }
@@ -549,7 +406,7 @@ fn Session.write(edit self, tag: Tag, fid: Fid, offset: u64, bytes: [u8]) -> Rep
   if kind_of(node) is :pipe {
     longest_message = @io_size()
     shared_state.read(Shared, tree => tree.check_write_size(node, bytes.size, longest_message))
-    return @begin(Call { tag, fid, pipe: node, transfer: :write(bytes, user) })
+    return @lineup.begin(Call { tag, fid, pipe: node, transfer: :write(bytes, user) })
   }
 
   write_file(node, offset, bytes, user)
@@ -560,37 +417,6 @@ fn read_file(file: NodeId, offset: u64, count: Size) -> List<u8> {
   claim any Tree.read_file(tree) returned _ { tree.reads_as(file, offset, count, result) }
 
   shared_state.read(Shared, tree => tree.read_file(file, offset, count))
-}
-
-// Completes a pipe call if it can go ahead now, and otherwise leaves it waiting.
-fn Session.begin(edit self, take call: Call) -> Reply? {
-  proved require not @waiting.has(call.tag)
-  claim if fails or result is some(:error(_)) { has_changed_no_file() }
-  claim before complete(tried) {
-    last Tree.is_turn_of(client: old @client.id, line: tried.line()) returned true
-  }
-
-  (client, line) = (@client.id, call.line())
-  is_turn = shared_state.read(Shared, tree => tree.is_turn_of(client, line))
-  if is_turn and @waiting.oldest_in(line) is none and complete(call) is some(reply) { return reply }
-
-  @waiting.add(call, Tickets.take_ticket())
-  @update_places(line.pipe)
-  none
-}
-
-// Returns none if the call has to go on waiting.
-fn complete(call: Call) -> Reply? {
-  match call.transfer {
-    :read(count) => {
-      taken = read_pipe(call.pipe, count) catch refusal { return :error(refusal) }
-      :read(try taken)
-    }
-    :write(bytes, user) => {
-      write_pipe(call.pipe, bytes, user) catch refusal { return :error(refusal) }
-      :write(u32(bytes.size))
-    }
-  }
 }
 
 fn Session.clunk(edit self, fid: Fid) -> Reply {

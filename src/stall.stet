@@ -2,7 +2,9 @@
 import net
 import tasks
 import server/listener
-import ./session { Session, leave_lines }
+import ./lineup { Lineup }
+import ./places { leave_lines }
+import ./session { Session }
 
 // A stall is noticed after this and a look or two, and others may only be delayed by a second.
 const patience = 750ms
@@ -20,9 +22,9 @@ pub fn watch<E>(
   edit session: Session,
   work: fn(edit listener.Connection, edit Session) fails E,
 ) fails E | listener.EndReason {
-  if not session.is_in_line() { return work(edit connection, edit session) }
+  if not session.lineup.is_in_line() { return work(edit connection, edit session) }
 
-  (socket, client) = (connection.socket, session.client_id())
+  (socket, client) = (connection.socket, session.lineup.places.client)
   var stalled_at: Int? = none
   tasks.cancel_when_with(
     edit stalled_at,
@@ -33,23 +35,23 @@ pub fn watch<E>(
     (edit found) => {
       found = wait_for_stall(socket)
       if found is not none {
-        leave_lines(client)
+        leave_lines(client)       // The work has the session, so that's marked below.
         _ = tasks.sleep(forever)  // Returning would cancel the work.
       }
     },
   )
 
   if stalled_at is some(accepted) {
-    session.mark_stalled(accepted)
-    check_caught_up(socket, edit session)
+    session.lineup.mark_stalled(accepted)
+    check_caught_up(socket, edit session.lineup)
   }
 }
 
 // Gives a stalled client its places back if it's taking its replies again.
-pub fn check_caught_up(socket: net.ConnId, edit session: Session) {
-  accepted = session.stalled_at else return
+pub fn check_caught_up(socket: net.ConnId, edit lineup: Lineup) {
+  accepted = lineup.places.stalled_at else return
   if Net.unacked_bytes(socket) == 0 or accepted_bytes(socket) >= accepted + min_progress {
-    session.rejoin_lines()
+    lineup.rejoin_lines()
   }
 }
 

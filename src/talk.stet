@@ -3,6 +3,7 @@
 import tasks
 import server/listener
 import ./file_data
+import ./lineup { Lineup }
 import ./protocol { Request, Response, Tag }
 import ./session { Session }
 import ./stall
@@ -41,12 +42,12 @@ pub fn handle_connection(edit connection: listener.Connection) fails listener.En
 
   var session = Session()
   loop {
-    invariant session.has_left == (listener.Connection.wait_for returned :peer_closed)
+    invariant session.lineup.places.has_left == (listener.Connection.wait_for returned :peer_closed)
 
     connection.mark_idle()
 
     // A mounted tree may be quiet for days. TCP keepalive drops a client that's dead.
-    is_behind = session.stalled_at is not none and session.has_calls()
+    is_behind = session.lineup.places.stalled_at is not none and session.lineup.has_calls()
     timeout = if is_behind {
       catch_up_interval
     } else if session.has_version {
@@ -56,18 +57,18 @@ pub fn handle_connection(edit connection: listener.Connection) fails listener.En
     }
 
     event = connection.wait_for_more_input_or(
-      session.wakeup(),
+      session.lineup.wakeup(),
       timeout,
-      () => session.is_in_line() and session.can_resume(),
+      () => session.lineup.is_in_line() and session.lineup.can_resume(),
     )
     if event is :timed_out and not is_behind { fail :idle }
 
-    stall.check_caught_up(connection.socket, edit session)
+    stall.check_caught_up(connection.socket, edit session.lineup)
     answer_batch(edit connection, edit session) catch BrokenProtocol(_) { return }
-    while session.is_in_line() and session.can_resume() {
+    while session.lineup.is_in_line() and session.lineup.can_resume() {
       // The close may be queued behind requests that haven't been read yet.
-      if connection.wait_for(session.wakeup(), 0s, () => false) is :peer_closed {
-        session.mark_left()
+      if connection.wait_for(session.lineup.wakeup(), 0s, () => false) is :peer_closed {
+        session.lineup.mark_left()
       } else {
         resume_call(edit connection, edit session)
       }
@@ -81,7 +82,7 @@ data BrokenProtocol {}
 // Answers the whole messages that have arrived, and leaves the rest of the input buffered.
 fn answer_batch(edit connection: listener.Connection, edit session: Session) {
   // Watching for a stall takes a task, and a client with no waiting call can't hold anybody up.
-  while not session.has_calls() {
+  while not session.lineup.has_calls() {
     if not answer_next(edit connection, edit session) { return }
   }
 
@@ -115,7 +116,7 @@ fn answer_next(edit connection: listener.Connection, edit session: Session) -> B
   if request is :invalid(_) and not session.has_version { fail BrokenProtocol {} }
 
   // Any reply with this tag would be taken for the reply to the call that's waiting.
-  if session.waiting.has(tag) { fail BrokenProtocol {} }
+  if session.lineup.waiting.has(tag) { fail BrokenProtocol {} }
   answer_request(edit connection, edit session, tag, request)
   true
 }
@@ -126,7 +127,7 @@ fn answer_request(
   tag: Tag,
   request: Request,
 ) {
-  proved require not session.waiting.has(tag)
+  proved require not session.lineup.waiting.has(tag)
 
   // Each of the session's replies is sent once and in order, unless the connection ends.
   claim Session.answer.calls.size == 1
@@ -144,13 +145,13 @@ fn answer_request(
 // Answers one waiting call, unless its turn has passed.
 fn resume_call(edit connection: listener.Connection, edit session: Session) {
   // A reply is sent as soon as it's made, so no flush can come between.
-  claim Session.resume.calls.size == 1
-  claim before send(_, response) { Session.resume returned some(response) }
+  claim Lineup.resume.calls.size == 1
+  claim before send(_, response) { Lineup.resume returned some(response) }
   claim if succeeds {
-    send.calls.size == if Session.resume returned none { 0 } else { 1 }
+    send.calls.size == if Lineup.resume returned none { 0 } else { 1 }
   }
 
-  if session.resume() is some(response) {
+  if session.lineup.resume() is some(response) {
     stall.watch(edit connection, edit session, (edit watched, _) => send(edit watched, response))
   }
 }

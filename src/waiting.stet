@@ -108,16 +108,17 @@ pub spec fn Waiting.count_on(self, fid: Fid) -> Int {
   @by_tag.values().count(waiter => waiter.call.fid == fid)
 }
 
-// Removes the calls that were made through `fid`, and returns their tags, oldest first.
-pub fn Waiting.remove_calls_on(edit self, fid: Fid) -> List<Tag> {
+// Removes the calls that were made through `fid`, and returns their tags, oldest first, and the
+// pipes that they waited on.
+pub fn Waiting.remove_calls_on(edit self, fid: Fid) -> (List<Tag>, List<NodeId>) {
   claim every tag: Tag {
-    result.has(tag) == (old self).is_on(tag, fid)
-      and @by_tag.get(tag) == if result.has(tag) { none } else { (old @by_tag).get(tag) }
+    result.0.has(tag) == (old self).is_on(tag, fid)
+      and @by_tag.get(tag) == if result.0.has(tag) { none } else { (old @by_tag).get(tag) }
   }
 
-  claim result.size == (old self).count_on(fid)
+  claim result.0.size == (old self).count_on(fid)
 
-  var tags = List<Tag>()
+  var tags = List<Tag>(), pipes = List<NodeId>()
   while @by_fid.oldest(fid) is some((_, tag)) {
     invariant tags.size + @count_on(fid) == (old self).count_on(fid)
     invariant every other: Tag {
@@ -125,9 +126,10 @@ pub fn Waiting.remove_calls_on(edit self, fid: Fid) -> List<Tag> {
         and @by_tag.get(other) == if tags.has(other) { none } else { (old @by_tag).get(other) }
     }
 
+    pipes.push_unique(@by_tag[tag].call.pipe)
     @remove(tag)
     tags.push(tag)
   }
 
-  tags
+  (tags, pipes)
 }

@@ -2,6 +2,7 @@
 // tree. A session is named for its user, ann or bob, or else for its role.
 import shared_state { SharedState }
 import ../node { NodeId }
+import ../places { leave_lines }
 import ../protocol {
   Fid, OpenMode, Reply, Request, Response, Stat, StatChange, Tag, directory_bit, max_message_size,
   messages_bit, no_fid, pipe_bit,
@@ -31,9 +32,17 @@ pub fn Peer.answer(edit self, tag: Tag, request: Request) -> List<Response> {
   @session.answer(tag, request)
 }
 
-pub fn Peer.resume(edit self) -> Response? { @session.resume() }
+pub fn Peer.resume(edit self) -> Response? { @session.lineup.resume() }
 
-pub fn Peer.can_resume(self) -> Bool { @session.can_resume() }
+pub fn Peer.can_resume(self) -> Bool { @session.lineup.can_resume() }
+
+// Does what stall.stet does when a client stops taking its replies, and when it catches up.
+pub fn Peer.stall(edit self) {
+  leave_lines(@session.lineup.places.client)
+  @session.lineup.mark_stalled(0)
+}
+
+pub fn Peer.catch_up(edit self) { @session.lineup.rejoin_lines() }
 
 // Sends a request that has to be answered at once.
 pub fn Peer.ask(edit self, request: Request) -> Reply {

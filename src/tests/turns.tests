@@ -1,6 +1,5 @@
 // The order in which waiting calls are served, compared with plain models.
 import ../protocol { Fid, Response, Tag, pipe_bit }
-import ../session { leave_lines }
 import ../tree { Shared }
 import ./helpers { Few, attached, pattern, read_reply, sharing_a_pipe, small_tree }
 
@@ -199,12 +198,7 @@ test "watchers of several pipes get their oldest turn first, around clunks and s
       }
       :stall_or_catch_up => {
         is_stalled[client] = not is_stalled[client]
-        if is_stalled[client] {
-          leave_lines(peer.session.client_id())
-          peer.session.mark_stalled(0)
-        } else {
-          peer.session.rejoin_lines()
-        }
+        if is_stalled[client] { peer.stall() } else { peer.catch_up() }
       }
       :resume => {
         active = line.filter(watcher => not is_stalled[watcher.client])
