@@ -2,7 +2,7 @@
 // else fails and commits nothing. main.stet claims that there's no other way to make one.
 import shared_state
 import server/config
-import ./line { Ticket }
+import ./line { LineId, Ticket }
 import ./node { NodeId }
 import ./opens { ClientId, Opener }
 import ./protocol { Name, OpenMode, Qid, Refusal, StatChange }
@@ -12,7 +12,7 @@ import ./waiting { ReadCount }
 // Creates and writes are refused this much sooner, so that a full tree can still be read.
 const memory_kept_for_opens = 2 << 20
 
-// Nothing below has gone through, apart from `set_places`, which changes no node.
+// Nothing below has gone through, apart from `set_place`, which changes no node.
 pub spec fn has_changed_no_file() -> Bool {
   not new_client called
     and not open returned _
@@ -144,13 +144,13 @@ pub fn write_pipe(pipe: NodeId, bytes: [u8], user: Name) {
   })
 }
 
-pub fn set_places(pipe: NodeId, client: ClientId, to_read: Ticket?, to_write: Ticket?) {
+pub fn set_place(line: LineId, client: ClientId, ticket: Ticket?) {
   claim shared_state.change.calls.size == 1 and shared_state.change never failed
 
   shared_state.change(Shared, (tree, tx) => {
     claim tree.has_same_nodes(old tree)
 
-    tree.set_places(edit tx, pipe, client, to_read, to_write)
+    tree.set_place(edit tx, line, client, ticket)
   })
 }
 

@@ -38,6 +38,8 @@ pub fn Line.first(self) -> Place? {
   @places.first()
 }
 
+pub fn Line.has(self, client: ClientId) -> Bool { @places.any(place => place.client == client) }
+
 // Nobody is waiting, or else no ticket is older than this client's.
 pub spec fn Line.has_nobody_ahead_of(self, client: ClientId) -> Bool {
   @places.is_empty() or any own in @places {
@@ -67,8 +69,4 @@ pub fn Lines.new() -> Lines { Lines { reads: Line {}, writes: Line {} } }
 
 pub fn Lines.of(self, direction: Direction) -> edit Line {
   if direction is :reading { @reads } else { @writes }
-}
-
-pub fn Lines.has(self, client: ClientId) -> Bool {
-  Direction.all.any(direction => @of(direction).places.any(place => place.client == client))
 }

@@ -32,7 +32,7 @@ pub fn Lineup.begin(edit self, take call: Call) -> Reply? {
   if is_turn and @waiting.oldest_in(line) is none and complete(call) is some(reply) { return reply }
 
   @waiting.add(call, Tickets.take_ticket())
-  @places.update(@waiting, line.pipe)
+  @places.update(@waiting, line)
   none
 }
 
@@ -146,15 +146,15 @@ pub fn Lineup.remove(edit self, old_tag: Tag) {
     @waiting.by_tag.get(tag) == if tag == old_tag { none } else { (old @waiting.by_tag).get(tag) }
   }
 
-  pipe = @waiting.by_tag.get(old_tag)?.call.pipe else return
+  line = @waiting.by_tag.get(old_tag)?.call.line() else return
   @waiting.remove(old_tag)
-  @places.update(@waiting, pipe)
+  @places.update(@waiting, line)
 }
 
 // Removes the calls that were made through `fid`, and returns their tags, oldest first.
 pub fn Lineup.end_calls_on(edit self, fid: Fid) -> List<Tag> {
-  (tags, pipes) = @waiting.remove_calls_on(fid)
-  for pipe in pipes { @places.update(@waiting, pipe) }
+  (tags, lines) = @waiting.remove_calls_on(fid)
+  for line in lines { @places.update(@waiting, line) }
   tags
 }
 

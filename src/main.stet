@@ -26,7 +26,7 @@ claim never uses shared_state.change except [
   commit.write_file,
   commit.read_pipe,
   commit.write_pipe,
-  commit.set_places,
+  commit.set_place,
 ]
 
 // The claims about requests cover every way to take from a pipe, or add to one.

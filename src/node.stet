@@ -163,22 +163,23 @@ pub fn Node.set_attributes(edit self, change: StatChange, seen: Stat, user: Str)
   may_change = is_owner or is_in_group(user, seen.group)
   new_mode = unless_same((change.mode else seen.mode) | (seen.mode & pipe_bits), seen.mode)
   new_time = unless_same(change.modified_at, seen.modified_at)
-  is_new_owner = change.owner is some(owner) and owner != seen.owner
-  is_new_group = change.group is some(group) and group != seen.group
 
   // The order of these checks decides which refusal a wstat gets.
-  if is_new_owner { fail Refusal.denied }
+  if change.owner is some(owner) and owner != seen.owner { fail Refusal.denied }
   if (new_mode is not none or new_time is not none) and not may_change { fail Refusal.denied }
   if new_mode is some(mode) and ((mode ^ seen.mode) & ~@changeable_bits()) != 0 {
     fail Refusal.bad_mode
   }
 
-  if is_new_group and not is_owner { fail Refusal.denied }
-  new_group = Name.of(change.group else seen.group) else fail Refusal.bad_user
+  var new_group: Name? = none
+  if change.group is some(group) and group != seen.group {
+    if not is_owner { fail Refusal.denied }
+    new_group = Name.of(group) else fail Refusal.bad_user
+  }
 
   if new_mode is some(mode) { @mode = mode }
   if new_time is some(time) { @modified_at = time }
-  if is_new_group { @group = new_group }
+  if new_group is some(group) { @group = group }
 }
 
 fn unless_same(asked: u32?, current: u32) -> u32? {

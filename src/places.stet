@@ -1,9 +1,8 @@
 // Keeps one connection's places in the tree's lines, and gives them up while it's passed over.
 // traffic.stet says how places fit in.
 import shared_state
-import ./commit { set_places }
+import ./commit { set_place }
 import ./line { LineId }
-import ./node { NodeId }
 import ./opens { ClientId }
 import ./tree { Shared }
 import ./waiting { Waiting }
@@ -20,17 +19,12 @@ pub fn Places.new(client: ClientId) -> Places { Places { client } }
 
 pub fn Places.is_passed_over(self) -> Bool { @has_left or @stalled_at is not none }
 
-// This has to follow every change in the calls that wait on `pipe`.
-pub fn Places.update(self, waiting: Waiting, pipe: NodeId) {
-  claim set_places.calls.size == if @is_passed_over() { 0 } else { 1 }
+// This has to follow every change in the calls that wait in `line`.
+pub fn Places.update(self, waiting: Waiting, line: LineId) {
+  claim set_place.calls.size == if @is_passed_over() { 0 } else { 1 }
 
   if @is_passed_over() { return }
-  set_places(
-    pipe,
-    @client,
-    waiting.oldest_in(LineId { pipe, direction: :reading })?.ticket,
-    waiting.oldest_in(LineId { pipe, direction: :writing })?.ticket,
-  )
+  set_place(line, @client, waiting.oldest_in(line)?.ticket)
 }
 
 pub fn Places.mark_left(edit self) {
@@ -42,8 +36,8 @@ pub fn Places.mark_left(edit self) {
 // in a write, and has the session. This first one needs only the client's id, so the others can go
 // ahead at once. The calls keep their tickets, so `rejoin_lines` puts them back where they were.
 pub fn leave_lines(client: ClientId) {
-  for pipe in shared_state.read(Shared, tree => tree.pipes_awaited_by(client)) {
-    set_places(pipe, client, none, none)
+  for line in shared_state.read(Shared, tree => tree.lines_of(client)) {
+    set_place(line, client, none)
   }
 }
 
@@ -53,5 +47,5 @@ pub fn Places.mark_stalled(edit self, accepted_bytes: Int) { @stalled_at = accep
 
 pub fn Places.rejoin_lines(edit self, waiting: Waiting) {
   @stalled_at = none
-  for pipe in waiting.pipes() { @update(waiting, pipe) }
+  for line in waiting.lines() { @update(waiting, line) }
 }

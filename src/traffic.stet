@@ -14,6 +14,7 @@ import shared_state { Table, Visitor }
 import ./line { Line, LineId, Lines, Place, Ticket }
 import ./node { NodeId }
 import ./opens { ClientId, Opener }
+import ./pipe { Direction }
 import ./protocol { Refusal }
 import ./turns { Turn, Turns }
 
@@ -105,14 +106,22 @@ pub spec fn Traffic.places_in(self, line: LineId) -> [Place] {
   if @by_pipe.get(line.pipe) is some(row) { row.lines.of(line.direction).places } else { [] }
 }
 
-pub fn Traffic.is_awaited_by(self, pipe: NodeId, client: ClientId) -> Bool {
-  @by_pipe.get(pipe)?.lines.has(client) == true
+// Returns the lines at this node in which the client has a place. It needn't be a pipe.
+pub fn Traffic.lines_with(self, client: ClientId, node: NodeId) -> List<LineId> {
+  row = @by_pipe.get(node) else return []
+  Direction.all.filter_map(direction => {
+    if row.lines.of(direction).has(client) { LineId { pipe: node, direction } } else { none }
+  })
 }
 
 // Whoever is first may not stay so, and so the line is left with nobody's turn in it.
 pub fn Traffic.set_place(edit self, line: LineId, client: ClientId, ticket: Ticket?) {
   if @line(line).first() is some(first) { @set_turn(line, first, has_come: false) }
   @by_pipe.at_to_edit(line.pipe).lines.of(line.direction).set_place(client, ticket)
+}
+
+pub fn Traffic.remove_places(edit self, pipe: NodeId, client: ClientId) {
+  for line in @lines_with(client, pipe) { @set_place(line, client, none) }
 }
 
 // Turns

@@ -59,7 +59,7 @@ pub fn Waiting.new() -> Waiting { Waiting {} }
 
 pub fn Waiting.has(self, tag: Tag) -> Bool { @by_tag.has(tag) }
 
-pub fn Waiting.pipes(self) -> Set<NodeId> { Set.of(@by_tag.map((_, waiter) => waiter.call.pipe)) }
+pub fn Waiting.lines(self) -> Set<LineId> { Set.of(@by_tag.map((_, waiter) => waiter.call.line())) }
 
 pub fn Waiting.oldest_in(self, line: LineId) -> read Waiter? {
   claim if result is some(oldest) {
@@ -109,8 +109,8 @@ pub spec fn Waiting.count_on(self, fid: Fid) -> Int {
 }
 
 // Removes the calls that were made through `fid`, and returns their tags, oldest first, and the
-// pipes that they waited on.
-pub fn Waiting.remove_calls_on(edit self, fid: Fid) -> (List<Tag>, List<NodeId>) {
+// lines that they were in.
+pub fn Waiting.remove_calls_on(edit self, fid: Fid) -> (List<Tag>, List<LineId>) {
   claim every tag: Tag {
     result.0.has(tag) == (old self).is_on(tag, fid)
       and @by_tag.get(tag) == if result.0.has(tag) { none } else { (old @by_tag).get(tag) }
@@ -118,7 +118,7 @@ pub fn Waiting.remove_calls_on(edit self, fid: Fid) -> (List<Tag>, List<NodeId>)
 
   claim result.0.size == (old self).count_on(fid)
 
-  var tags = List<Tag>(), pipes = List<NodeId>()
+  var tags = List<Tag>(), lines = List<LineId>()
   while @by_fid.oldest(fid) is some((_, tag)) {
     invariant tags.size + @count_on(fid) == (old self).count_on(fid)
     invariant every other: Tag {
@@ -126,10 +126,10 @@ pub fn Waiting.remove_calls_on(edit self, fid: Fid) -> (List<Tag>, List<NodeId>)
         and @by_tag.get(other) == if tags.has(other) { none } else { (old @by_tag).get(other) }
     }
 
-    pipes.push_unique(@by_tag[tag].call.pipe)
+    lines.push_unique(@by_tag[tag].call.line())
     @remove(tag)
     tags.push(tag)
   }
 
-  (tags, pipes)
+  (tags, lines)
 }

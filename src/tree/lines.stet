@@ -27,25 +27,18 @@ spec fn Tree.updates_turns_at(self, earlier: Tree, id: NodeId) -> Bool {
   @keeps_turns(earlier, but: id) and every line: LineId { line.pipe != id or @lists_turn_in(line) }
 }
 
-// Records the tickets of a client's oldest waiting read and write of a pipe.
-pub fn Tree.set_places(
-  edit self,
-  edit tx: Tx,
-  id: NodeId,
-  client: ClientId,
-  to_read: Ticket?,
-  to_write: Ticket?,
-) {
-  claim @updates_turns_at(old self, id)
+// Records the ticket of a client's oldest call in a line. With none, the client leaves the line.
+pub fn Tree.set_place(edit self, edit tx: Tx, line: LineId, client: ClientId, ticket: Ticket?) {
+  claim @lists_turn_in(line)
 
-  @traffic.set_place(LineId { pipe: id, direction: :reading }, client, to_read)
-  @traffic.set_place(LineId { pipe: id, direction: :writing }, client, to_write)
-  @update_turns(edit tx, id)
+  @traffic.set_place(line, client, ticket)
+  @update_turn(edit tx, line)
 }
 
-pub fn Tree.pipes_awaited_by(self, client: ClientId) -> Set<NodeId> {
+// Returns the lines in which a client has a place.
+pub fn Tree.lines_of(self, client: ClientId) -> Set<LineId> {
   open_nodes = @open_fids(client).filter_map(fid => @opens.get(Opener { client, fid })?.node)
-  Set.of(open_nodes.filter(id => @traffic.is_awaited_by(id, client)))
+  Set.of(open_nodes.flat_map(id => @traffic.lines_with(client, id)))
 }
 
 // Returns whether the pipe is ready, and no other client is ahead in line.

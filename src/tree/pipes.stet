@@ -99,9 +99,6 @@ fn Tree.leave_pipe(edit self, edit tx: Tx, id: NodeId, opener: Opener) {
   claim @updates_turns_at(old self, id)
 
   @traffic.remove_writer(id, opener, seals_if_last: @nodes.at(id).ends_with_writers())
-  if @opens.is_open_by(id, opener.client) {
-    @update_turns(edit tx, id)
-  } else {
-    @set_places(edit tx, id, opener.client, none, none)
-  }
+  if not @opens.is_open_by(id, opener.client) { @traffic.remove_places(id, opener.client) }
+  @update_turns(edit tx, id)
 }
