@@ -23,6 +23,12 @@ pub fn Lineup.is_in_line(self) -> Bool { @has_calls() and not @places.is_passed_
 pub fn Lineup.begin(edit self, take call: Call) -> Reply? {
   proved require not @waiting.has(call.tag)
   claim if fails or result is some(:error(_)) { has_changed_no_file() }
+
+  // A call that waits has a new ticket, so it's behind those that other connections have waiting.
+  claim if @waiting.by_tag.get(call.tag)?.ticket is some(ticket) {
+    Tickets.take_ticket returned ticket
+  }
+
   claim before complete(tried) {
     last Tree.is_turn_of(client: old @places.client, line: tried.line()) returned true
   }
@@ -51,7 +57,7 @@ pub fn Lineup.resume(edit self) -> Response? {
   // No call overtakes an earlier one of the same kind on its pipe.
   claim if result is some(response) and (old @waiting.by_tag).get(response.tag) is some(served) {
     every _, other in old @waiting.by_tag {
-      other.call.line() != served.call.line() or served.ticket <= other.ticket
+      other.call.line() != served.call.line() or served.arrival <= other.arrival
     }
   }
 

@@ -70,15 +70,15 @@ pub fn Session.answer(edit self, tag: Tag, request: Request) -> List<Response> {
       or (request is :version(_, _) and result is [Response { reply: :version(_, _), .. }])
   }
 
-  // The calls that aren't ended keep their tickets, and a new one goes behind them.
+  // The calls that aren't ended keep their order, and a new one goes behind them.
   claim every other, waiter in old @lineup.waiting.by_tag {
     @lineup.waiting.by_tag.get(other) == if ends_wait(request, waiter.call) { none } else { waiter }
   }
 
-  claim if @lineup.waiting.by_tag.get(tag) is some(Waiter { call, ticket }) {
+  claim if @lineup.waiting.by_tag.get(tag) is some(Waiter { call, arrival, .. }) {
     asks_for(request, call, @message_size)
       and @handles.get(call.fid)?.node == call.pipe
-      and every _, earlier in old @lineup.waiting.by_tag { earlier.ticket < ticket }
+      and every _, earlier in old @lineup.waiting.by_tag { earlier.arrival < arrival }
   }
 
   // This request is answered once, or else it waits.

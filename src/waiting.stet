@@ -2,6 +2,7 @@
 //
 // A pipe sets no bytes aside for these calls. A call touches them only at the moment that it's
 // answered, so abandoning it only means forgetting it, and giving up its place in line.
+// traffic.stet says how waiters fit in.
 import ./groups { Groups }
 import ./line { LineId, Ticket }
 import ./node { NodeId }
@@ -26,31 +27,35 @@ fn Call.unwritten_bytes(self) -> Size {
   if @transfer is :write(bytes, _) { bytes.size } else { 0 }
 }
 
-pub data Waiter { call: Call, ticket: Ticket }
+// A connection numbers its own calls, so that their order doesn't rest on the shared tickets.
+pub type Arrival = Int
+
+// The ticket decides how the call stands against other connections' calls.
+pub data Waiter { call: Call, arrival: Arrival, ticket: Ticket }
 
 // Nothing that a request does may go through all of the calls, or those that wait would slow it.
 pub type Waiting {
   pub readonly by_tag: Map<Tag, Waiter> = Map(),
   by_line: Groups<LineId> = Groups.new(),
   by_fid: Groups<Fid> = Groups.new(),
-  next_ticket: Ticket = 0,  // No call to come has a lower one.
+  next_arrival: Arrival = 0,
   unwritten_bytes: Size = 0,
 }
   // Each call is in the group of its line and that of its fid, and the groups have nothing else.
   claim every tag, waiter in @by_tag {
     waiter.call.tag == tag
-      and waiter.ticket < @next_ticket
-      and @by_line.get(waiter.call.line(), waiter.ticket) == tag
-      and @by_fid.get(waiter.call.fid, waiter.ticket) == tag
+      and waiter.arrival < @next_arrival
+      and @by_line.get(waiter.call.line(), waiter.arrival) == tag
+      and @by_fid.get(waiter.call.fid, waiter.arrival) == tag
   }
-  claim every line: LineId, ticket: Ticket {
-    if @by_line.get(line, ticket) is some(tag) {
-      @by_tag.get(tag) is some(waiter) and waiter.call.line() == line and waiter.ticket == ticket
+  claim every line: LineId, arrival: Arrival {
+    if @by_line.get(line, arrival) is some(tag) {
+      @by_tag.get(tag) is some(waiter) and waiter.call.line() == line and waiter.arrival == arrival
     }
   }
-  claim every fid: Fid, ticket: Ticket {
-    if @by_fid.get(fid, ticket) is some(tag) {
-      @by_tag.get(tag) is some(waiter) and waiter.call.fid == fid and waiter.ticket == ticket
+  claim every fid: Fid, arrival: Arrival {
+    if @by_fid.get(fid, arrival) is some(tag) {
+      @by_tag.get(tag) is some(waiter) and waiter.call.fid == fid and waiter.arrival == arrival
     }
   }
   claim @unwritten_bytes == @by_tag.values().sum(waiter => waiter.call.unwritten_bytes())
@@ -67,7 +72,7 @@ pub fn Waiting.oldest_in(self, line: LineId) -> read Waiter? {
   }
 
   claim every _, waiter in @by_tag {
-    waiter.call.line() != line or (result is some(oldest) and oldest.ticket <= waiter.ticket)
+    waiter.call.line() != line or (result is some(oldest) and oldest.arrival <= waiter.arrival)
   }
 
   (_, tag) = try @by_line.oldest(line)
@@ -76,7 +81,6 @@ pub fn Waiting.oldest_in(self, line: LineId) -> read Waiter? {
 
 pub fn Waiting.add(edit self, take call: Call, ticket: Ticket) {
   proved require not @has(call.tag)
-  require ticket >= @next_ticket
 
   // A call is only turned away at the limits that README.md gives.
   spec held = (old @by_tag).values().sum(waiter => waiter.call.unwritten_bytes())
@@ -88,17 +92,17 @@ pub fn Waiting.add(edit self, take call: Call, ticket: Ticket) {
   }
 
   @unwritten_bytes = unwritten_bytes
-  @next_ticket = ticket + 1
+  arrival = replace(edit @next_arrival, @next_arrival + 1)
   tag = call.tag
-  @by_line.add(call.line(), ticket, tag)
-  @by_fid.add(call.fid, ticket, tag)
-  @by_tag[tag] = Waiter { call, ticket }
+  @by_line.add(call.line(), arrival, tag)
+  @by_fid.add(call.fid, arrival, tag)
+  @by_tag[tag] = Waiter { call, arrival, ticket }
 }
 
 pub fn Waiting.remove(edit self, tag: Tag) {
-  Waiter { call, ticket } = @by_tag.swap_remove(tag) else return
-  @by_line.remove(call.line(), ticket)
-  @by_fid.remove(call.fid, ticket)
+  Waiter { call, arrival, .. } = @by_tag.swap_remove(tag) else return
+  @by_line.remove(call.line(), arrival)
+  @by_fid.remove(call.fid, arrival)
   @unwritten_bytes -= call.unwritten_bytes()
 }
 
