@@ -2,7 +2,7 @@
 // else fails and commits nothing. main.stet claims that there's no other way to make one.
 import shared_state
 import server/config
-import ./line { LineId, Ticket }
+import ./line { LineId, Place, Ticket }
 import ./node { NodeId }
 import ./opens { ClientId, Opener }
 import ./protocol { Name, OpenMode, Qid, Refusal, StatChange }
@@ -12,10 +12,9 @@ import ./waiting { ReadCount }
 // Creates and writes are refused this much sooner, so that a full tree can still be read.
 const memory_kept_for_opens = 2 << 20
 
-// Nothing below has gone through, apart from `set_place`, which changes no node.
+// Nothing below has gone through, apart from `new_client` and `set_place`, which change no node.
 pub spec fn has_changed_no_file() -> Bool {
-  not new_client called
-    and not open returned _
+  not open returned _
     and not create returned _
     and not write_stat returned _
     and not remove returned _
@@ -26,7 +25,13 @@ pub spec fn has_changed_no_file() -> Bool {
     and (not release called or remove failed _)  // A refused Tremove still releases its fid.
 }
 
-pub fn new_client() -> ClientId { shared_state.change(Shared, (tree, _) => tree.new_client()) }
+pub fn new_client() -> ClientId {
+  shared_state.change(Shared, (tree, _) => {
+    claim tree.has_same_nodes(old tree)
+
+    tree.new_client()
+  })
+}
 
 pub fn open(node: NodeId, how: OpenMode, opener: Opener, user: Name) -> Qid {
   claim succeeds == (shared_state.change returned _)
@@ -149,6 +154,7 @@ pub fn set_place(line: LineId, client: ClientId, ticket: Ticket?) {
 
   shared_state.change(Shared, (tree, tx) => {
     claim tree.has_same_nodes(old tree)
+    claim if ticket is some(own) { tree.tracks(line, Place { client, ticket: own }) }
 
     tree.set_place(edit tx, line, client, ticket)
   })

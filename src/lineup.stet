@@ -3,7 +3,7 @@
 import shared_state
 import tasks
 import ./commit { has_changed_no_file, read_pipe, write_pipe }
-import ./line { Tickets }
+import ./line { LineId, Place, Tickets }
 import ./opens { ClientId }
 import ./places { Places }
 import ./protocol { Fid, Reply, Response, Tag }
@@ -12,6 +12,9 @@ import ./turns { Turn }
 import ./waiting { Call, Waiting }
 
 pub type Lineup { pub readonly waiting: Waiting = Waiting(), pub readonly places: Places }
+  // The tree has been told of the oldest call in each line, and of no call that has gone.
+  claim every line: LineId { @places.agree_with(@waiting, line) }
+  claim every method except [mark_left] { @places.has_left == old @places.has_left }
 
 pub fn Lineup.new(client: ClientId) -> Lineup { Lineup { places: Places(client) } }
 
@@ -23,6 +26,36 @@ pub fn Lineup.is_in_line(self) -> Bool { @has_calls() and not @places.is_passed_
 pub fn Lineup.begin(edit self, take call: Call) -> Reply? {
   proved require not @waiting.has(call.tag)
   claim if fails or result is some(:error(_)) { has_changed_no_file() }
+
+  // It's answered or refused, or else it waits, behind the others.
+  claim every tag: Tag {
+    tag == call.tag or @waiting.by_tag.get(tag) == (old @waiting.by_tag).get(tag)
+  }
+
+  claim @waiting.has(call.tag) == (succeeds and result is none)
+  claim if @waiting.by_tag.get(call.tag) is some(waiter) {
+    waiter.call == call
+      and every _, earlier in old @waiting.by_tag { earlier.arrival < waiter.arrival }
+  }
+
+  // It reads or writes its pipe once at most, and then says so in its reply.
+  claim read_pipe.calls.size <= 1 and write_pipe.calls.size <= 1
+  claim after read_pipe(_, _) returned some(bytes) { succeeds and result == :read(bytes) }
+  claim after write_pipe(pipe, bytes, _) returned _ {
+    pipe == call.pipe
+      and call.transfer is :write(given, _)
+      and bytes == given
+      and succeeds
+      and result is some(:write(count))
+      and count == bytes.size
+  }
+
+  claim if fails or result is some(:error(_)) {
+    Waiting.add failed _
+      or if call.transfer is :read(_) { Tree.read_pipe failed _ } else { write_pipe failed _ }
+  }
+
+  claim if @waiting.has(call.tag) { has_reason_to_wait(call, old @waiting) }
 
   // A call that waits has a new ticket, so it's behind those that other connections have waiting.
   claim if @waiting.by_tag.get(call.tag)?.ticket is some(ticket) {
@@ -40,6 +73,22 @@ pub fn Lineup.begin(edit self, take call: Call) -> Reply? {
   @waiting.add(call, Tickets.take_ticket())
   @places.update(@waiting, line)
   none
+}
+
+// A call only waits for its own pipe, or behind a call of the same kind on that pipe.
+pub spec fn has_reason_to_wait(call: Call, waiting: Waiting) -> Bool {
+  Tree.is_turn_of(line: call.line()) returned false
+    or read_pipe returned none
+    or any _, earlier in waiting.by_tag { earlier.call.line() == call.line() }
+}
+
+// Some call's turn has come: its pipe is ready, and no call of this connection's or of another's is
+// ahead of it in line.
+spec fn Lineup.has_call_due(self, tree: Tree) -> Bool {
+  not @places.is_passed_over() and any _, waiter in @waiting.by_tag {
+    @waiting.oldest_in(waiter.call.line()) == waiter
+      and tree.is_due(waiter.call.line(), Place { client: @places.client, ticket: waiter.ticket })
+  }
 }
 
 // Completes the oldest waiting call whose turn has come, if there is one.
@@ -69,7 +118,9 @@ pub fn Lineup.resume(edit self) -> Response? {
   // If any call's turn has come, one is answered.
   claim if result is none {
     read_pipe returned none
-      or any Tree.find_turn(_, client) returned none { client == @places.client }
+      or any Tree.find_turn(tree, client) returned none {
+        client == @places.client and not (@places.are_in(tree) and @has_call_due(tree))
+      }
   }
 
   // Whatever is taken from a pipe is in the reply to a call that asked that pipe for it.
@@ -116,8 +167,10 @@ pub fn Lineup.resume(edit self) -> Response? {
 }
 
 pub fn Lineup.can_resume(self) -> Bool {
-  claim any Tree.find_turn(_, client) returned found {
-    client == @places.client and result == (found is not none)
+  claim any Tree.find_turn(tree, client) returned found {
+    client == @places.client
+      and result == (found is not none)
+      and (result or not (@places.are_in(tree) and @has_call_due(tree)))
   }
 
   @find_turn() is not none
@@ -159,13 +212,25 @@ pub fn Lineup.remove(edit self, old_tag: Tag) {
 
 // Removes the calls that were made through `fid`, and returns their tags, oldest first.
 pub fn Lineup.end_calls_on(edit self, fid: Fid) -> List<Tag> {
+  claim @waiting.is_after_removal(old @waiting, fid, result)
+
   (tags, lines) = @waiting.remove_calls_on(fid)
-  for line in lines { @places.update(@waiting, line) }
+  for done, line in lines {
+    invariant every other: LineId {
+      lines[done..].has(other) or @places.agree_with(@waiting, other)
+    }
+
+    @places.update(@waiting, line)
+  }
+
   tags
 }
 
 // This is for a client that's about to close all of its files, which takes it out of their lines.
-pub fn Lineup.abandon_all(edit self) { @waiting = Waiting() }
+pub fn Lineup.abandon_all(edit self) {
+  @waiting = Waiting()
+  @places.forget()
+}
 
 // The abandoned calls hold up no other client. They're kept so that this one's last requests can't
 // overtake them.

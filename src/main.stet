@@ -10,7 +10,9 @@ import ./commit
 import ./file_data
 import ./lineup
 import ./pipe
+import ./places
 import ./session
+import ./stall
 import ./talk
 import ./tree { Shared }
 
@@ -45,7 +47,11 @@ claim never uses lineup.Lineup.remove except [session.Session.answer, lineup.Lin
 claim never uses lineup.Lineup.end_calls_on except [session.Session.answer]
 claim never uses lineup.Lineup.abandon_all except [session.Session.answer]
 
-// And every way to change a plain file.
+// A place is only set for a waiting call, or given up by a client that's passed over.
+claim never uses commit.set_place except [places.Places.update, places.leave_lines]
+claim never uses places.leave_lines except [places.Places.mark_left, stall.watch]
+
+// The claims about requests cover every way to change a plain file.
 claim never uses file_data.FileData.write except [tree.Tree.write_file]
 claim never uses tree.Tree.write_file except [commit.write_file]
 claim never uses commit.write_file except [session.Session.answer]

@@ -35,6 +35,11 @@ pub fn Opens.get(self, opener: Opener) -> read OpenFile? {
 
 // Returns none if the handle wasn't open.
 pub fn Opens.remove(edit self, opener: Opener) -> OpenFile? {
+  claim result == (old self).get(opener)
+  claim every node: NodeId, client: ClientId {
+    (old self).is_open_by(node, client) or not @is_open_by(node, client)
+  }
+
   edit files = @by_client.get_to_edit(opener.client) else return none
   file = copy try files.get(opener.fid)
   files.remove(opener.fid)

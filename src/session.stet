@@ -2,7 +2,7 @@
 import shared_state
 import server/config
 import ./commit { has_changed_no_file, read_pipe, write_file, write_pipe }
-import ./lineup { Lineup }
+import ./lineup { Lineup, has_reason_to_wait }
 import ./listing { Listing }
 import ./node { Kind, NodeId, root }
 import ./opens { ClientId, Opener }
@@ -30,6 +30,8 @@ pub type Session {
   pub lineup: Lineup,  // The calls that wait, which are answered from there.
 }
 
+pub spec fn Session.has_left(self) -> Bool { @lineup.places.has_left }
+
 pub fn Session.new() -> Session {
   id = commit.new_client()
   Session { client: Client { id }, lineup: Lineup(id) }
@@ -38,6 +40,7 @@ pub fn Session.new() -> Session {
 // Returns what to send now. If the request has to wait, its reply comes from `Lineup.resume`.
 pub fn Session.answer(edit self, tag: Tag, request: Request) -> List<Response> {
   proved require not @lineup.waiting.has(tag)
+  claim @has_left() == (old self).has_left()
 
   // A flush is answered at once and by nothing else, and its call no longer waits.
   claim if request is :flush(old_tag) {
@@ -87,9 +90,7 @@ pub fn Session.answer(edit self, tag: Tag, request: Request) -> List<Response> {
 
   // It only waits for its own pipe, or behind a call of the same kind on that pipe.
   claim if @lineup.waiting.by_tag.get(tag) is some(Waiter { call, .. }) {
-    Tree.is_turn_of(line: call.line()) returned false
-      or read_pipe returned none
-      or any _, earlier in old @lineup.waiting.by_tag { earlier.call.line() == call.line() }
+    has_reason_to_wait(call, old @lineup.waiting)
   }
 
   // Nor does it overtake such a call.
@@ -134,9 +135,7 @@ pub fn Session.answer(edit self, tag: Tag, request: Request) -> List<Response> {
   // A write adds its bytes to its pipe just when it's answered as written. So one that waits or is
   // refused has added nothing.
   claim after write_pipe(pipe, bytes, _) returned _ {
-    request is :write(fid, _, given)
-      and (old @handles).get(fid)?.node == pipe
-      and bytes == given
+    asks_to_write(request, old @handles, pipe, none, bytes)
       and result is [Response { reply: :write(count), .. }]
       and count == bytes.size
   }
@@ -150,18 +149,12 @@ pub fn Session.answer(edit self, tag: Tag, request: Request) -> List<Response> {
 
   // A plain file is read and written just as the request says.
   claim after read_file(file, at, limit) returned bytes {
-    request is :read(fid, offset, count)
-      and (old @handles).get(fid)?.node == file
-      and at == offset
-      and limit == read_limit(count, @message_size)
+    asks_to_read(request, old @handles, file, at, limit, @message_size)
       and result == [Response { tag, reply: :read(bytes) }]
   }
 
   claim after write_file(file, at, bytes, _) returned _ {
-    request is :write(fid, offset, given)
-      and (old @handles).get(fid)?.node == file
-      and at == offset
-      and bytes == given
+    asks_to_write(request, old @handles, file, at, bytes)
       and result is [Response { reply: :write(count), .. }]
       and count == bytes.size
   }
@@ -219,6 +212,34 @@ spec fn ends_wait(request: Request, call: Call) -> Bool {
 // A read's count is cut short to fit in a message, and for no other reason.
 spec fn read_limit(count: u32, message_size: Int) -> Int { min(Int(count), message_size - 24) }
 
+spec fn asks_to_read(
+  request: Request,
+  handles: Map<Fid, Handle>,
+  file: NodeId,
+  at: u64,
+  limit: Int,
+  message_size: Int,
+) -> Bool {
+  request is :read(fid, offset, count)
+    and handles.get(fid)?.node == file
+    and at == offset
+    and limit == read_limit(count, message_size)
+}
+
+// A pipe ignores the offset, so for one `at` is none.
+spec fn asks_to_write(
+  request: Request,
+  handles: Map<Fid, Handle>,
+  node: NodeId,
+  at: u64?,
+  bytes: [u8],
+) -> Bool {
+  request is :write(fid, offset, given)
+    and handles.get(fid)?.node == node
+    and (at is none or at == offset)
+    and bytes == given
+}
+
 // Only a read or a write can wait.
 spec fn asks_for(request: Request, call: Call, message_size: Int) -> Bool {
   match (request, call.transfer) {
@@ -233,7 +254,41 @@ spec fn asks_for(request: Request, call: Call, message_size: Int) -> Bool {
 fn Session.perform(edit self, tag: Tag, request: Request) -> Reply? fails Refusal {
   proved require not @lineup.waiting.has(tag)
 
-  // `answer` says the same of its responses.
+  // `answer` says the same of its responses, and its proof is too slow without these.
+  claim if request is :walk(_, _, names) {
+    (succeeds and result is some(reply) and is_whole_walk(reply, names))
+      or identical(@handles, old @handles)
+  }
+
+  claim read_pipe.calls.size <= 1 and write_pipe.calls.size <= 1 and write_file.calls.size <= 1
+  claim after read_pipe(_, _) returned some(bytes) {
+    request is :read(_, _, _) and succeeds and result == :read(bytes)
+  }
+
+  claim after read_file(file, at, limit) returned bytes {
+    asks_to_read(request, old @handles, file, at, limit, @message_size)
+      and succeeds
+      and result == :read(bytes)
+  }
+
+  claim after write_file(file, at, bytes, _) returned _ {
+    asks_to_write(request, old @handles, file, at, bytes)
+      and succeeds
+      and result is some(:write(count))
+      and count == bytes.size
+  }
+
+  claim after write_pipe(pipe, bytes, _) returned _ {
+    asks_to_write(request, old @handles, pipe, none, bytes)
+      and succeeds
+      and result is some(:write(count))
+      and count == bytes.size
+  }
+
+  claim if @lineup.waiting.by_tag.get(tag) is some(Waiter { call, .. }) {
+    has_reason_to_wait(call, old @lineup.waiting)
+  }
+
   claim if succeeds and result is some(:read(bytes)) {
     read_pipe returned some(bytes)
       or read_file returned bytes

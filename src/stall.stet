@@ -22,6 +22,9 @@ pub fn watch<E>(
   edit session: Session,
   work: fn(edit listener.Connection, edit Session) fails E,
 ) fails E | listener.EndReason {
+  // A client that was taken out of its lines doesn't go on as if it had its places.
+  claim if succeeds { not leave_lines called or Lineup.mark_stalled called } except [work]
+
   if not session.lineup.is_in_line() { return work(edit connection, edit session) }
 
   (socket, client) = (connection.socket, session.lineup.places.client)

@@ -42,7 +42,7 @@ pub fn handle_connection(edit connection: listener.Connection) fails listener.En
 
   var session = Session()
   loop {
-    invariant session.lineup.places.has_left == (listener.Connection.wait_for returned :peer_closed)
+    invariant session.has_left() == (listener.Connection.wait_for returned :peer_closed)
 
     connection.mark_idle()
 
@@ -81,6 +81,8 @@ data BrokenProtocol {}
 
 // Answers the whole messages that have arrived, and leaves the rest of the input buffered.
 fn answer_batch(edit connection: listener.Connection, edit session: Session) {
+  claim session.has_left() == (old session).has_left()
+
   // Watching for a stall takes a task, and a client with no waiting call can't hold anybody up.
   while not session.lineup.has_calls() {
     if not answer_next(edit connection, edit session) { return }
@@ -103,6 +105,7 @@ fn answer_next(edit connection: listener.Connection, edit session: Session) -> B
   }
 
   claim if succeeds { answer_request.calls.size == wire.decode.calls.size }
+  claim session.has_left() == (old session).has_left()
 
   size = connection.buffered().le32(0) else return false
 
@@ -144,6 +147,8 @@ fn answer_request(
 
 // Answers one waiting call, unless its turn has passed.
 fn resume_call(edit connection: listener.Connection, edit session: Session) {
+  claim session.has_left() == (old session).has_left()
+
   // A reply is sent as soon as it's made, so no flush can come between.
   claim Lineup.resume.calls.size == 1
   claim before send(_, response) { Lineup.resume returned some(response) }

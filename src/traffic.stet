@@ -95,6 +95,13 @@ pub spec fn Traffic.is_after_seal(self, earlier: Traffic, pipe: NodeId) -> Bool 
     }
 }
 
+pub spec fn Traffic.has_same_writers(self, earlier: Traffic) -> Bool {
+  every pipe: NodeId {
+    identical(@by_pipe.get(pipe)?.writers, earlier.by_pipe.get(pipe)?.writers)
+      and @is_sealed(pipe) == earlier.is_sealed(pipe)
+  }
+}
+
 // Places
 
 pub fn Traffic.line(self, line: LineId) -> read Line {
@@ -116,12 +123,28 @@ pub fn Traffic.lines_with(self, client: ClientId, node: NodeId) -> List<LineId> 
 
 // Whoever is first may not stay so, and so the line is left with nobody's turn in it.
 pub fn Traffic.set_place(edit self, line: LineId, client: ClientId, ticket: Ticket?) {
+  claim @is_after_set_place(old self, line, client, ticket)
+
   if @line(line).first() is some(first) { @set_turn(line, first, has_come: false) }
   @by_pipe.at_to_edit(line.pipe).lines.of(line.direction).set_place(client, ticket)
 }
 
-pub fn Traffic.remove_places(edit self, pipe: NodeId, client: ClientId) {
-  for line in @lines_with(client, pipe) { @set_place(line, client, none) }
+// The client has just the place that it asked for in this line, and no other place has changed.
+pub spec fn Traffic.is_after_set_place(
+  self,
+  earlier: Traffic,
+  line: LineId,
+  client: ClientId,
+  ticket: Ticket?,
+) -> Bool {
+  every other: LineId, place: Place {
+    @places_in(other).has(place)
+      == if other == line and place.client == client {
+        ticket == place.ticket
+      } else {
+        earlier.places_in(other).has(place)
+      }
+  }
 }
 
 // Turns

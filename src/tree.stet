@@ -53,18 +53,10 @@ pub type Tree {
       not @traffic.writers_are_gone(id) or (old @traffic).writers_are_gone(id)
     }
   }
-  // The end is final.
-  claim every pub method {
-    every id: NodeId {
-      not (old @traffic).writers_are_gone(id) or @traffic.writers_are_gone(id) or not @nodes.has(id)
-    }
-  }
-  // So is the refusal of new writers.
-  claim every pub method {
-    every id: NodeId {
-      not (old @traffic).is_sealed(id) or @traffic.is_sealed(id) or not @nodes.has(id)
-    }
-  }
+  // The end is final, and so is the refusal of new writers.
+  claim every pub method { @keeps_seals(old self) }
+  // A client keeps its place in a line until it sets another, or no longer has the pipe open.
+  claim every pub method except [set_place] { @keeps_places(old self) }
   // No client misses a turn that has come.
   claim every pub method { @keeps_turns(old self, but: none) }
   // A draft holds a copy of each node that's edited, and has to fit in its connection's memory.

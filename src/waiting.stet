@@ -79,12 +79,19 @@ pub fn Waiting.oldest_in(self, line: LineId) -> read Waiter? {
   @by_tag[tag]
 }
 
+spec fn Waiting.keeps_oldest(self, earlier: Waiting, but: [LineId]) -> Bool {
+  every line: LineId { but.has(line) or @oldest_in(line) == earlier.oldest_in(line) }
+}
+
 pub fn Waiting.add(edit self, take call: Call, ticket: Ticket) {
   proved require not @has(call.tag)
 
   // A call is only turned away at the limits that README.md gives.
   spec held = (old @by_tag).values().sum(waiter => waiter.call.unwritten_bytes())
   claim fails == (old @by_tag.size >= 4096 or held + (old call).unwritten_bytes() > 16 << 20)
+
+  claim @keeps_oldest(old self, but: [(old call).line()])
+  claim if fails { identical(self, old self) }
 
   unwritten_bytes = @unwritten_bytes + call.unwritten_bytes()
   if @by_tag.size >= max_calls or unwritten_bytes > max_unwritten_bytes {
@@ -100,6 +107,10 @@ pub fn Waiting.add(edit self, take call: Call, ticket: Ticket) {
 }
 
 pub fn Waiting.remove(edit self, tag: Tag) {
+  claim every line: LineId {
+    (old @by_tag).get(tag)?.call.line() == line or @oldest_in(line) == (old self).oldest_in(line)
+  }
+
   Waiter { call, arrival, .. } = @by_tag.swap_remove(tag) else return
   @by_line.remove(call.line(), arrival)
   @by_fid.remove(call.fid, arrival)
@@ -112,19 +123,24 @@ pub spec fn Waiting.count_on(self, fid: Fid) -> Int {
   @by_tag.values().count(waiter => waiter.call.fid == fid)
 }
 
+// Just the calls on this fid have gone, and `tags` has each of them once.
+pub spec fn Waiting.is_after_removal(self, earlier: Waiting, fid: Fid, tags: [Tag]) -> Bool {
+  tags.size == earlier.count_on(fid) and every tag: Tag {
+    tags.has(tag) == earlier.is_on(tag, fid)
+      and @by_tag.get(tag) == if tags.has(tag) { none } else { earlier.by_tag.get(tag) }
+  }
+}
+
 // Removes the calls that were made through `fid`, and returns their tags, oldest first, and the
 // lines that they were in.
 pub fn Waiting.remove_calls_on(edit self, fid: Fid) -> (List<Tag>, List<LineId>) {
-  claim every tag: Tag {
-    result.0.has(tag) == (old self).is_on(tag, fid)
-      and @by_tag.get(tag) == if result.0.has(tag) { none } else { (old @by_tag).get(tag) }
-  }
-
-  claim result.0.size == (old self).count_on(fid)
+  claim @is_after_removal(old self, fid, result.0)
+  claim @keeps_oldest(old self, but: result.1)
 
   var tags = List<Tag>(), lines = List<LineId>()
   while @by_fid.oldest(fid) is some((_, tag)) {
     invariant tags.size + @count_on(fid) == (old self).count_on(fid)
+    invariant @keeps_oldest(old self, but: lines)
     invariant every other: Tag {
       (not tags.has(other) or (old self).is_on(other, fid))
         and @by_tag.get(other) == if tags.has(other) { none } else { (old @by_tag).get(other) }

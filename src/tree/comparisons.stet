@@ -62,3 +62,19 @@ spec fn Tree.keeps_writers(self, earlier: Tree, but: Opener?) -> Bool {
       or @traffic.has_writer(id, opener)
   }
 }
+
+spec fn Tree.keeps_seals(self, earlier: Tree) -> Bool {
+  every id: NodeId {
+    not @nodes.has(id)
+      or ((not earlier.traffic.is_sealed(id) or @traffic.is_sealed(id))
+        and (not earlier.traffic.writers_are_gone(id) or @traffic.writers_are_gone(id)))
+  }
+}
+
+spec fn Tree.keeps_places(self, earlier: Tree) -> Bool {
+  every line: LineId, place: Place {
+    not earlier.traffic.places_in(line).has(place)
+      or @traffic.places_in(line).has(place)
+      or not @opens.is_open_by(line.pipe, place.client)
+  }
+}

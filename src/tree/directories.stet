@@ -93,7 +93,7 @@ fn Tree.unlink(edit self, edit tx: Tx, id: NodeId, user: Name) {
     and @has_same_pipes(old self)
     and @has_same_files(old self, but: none)
   claim @differs_only_at_and_parent(old self, id)
-  claim @keeps_turns(old self, but: none)
+  claim @keeps_turns(old self, but: none) and @keeps_places(old self)
   claim @keeps_writers(old self, but: none)
   claim every pipe: NodeId {
     not @nodes.has(pipe)

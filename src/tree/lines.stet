@@ -27,12 +27,33 @@ spec fn Tree.updates_turns_at(self, earlier: Tree, id: NodeId) -> Bool {
   @keeps_turns(earlier, but: id) and every line: LineId { line.pipe != id or @lists_turn_in(line) }
 }
 
+// The line has this place, and lists the turn of whoever is first in it.
+pub spec fn Tree.tracks(self, line: LineId, place: Place) -> Bool {
+  @traffic.places_in(line).has(place) and @lists_turn_in(line)
+}
+
+// The pipe is ready, and no other client in the line has as old a ticket.
+pub spec fn Tree.is_due(self, line: LineId, place: Place) -> Bool {
+  @is_ready(line) and every other in @traffic.places_in(line) {
+    other.client == place.client or place.ticket < other.ticket
+  }
+}
+
 // Records the ticket of a client's oldest call in a line. With none, the client leaves the line.
 pub fn Tree.set_place(edit self, edit tx: Tx, line: LineId, client: ClientId, ticket: Ticket?) {
-  claim @lists_turn_in(line)
+  claim if ticket is some(own) { @tracks(line, Place { client, ticket: own }) }
+  claim @traffic.is_after_set_place(old @traffic, line, client, ticket)
+  claim @traffic.has_same_writers(old @traffic)
 
   @traffic.set_place(line, client, ticket)
   @update_turn(edit tx, line)
+}
+
+fn Tree.leave_line(edit self, edit tx: Tx, line: LineId, client: ClientId) {
+  claim @keeps_turns(old self, but: none) and @traffic.has_same_writers(old @traffic)
+  claim @traffic.is_after_set_place(old @traffic, line, client, none)
+
+  if @traffic.line(line).has(client) { @set_place(edit tx, line, client, none) }
 }
 
 // Returns the lines in which a client has a place.
@@ -61,6 +82,12 @@ pub fn Tree.find_turn(self, client: ClientId) -> Turn? {
   claim every line: LineId {
     if @lists_turn_in(line) and @next_served(line) is some(place) and place.client == client {
       result is some(turn) and turn.ticket <= place.ticket
+    }
+  }
+
+  claim every line: LineId, place: Place {
+    if place.client == client and @tracks(line, place) and @is_due(line, place) {
+      result is not none
     }
   }
 

@@ -69,7 +69,7 @@ pub fn Tree.release(edit self, edit tx: Tx, opener: Opener) {
 }
 
 fn Tree.free_if_closed(edit self, id: NodeId) {
-  claim @keeps_turns(old self, but: none)
+  claim @keeps_turns(old self, but: none) and @keeps_places(old self)
 
   if @opens.has(id) { return }
   @used_bytes -= @nodes.at(id).length()

@@ -96,9 +96,17 @@ spec fn Tree.counts_writer(self, id: NodeId, how: OpenMode, opener: Opener) -> B
 
 // A client's places go with its last handle, so none is left behind however its connection ends.
 fn Tree.leave_pipe(edit self, edit tx: Tx, id: NodeId, opener: Opener) {
-  claim @updates_turns_at(old self, id)
+  claim @keeps_turns(old self, but: none)
+  claim @keeps_writers(old self, but: opener) and @keeps_seals(old self)
+  claim @keeps_places(old self)
 
   @traffic.remove_writer(id, opener, seals_if_last: @nodes.at(id).ends_with_writers())
-  if not @opens.is_open_by(id, opener.client) { @traffic.remove_places(id, opener.client) }
+  prove @keeps_turns(old self, but: id)
+  if not @opens.is_open_by(id, opener.client) {
+    @leave_line(edit tx, LineId { pipe: id, direction: :reading }, opener.client)
+    @leave_line(edit tx, LineId { pipe: id, direction: :writing }, opener.client)
+  }
+
+  prove @keeps_turns(old self, but: id)
   @update_turns(edit tx, id)
 }
