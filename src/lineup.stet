@@ -14,6 +14,11 @@ import ./waiting { Call, Waiting }
 pub type Lineup { pub readonly waiting: Waiting = Waiting(), pub readonly places: Places }
   // The tree has been told of the oldest call in each line, and of no call that has gone.
   claim every line: LineId { @places.agree_with(@waiting, line) }
+  // A client that's passed over loses no call.
+  claim every method except [begin, resume, remove, end_calls_on, abandon_all] {
+    identical(@waiting, old @waiting)
+  }
+  // talk.stet's claim about a client that has closed relies on this.
   claim every method except [mark_left] { @places.has_left == old @places.has_left }
 
 pub fn Lineup.new(client: ClientId) -> Lineup { Lineup { places: Places(client) } }
@@ -25,7 +30,6 @@ pub fn Lineup.is_in_line(self) -> Bool { @has_calls() and not @places.is_passed_
 // Completes a pipe call if it can go ahead now, and otherwise leaves it waiting.
 pub fn Lineup.begin(edit self, take call: Call) -> Reply? {
   proved require not @waiting.has(call.tag)
-  claim if fails or result is some(:error(_)) { has_changed_no_file() }
 
   // It's answered or refused, or else it waits, behind the others.
   claim every tag: Tag {
@@ -50,6 +54,8 @@ pub fn Lineup.begin(edit self, take call: Call) -> Reply? {
       and count == bytes.size
   }
 
+  // It's only refused for one of these reasons, and then it changes no file.
+  claim if fails or result is some(:error(_)) { has_changed_no_file() }
   claim if fails or result is some(:error(_)) {
     Waiting.add failed _
       or if call.transfer is :read(_) { Tree.read_pipe failed _ } else { write_pipe failed _ }
@@ -62,6 +68,7 @@ pub fn Lineup.begin(edit self, take call: Call) -> Reply? {
     Tickets.take_ticket returned ticket
   }
 
+  // And one that goes ahead has no other connection ahead of it.
   claim before complete(tried) {
     last Tree.is_turn_of(client: old @places.client, line: tried.line()) returned true
   }
@@ -85,7 +92,7 @@ pub spec fn has_reason_to_wait(call: Call, waiting: Waiting) -> Bool {
 // Some call's turn has come: its pipe is ready, and no call of this connection's or of another's is
 // ahead of it in line.
 spec fn Lineup.has_call_due(self, tree: Tree) -> Bool {
-  not @places.is_passed_over() and any _, waiter in @waiting.by_tag {
+  not @places.has_left and @places.stalled_at is none and any _, waiter in @waiting.by_tag {
     @waiting.oldest_in(waiter.call.line()) == waiter
       and tree.is_due(waiter.call.line(), Place { client: @places.client, ticket: waiter.ticket })
   }
