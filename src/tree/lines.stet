@@ -41,6 +41,7 @@ pub spec fn Tree.is_due(self, line: LineId, place: Place) -> Bool {
 
 // Records the ticket of a client's oldest call in a line. With none, the client leaves the line.
 pub fn Tree.set_place(edit self, edit tx: Tx, line: LineId, client: ClientId, ticket: Ticket?) {
+  claim @lists_turn_in(line)
   claim if ticket is some(own) { @tracks(line, Place { client, ticket: own }) }
   claim @traffic.is_after_set_place(old @traffic, line, client, ticket)
   claim @traffic.has_same_writers(old @traffic)

@@ -96,7 +96,7 @@ spec fn Tree.counts_writer(self, id: NodeId, how: OpenMode, opener: Opener) -> B
 
 // A client's places go with its last handle, so none is left behind however its connection ends.
 fn Tree.leave_pipe(edit self, edit tx: Tx, id: NodeId, opener: Opener) {
-  claim @keeps_turns(old self, but: none)
+  claim @updates_turns_at(old self, id) and @keeps_turns(old self, but: none)
   claim @keeps_writers(old self, but: opener) and @keeps_seals(old self)
   claim @keeps_places(old self)
 
