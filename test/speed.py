@@ -2,6 +2,7 @@
 """Checks that the built server's requests take at most twice as long when it holds much more."""
 import collections
 import random
+import resource
 import statistics
 import sys
 import time
@@ -9,12 +10,13 @@ import time
 sys.dont_write_bytecode = True
 from harness import ENDING_QUEUE, PORT, QUEUE, create_each, creating, finish, in_batches, open_each
 from harness import opening, run_checks, running_server, waiting_read
-from ninep import IO_SIZE, READ_ONLY, Client
+from ninep import IO_SIZE, READ_ONLY, WRITE_ONLY, Client
 
 MIB, QUOTA = 1 << 20, 1 << 40
 ROUNDS = 7
 JOB = b"j" * 100
 PIPES = range(10, 10 + 4096)  # These are their fids, and their names.
+FEW, CROWD = 4, 8000  # How many connections wait at a pipe.
 
 
 def seconds_for(count, step):
@@ -24,7 +26,29 @@ def seconds_for(count, step):
     return (time.perf_counter() - started) / count
 
 
-def compare(measure, small, large):
+class Batch(Client):
+    """Holds a client's requests, so that they can be sent all at once, again and again."""
+
+    def __init__(self, client):
+        self.tags, self.socket, self.held = client.tags, self, b""
+
+    def sendall(self, request):
+        self.held += request
+
+
+def seconds_in_batches(client, requests):
+    """Times `requests` in batches of 20 sets, since round trips would hide a few microseconds."""
+    batch = Batch(client)
+    tags = [tag for _ in range(20) for tag in requests(batch)]
+
+    def send_and_wait():
+        client.socket.sendall(batch.held)
+        finish(client, *tags)
+
+    return statistics.median(seconds_for(1, send_and_wait) for _ in range(50)) / 20
+
+
+def compare(measure, small, large, limit=2):
     """`measure` returns a time for each kind of work. The sizes take turns, and the median ratio
     counts, so that a busy moment on the machine doesn't."""
     rounds = [(measure(small), measure(large)) for _ in range(ROUNDS)]
@@ -33,7 +57,7 @@ def compare(measure, small, large):
         ratio = statistics.median(slow[work] / fast[work] for fast, slow in rounds)
         micros = 1e6 * statistics.median(fast[work] for fast, _ in rounds)
         print(f"  {work}: {micros:.0f} us, and then {ratio:.2f} times that", flush=True)
-        if ratio > 2:
+        if ratio > limit:
             too_slow.append(work)
     assert not too_slow, too_slow
 
@@ -226,10 +250,52 @@ def many_pipes_ready_at_once():
     compare(measure, 64, 4096)
 
 
+def crowded_queue(count, how):
+    """Makes a queue that's named for `count`. Returns its owner, who has it open as fid 1, and that
+    many other connections, each with one call waiting there."""
+    name, owner, waiters = f"{count}", Client(PORT), []
+    finish(owner, owner.walk(0, 1), owner.create(1, name, QUEUE, READ_ONLY))
+    if how == WRITE_ONLY:
+        finish(owner, owner.walk(0, 2, name), owner.open(2, how), owner.write(2, bytes(IO_SIZE)))
+    for _ in range(count):
+        waiter = opening(name, how)
+        waiter.write(1, b"x") if how == WRITE_ONLY else waiter.read(1)
+        waiter.wait(waiter.stat(1))
+        assert waiter.replies == {}, "a call didn't wait"
+        waiters.append(waiter)
+    return owner, waiters
+
+
+def requests_at_a_crowded_queue(how):
+    queues = {count: crowded_queue(count, how) for count in [FEW, CROWD]}
+
+    def measure(count):
+        owner, _ = queues[count]
+
+        def open_and_clunk(batch):
+            return [batch.walk(0, 3, f"{count}"), batch.open(3, WRITE_ONLY), batch.clunk(3)]
+
+        return {"open to write and clunk": seconds_in_batches(owner, open_and_clunk)}
+
+    compare(measure, FEW, CROWD, limit=1.5)
+
+
+def requests_beside_many_readers():
+    requests_at_a_crowded_queue(READ_ONLY)
+
+
+def requests_beside_many_writers():
+    requests_at_a_crowded_queue(WRITE_ONLY)
+
+
 def run_on_a_fresh_server(check):
     with running_server("--max-bytes", str(QUOTA)):
         check()
 
+
+# Each connection of a crowd takes a file, here and in the server.
+_, max_open_files = resource.getrlimit(resource.RLIMIT_NOFILE)
+resource.setrlimit(resource.RLIMIT_NOFILE, (max_open_files, max_open_files))
 
 run_checks(run_on_a_fresh_server, [
     large_file,
@@ -240,4 +306,6 @@ run_checks(run_on_a_fresh_server, [
     ending_many_reads,
     requests_beside_waiting_calls,
     many_pipes_ready_at_once,
+    requests_beside_many_readers,
+    requests_beside_many_writers,
 ])

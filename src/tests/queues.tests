@@ -2,8 +2,8 @@
 import ../protocol { MessageSize, Response, ending_bit, messages_bit, pipe_bit }
 import ../tree { Shared }
 import ./helpers {
-  attached, max_bytes, pattern, queue_bits, read_reply, reading, sharing_a_pipe, small_tree,
-  writing,
+  Peer, attached, max_bytes, pattern, queue_bits, read_reply, reading, reading_jobs, sharing_a_pipe,
+  small_tree, writing,
 }
 
 with Shared = small_tree()
@@ -78,6 +78,50 @@ test "a write over the iounit is refused at once by a full queue, and taken by a
 
   ann.make(2, "/other", each(0, pipe_bit) | 0o666)
   ann.put(2, pattern[..8169])
+}
+
+// Returns three of bob's sessions, which have each sent a read of /jobs with tag 1, in this order.
+fn waiting_workers() -> List<Peer> {
+  List.filled_by(3, _ => {
+    var worker = attached("bob")
+    worker.open_path(1, "/jobs", reading)
+    worker.start(1, :read(1, 0, 100))
+    worker
+  })
+}
+
+test "producers that come and go leave the workers waiting in their order" {
+  var ann = reading_jobs(queue_bits), workers = waiting_workers()
+  ann.open_path(2, "/jobs", writing)
+  expect ann.ask(:clunk(2)) == :clunk
+  for edit worker in workers { expect worker.resume() is none }
+
+  jobs = ["job1", "job2", "job3"]
+  for job in jobs {
+    ann.open_path(2, "/jobs", writing)
+    ann.put(2, job)
+    expect ann.ask(:clunk(2)) == :clunk
+  }
+
+  for index, job in jobs {
+    for later in index + 1..3 { expect workers[later].resume() is none }
+    expect workers[index].resume() == read_reply(1, job)
+  }
+}
+
+test "workers wait on when a producer's second fid goes, and get the end when its first does" {
+  var ann = attached()
+  ann.reach(1, "/")
+  expect ann.ask(:create(1, "jobs", queue_bits | ending_bit | 0o666, writing)) is :create(_, _)
+  var workers = waiting_workers()
+  ann.open_path(2, "/jobs", writing)
+  expect ann.ask(:clunk(2)) == :clunk
+  for edit worker in workers { expect worker.resume() is none }
+
+  expect ann.ask(:clunk(1)) == :clunk
+  for edit worker in workers { expect worker.resume() == read_reply(1, "") }
+  ann.reach(1, "/jobs")
+  expect ann.ask(:open(1, writing)) == :error(:pipe_ended)
 }
 
 type Excess = Int where -2 <= it <= 2
