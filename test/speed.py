@@ -10,10 +10,9 @@ import time
 sys.dont_write_bytecode = True
 from harness import ENDING_QUEUE, PORT, QUEUE, create_each, creating, finish, in_batches, open_each
 from harness import opening, run_checks, running_server, waiting_read
-from ninep import IO_SIZE, READ_ONLY, WRITE_ONLY, Client
+from ninep import IO_SIZE, READ_ONLY, READ_WRITE, WRITE_ONLY, Client
 
 MIB, QUOTA = 1 << 20, 1 << 40
-ROUNDS = 7
 JOB = b"j" * 100
 PIPES = range(10, 10 + 4096)  # These are their fids, and their names.
 FEW, CROWD = 4, 8000  # How many connections wait at a pipe.
@@ -27,7 +26,7 @@ def seconds_for(count, step):
 
 
 class Batch(Client):
-    """Holds a client's requests, so that they can be sent all at once, again and again."""
+    """Holds a client's requests, so that they can be sent all at once."""
 
     def __init__(self, client):
         self.tags, self.socket, self.held = client.tags, self, b""
@@ -36,22 +35,20 @@ class Batch(Client):
         self.held += request
 
 
-def seconds_in_batches(client, requests):
-    """Times `requests` in batches of 20 sets, since round trips would hide a few microseconds."""
+def seconds_in_a_batch(client, requests):
+    """Times `requests` as one of 20 sets, since round trips would hide a few microseconds."""
     batch = Batch(client)
     tags = [tag for _ in range(20) for tag in requests(batch)]
-
-    def send_and_wait():
-        client.socket.sendall(batch.held)
-        finish(client, *tags)
-
-    return statistics.median(seconds_for(1, send_and_wait) for _ in range(50)) / 20
+    started = time.perf_counter()
+    client.socket.sendall(batch.held)
+    finish(client, *tags)
+    return (time.perf_counter() - started) / 20
 
 
-def compare(measure, small, large, limit=2):
+def compare(measure, small, large, limit=2, round_count=7):
     """`measure` returns a time for each kind of work. The sizes take turns, and the median ratio
     counts, so that a busy moment on the machine doesn't."""
-    rounds = [(measure(small), measure(large)) for _ in range(ROUNDS)]
+    rounds = [(measure(small), measure(large)) for _ in range(round_count)]
     too_slow = []
     for work in rounds[0][0]:
         ratio = statistics.median(slow[work] / fast[work] for fast, slow in rounds)
@@ -266,18 +263,44 @@ def crowded_queue(count, how):
     return owner, waiters
 
 
+def times_at_a_queue(client, name):
+    """Times the requests that can be repeated without moving the queue's lines."""
+
+    def through_a_new_fid(*requests):
+        return lambda batch: [
+            batch.walk(0, 3, name),
+            *[request(batch, 3) for request in requests],
+            batch.clunk(3),
+        ]
+
+    def open_for(how):
+        return lambda batch, fid: batch.open(fid, how)
+
+    steps = {
+        "open to write and clunk": through_a_new_fid(open_for(WRITE_ONLY)),
+        "open to read and clunk": through_a_new_fid(open_for(READ_ONLY)),
+        "open for both, read and write nothing, and clunk": through_a_new_fid(
+            open_for(READ_WRITE),
+            lambda batch, fid: batch.read(fid, count=0),
+            lambda batch, fid: batch.write(fid, b""),
+        ),
+        "stat": through_a_new_fid(Client.stat),
+        "change the mode and back": through_a_new_fid(
+            lambda batch, fid: batch.wstat(fid, mode=0o667),
+            lambda batch, fid: batch.wstat(fid, mode=0o666),
+        ),
+    }
+    return {work: seconds_in_a_batch(client, requests) for work, requests in steps.items()}
+
+
 def requests_at_a_crowded_queue(how):
     queues = {count: crowded_queue(count, how) for count in [FEW, CROWD]}
 
     def measure(count):
         owner, _ = queues[count]
+        return times_at_a_queue(owner, f"{count}")
 
-        def open_and_clunk(batch):
-            return [batch.walk(0, 3, f"{count}"), batch.open(3, WRITE_ONLY), batch.clunk(3)]
-
-        return {"open to write and clunk": seconds_in_batches(owner, open_and_clunk)}
-
-    compare(measure, FEW, CROWD, limit=1.5)
+    compare(measure, FEW, CROWD, limit=1.5, round_count=300)
 
 
 def requests_beside_many_readers():
