@@ -24,7 +24,9 @@ data Writer {}
 data Row {
   writers: Table<Opener, Writer> = Table(),
   is_sealed: Bool = false,
-  lines: Lines = Lines(),
+
+  // A change copies each row that it edits. These are Frozen so that only `set_place` copies them.
+  lines: Frozen<Lines> = Frozen.of(Lines()),
 }
 
 // A change can't add a row when memory is short, but calls still have to wait and pipes to end. So
@@ -126,7 +128,8 @@ pub fn Traffic.set_place(edit self, line: LineId, client: ClientId, ticket: Tick
   claim @is_after_set_place(old self, line, client, ticket)
 
   if @line(line).first() is some(first) { @set_turn(line, first, has_come: false) }
-  @by_pipe.at_to_edit(line.pipe).lines.of(line.direction).set_place(client, ticket)
+  edit row = @by_pipe.at_to_edit(line.pipe)
+  row.lines.edit_value(lines => lines.of(line.direction).set_place(client, ticket))
 }
 
 // The client has just the place that it asked for in this line, and no other place has changed.
