@@ -295,10 +295,13 @@ def times_at_a_queue(client, name):
 
 def requests_at_a_crowded_queue(how):
     queues = {count: crowded_queue(count, how) for count in [FEW, CROWD]}
+    producer = Client(PORT)
 
     def measure(count):
         owner, _ = queues[count]
-        return times_at_a_queue(owner, f"{count}")
+        times = times_at_a_queue(owner, f"{count}")
+        alone = times_at_a_queue(producer, f"{count}")["open to write and clunk"]
+        return times | {"open to write and clunk a producer's only fid": alone}
 
     compare(measure, FEW, CROWD, limit=1.5, round_count=300)
 
