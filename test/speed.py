@@ -1,6 +1,7 @@
 #!/usr/bin/env python3
 """Checks that the built server's requests take at most twice as long when it holds much more."""
 import collections
+import itertools
 import random
 import resource
 import statistics
@@ -28,8 +29,9 @@ def seconds_for(count, step):
 class Batch(Client):
     """Holds a client's requests, so that they can be sent all at once."""
 
-    def __init__(self, client):
-        self.tags, self.socket, self.held = client.tags, self, b""
+    def __init__(self):
+        self.socket, self.held = self, b""
+        self.tags = itertools.count(1000)  # A call that the client has waiting has a lower one.
 
     def sendall(self, request):
         self.held += request
@@ -37,7 +39,7 @@ class Batch(Client):
 
 def seconds_in_a_batch(client, requests):
     """Times `requests` as one of 20 sets, since round trips would hide a few microseconds."""
-    batch = Batch(client)
+    batch = Batch()
     tags = [tag for _ in range(20) for tag in requests(batch)]
     started = time.perf_counter()
     client.socket.sendall(batch.held)
@@ -295,15 +297,20 @@ def times_at_a_queue(client, name):
 
 def requests_at_a_crowded_queue(how):
     queues = {count: crowded_queue(count, how) for count in [FEW, CROWD]}
-    producer = Client(PORT)
+    newcomer, worker = Client(PORT), creating("other", QUEUE)
+    waiting_read(worker)
 
-    def measure(count):
-        owner, _ = queues[count]
-        times = times_at_a_queue(owner, f"{count}")
-        alone = times_at_a_queue(producer, f"{count}")["open to write and clunk"]
-        return times | {"open to write and clunk a producer's only fid": alone}
+    def compare_from(sender, client_at):
+        print(f" from {sender}")
 
-    compare(measure, FEW, CROWD, limit=1.5, round_count=300)
+        def measure(count):
+            return times_at_a_queue(client_at(count), f"{count}")
+
+        compare(measure, FEW, CROWD, limit=1.25, round_count=200)
+
+    compare_from("a connection that keeps it open", lambda count: queues[count][0])
+    compare_from("one that has no other fid on it", lambda _: newcomer)
+    compare_from("one that waits at another queue", lambda _: worker)
 
 
 def requests_beside_many_readers():
