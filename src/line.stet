@@ -25,20 +25,34 @@ pub data LineId { pipe: NodeId, direction: Direction }
 
 pub data Place { client: ClientId, ticket: Ticket }
 
-pub type Line { pub readonly places: List<Place> = [] }
-  // The oldest ticket is first.
+pub type Line { pub readonly places: List<Place> = [], oldest: Place? = none }
+  // The places are in order of client, so that a close can look for one without going through all.
   claim every i in 0..@places.size {
-    every j in i..@places.size { @places[i].ticket <= @places[j].ticket }
+    every j in i + 1..@places.size { @places[i].client < @places[j].client }
+  }
+  // The oldest ticket is first.
+  claim if @oldest is some(own) {
+    @places.has(own) and every other in @places { own.ticket <= other.ticket }
+  } else {
+    @places.is_empty()
   }
 
 pub fn Line.first(self) -> Place? {
   claim (result is none) == @places.is_empty()
   claim if result is some(place) { @has_nobody_ahead_of(place.client) }
 
-  @places.first()
+  @oldest
 }
 
-pub fn Line.has(self, client: ClientId) -> Bool { @places.any(place => place.client == client) }
+fn Line.position_of(self, client: ClientId) -> Size {
+  @places.partition_point(place => place.client < client)
+}
+
+pub fn Line.has(self, client: ClientId) -> Bool {
+  claim result == @places.any(place => place.client == client)
+
+  @places.get(@position_of(client))?.client == client
+}
 
 // Nobody is waiting, or else no ticket is older than this client's.
 pub spec fn Line.has_nobody_ahead_of(self, client: ClientId) -> Bool {
@@ -55,11 +69,10 @@ pub fn Line.set_place(edit self, client: ClientId, ticket: Ticket?) {
       == if place.client == client { ticket == place.ticket } else { (old @places).has(place) }
   }
 
-  @places.retain(place => place.client != client)
-  if ticket is some(own) {
-    at = @places.find_where(place => place.ticket > own) else @places.size
-    @places.insert(at, Place { client, ticket: own })
-  }
+  at = @position_of(client)
+  if @has(client) { @places.remove(at) }
+  if ticket is some(own) { @places.insert(at, Place { client, ticket: own }) }
+  @oldest = @places.min_by(place => place.ticket)
 }
 
 // One pipe's two lines.

@@ -2,7 +2,7 @@
 // still has the places that a connection gave it.
 import ./pipe { Direction }
 import ./protocol { ending_bit, no_fid, pipe_bit }
-import ./tree { places_in }
+import ./tree { shared_line }
 import ./tests/helpers { Few, Peer, attached, pattern, small_tree, updating }
 
 with Shared = small_tree()
@@ -84,7 +84,8 @@ test "each line has just the connections that wait in it, by their oldest calls"
       for direction in Direction.all {
         line = LineId { pipe: u64(pipe), direction }
         owed = peers.filter_map(each_peer => place_owed(each_peer.session.lineup, line))
-        expect places_in(line) == owed.sorted_by(place => place.ticket)
+        expect shared_line(line).places == owed.sorted_by(place => place.client)
+        expect shared_line(line).first() == owed.min_by(place => place.ticket)
       }
     }
   }

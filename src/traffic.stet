@@ -115,6 +115,10 @@ pub spec fn Traffic.places_in(self, line: LineId) -> [Place] {
   if @by_pipe.get(line.pipe) is some(row) { row.lines.of(line.direction).places } else { [] }
 }
 
+pub spec fn Traffic.first_in(self, line: LineId) -> Place? {
+  @by_pipe.get(line.pipe)?.lines.of(line.direction).first()
+}
+
 // Returns the lines at this node in which the client has a place. It needn't be a pipe.
 pub fn Traffic.lines_with(self, client: ClientId, node: NodeId) -> List<LineId> {
   row = @by_pipe.get(node) else return []

@@ -1,4 +1,6 @@
-// Returns a line as the shared tree has it, with its first place first.
-pub fn places_in(line: LineId) -> List<Place> {
-  shared_state.read(Shared, tree => copy tree.traffic.line(line).places)
+import ./line { Line }
+
+// Returns a line as the shared tree has it.
+pub fn shared_line(line: LineId) -> Line {
+  shared_state.read(Shared, tree => copy tree.traffic.line(line))
 }

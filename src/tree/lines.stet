@@ -8,7 +8,7 @@ pub fn turn_came_for(client: ClientId) -> tasks.Notify { turn_came.derive(client
 
 // The place that's first in a line, if its pipe is ready for it.
 spec fn Tree.next_served(self, line: LineId) -> Place? {
-  if @is_ready(line) { @traffic.places_in(line).first() } else { none }
+  if @is_ready(line) { @traffic.first_in(line) } else { none }
 }
 
 spec fn Tree.lists_turn_in(self, line: LineId) -> Bool {
