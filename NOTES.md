@@ -46,3 +46,4 @@
 - Holes in a file count against the quota. All clients share the quotas, so one can use them up. It can also use up the process's memory, with the fids and waiting calls of many connections.
 - When the process is short of memory, creates and writes are refused. If it gets shorter still, so are opens, and wstats that give a name or a group.
 - A request, a job or an empty reply takes about as long however many calls a connection has waiting, and twice as long at most. The same goes for cutting a few bytes off a file, however large it is.
+- Opening a pipe, and clunking a fid that has no waiting call, take about as long however many other connections are waiting at it. Joining or leaving one of its lines takes longer as they grow.

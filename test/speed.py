@@ -1,5 +1,5 @@
 #!/usr/bin/env python3
-"""Checks that the built server's requests take at most twice as long when it holds much more."""
+"""Checks that the built server's requests take about as long when it holds much more."""
 import collections
 import itertools
 import random
