@@ -21,31 +21,37 @@ import ./turns { Turn, Turns }
 data Writer {}
 
 // A sealed pipe takes no new writers, and has ended once it has none.
-data Row {
-  writers: Table<Opener, Writer> = Table(),
-  is_sealed: Bool = false,
-
-  // A change copies each row that it edits. These are Frozen so that only `set_place` copies them.
-  lines: Frozen<Lines> = Frozen.of(Lines()),
-}
+data Writers { handles: Table<Opener, Writer> = Table(), is_sealed: Bool = false }
 
 // A change can't add a row when memory is short, but calls still have to wait and pipes to end. So
-// a pipe has its row from the start, and a client from when it opens a pipe. Each further table
-// would slow every change to the tree.
-pub type Traffic { by_pipe: Table<NodeId, Row> = Table(), turns: Table<ClientId, Turns> = Table() }
+// a pipe has its rows from the start, and a client from when it opens a pipe. Each further table
+// would slow every change to the tree. But a change copies each row that it edits, so the lines,
+// which may be long, have rows of their own.
+pub type Traffic {
+  writers: Table<NodeId, Writers> = Table(),
+  lines: Table<NodeId, Lines> = Table(),
+  turns: Table<ClientId, Turns> = Table(),
+}
 
 pub fn Traffic.new() -> Traffic { Traffic {} }
 
 pub fn Traffic.visit_tables(edit self, edit visitor: Visitor) {
-  @by_pipe.visit_with_rows(edit visitor, (row, inner) => row.writers.visit(edit inner))
+  @writers.visit_with_rows(edit visitor, (row, inner) => row.handles.visit(edit inner))
+  @lines.visit(edit visitor)
   @turns.visit(edit visitor)
 }
 
-pub spec fn Traffic.has_pipe(self, pipe: NodeId) -> Bool { @by_pipe.has(pipe) }
+pub spec fn Traffic.has_pipe(self, pipe: NodeId) -> Bool { @writers.has(pipe) or @lines.has(pipe) }
 
-pub fn Traffic.add_pipe(edit self, pipe: NodeId) { @by_pipe.put(pipe, Row {}) }
+pub fn Traffic.add_pipe(edit self, pipe: NodeId) {
+  @writers.put(pipe, Writers {})
+  @lines.put(pipe, Lines())
+}
 
-pub fn Traffic.forget_pipe(edit self, pipe: NodeId) { @by_pipe.remove(pipe) }
+pub fn Traffic.forget_pipe(edit self, pipe: NodeId) {
+  @writers.remove(pipe)
+  @lines.remove(pipe)
+}
 
 pub fn Traffic.add_client(edit self, client: ClientId) {
   if not @turns.has(client) { @turns.put(client, Turns()) }
@@ -59,71 +65,70 @@ pub fn Traffic.forget_client(edit self, client: ClientId) {
 // Writers
 
 pub spec fn Traffic.has_writer(self, pipe: NodeId, opener: Opener) -> Bool {
-  @by_pipe.get(pipe) is some(row) and row.writers.has(opener)
+  @writers.get(pipe) is some(row) and row.handles.has(opener)
 }
 
-pub fn Traffic.is_sealed(self, pipe: NodeId) -> Bool { @by_pipe.get(pipe)?.is_sealed == true }
+pub fn Traffic.is_sealed(self, pipe: NodeId) -> Bool { @writers.get(pipe)?.is_sealed == true }
 
 pub fn Traffic.writers_are_gone(self, pipe: NodeId) -> Bool {
   // However it was sealed, a pipe doesn't end on a handle that has it open for writing.
-  claim if result { @by_pipe.get(pipe)?.writers.size() == 0 }
+  claim if result { @writers.get(pipe)?.handles.size() == 0 }
 
-  @by_pipe.get(pipe) is some(row) and row.is_sealed and row.writers.is_empty()
+  @writers.get(pipe) is some(row) and row.is_sealed and row.handles.is_empty()
 }
 
 pub fn Traffic.add_writer(edit self, pipe: NodeId, opener: Opener) {
   claim fails == (old self).is_sealed(pipe)
 
   if @is_sealed(pipe) { fail Refusal.pipe_ended }
-  @by_pipe.at_to_edit(pipe).writers.put(opener, Writer {})
+  @writers.at_to_edit(pipe).handles.put(opener, Writer {})
 }
 
 // The handle needn't be one of the pipe's writers.
 pub fn Traffic.remove_writer(edit self, pipe: NodeId, opener: Opener, seals_if_last: Bool) {
-  if not @by_pipe.at(pipe).writers.has(opener) { return }
-  edit row = @by_pipe.at_to_edit(pipe)
-  row.writers.remove(opener)
-  if seals_if_last and row.writers.is_empty() { row.is_sealed = true }
+  if not @writers.at(pipe).handles.has(opener) { return }
+  edit row = @writers.at_to_edit(pipe)
+  row.handles.remove(opener)
+  if seals_if_last and row.handles.is_empty() { row.is_sealed = true }
 }
 
-pub fn Traffic.seal(edit self, pipe: NodeId) { @by_pipe.at_to_edit(pipe).is_sealed = true }
+pub fn Traffic.seal(edit self, pipe: NodeId) { @writers.at_to_edit(pipe).is_sealed = true }
 
 // This pipe is sealed, and has ended unless it had a writer. No other has changed.
 pub spec fn Traffic.is_after_seal(self, earlier: Traffic, pipe: NodeId) -> Bool {
   @is_sealed(pipe)
-    and earlier.by_pipe.get(pipe)?.writers.is_empty() == @writers_are_gone(pipe)
+    and earlier.writers.get(pipe)?.handles.is_empty() == @writers_are_gone(pipe)
+    and identical(@lines, earlier.lines)
     and every other: NodeId {
-      other == pipe or identical(@by_pipe.get(other), earlier.by_pipe.get(other))
+      other == pipe or identical(@writers.get(other), earlier.writers.get(other))
     }
 }
 
 pub spec fn Traffic.has_same_writers(self, earlier: Traffic) -> Bool {
   every pipe: NodeId {
-    identical(@by_pipe.get(pipe)?.writers, earlier.by_pipe.get(pipe)?.writers)
+    identical(@writers.get(pipe)?.handles, earlier.writers.get(pipe)?.handles)
       and @is_sealed(pipe) == earlier.is_sealed(pipe)
   }
 }
 
 // Places
 
-pub fn Traffic.line(self, line: LineId) -> read Line {
-  @by_pipe.at(line.pipe).lines.of(line.direction)
-}
+pub fn Traffic.line(self, line: LineId) -> read Line { @lines.at(line.pipe).of(line.direction) }
 
 // The same line's places, for claims about an id that may not be a pipe's.
 pub spec fn Traffic.places_in(self, line: LineId) -> [Place] {
-  if @by_pipe.get(line.pipe) is some(row) { row.lines.of(line.direction).places } else { [] }
+  if @lines.get(line.pipe) is some(lines) { lines.of(line.direction).places } else { [] }
 }
 
 pub spec fn Traffic.first_in(self, line: LineId) -> Place? {
-  @by_pipe.get(line.pipe)?.lines.of(line.direction).first()
+  @lines.get(line.pipe)?.of(line.direction).first()
 }
 
 // Returns the lines at this node in which the client has a place. It needn't be a pipe.
 pub fn Traffic.lines_with(self, client: ClientId, node: NodeId) -> List<LineId> {
-  row = @by_pipe.get(node) else return []
+  lines = @lines.get(node) else return []
   Direction.all.filter_map(direction => {
-    if row.lines.of(direction).has(client) { LineId { pipe: node, direction } } else { none }
+    if lines.of(direction).has(client) { LineId { pipe: node, direction } } else { none }
   })
 }
 
@@ -132,8 +137,7 @@ pub fn Traffic.set_place(edit self, line: LineId, client: ClientId, ticket: Tick
   claim @is_after_set_place(old self, line, client, ticket)
 
   if @line(line).first() is some(first) { @set_turn(line, first, has_come: false) }
-  edit row = @by_pipe.at_to_edit(line.pipe)
-  row.lines.edit_value(lines => lines.of(line.direction).set_place(client, ticket))
+  @lines.at_to_edit(line.pipe).of(line.direction).set_place(client, ticket)
 }
 
 // The client has just the place that it asked for in this line, and no other place has changed.

@@ -24,8 +24,10 @@ pub fn Tree.write_stat(edit self, edit tx: Tx, id: NodeId, change: StatChange, u
   }
 
   @nodes.at_to_edit(id).set_attributes(change, seen, user)
+  prove @keeps_turns(old self, but: none)
   if ends_pipe {
     @traffic.seal(id)
+    prove @keeps_turns(old self, but: id)
     @update_turns(edit tx, id)
   }
 }
